@@ -1,0 +1,33 @@
+# Notes
+
+## Open questions
+The brief is silent on these. Each says what the app does today.
+
+- **Who is a teacher?** Whoever starts a class teaches it, and any account may start one. A school may prefer that an admin appoints its teachers.
+- **May someone who missed the first round answer in the second?** Yes. They get no group, and count in the second round's totals but not as a change of mind.
+- **Do partners see each other's answers?** No, they tell each other. In a small class, showing them would give away the totals. Being grouped with someone is still a hint that they disagree.
+- **When does a misunderstanding persist?** When the same student ends on it in two or more questions, one of which is the latest that tested them on it. Only questions that they answered both times count.
+
+## Rules that always hold
+Who may see and do what:
+- A **visitor** can only sign in or create an account.
+- Anyone with an account can start a class, or join one with its code.
+- A class's **teacher** writes its questions, opens and closes their rounds, and sees every answer and every group's messages. Nobody else changes the class or its questions.
+- A **student** sees the questions that have been asked in their class, their own answers, and their own group and its messages. They never see a draft, or what a named classmate answered.
+- **Staff and admins** look after accounts. That gives them no way into a class.
+
+The brief's rules:
+1. A question has one correct option, and each wrong option names a misunderstanding.
+2. Students see neither the correct answer nor the class totals until the second round closes.
+3. Everyone who answered in the first round lands in exactly one group of two or three, unless they answered alone.
+4. Groups mix different answers wherever they can: no other grouping would give more students someone to disagree with.
+5. Changes of mind count only students who answered both times.
+
+What those rest on:
+
+6. A question goes from draft to first round to second round to closed, and never skips a step or goes back.
+7. Once a question has been asked, its wording, its options and its correct answer don't change.
+8. Only a student of the class answers, only for themselves, and only while that round is open. An answer that arrives late is refused, and is never counted in the next round.
+9. Groups don't change once they're made.
+10. Only a group's members write to it, in their own names, during the second round.
+11. A class has at most one question open at a time.
