@@ -19,3 +19,5 @@
 .sign-in-again > .row { order: -1 }
 .sign-in-again::backdrop { background: var(--background) }
 fieldset[name=code] { display: contents }
+
+.join-code { font: 600 2.25rem/1.2 ui-monospace, monospace; letter-spacing: .06em; white-space: nowrap }

@@ -1,9 +1,65 @@
 // Who may see and do what. Queries and mutations get their rows from these functions, and don't
-// test the user themselves.
+// test the user themselves. An outsider is told just what they would be if the row didn't exist.
+import calls { CallError }
 import server/backend { User }
+import ./join_code
 import ./state { Class, State }
+
+// ## Classes
+
+spec fn teaches(db: State, user_id: Str, class_id: Str) -> Bool {
+  db.classes.row(class_id) is some(class) and class.teacher_id == user_id
+}
+
+spec fn studies_in(db: State, user_id: Str, class_id: Str) -> Bool {
+  db.classes.row(class_id) is not none and db.students.row((class_id, user_id)) is some(:enrolled)
+}
+
+fn no_such_class() -> CallError {
+  calls.not_found("That class doesn't exist, or you aren't in it.")
+}
+
+pub fn taught_class(db: State, user: User, id: Str) -> Class {
+  claim succeeds == teaches(db, user.id, id)
+
+  class = db.classes.get(id) else fail no_such_class()
+  if class.teacher_id != user.id { fail no_such_class() }
+  class
+}
+
+// A student isn't given the code, so that a new one stays the teacher's to hand out.
+pub data Classroom { key id: Text, name: Text, teacher_id: Text }
+
+pub fn attended_class(db: State, user: User, id: Str) -> Classroom {
+  claim succeeds == studies_in(db, user.id, id)
+
+  class = db.classes.get(id) else fail no_such_class()
+  if db.students.get((id, user.id)) is not some(:enrolled) { fail no_such_class() }
+  Classroom { id, name: class.name, teacher_id: class.teacher_id }
+}
 
 // The classes that the user teaches, by id.
 pub fn taught_classes(db: State, user: User) -> Map<Text, Class> {
   db.classes.all_with_key(it => it.teacher, user.id).to_map()
+}
+
+pub fn attended_classes(db: State, user: User) -> List<Classroom> {
+  enrollments = db.students.all_with_key(it => it.enrolled, user.id).keys()
+  enrollments.map(((class_id, _)) => attended_class(db, user, class_id))
+}
+
+// Returns the id of the class that has this code, if the user may join it.
+pub fn class_to_join(db: State, user: User, code: Str) -> Text {
+  (id, class) = db.classes.find(it => it.code, join_code.key(code))
+    else fail calls.invalid("No class has that code. Check it with your teacher.", field: "code")
+
+  if class.teacher_id == user.id {
+    fail calls.invalid("You teach that class, so you can't join it as a student.", field: "code")
+  }
+
+  if db.students.get((id, user.id)) is some(:removed) {
+    fail calls.forbidden("The teacher took you out of that class. Ask them to let you back in.")
+  }
+
+  id
 }

@@ -3,6 +3,7 @@
 import server/members
 import server/saved_state
 import server/store
+import ./join_code
 import ./roles { Role }
 import ./rules
 
@@ -13,21 +14,43 @@ pub type UserName = Text
 pub type ClassName = Text
   where not it.is_blank() and it.char_count() <= 80, "Enter a name of up to 80 characters."
 
-pub data Class { name: ClassName, teacher_id: Text }
+pub data Class { name: ClassName, teacher_id: Text, code: Text }
 
-pub data ClassIndexes { teacher: store.Index<Text> }
+pub data ClassIndexes { teacher: store.Index<Text>, code: store.Index<Text> }
 
 pub ClassIndexes is store.Indexes<Text, Class> {
-  fn add_keys(edit self, _id: Text, class: Class) { @teacher.add(class.teacher_id) }
+  fn add_keys(edit self, _id: Text, class: Class) {
+    @teacher.add(class.teacher_id)
+    @code.add_unique(join_code.key(class.code))
+  }
+}
+
+// A removed student keeps their row, so that the class's code doesn't let them back in.
+pub type Enrollment = enrolled | removed
+
+pub data StudentIndexes { enrolled: store.Index<Text>, class: store.Index<Text> }
+
+pub StudentIndexes is store.Indexes<(Text, Text), Enrollment> {
+  fn add_keys(edit self, key: (Text, Text), enrollment: Enrollment) {
+    if enrollment is :removed { return }
+    @class.add(key.0)
+    @enrolled.add(key.1)
+  }
 }
 
 pub type State {
   // By user id. Show these to others, and not email addresses.
   pub names: store.Table<Text, UserName> = store.Table(),
   pub classes: store.Table<Text, Class, store.InMemory, ClassIndexes> = store.Table(),  // by id
+
+  // By class and student.
+  pub students: store.Table<(Text, Text), Enrollment, store.InMemory, StudentIndexes> =
+    store.Table(),
 }
 
 pub State is store.Tables
+
+pub fn State.class_size(self, class_id: Str) -> Int { @students.count_by(it => it.class, class_id) }
 
 pub const database = saved_state.Database<State>.new()
 
@@ -51,7 +74,7 @@ pub State is saved_state.Stored {
   // nothing is saved. Each `proved require` has `stet prove` show that no mutation breaks its rule.
   fn rules(before: State, after: State, edit tx: saved_state.Tx) {
     // A new table won't compile until it's listed here, as a reminder to give it a rule.
-    State { names, classes: _ } = after
+    State { names, classes: _, students: _ } = after
 
     only_own_name = names.all_changes(before.names, (member_id, _, _) => member_id == tx.user_id)
     tx.guard_rule(
@@ -64,5 +87,11 @@ pub State is saved_state.Stored {
       rules.only_teachers_change_classes(before, after, tx.user_id),
     )
     proved require kept_classes
+
+    kept_roster = tx.keeps_rule(
+      "students join by themselves, and only the teacher removes them",
+      rules.students_join_by_themselves(before, after, tx.user_id),
+    )
+    proved require kept_roster
   }
 }

@@ -1,12 +1,16 @@
 // These tests break each rule in `State.rules` on purpose. The mutations never do, so nothing else
 // would notice if a rule were weakened or removed.
 
-fn physics(teacher_id: Str) -> Class { Class { name: "Physics", teacher_id } }
+fn physics(teacher_id: Str, code: Str = "A") -> Class {
+  Class { name: "Physics", teacher_id, code }
+}
 
-// Tess teaches the class "physics".
+// Tess teaches the class "physics", to Ann, Bo and Cy. She has removed Rex.
 fn school() -> State {
   var db = State {}
   db.classes.insert("physics", physics("tess"))
+  for id in ["ann", "bo", "cy"] { db.students.insert(("physics", id), :enrolled) }
+  db.students.insert(("physics", "rex"), :removed)
   db
 }
 
@@ -27,8 +31,17 @@ test "only staff can set someone else's name" {
 
 test "only its teacher changes a class" {
   rule = "only its teacher changes a class"
-  expect verdict(school(), "ann", db => db.classes.put("art", physics("ann"))) == "allowed"
-  expect verdict(school(), "ann", db => db.classes.put("art", physics("tess"))) == rule
+  expect verdict(school(), "ann", db => db.classes.put("art", physics("ann", "B"))) == "allowed"
+  expect verdict(school(), "ann", db => db.classes.put("art", physics("tess", "B"))) == rule
   expect verdict(school(), "ann", db => db.classes.put("physics", physics("ann"))) == rule
   expect verdict(school(), "ann", db => db.classes.remove("physics")) == rule
+}
+
+test "students join by themselves, and only the teacher removes them" {
+  rule = "students join by themselves, and only the teacher removes them"
+  expect verdict(school(), "di", db => db.students.put(("physics", "di"), :enrolled)) == "allowed"
+  expect verdict(school(), "tess", db => db.students.put(("physics", "bo"), :removed)) == "allowed"
+  expect verdict(school(), "tess", db => db.students.put(("physics", "di"), :enrolled)) == rule
+  expect verdict(school(), "ann", db => db.students.put(("physics", "bo"), :removed)) == rule
+  expect verdict(school(), "rex", db => db.students.put(("physics", "rex"), :enrolled)) == rule
 }

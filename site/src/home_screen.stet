@@ -1,32 +1,78 @@
-// The first screen lists someone's classes.
-import ../../src/classes { TaughtClass }
+// The first screen lists someone's classes, and lets them join or start another.
+import router
+import ../../src/classes
+import ../../src/roster
 import ./layout { Field, Shell }
 
 view HomeScreen() at "/" in Shell {
-  live taught = await Server.classes.taught()
+  live mine = await Server.classes.mine()
 
   <main class="flow">
     <h1>"Your classes"</h1>
-    <ul class="class-cards">
-      for class in @taught { <TaughtCard taught={class}/> }
-    </ul>
-    <StartForm/>
+    if @mine.attended.is_empty() and @mine.taught.is_empty() {
+      <p class="muted">"You aren't in a class yet. Join one, or start your own."</p>
+    } else {
+      <ul class="class-cards">
+        for class in @mine.attended {
+          <ClassCard name={class.name} detail="with {class.teacher}" href="/class/{class.id}"/>
+        }
+        for class in @mine.taught {
+          detail = "You teach {class.student_count.with_noun("student", "students")}"
+          <ClassCard name={class.name} detail={detail} href="/teach/{class.id}/students"/>
+        }
+      </ul>
+    }
+    <div class="columns">
+      <JoinForm/>
+      <StartForm/>
+    </div>
   </main>
 }
 
-view TaughtCard(taught: TaughtClass) { <li class="card class-card"><h3>{taught.name}</h3></li> }
+view ClassCard(name: Str, detail: Str, ...a) {
+  <li>
+    <a class="card class-card" aria-label={name} ...>
+      <h2>{name}</h2>
+      <p class="muted">{detail}</p>
+    </a>
+  </li>
+}
+
+view JoinForm() {
+  <form
+    class="card"
+    on.submit={
+      id = await Server.roster.join(form)
+      router.push("/class/{id}")
+    }
+  >
+    <hgroup>
+      <h2>"Studying?"</h2>
+      <p>"Enter the code that your teacher gave you."</p>
+    </hgroup>
+    <Field
+      label="Class code"
+      name="code"
+      placeholder="XXXX-XXXX"
+      required
+      autocomplete="off"
+      autocapitalize="characters"
+    />
+    <button class="primary">"Join a class"</button>
+  </form>
+}
 
 view StartForm() {
   <form
     class="card"
     on.submit={
-      _ = await Server.classes.start(form)
-      form.reset()
+      id = await Server.classes.start(form)
+      router.push("/teach/{id}/students")
     }
   >
     <hgroup>
       <h2>"Teaching?"</h2>
-      <p>"Start a class, and you'll get a code to give your students."</p>
+      <p>"Start a class, and you'll get a code to give out."</p>
     </hgroup>
     <Field
       label="Class name"

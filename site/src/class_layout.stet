@@ -1,0 +1,31 @@
+// What a teacher's screens for one class share.
+import router
+import ../../src/classes
+import ./layout { Shell }
+
+pub view ClassLayout(class_id: Text, children: view()) at "/teach/{class_id}" in Shell {
+  live class = await Server.classes.taught(class_id)
+  live section = router.segments().get(2) else "students"
+
+  <title>{@class.name}</title>
+  <main class="flow">
+    <header>
+      <hgroup>
+        <h1>{@class.name}</h1>
+        <p>
+          "{@class.student_count.with_noun("student", "students")} · Code "
+          <code>{@class.code}</code>
+        </p>
+      </hgroup>
+    </header>
+    <nav class="sections" aria-label="This class">
+      <a href="/teach/{class_id}/students" aria-current={if @section == "students" { "page" }}>
+        "Students"
+      </a>
+      <a href="/teach/{class_id}/settings" aria-current={if @section == "settings" { "page" }}>
+        "Settings"
+      </a>
+    </nav>
+    children()
+  </main>
+}

@@ -1,0 +1,40 @@
+// The class that most scenes begin with.
+import test_tabs { BrowserTab }
+import server/scenarios { TestClient }
+import ./account { joined }
+import ./classes
+import ./roster
+
+pub data Lesson { teacher: TestClient, class_id: Text, code: Text }
+
+// Starts the class "Physics".
+pub fn Lesson.new(teacher_name: Str = "Tess") -> Lesson {
+  teacher = joined(teacher_name)
+  class_id = teacher.send(Server.classes.start("Physics"))
+  Lesson { code: teacher.send(Server.classes.taught(class_id)).code, teacher, class_id }
+}
+
+// Has someone create an account and join the class.
+pub fn Lesson.enroll(self, name: Str) -> TestClient {
+  student = joined(name)
+  _ = student.send(Server.roster.join(@code))
+  student
+}
+
+pub fn Lesson.id_of(self, name: Str) -> Text {
+  students = @teacher.send(Server.roster.list(@class_id))
+  copy (students.first_where(it => it.name == name) else panic("not in the class")).id
+}
+
+pub fn Lesson.remove(self, name: Str) {
+  @teacher.send(Server.roster.set_removed(@class_id, @id_of(name), true))
+}
+
+// Opens one of the teacher's screens, such as "/students".
+pub fn Lesson.teacher_tab(self, path: Str = "") -> BrowserTab {
+  @teacher.open_tab("/teach/{@class_id}" + path)
+}
+
+pub fn Lesson.student_tab(self, student: TestClient) -> BrowserTab {
+  student.open_tab("/class/{@class_id}")
+}
