@@ -21,3 +21,13 @@
 fieldset[name=code] { display: contents }
 
 .join-code { font: 600 2.25rem/1.2 ui-monospace, monospace; letter-spacing: .06em; white-space: nowrap }
+
+/* Options avoid red and green, which would hint at wrong and right. */
+.option-0 { --option: #2f6fd0 }
+.option-1 { --option: #b45f06 }
+.option-2 { --option: #9a4bc0 }
+.option-3 { --option: #0e7f93 }
+.option-4 { --option: #bd3f83 }
+.option-5 { --option: #667085 }
+.letter { display: inline-grid; flex: none; place-items: center; width: 2em; height: 2em; border-radius: 30%; background: var(--option); color: white; font-weight: 700; line-height: 1 }
+.prompt { font-family: var(--font-heading); white-space: pre-line; overflow-wrap: anywhere }

@@ -2,7 +2,9 @@
 // test the user themselves. An outsider is told just what they would be if the row didn't exist.
 import calls { CallError }
 import server/backend { User }
+import server/private_rows
 import ./join_code
+import ./question { AnswerKey, Question }
 import ./state { Class, State }
 
 // ## Classes
@@ -62,4 +64,46 @@ pub fn class_to_join(db: State, user: User, code: Str) -> Text {
   }
 
   id
+}
+
+// ## Questions
+
+fn no_such_question() -> CallError {
+  calls.not_found("That question has been deleted, or isn't in one of your classes.")
+}
+
+// A question of a class that the user teaches.
+pub fn own_question(db: State, user: User, id: Str) -> Question {
+  claim succeeds == (db.questions.row(id) is some(saved) and teaches(db, user.id, saved.class_id))
+
+  question = db.questions.get(id) else fail no_such_question()
+  if db.classes.get(question.class_id)?.teacher_id != user.id { fail no_such_question() }
+  question
+}
+
+// By id, in order.
+pub fn drafts(db: State, user: User, class_id: Str) -> Map<Text, Question> {
+  _ = taught_class(db, user, class_id)
+  db.questions.all_by(it => it.drafts).under(class_id).to_map()
+}
+
+// ## Answer keys
+
+pub fn own_key(db: State, user: User, id: Str) -> AnswerKey {
+  claim if succeeds { db.keys.row(id) is some(saved) and saved.owner == user.id }
+
+  stored = db.keys.get(id) else fail no_such_question()
+  stored.read(private_rows.read_as(user.id)) else fail no_such_question()
+}
+
+// The misunderstandings that a class's questions name, leaving out the question `except`.
+pub fn known_misunderstandings(
+  db: State,
+  user: User,
+  class_id: Str,
+  except: Str = "",
+) -> List<Text> {
+  _ = taught_class(db, user, class_id)
+  ids = db.question_ids(class_id).filter(id => id != except)
+  Set.of(ids.flat_map(id => own_key(db, user, id).misunderstandings())).keys().sorted()
 }

@@ -2,10 +2,11 @@ import server/access_test { Customer }
 import server/scenarios { anonymous }
 import server/two_worlds
 import ./account { joined, signed_in }
-import ./lesson { Lesson }
+import ./lesson { Lesson, falling }
 import ./main { play }
 import ./people { invited }
 import ./roster
+import ./wording { Wording }
 
 // This fails if a user can see or change what's another's, or use what's only for staff. It finds
 // each export by itself.
@@ -50,6 +51,7 @@ const only_for_teachers = """
 fn set_up_users(name: Str) -> Customer {
   lesson = Lesson(name)
   student = lesson.enroll("student-{name}")
+  _ = lesson.write(Wording { ..falling(), prompt: "Will {name} land first?" })
   (signed_out, admin) = (joined("old-{name}"), signed_in("admin"))
   expect signed_out.post("/_calls/sign_out", "").status() == 204
   ((clerk, _), (leaver, leaver_id)) =

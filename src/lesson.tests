@@ -3,7 +3,9 @@ import test_tabs { BrowserTab }
 import server/scenarios { TestClient }
 import ./account { joined }
 import ./classes
+import ./drafts
 import ./roster
+import ./wording { Option, Wording }
 
 pub data Lesson { teacher: TestClient, class_id: Text, code: Text }
 
@@ -28,6 +30,24 @@ pub fn Lesson.id_of(self, name: Str) -> Text {
 
 pub fn Lesson.remove(self, name: Str) {
   @teacher.send(Server.roster.set_removed(@class_id, @id_of(name), true))
+}
+
+// B is correct.
+pub fn falling() -> Wording {
+  Wording {
+    prompt: "Which lands first?",
+    options: [
+      Option { text: "The brick", misunderstanding: "Heavy is faster" },
+      Option { text: "Neither", is_correct: true },
+      Option { text: "The marble", misunderstanding: "Small is faster" },
+    ],
+    explanation: "Gravity speeds up every mass alike.",
+  }
+}
+
+// Saves a draft, and returns its id.
+pub fn Lesson.write(self, wording: Wording) -> Text {
+  @teacher.send(Server.drafts.add(@class_id, wording))
 }
 
 // Opens one of the teacher's screens, such as "/students".

@@ -1,9 +1,11 @@
 // What the server saves, and the rules that it follows. Rows are held in memory, and each change is
 // synced to a log on disk before the reply is sent. rules.stet spells out each rule.
 import server/members
+import server/private_rows { Private }
 import server/saved_state
 import server/store
 import ./join_code
+import ./question { AnswerKey, Question, QuestionIndexes }
 import ./roles { Role }
 import ./rules
 
@@ -46,11 +48,23 @@ pub type State {
   // By class and student.
   pub students: store.Table<(Text, Text), Enrollment, store.InMemory, StudentIndexes> =
     store.Table(),
+
+  // by id
+  pub questions: store.Table<Text, Question, store.InMemory, QuestionIndexes> = store.Table(),
+
+  // By question. Each belongs to the teacher, and only access.stet and the rules can look inside.
+  pub keys: store.Table<Text, Private<AnswerKey>> = store.Table(),
 }
 
 pub State is store.Tables
 
 pub fn State.class_size(self, class_id: Str) -> Int { @students.count_by(it => it.class, class_id) }
+
+// Those that have been asked come first, and then the drafts.
+pub fn State.question_ids(self, class_id: Str) -> List<Text> {
+  @questions.all_by(it => it.asked).under(class_id).keys()
+    + @questions.all_by(it => it.drafts).under(class_id).keys()
+}
 
 pub const database = saved_state.Database<State>.new()
 
@@ -74,7 +88,7 @@ pub State is saved_state.Stored {
   // nothing is saved. Each `proved require` has `stet prove` show that no mutation breaks its rule.
   fn rules(before: State, after: State, edit tx: saved_state.Tx) {
     // A new table won't compile until it's listed here, as a reminder to give it a rule.
-    State { names, classes: _, students: _ } = after
+    State { names, classes: _, students: _, questions: _, keys } = after
 
     only_own_name = names.all_changes(before.names, (member_id, _, _) => member_id == tx.user_id)
     tx.guard_rule(
@@ -93,5 +107,22 @@ pub State is saved_state.Stored {
       rules.students_join_by_themselves(before, after, tx.user_id),
     )
     proved require kept_roster
+
+    kept_questions = tx.keeps_rule(
+      "only a class's teacher changes its questions",
+      rules.only_teachers_change_questions(before, after, tx.user_id),
+    )
+    proved require kept_questions
+
+    keys_fit = keys.all_changes(before.keys, (id, old_row, new_row) => {
+      new_key = new_row?.read(private_rows.read_as(tx.user_id))
+      old_key = old_row?.read(private_rows.read_as(tx.user_id))
+      rules.key_fits(before, after, tx.user_id, id, old_key, new_key)
+    })
+
+    tx.guard_rule(
+      "the teacher's key fits the question, and its answer is fixed once it's asked",
+      keys_fit,
+    )
   }
 }

@@ -1,5 +1,7 @@
 // These tests break each rule in `State.rules` on purpose. The mutations never do, so nothing else
 // would notice if a rule were weakened or removed.
+import ../share/terms { Stage }
+import ./question { Meaning }
 
 fn physics(teacher_id: Str, code: Str = "A") -> Class {
   Class { name: "Physics", teacher_id, code }
@@ -44,4 +46,49 @@ test "students join by themselves, and only the teacher removes them" {
   expect verdict(school(), "tess", db => db.students.put(("physics", "di"), :enrolled)) == rule
   expect verdict(school(), "ann", db => db.students.put(("physics", "bo"), :removed)) == rule
   expect verdict(school(), "rex", db => db.students.put(("physics", "rex"), :enrolled)) == rule
+}
+
+fn falling(stage: Stage) -> Question {
+  Question {
+    class_id: "physics",
+    prompt: "Which?",
+    options: ["Brick", "Neither"],
+    stage,
+    number: 1,
+  }
+}
+
+fn key_of(owner: Str, meanings: List<Meaning>) -> Private<AnswerKey> {
+  Private(owner, AnswerKey { meanings, explanation: "" })
+}
+
+// The school, with the question "q" at this stage.
+fn school_at(stage: Stage) -> State {
+  var db = school()
+  db.questions.insert("q", falling(stage))
+  db.keys.insert("q", key_of("tess", [:misled_by("Heavy"), :correct]))
+  db
+}
+
+test "only a class's teacher changes its questions" {
+  (rule, before) = ("only a class's teacher changes its questions", school_at(:draft))
+  reworded = Question { ..falling(:draft), prompt: "What?" }
+  expect verdict(before, "tess", db => db.questions.put("q", reworded)) == "allowed"
+  expect verdict(before, "ann", db => db.questions.put(each("q", "r"), reworded)) == rule
+  expect verdict(before, "ann", db => db.questions.remove("q")) == rule
+}
+
+test "the teacher's key fits the question, and its answer is fixed once it's asked" {
+  rule = "the teacher's key fits the question, and its answer is fixed once it's asked"
+  (draft, asked) = (school_at(:draft), school_at(:first_round))
+  swapped = key_of("tess", [:correct, :misled_by("Heavy")])
+  renamed = key_of("tess", [:misled_by("Weight"), :correct])
+  expect verdict(draft, "tess", db => db.keys.put("q", swapped)) == "allowed"
+  expect verdict(asked, "tess", db => db.keys.put("q", renamed)) == "allowed"
+  expect verdict(asked, "tess", db => db.keys.put("q", swapped)) == rule
+  expect verdict(draft, "tess", db => db.keys.put("q", key_of("tess", [:correct]))) == rule
+  expect verdict(draft, "tess", db => db.keys.remove("q")) == rule
+  expect verdict(draft, "ann", db => db.keys.put("q", key_of("ann", [
+    :correct, :misled_by("Heavy"),
+  ]))) == rule
 }

@@ -5,7 +5,7 @@ import ./layout { Shell }
 
 pub view ClassLayout(class_id: Text, children: view()) at "/teach/{class_id}" in Shell {
   live class = await Server.classes.taught(class_id)
-  live section = router.segments().get(2) else "students"
+  live section = router.segments().get(2) else "questions"
 
   <title>{@class.name}</title>
   <main class="flow">
@@ -19,6 +19,9 @@ pub view ClassLayout(class_id: Text, children: view()) at "/teach/{class_id}" in
       </hgroup>
     </header>
     <nav class="sections" aria-label="This class">
+      <a href="/teach/{class_id}" aria-current={if @section == "questions" { "page" }}>
+        "Questions"
+      </a>
       <a href="/teach/{class_id}/students" aria-current={if @section == "students" { "page" }}>
         "Students"
       </a>

@@ -18,7 +18,7 @@ view HomeScreen() at "/" in Shell {
         }
         for class in @mine.taught {
           detail = "You teach {class.student_count.with_noun("student", "students")}"
-          <ClassCard name={class.name} detail={detail} href="/teach/{class.id}/students"/>
+          <ClassCard name={class.name} detail={detail} href="/teach/{class.id}"/>
         }
       </ul>
     }
@@ -67,7 +67,7 @@ view StartForm() {
     class="card"
     on.submit={
       id = await Server.classes.start(form)
-      router.push("/teach/{id}/students")
+      router.push("/teach/{id}")
     }
   >
     <hgroup>

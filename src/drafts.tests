@@ -1,0 +1,74 @@
+import calls { Edit }
+import test_tabs { css }
+import server/scenarios
+import ./lesson { Lesson, falling }
+import ./main { play }
+
+with scenarios
+
+test "a teacher writes a question, is told what's missing, and edits it" with test_tabs {
+  play(() => {
+    desk = Lesson().teacher_tab()
+    desk.click("Write a question")
+    desk.type("Question", "Which is more?")
+    desk.type("Option A", "0.25")
+    desk.type("Option B", "0.3")
+    desk.click("Remove option C")
+    desk.click("Save question")
+    expect desk.is_visible("Mark one option as correct.")
+    desk.click("B is correct")
+    desk.click("Save question")
+    expect desk.is_visible("Name the misunderstanding behind this option, in up to 120 characters.")
+    expect desk.is_focused("Misunderstanding behind A")
+    desk.type("Misunderstanding behind A", "Longer is larger")
+    desk.click("Save question")
+    expect desk.texts(css(".draft small")) == ["Longer is larger"]
+
+    desk.click("Edit Which is more?")
+    expect desk.is_checked("B is correct") and desk.value("Option A") == "0.25"
+    desk.type("Question", "Which is less?")
+    desk.click("A is correct")
+    desk.type("Misunderstanding behind B", "long")
+    desk.click(css("[role=option]", text: "Longer is larger"))
+    desk.click("Save question")
+    desk.click("Edit Which is less?")
+    expect desk.is_checked("A is correct") and not desk.is_checked("B is correct")
+    expect desk.value("Misunderstanding behind B") == "Longer is larger"
+  })
+}
+
+test "the server refuses a question that doesn't make sense" {
+  play(() => {
+    lesson = Lesson()
+    var (one_option, two_correct, repeated) = (falling(), falling(), falling())
+    one_option.options.truncate(1)
+    two_correct.options[0].is_correct = true
+    repeated.options[2].text = repeated.options[0].text
+    expect lesson.write(one_option) fails e and e.message == "A question needs from 2 to 6 options."
+    expect lesson.write(two_correct) fails e and e.message == "Mark one option as correct."
+    expect lesson.write(repeated) fails e and e.message == "This is the same as option A."
+  })
+}
+
+test "a misunderstanding keeps its spelling from question to question" {
+  play(() => {
+    lesson = Lesson()
+    var second = falling()
+    second.options[0].misunderstanding = " HEAVY is faster "
+    _ = (lesson.write(falling()), lesson.write(second))
+    expect lesson.teacher.send(Server.drafts.misunderstandings(lesson.class_id))
+      == ["Heavy is faster", "Small is faster"]
+  })
+}
+
+test "an edit doesn't overwrite one from another device" {
+  play(() => {
+    lesson = Lesson()
+    id = lesson.write(falling())
+    (first, second) =
+      (Wording { ..falling(), prompt: "One?" }, Wording { ..falling(), prompt: "Two?" })
+    _ = lesson.teacher.send(Server.drafts.update(id, Edit.of(falling(), first)))
+    expect lesson.teacher.send(Server.drafts.update(id, Edit.of(falling(), second))) fails e
+      and e.code == "changed_elsewhere"
+  })
+}
