@@ -1,0 +1,147 @@
+// Puts students into groups of two or three, mixing different answers wherever it can. It isn't
+// told which answer is correct, so the groups can't give that away.
+import ../share/terms { Choice, most_options }
+
+pub data Answer { student_id: Text, choice: Choice }
+
+// Students who chose alike are taken in the order given, so shuffle them for new partners.
+pub fn form_groups(answers: [Answer]) -> List<List<Answer>> {
+  claim if answers.size < 2 { result.is_empty() }
+  claim every group in result { 2 <= group.size <= 3 }
+
+  // Everyone is in exactly one group, and nobody else is in any.
+  claim if answers.size >= 2 {
+    every answer: Answer { seats(result, answer) == answers.count(it => it == answer) }
+  }
+
+  // Nobody is left in a group that agrees while another group could spare them someone who doesn't.
+  claim every group in result {
+    if agrees(group) {
+      every other in result { other.count(it => it.choice != group[0].choice) <= 1 }
+    }
+  }
+
+  if answers.size < 2 { return [] }
+
+  favorite = most_chosen(answers)
+  line = dissenters_first(answers, favorite)
+  dissenters = answers.size - times_chosen(answers, favorite)
+
+  // Pairs give everyone most time to talk. But when dissenters are scarce, each gets a group of
+  // their own, and threes let more of the others meet one.
+  group_count = dissenters.clamp(answers.size.ceil_div(3), answers.size / 2)
+  groups = deal(line, group_count)
+
+  // With enough dissenters, every group is mixed. With too few, each is in a different group.
+  if dissenters >= group_count {
+    prove every i in 0..group_count { line[i].choice != line[i + group_count].choice } by {
+      partners_differ(line, favorite, dissenters, group_count, i)
+    }
+
+    prove every i in 0..group_count { groups[i][0].choice != groups[i][1].choice }
+  } else {
+    prove every i in 0..group_count { groups[i][1].choice == favorite }
+    prove every i in 0..group_count { groups[i].count(it => it.choice != favorite) <= 1 }
+  }
+
+  groups
+}
+
+// Lines everyone up so that those who chose alike are together, and the favorite's are last.
+fn dissenters_first(answers: [Answer], favorite: Choice) -> List<Answer> {
+  claim is_permutation(result, answers)
+  claim is_lined_up(result, favorite, answers.size - times_chosen(answers, favorite))
+  claim every choice: Choice {
+    times_chosen(result, choice) == times_chosen(answers, choice)
+  }
+
+  dissenters = answers.filter(it => it.choice != favorite).sorted_by(it => it.choice)
+  others = answers.filter(it => it.choice == favorite)
+  prove dissenters.size == answers.size - times_chosen(answers, favorite)
+  prove every it in dissenters { it.choice != favorite }
+  line = dissenters + others
+  prove is_permutation(line, answers)
+  line
+}
+
+fn most_chosen(answers: [Answer]) -> Choice {
+  claim every choice: Choice {
+    times_chosen(answers, choice) <= times_chosen(answers, result)
+  }
+
+  var best: Choice = 0
+  for choice in 0..most_options {
+    invariant every earlier in 0..choice {
+      times_chosen(answers, earlier) <= times_chosen(answers, best)
+    }
+
+    if times_chosen(answers, choice) > times_chosen(answers, best) { best = choice }
+  }
+
+  best
+}
+
+fn times_chosen(answers: [Answer], choice: Int) -> Int { answers.count(it => it.choice == choice) }
+
+// Deals the line out like cards, so that neighbors in it go to different groups.
+fn deal(line: [Answer], count: Size) -> List<List<Answer>> {
+  proved require 2 * count <= line.size <= 3 * count
+  claim result.size == count
+  claim every i in 0..count { result[i] == hand(line, count, i) }
+  claim every answer: Answer { seats(result, answer) == line.count(it => it == answer) }
+
+  var groups = List<List<Answer>>()
+  for i in 0..count {
+    invariant groups.size == i and every done in 0..i { groups[done] == hand(line, count, done) }
+    invariant every answer: Answer {
+      seats(groups, answer)
+        == line[..i].count(it => it == answer)
+          + line[count..count + i].count(it => it == answer)
+          + line[2 * count..min(2 * count + i, line.size)].count(it => it == answer)
+    }
+
+    groups.push(hand(line, count, i))
+  }
+
+  groups
+}
+
+fn hand(line: [Answer], count: Size, i: Size) -> List<Answer> {
+  require i + count < line.size
+
+  var group: List<Answer> = [line[i], line[i + count]]
+  if line.get(i + 2 * count) is some(third) { group.push(third) }
+  group
+}
+
+// ## For the proofs
+
+spec fn seats(groups: [List<Answer>], answer: Answer) -> Int {
+  groups.sum(group => group.count(it => it == answer))
+}
+
+spec fn agrees(group: [Answer]) -> Bool {
+  every it in group { it.choice == group[0].choice }
+}
+
+spec fn is_lined_up(line: [Answer], favorite: Choice, dissenters: Int) -> Bool {
+  0 <= dissenters <= line.size
+    and every i in 0..line.size { (line[i].choice != favorite) == (i < dissenters) }
+    and every i in 0..dissenters {
+      every j in i..dissenters { line[i].choice <= line[j].choice }
+    }
+}
+
+// If two dissenters who are dealt to one group chose alike, so did everyone between them. Their
+// option would then be more popular than the favorite.
+proof fn partners_differ(line: [Answer], favorite: Choice, dissenters: Int, count: Int, i: Int) {
+  require is_lined_up(line, favorite, dissenters) and 0 <= i < count <= dissenters
+  require 2 * count <= line.size and (count == dissenters or count == line.size / 2)
+  require times_chosen(line, line[i].choice) <= line.size - dissenters
+  claim line[i].choice != line[i + count].choice
+
+  choice = line[i].choice
+  if line[i + count].choice == choice {
+    prove line[i..i + count + 1].count(it => it.choice == choice) == count + 1
+  }
+}
