@@ -19,3 +19,9 @@ pub table Stage | label: Str {
 }
 
 pub fn Stage.is_open(self) -> Bool { self is :first_round | :second_round }
+
+// A saved answer's key has its round's number.
+pub table Round | number: Int | stage: Stage {
+  first         | 1           | :first_round
+  second        | 2           | :second_round
+}

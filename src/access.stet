@@ -3,8 +3,9 @@
 import calls { CallError }
 import server/backend { User }
 import server/private_rows
+import ../share/terms { Choice, Round }
 import ./join_code
-import ./question { AnswerKey, Question }
+import ./question { AnswerKey, Group, Question, Response }
 import ./state { Class, State }
 
 // ## Classes
@@ -81,6 +82,19 @@ pub fn own_question(db: State, user: User, id: Str) -> Question {
   question
 }
 
+// A question that has been asked in a class where the user is a student.
+pub fn question_to_answer(db: State, user: User, id: Str) -> Question {
+  claim succeeds
+    == (db.questions.row(id) is some(saved)
+      and saved.stage is not :draft
+      and studies_in(db, user.id, saved.class_id))
+
+  question = db.questions.get(id) else fail no_such_question()
+  if question.stage is :draft { fail no_such_question() }
+  _ = attended_class(db, user, question.class_id) catch _ { fail no_such_question() }
+  question
+}
+
 // By id, in order.
 pub fn drafts(db: State, user: User, class_id: Str) -> Map<Text, Question> {
   _ = taught_class(db, user, class_id)
@@ -106,4 +120,48 @@ pub fn known_misunderstandings(
   _ = taught_class(db, user, class_id)
   ids = db.question_ids(class_id).filter(id => id != except)
   Set.of(ids.flat_map(id => own_key(db, user, id).misunderstandings())).keys().sorted()
+}
+
+// ## Answers
+
+pub fn own_answer(db: State, user: User, id: Str, round: Round) -> Choice? {
+  claim if result is not none {
+    db.answers.row((id, round.number, user.id))?.owner == user.id
+  }
+
+  stored = try db.answers.get((id, round.number, user.id))
+  stored.read(private_rows.read_as(user.id))
+}
+
+// Who answered what, which only the teacher may know.
+pub fn responses(db: State, user: User, id: Str) -> List<Response> {
+  claim if succeeds {
+    db.questions.row(id) is some(saved) and teaches(db, user.id, saved.class_id)
+  }
+
+  _ = own_question(db, user, id)
+  read_responses(db, id)
+}
+
+fn read_responses(db: State, id: Str) -> List<Response> {
+  var found = Map<Text, Response>()
+  for row in db.answers.all().under(id) {
+    ((_, round, student_id), stored) = (row.key(), row.value())
+    choice: Choice? = stored.read(private_rows.read_as(stored.owner))
+    edit response = found.get_or_insert(student_id, Response { student_id })
+    if round == Round.first.number { response.first = choice } else { response.second = choice }
+  }
+
+  found.values()
+}
+
+// ## Groups
+
+// The user's group and its number, which counts from 1.
+pub fn own_group(db: State, user: User, id: Str) -> (Int, Group)? {
+  claim if result is some((_, group)) { group.has(user.id) }
+
+  groups = try db.groups.get(id)
+  position = try groups.find_where(group => group.has(user.id))
+  (position + 1, groups[position])
 }

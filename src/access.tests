@@ -7,6 +7,7 @@ import ./main { play }
 import ./people { invited }
 import ./roster
 import ./wording { Wording }
+import ./answering
 
 // This fails if a user can see or change what's another's, or use what's only for staff. It finds
 // each export by itself.
@@ -44,6 +45,7 @@ const only_for_admins = """
 const only_for_teachers = """
   /_calls/* except /_calls/account/* /_calls/reset/* /_calls/session /_calls/sign_out
   /_calls/classes/mine /_calls/classes/start /_calls/classes/attended /_calls/roster/join
+  /_calls/answering/*
   """
 
 // This is called for each of two users, on one server. If the test can't make an export work, it
@@ -52,6 +54,8 @@ fn set_up_users(name: Str) -> Customer {
   lesson = Lesson(name)
   student = lesson.enroll("student-{name}")
   _ = lesson.write(Wording { ..falling(), prompt: "Will {name} land first?" })
+  id = lesson.ask(Wording { ..falling(), prompt: "Did {name} land first?" })
+  student.send(Server.answering.answer(id, :first, 0))
   (signed_out, admin) = (joined("old-{name}"), signed_in("admin"))
   expect signed_out.post("/_calls/sign_out", "").status() == 204
   ((clerk, _), (leaver, leaver_id)) =

@@ -1,10 +1,13 @@
 // The class that most scenes begin with.
 import test_tabs { BrowserTab }
 import server/scenarios { TestClient }
+import ../share/terms { Choice, Round }
 import ./account { joined }
+import ./answering { Asked }
 import ./classes
 import ./drafts
 import ./roster
+import ./rounds
 import ./wording { Option, Wording }
 
 pub data Lesson { teacher: TestClient, class_id: Text, code: Text }
@@ -21,6 +24,10 @@ pub fn Lesson.enroll(self, name: Str) -> TestClient {
   student = joined(name)
   _ = student.send(Server.roster.join(@code))
   student
+}
+
+pub fn Lesson.enroll_all(self, names: [Str]) -> List<TestClient> {
+  names.map(name => @enroll(name))
 }
 
 pub fn Lesson.id_of(self, name: Str) -> Text {
@@ -48,6 +55,31 @@ pub fn falling() -> Wording {
 // Saves a draft, and returns its id.
 pub fn Lesson.write(self, wording: Wording) -> Text {
   @teacher.send(Server.drafts.add(@class_id, wording))
+}
+
+// Opens a new question's first round, and returns its id.
+pub fn Lesson.ask(self, wording: Wording) -> Text {
+  id = @write(wording)
+  @teacher.send(Server.rounds.ask(id))
+  id
+}
+
+pub fn Lesson.close_first(self, id: Str) { @teacher.send(Server.rounds.close_first(id)) }
+pub fn Lesson.close_second(self, id: Str) { @teacher.send(Server.rounds.close_second(id)) }
+
+pub const a: Choice? = 0
+pub const b: Choice? = 1
+pub const c: Choice? = 2
+
+// Each student gives the answer at their own position, unless that's none.
+pub fn answer_all(students: [TestClient], id: Str, round: Round, choices: [Choice?]) {
+  for i, student in students {
+    if choices[i] is some(choice) { student.send(Server.answering.answer(id, round, choice)) }
+  }
+}
+
+pub fn Lesson.seen_by(self, student: TestClient) -> Asked {
+  student.send(Server.answering.latest(@class_id)) else panic("nothing has been asked")
 }
 
 // Opens one of the teacher's screens, such as "/students".

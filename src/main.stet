@@ -17,8 +17,14 @@ import ./people
 import ./routes
 import ./state { database }
 
-// Only these can look inside a saved answer key. Each in access.stet claims whom it does that for.
-claim never uses private_rows.read_as except [access.own_key, state.State.rules]
+// Only these can look inside a saved answer or key. Each in access.stet claims whom it does that
+// for.
+claim never uses private_rows.read_as except [
+  access.own_key,
+  access.own_answer,
+  access.responses,
+  state.State.rules,
+]
 
 fn main() {
   system.private_file_modes()  // so that this machine's other users can't read what it saves

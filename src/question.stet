@@ -1,6 +1,6 @@
 // A question as it's saved. What gives away its answer is in a row of its own, the AnswerKey.
 import server/store
-import ../share/terms { Stage, fewest_options, most_options }
+import ../share/terms { Choice, Stage, fewest_options, most_options }
 
 // A form shows the message that follows each `where`.
 pub type Prompt = Text
@@ -64,3 +64,9 @@ pub fn AnswerKey.correct_option(self) -> Int {
 pub fn AnswerKey.misunderstandings(self) -> List<Text> {
   @meanings.filter_map(meaning => meaning.misunderstanding())
 }
+
+// The ids of students who discuss a question together.
+pub type Group = List<Text> where 2 <= it.size <= 3
+
+// What one student answered in each round.
+pub data Response { student_id: Text, first: Choice? = none, second: Choice? = none }

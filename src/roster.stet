@@ -2,6 +2,7 @@
 import calls
 import fields
 import server/backend { User }
+import ../share/terms { Round }
 import ./access
 import ./account
 import ./state { State }
@@ -38,4 +39,11 @@ export mutation set_removed(
   }
 
   db.students.put((class_id, student_id), if is_removed { :removed } else { :enrolled })
+
+  // Otherwise a classmate would be put in a group with someone who isn't there.
+  if is_removed
+      and db.questions.find(it => it.open, class_id) is some((id, open))
+      and open.stage is :first_round {
+    db.answers.remove((id, Round.first.number, student_id))
+  }
 }

@@ -1,6 +1,7 @@
 // What each rule in `State.rules` means. Each function compares the State before a change with the
 // State after it. The mutations don't call these, so that one slip can't be in both places.
-import ./question { AnswerKey }
+import ../share/terms { Stage }
+import ./question { AnswerKey, Question }
 import ./state { State }
 
 fn teaches(db: State, user_id: Str, class_id: Str) -> Bool {
@@ -46,4 +47,56 @@ pub fn key_fits(
   teaches(after, user_id, question.class_id)
     and key.meanings.size == question.options.size
     and (is_draft or old_key?.correct_option() == key.correct_option())
+}
+
+table may_follow(earlier: Stage, later: Stage) -> Bool {
+  :draft        | :draft or :first_round => true
+  :first_round  | :second_round          => true
+  :second_round | :closed                => true
+  _             | _                      => false
+}
+
+pub fn questions_move_in_order(before: State, after: State) -> Bool {
+  after.questions.all_changes(before.questions, (_, old_row, new_row) => {
+    later = new_row else return true
+    earlier = old_row else return later.stage is :draft
+    may_follow(earlier.stage, later.stage)
+      and (earlier.stage is :draft or later == Question { ..earlier, stage: later.stage })
+  })
+}
+
+fn is_enrolled(db: State, student_id: Str, class_id: Str) -> Bool {
+  db.students.get((class_id, student_id)) is some(:enrolled)
+}
+
+pub fn students_answer_in_time(before: State, after: State, user_id: Str) -> Bool {
+  after.answers.all_changes(before.answers, (key, _, new_row) => {
+    (question_id, round, student_id) = key
+    question = after.questions.get(question_id) else return false
+    is_open = (round, question.stage) is (1, :first_round) | (2, :second_round)
+    is_student = is_enrolled(after, student_id, question.class_id)
+    match new_row {
+      some(answer) => is_open and is_student and student_id == user_id and answer.owner == user_id
+      none => question.stage is :first_round and not is_student
+    }
+  })
+}
+
+// They're saved as the first round closes, and at no other time.
+pub fn groups_are_fixed(before: State, after: State) -> Bool {
+  after.groups.all_changes(before.groups, (id, _, _) => {
+    before.questions.get(id)?.stage == :first_round
+      and after.questions.get(id)?.stage == :second_round
+  })
+}
+
+// A Group's type already keeps it to two or three.
+pub fn groups_cover_the_answers(before: State, after: State) -> Bool {
+  after.questions.all_changes(before.questions, (id, _, question) => {
+    if question?.stage != :second_round { return true }
+    groups = after.groups.get(id) else return false
+    answered = after.answers.all().under((copy id, 1)).keys().map(key => copy key.2)
+    grouped = groups.flat_map(group => copy group)
+    if answered.size == 1 { grouped.is_empty() } else { grouped.sorted() == answered.sorted() }
+  })
 }

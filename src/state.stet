@@ -4,8 +4,9 @@ import server/members
 import server/private_rows { Private }
 import server/saved_state
 import server/store
+import ../share/terms { Choice }
 import ./join_code
-import ./question { AnswerKey, Question, QuestionIndexes }
+import ./question { AnswerKey, Group, Question, QuestionIndexes }
 import ./roles { Role }
 import ./rules
 
@@ -54,6 +55,11 @@ pub type State {
 
   // By question. Each belongs to the teacher, and only access.stet and the rules can look inside.
   pub keys: store.Table<Text, Private<AnswerKey>> = store.Table(),
+
+  // By question, round and student. Each belongs to its student, and is guarded as the keys are.
+  pub answers: store.Table<(Text, Int, Text), Private<Choice>> = store.Table(),
+
+  pub groups: store.Table<Text, List<Group>> = store.Table(),  // by question
 }
 
 pub State is store.Tables
@@ -64,6 +70,11 @@ pub fn State.class_size(self, class_id: Str) -> Int { @students.count_by(it => i
 pub fn State.question_ids(self, class_id: Str) -> List<Text> {
   @questions.all_by(it => it.asked).under(class_id).keys()
     + @questions.all_by(it => it.drafts).under(class_id).keys()
+}
+
+// The question that was asked last, and its id.
+pub fn State.latest_question(self, class_id: Str) -> (Text, Question)? {
+  @questions.all_by(it => it.asked).under(class_id).reversed().limit(1).to_list().first()
 }
 
 pub const database = saved_state.Database<State>.new()
@@ -88,7 +99,7 @@ pub State is saved_state.Stored {
   // nothing is saved. Each `proved require` has `stet prove` show that no mutation breaks its rule.
   fn rules(before: State, after: State, edit tx: saved_state.Tx) {
     // A new table won't compile until it's listed here, as a reminder to give it a rule.
-    State { names, classes: _, students: _, questions: _, keys } = after
+    State { names, classes: _, students: _, questions: _, keys, answers: _, groups: _ } = after
 
     only_own_name = names.all_changes(before.names, (member_id, _, _) => member_id == tx.user_id)
     tx.guard_rule(
@@ -113,6 +124,26 @@ pub State is saved_state.Stored {
       rules.only_teachers_change_questions(before, after, tx.user_id),
     )
     proved require kept_questions
+
+    kept_stages = tx.keeps_rule(
+      "a question moves on a step at a time, and is fixed once it's asked",
+      rules.questions_move_in_order(before, after),
+    )
+    proved require kept_stages
+
+    kept_answers = tx.keeps_rule(
+      "students answer for themselves, while the round is open",
+      rules.students_answer_in_time(before, after, tx.user_id),
+    )
+    proved require kept_answers
+
+    kept_groups = tx.keeps_rule("groups never change", rules.groups_are_fixed(before, after))
+    proved require kept_groups
+
+    tx.guard_rule(
+      "everyone who answered lands in exactly one group",
+      rules.groups_cover_the_answers(before, after),
+    )
 
     keys_fit = keys.all_changes(before.keys, (id, old_row, new_row) => {
       new_key = new_row?.read(private_rows.read_as(tx.user_id))

@@ -92,3 +92,66 @@ test "the teacher's key fits the question, and its answer is fixed once it's ask
     :correct, :misled_by("Heavy"),
   ]))) == rule
 }
+
+fn move_to(edit db: State, stage: Stage) { db.questions.put("q", falling(stage)) }
+
+test "a question moves on a step at a time, and is fixed once it's asked" {
+  rule = "a question moves on a step at a time, and is fixed once it's asked"
+  expect verdict(school_at(:draft), "tess", db => move_to(edit db, :first_round)) == "allowed"
+  expect verdict(school_at(:second_round), "tess", db => move_to(edit db, :closed)) == "allowed"
+  expect verdict(school(), "tess", db => move_to(edit db, :first_round)) == rule
+  expect verdict(school_at(:first_round), "tess", db => move_to(edit db, each(:draft, :closed)))
+    == rule
+  expect verdict(school_at(:closed), "tess", db => move_to(edit db, :second_round)) == rule
+
+  reworded = Question { ..falling(each(:second_round, :closed)), prompt: "What?" }
+  expect verdict(school_at(:second_round), "tess", db => db.questions.put("q", reworded)) == rule
+}
+
+fn answer(edit db: State, student_id: Str, round: Int) {
+  db.answers.put(("q", round, student_id), Private<Choice>(student_id, 0))
+}
+
+test "students answer for themselves, while the round is open" {
+  rule = "students answer for themselves, while the round is open"
+  (first, second) = (school_at(:first_round), school_at(:second_round))
+  expect verdict(first, "ann", db => answer(edit db, "ann", 1)) == "allowed"
+  expect verdict(second, "ann", db => answer(edit db, "ann", 2)) == "allowed"
+  expect verdict(first, "ann", db => answer(edit db, "ann", 2)) == rule
+  expect verdict(second, "ann", db => answer(edit db, "ann", 1)) == rule
+  expect verdict(school_at(:closed), "ann", db => answer(edit db, "ann", 2)) == rule
+  expect verdict(first, "tess", db => answer(edit db, "ann", 1)) == rule
+  expect verdict(first, "rex", db => answer(edit db, "rex", 1)) == rule
+
+  var answered = copy first
+  answer(edit answered, "ann", 1)
+  expect verdict(answered, "tess", db => db.answers.remove(("q", 1, "ann"))) == rule
+}
+
+test "everyone who answered lands in exactly one group" {
+  var before = school_at(:first_round)
+  for id in ["ann", "bo", "cy"] { answer(edit before, id, 1) }
+  groups: List<Group> = each(
+    [["cy", "ann", "bo"]],
+    [],
+    [["ann", "bo"]],
+    [["ann", "bo"], ["bo", "cy"]],
+    [["ann", "bo"], ["cy", "rex"]],
+  )
+
+  outcome = verdict(before, "tess", db => {
+    move_to(edit db, :second_round)
+    db.groups.put("q", groups)
+  })
+
+  is_right = groups.first()?.size == 3
+  expect outcome
+    == if is_right { "allowed" } else { "everyone who answered lands in exactly one group" }
+}
+
+test "groups never change" {
+  var before = school_at(each(:second_round, :closed))
+  before.groups.put("q", [["ann", "bo"]])
+  expect verdict(before, "tess", db => db.groups.put("q", [["ann", "cy"]])) == "groups never change"
+  expect verdict(before, "tess", db => db.groups.remove("q")) == "groups never change"
+}

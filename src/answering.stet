@@ -1,0 +1,68 @@
+// What a student sees of a question, and how they answer it.
+import calls
+import server/backend { User }
+import server/private_rows { Private }
+import ../share/terms { Choice, Round, Stage }
+import ./access
+import ./account
+import ./state { State }
+
+// `partners` leaves out the student themselves.
+pub data Seat { group_number: Int, partners: List<Text> }
+
+// `first` and `second` are the student's own answers.
+pub data Asked {
+  key id: Text,
+  number: Int,
+  prompt: Text,
+  options: List<Text>,
+  stage: Stage,
+  first: Choice?,
+  second: Choice?,
+  seat: Seat?,
+}
+
+// The question that was asked last, whether or not it's still open.
+export query latest(user: User, db: State, class_id: Text) -> Asked? {
+  _ = access.attended_class(db, user, class_id)
+  (id, _) = try db.latest_question(class_id)
+  asked(db, user, id)
+}
+
+fn asked(db: State, user: User, id: Str) -> Asked {
+  question = access.question_to_answer(db, user, id)
+  Asked {
+    id,
+    number: question.number,
+    prompt: question.prompt,
+    options: question.options.map(option => Text(option)),
+    stage: question.stage,
+    first: access.own_answer(db, user, id, :first),
+    second: access.own_answer(db, user, id, :second),
+    seat: seat(db, user, id),
+  }
+}
+
+fn seat(db: State, user: User, id: Str) -> Seat? {
+  (group_number, group) = try access.own_group(db, user, id)
+  partners = group.filter(member => member != user.id).map(member => account.name_of(db, member))
+  Seat { group_number, partners }
+}
+
+// A student may change their answer until its round closes. The page says which round it showed, so
+// that a first answer which arrives late isn't taken for a second.
+export mutation answer(user: User, edit db: State, id: Text, round: Round, choice: Choice) {
+  question = access.question_to_answer(db, user, id)
+  if question.stage != round.stage {
+    fail calls.invalid(
+      if question.stage is :first_round {
+        "The second round hasn't opened yet."
+      } else {
+        "The {round.name} round closed before your answer arrived, so it wasn't counted."
+      }
+    )
+  }
+
+  if choice >= question.options.size { fail calls.invalid("That isn't one of the options.") }
+  db.answers.put((id, round.number, user.id), Private(user.id, choice))
+}
