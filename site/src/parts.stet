@@ -1,7 +1,24 @@
 // Small views that several screens use.
-import ../../share/terms { letter }
+import ../../share/terms { Stage, letter }
 
 // An option has the same letter and color wherever it's shown.
 pub view Letter(option: Int) {
   <span class="letter option-{option}">{letter(option)}</span>
+}
+
+const steps: List<(Stage, Text)> = [
+  (:first_round, "Answer"),
+  (:second_round, "Argue, answer again"),
+  (:closed, "Results"),
+]
+
+// How far a question has got.
+pub view Steps(stage: Stage) {
+  <ol class="steps" aria-label="Progress">
+    for (step, label) in steps key step {
+      <li class.reached={Int(step) <= Int(stage)} aria-current={if step == stage { "step" }}>
+        {label}
+      </li>
+    }
+  </ol>
 }

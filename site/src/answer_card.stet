@@ -1,0 +1,79 @@
+// One question, as a student answers it.
+import icons { Icon }
+import ../../share/terms { Choice, Round, letter }
+import ../../src/answering { Asked }
+import ./parts { Letter, Steps }
+
+pub view AnswerCard(asked: Asked) {
+  <article class="stack">
+    <Steps stage={asked.stage}/>
+    if asked.stage is :second_round { <GroupCard asked={asked}/> }
+    <hgroup>
+      <p>"Question {asked.number}"</p>
+      <h2 class="prompt">{asked.prompt}</h2>
+    </hgroup>
+    // Each round has buttons of its own, so a press can't carry over from one to the next.
+    match asked.stage {
+      :first_round => <Options asked={asked} round={:first} chosen={asked.first}/>
+      :second_round => <Options asked={asked} round={:second} chosen={asked.second}/>
+      else => <p>"This question has closed."</p>
+    }
+  </article>
+}
+
+view Options(asked: Asked, round: Round, chosen: Choice?) {
+  <div class="options" role="group" aria-label="Your {round.name} answer">
+    for i, text in asked.options key i {
+      <button
+        class="plain option option-{i}"
+        aria-label="{letter(i)}: {text}"
+        aria-pressed={chosen == i}
+        on.click={await Server.answering.answer(asked.id, round, i)}
+      >
+        <Letter option={i}/>
+        <span>
+          {text}
+          if round is :second and asked.first == i { <small>"Your first answer"</small> }
+        </span>
+        if chosen == i { <Icon name={icons.circle_dot}/> }
+      </button>
+    }
+  </div>
+  <p role="status" class="muted">{guidance(round, chosen, asked.first)}</p>
+}
+
+fn guidance(round: Round, chosen: Choice?, first: Choice?) -> Text {
+  if chosen is some(choice) {
+    return "Your {round.name} answer is {letter(choice)}. You can change it until the round closes."
+  }
+
+  if round is :first {
+    return "Choose on your own. Your classmates won't see what you pick."
+  }
+
+  if first is none {
+    "Choose an answer."
+  } else {
+    "Answer again, even if you haven't changed your mind."
+  }
+}
+
+view GroupCard(asked: Asked) {
+  <div class="group-card">
+    if asked.seat is some(seat) {
+      <p class="group-number"><small>"Group"</small> " {seat.group_number}"</p>
+      <div>
+        <h3>"Talk it over with {seat.partners.join(" and ")}"</h3>
+        <p>
+          "Say what you chose, and why. If you agree, work out what's wrong with the other options."
+        </p>
+      </div>
+    } else if asked.first is none {
+      <p>"You missed the first round, so you have no group. Listen in on one, and then answer."</p>
+    } else {
+      <p>
+        "Nobody else answered, so you have no group. Try arguing against yourself, and then answer again."
+      </p>
+    }
+  </div>
+}
