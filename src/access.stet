@@ -101,6 +101,12 @@ pub fn drafts(db: State, user: User, class_id: Str) -> Map<Text, Question> {
   db.questions.all_by(it => it.drafts).under(class_id).to_map()
 }
 
+// Those that aren't drafts, by id, in the order that they were asked.
+pub fn asked_questions(db: State, user: User, class_id: Str) -> Map<Text, Question> {
+  _ = taught_class(db, user, class_id)
+  db.questions.all_by(it => it.asked).under(class_id).to_map()
+}
+
 // ## Answer keys
 
 pub fn own_key(db: State, user: User, id: Str) -> AnswerKey {
@@ -157,11 +163,17 @@ fn read_responses(db: State, id: Str) -> List<Response> {
 
 // ## Groups
 
+// All of them, for the teacher. There are none until the first round closes.
+pub fn groups(db: State, user: User, id: Str) -> List<Group> {
+  _ = own_question(db, user, id)
+  db.groups.get(id) else []
+}
+
 // The user's group and its number, which counts from 1.
 pub fn own_group(db: State, user: User, id: Str) -> (Int, Group)? {
   claim if result is some((_, group)) { group.has(user.id) }
 
-  groups = try db.groups.get(id)
-  position = try groups.find_where(group => group.has(user.id))
-  (position + 1, groups[position])
+  all_groups = try db.groups.get(id)
+  position = try all_groups.find_where(group => group.has(user.id))
+  (position + 1, all_groups[position])
 }

@@ -7,6 +7,7 @@ import ./answering
 import ./classes
 import ./drafts
 import ./people
+import ./progress
 import ./reset
 import ./roster
 import ./rounds
@@ -26,6 +27,7 @@ pub fn add(edit router: backend.Router) {
   classes.add_routes(edit router)
   drafts.add_routes(edit router)
   people.add_routes(edit router)
+  progress.add_routes(edit router)
   reset.add_routes(edit router)
   roster.add_routes(edit router)
   rounds.add_routes(edit router)

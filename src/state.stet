@@ -4,7 +4,7 @@ import server/members
 import server/private_rows { Private }
 import server/saved_state
 import server/store
-import ../share/terms { Choice }
+import ../share/terms { Choice, Round }
 import ./join_code
 import ./question { AnswerKey, Group, Question, QuestionIndexes }
 import ./roles { Role }
@@ -75,6 +75,13 @@ pub fn State.question_ids(self, class_id: Str) -> List<Text> {
 // The question that was asked last, and its id.
 pub fn State.latest_question(self, class_id: Str) -> (Text, Question)? {
   @questions.all_by(it => it.asked).under(class_id).reversed().limit(1).to_list().first()
+}
+
+// The ids of the students who haven't answered in the question's open round, if it has one.
+pub fn State.awaited(self, id: Str, question: Question) -> List<Text> {
+  round = Round.all.first_where(it => it.stage == question.stage) else return []
+  enrolled = @students.all_with_key(it => it.class, question.class_id).keys().map(key => copy key.1)
+  enrolled.filter(student_id => not @answers.has((id, round.number, student_id)))
 }
 
 pub const database = saved_state.Database<State>.new()

@@ -19,7 +19,7 @@ pub view ClassLayout(class_id: Text, children: view()) at "/teach/{class_id}" in
       </hgroup>
     </header>
     <nav class="sections" aria-label="This class">
-      <a href="/teach/{class_id}" aria-current={if @section == "questions" { "page" }}>
+      <a href="/teach/{class_id}" aria-current={if @section is "questions" | "asked" { "page" }}>
         "Questions"
       </a>
       <a href="/teach/{class_id}/students" aria-current={if @section == "students" { "page" }}>

@@ -1,0 +1,75 @@
+// A question's correct answer and the class's totals, which students don't see until it has closed.
+import ../share/tally { Tally }
+import ./question { AnswerKey, Question, Response }
+
+// The correct option has no misunderstanding.
+pub data Option { text: Text, misunderstanding: Text? }
+
+pub data Outcome { options: List<Option>, correct: Int, explanation: Text, tally: Tally }
+
+pub fn Outcome.new(question: Question, key: AnswerKey, responses: [Response]) -> Outcome {
+  Outcome {
+    options: List.filled_by(question.options.size, i => Option {
+      text: question.options[i],
+      misunderstanding: key.meanings[i].misunderstanding(),
+    }),
+    correct: key.correct_option(),
+    explanation: key.explanation,
+    tally: count(responses, question.options.size),
+  }
+}
+
+fn count(responses: [Response], options: Size) -> Tally {
+  claim result.first.size == options and result.second.size == options
+  claim every i in 0..options {
+    result.first[i] == responses.count(it => it.first == i)
+      and result.second[i] == responses.count(it => it.second == i)
+  }
+
+  claim result.moves.size == options and every row in result.moves { row.size == options }
+  claim every from in 0..options {
+    every to in 0..options {
+      result.moves[from][to] == responses.count(it => it.first == from and it.second == to)
+    }
+  }
+
+  var tally = Tally {
+    first: List.filled(options, 0),
+    second: List.filled(options, 0),
+    moves: List.filled(options, List.filled(options, 0)),
+  }
+
+  for response in responses {
+    if response.first is some(from) { tally.first[from] += 1 }
+    if response.second is some(to) { tally.second[to] += 1 }
+    if (response.first, response.second) is (some(from), some(to)) { tally.moves[from][to] += 1 }
+  }
+
+  tally
+}
+
+// Someone who answered only once makes no difference to any change of mind.
+pub proof fn one_answer_is_no_change(others: [Response], once: Response, options: Size) {
+  require once.first is none or once.second is none
+  claim every from in 0..options {
+    every to in 0..options {
+      count(others + [once], options).moves[from][to] == count(others, options).moves[from][to]
+    }
+  }
+}
+
+test "someone who answered once is in that round's totals, and in no move" {
+  tally = count(
+    [
+      Response { student_id: "ann", first: 0, second: 1 },
+      Response { student_id: "bo", first: 1, second: 1 },
+      Response { student_id: "cy", first: 0 },
+      Response { student_id: "di", second: 1 },
+    ],
+    2,
+  )
+
+  expect tally == Tally { first: [2, 1], second: [0, 3], moves: [[0, 1], [0, 1]] }
+  expect tally.answered_twice() == 2 and tally.changed_minds() == 1
+  expect tally.started_on(0) == 1 and tally.ended_on(1) == 2
+}

@@ -1,0 +1,62 @@
+// What a teacher sees of the questions that she has asked.
+import calls
+import server/backend { User }
+import ../share/terms { Choice, Stage }
+import ./access
+import ./account
+import ./outcome { Outcome }
+import ./question { Question, Response }
+import ./state { State }
+
+pub data Summary { key id: Text, number: Int, prompt: Text, stage: Stage, outcome: Outcome }
+
+pub data Member { key id: Text, name: Text, first: Choice?, second: Choice? }
+
+// `awaited` names the students who haven't answered in the round that's open. `ungrouped` are those
+// who answered alone, or only in the second round.
+pub data Progress {
+  question: Summary,
+  awaited: List<Text>,
+  groups: List<List<Member>>,
+  ungrouped: List<Member>,
+}
+
+fn Summary.new(
+  db: State,
+  user: User,
+  id: Str,
+  question: Question,
+  responses: [Response],
+) -> Summary {
+  outcome = Outcome(question, access.own_key(db, user, id), responses)
+  Summary { id, number: question.number, prompt: question.prompt, stage: question.stage, outcome }
+}
+
+// The newest comes first.
+export query list(user: User, db: State, class_id: Text) -> List<Summary> {
+  asked = access.asked_questions(db, user, class_id)
+  asked
+    .map((id, question) => Summary(db, user, id, question, access.responses(db, user, id)))
+    .reversed()
+}
+
+export query one(user: User, db: State, id: Text) -> Progress {
+  question = access.own_question(db, user, id)
+  if question.stage is :draft { fail calls.not_found("This question hasn't been asked yet.") }
+
+  responses = access.responses(db, user, id)
+  members = Map.of(responses, it => (copy it.student_id, member(db, it)))
+  groups = access.groups(db, user, id)
+  grouped = Set.of(groups.flat_map(group => copy group))
+  Progress {
+    question: Summary(db, user, id, question, responses),
+    awaited: db.awaited(id, question).map(student_id => account.name_of(db, student_id)).sorted(),
+    groups: groups.map(group => group.map(it => members.get(it) else panic("they answered"))),
+    ungrouped: members.values().filter(it => not grouped.has(it.id)),
+  }
+}
+
+fn member(db: State, response: Response) -> Member {
+  Response { student_id, first, second } = response
+  Member { id: student_id, name: account.name_of(db, student_id), first, second }
+}
