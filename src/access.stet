@@ -5,6 +5,7 @@ import server/backend { User }
 import server/private_rows
 import ../share/terms { Choice, Round }
 import ./join_code
+import ./outcome { Outcome }
 import ./question { AnswerKey, Group, Question, Response }
 import ./state { Class, State }
 
@@ -39,6 +40,11 @@ pub fn attended_class(db: State, user: User, id: Str) -> Classroom {
   class = db.classes.get(id) else fail no_such_class()
   if db.students.get((id, user.id)) is not some(:enrolled) { fail no_such_class() }
   Classroom { id, name: class.name, teacher_id: class.teacher_id }
+}
+
+fn is_in_class(db: State, user: User, id: Str) -> Bool {
+  class = db.classes.get(id) else return false
+  class.teacher_id == user.id or db.students.get((id, user.id)) is some(:enrolled)
 }
 
 // The classes that the user teaches, by id.
@@ -103,7 +109,7 @@ pub fn drafts(db: State, user: User, class_id: Str) -> Map<Text, Question> {
 
 // Those that aren't drafts, by id, in the order that they were asked.
 pub fn asked_questions(db: State, user: User, class_id: Str) -> Map<Text, Question> {
-  _ = taught_class(db, user, class_id)
+  if not is_in_class(db, user, class_id) { fail no_such_class() }
   db.questions.all_by(it => it.asked).under(class_id).to_map()
 }
 
@@ -147,6 +153,26 @@ pub fn responses(db: State, user: User, id: Str) -> List<Response> {
 
   _ = own_question(db, user, id)
   read_responses(db, id)
+}
+
+// The correct answer and the totals, for anyone in the class. This is a student's only way to them.
+pub fn revealed(db: State, user: User, id: Str) -> Outcome? {
+  claim if succeeds and result is not none {
+    db.questions.row(id) is some(saved)
+      and saved.stage is :closed
+      and (teaches(db, user.id, saved.class_id) or studies_in(db, user.id, saved.class_id))
+  }
+
+  question = db.questions.get(id) else fail no_such_question()
+  if question.stage is :draft or not is_in_class(db, user, question.class_id) {
+    fail no_such_question()
+  }
+
+  if question.stage is not :closed { return none }
+
+  stored = db.keys.get(id) else panic("every question has a key")
+  key = stored.read(private_rows.read_as(stored.owner)) else panic("that's its owner")
+  Outcome(question, key, read_responses(db, id))
 }
 
 fn read_responses(db: State, id: Str) -> List<Response> {

@@ -2,7 +2,7 @@ import server/access_test { Customer }
 import server/scenarios { anonymous }
 import server/two_worlds
 import ./account { joined, signed_in }
-import ./lesson { Lesson, falling }
+import ./lesson { Lesson, a, b, falling }
 import ./main { play }
 import ./people { invited }
 import ./roster
@@ -54,6 +54,7 @@ fn set_up_users(name: Str) -> Customer {
   lesson = Lesson(name)
   student = lesson.enroll("student-{name}")
   _ = lesson.write(Wording { ..falling(), prompt: "Will {name} land first?" })
+  _ = lesson.play(Wording { ..falling(), prompt: "Has {name} landed?" }, [copy student], [a], [b])
   id = lesson.ask(Wording { ..falling(), prompt: "Did {name} land first?" })
   student.send(Server.answering.answer(id, :first, 0))
   (signed_out, admin) = (joined("old-{name}"), signed_in("admin"))

@@ -5,12 +5,14 @@ import server/private_rows { Private }
 import ../share/terms { Choice, Round, Stage }
 import ./access
 import ./account
+import ./outcome { Outcome }
 import ./state { State }
 
 // `partners` leaves out the student themselves.
 pub data Seat { group_number: Int, partners: List<Text> }
 
-// `first` and `second` are the student's own answers.
+// `first` and `second` are the student's own answers. There's no `outcome` until the question has
+// closed.
 pub data Asked {
   key id: Text,
   number: Int,
@@ -20,6 +22,7 @@ pub data Asked {
   first: Choice?,
   second: Choice?,
   seat: Seat?,
+  outcome: Outcome?,
 }
 
 // The question that was asked last, whether or not it's still open.
@@ -27,6 +30,26 @@ export query latest(user: User, db: State, class_id: Text) -> Asked? {
   _ = access.attended_class(db, user, class_id)
   (id, _) = try db.latest_question(class_id)
   asked(db, user, id)
+}
+
+export query one(user: User, db: State, id: Text) -> Asked { asked(db, user, id) }
+
+pub data Earlier {
+  key id: Text,
+  number: Int,
+  prompt: Text,
+  first: Choice?,
+  second: Choice?,
+  correct: Int,
+}
+
+// The questions that have closed, with the newest first.
+export query earlier(user: User, db: State, class_id: Text) -> List<Earlier> {
+  _ = access.attended_class(db, user, class_id)
+  access.asked_questions(db, user, class_id).keys().reversed().filter_map(id => {
+    Asked { number, prompt, first, second, outcome, .. } = asked(db, user, id)
+    Earlier { id, number, prompt, first, second, correct: (try outcome).correct }
+  })
 }
 
 fn asked(db: State, user: User, id: Str) -> Asked {
@@ -40,6 +63,7 @@ fn asked(db: State, user: User, id: Str) -> Asked {
     first: access.own_answer(db, user, id, :first),
     second: access.own_answer(db, user, id, :second),
     seat: seat(db, user, id),
+    outcome: access.revealed(db, user, id),
   }
 }
 

@@ -78,6 +78,22 @@ pub fn answer_all(students: [TestClient], id: Str, round: Round, choices: [Choic
   }
 }
 
+// Takes a new question through both rounds, and returns its id.
+pub fn Lesson.play(
+  self,
+  wording: Wording,
+  students: [TestClient],
+  first: [Choice?],
+  second: [Choice?],
+) -> Text {
+  id = @ask(wording)
+  answer_all(students, id, :first, first)
+  @close_first(id)
+  answer_all(students, id, :second, second)
+  @close_second(id)
+  id
+}
+
 pub fn Lesson.seen_by(self, student: TestClient) -> Asked {
   student.send(Server.answering.latest(@class_id)) else panic("nothing has been asked")
 }

@@ -23,6 +23,7 @@ claim never uses private_rows.read_as except [
   access.own_key,
   access.own_answer,
   access.responses,
+  access.revealed,
   state.State.rules,
 ]
 

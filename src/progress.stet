@@ -34,6 +34,7 @@ fn Summary.new(
 
 // The newest comes first.
 export query list(user: User, db: State, class_id: Text) -> List<Summary> {
+  _ = access.taught_class(db, user, class_id)
   asked = access.asked_questions(db, user, class_id)
   asked
     .map((id, question) => Summary(db, user, id, question, access.responses(db, user, id)))

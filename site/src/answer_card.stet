@@ -3,6 +3,7 @@ import icons { Icon }
 import ../../share/terms { Choice, Round, letter }
 import ../../src/answering { Asked }
 import ./parts { Letter, Steps }
+import ./student_result { StudentResult }
 
 pub view AnswerCard(asked: Asked) {
   <article class="stack">
@@ -16,8 +17,9 @@ pub view AnswerCard(asked: Asked) {
     match asked.stage {
       :first_round => <Options asked={asked} round={:first} chosen={asked.first}/>
       :second_round => <Options asked={asked} round={:second} chosen={asked.second}/>
-      else => <p>"This question has closed."</p>
+      else => {}
     }
+    if asked.outcome is some(outcome) { <StudentResult asked={asked} outcome={outcome}/> }
   </article>
 }
 

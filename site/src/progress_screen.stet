@@ -2,6 +2,7 @@
 import icons { Icon }
 import ../../src/progress { Member, Progress }
 import ./class_layout { ClassLayout }
+import ./moves { Moves }
 import ./parts { Letter, Steps }
 import ./round_button { RoundButton }
 import ./totals { Totals }
@@ -23,6 +24,7 @@ view ProgressScreen(class_id: Text, id: Text) at "/teach/{class_id}/asked/{id}" 
     </p>
   }
   <Totals outcome={@question.outcome} has_second={@question.stage is not :first_round}/>
+  if @question.stage is :closed { <Moves outcome={@question.outcome}/> }
   if @question.stage is not :first_round { <Groups progress={@progress}/> }
 }
 

@@ -1,13 +1,17 @@
 // A student's screen for one class. It follows the teacher from round to round.
 import icons { Icon }
-import ../../src/answering
+import ../../share/terms { letter }
+import ../../src/answering { Earlier }
 import ../../src/classes
 import ./answer_card { AnswerCard }
 import ./layout { Shell }
+import ./student_result { own_story }
 
 view StudentScreen(class_id: Text) at "/class/{class_id}" in Shell {
   live class = await Server.classes.attended(class_id)
   live latest = await Server.answering.latest(class_id)
+  live closed = await Server.answering.earlier(class_id)
+  live earlier = @closed.filter(question => question.id != @latest?.id)
 
   <title>{@class.name}</title>
   <main class="flow narrow">
@@ -20,5 +24,36 @@ view StudentScreen(class_id: Text) at "/class/{class_id}" in Shell {
         <p>"You're in. The first question will appear here when {@class.teacher} asks it."</p>
       </div>
     }
+    if not @earlier.is_empty() {
+      <section>
+        <h2>"Earlier questions"</h2>
+        <ul class="list">
+          for question in @earlier { <EarlierRow class_id={class_id} question={question}/> }
+        </ul>
+      </section>
+    }
+  </main>
+}
+
+view EarlierRow(class_id: Text, question: Earlier) {
+  <li class="earlier">
+    <div>
+      <a class="prompt" href="/class/{class_id}/asked/{question.id}">
+        "{question.number}. {question.prompt}"
+      </a>
+      <small>
+        "{own_story(question.first, question.second)} The answer is {letter(question.correct)}."
+      </small>
+    </div>
+  </li>
+}
+
+view EarlierScreen(class_id: Text, id: Text) at "/class/{class_id}/asked/{id}" in Shell {
+  live asked = await Server.answering.one(id)
+
+  <title>"Question {@asked.number}"</title>
+  <main class="flow narrow">
+    <nav><a href="/class/{class_id}">"← Back to the class"</a></nav>
+    <AnswerCard asked={@asked}/>
   </main>
 }
