@@ -7,7 +7,7 @@ import ../share/terms { Choice, Round }
 import ./join_code
 import ./outcome { Outcome }
 import ./question { AnswerKey, Group, Question, Response }
-import ./state { Class, State }
+import ./state { Class, Enrollment, State }
 
 // ## Classes
 
@@ -55,6 +55,15 @@ pub fn taught_classes(db: State, user: User) -> Map<Text, Class> {
 pub fn attended_classes(db: State, user: User) -> List<Classroom> {
   enrollments = db.students.all_with_key(it => it.enrolled, user.id).keys()
   enrollments.map(((class_id, _)) => attended_class(db, user, class_id))
+}
+
+// Everyone who has joined a class that the user teaches, by id.
+pub fn students(db: State, user: User, class_id: Str) -> Map<Text, Enrollment> {
+  _ = taught_class(db, user, class_id)
+  Map.of(
+    db.students.all().under(class_id).to_list(),
+    (((_, id), enrollment)) => (copy id, enrollment),
+  )
 }
 
 // Returns the id of the class that has this code, if the user may join it.

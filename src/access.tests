@@ -8,6 +8,7 @@ import ./people { invited }
 import ./roster
 import ./wording { Wording }
 import ./answering
+import ./misunderstandings
 
 // This fails if a user can see or change what's another's, or use what's only for staff. It finds
 // each export by itself.
@@ -55,6 +56,7 @@ fn set_up_users(name: Str) -> Customer {
   student = lesson.enroll("student-{name}")
   _ = lesson.write(Wording { ..falling(), prompt: "Will {name} land first?" })
   _ = lesson.play(Wording { ..falling(), prompt: "Has {name} landed?" }, [copy student], [a], [b])
+  lesson.teacher.send(Server.misunderstandings.rename(lesson.class_id, "Small is faster", name))
   id = lesson.ask(Wording { ..falling(), prompt: "Did {name} land first?" })
   student.send(Server.answering.answer(id, :first, 0))
   (signed_out, admin) = (joined("old-{name}"), signed_in("admin"))

@@ -1,22 +1,56 @@
-// Who is in a class.
+// Who is in a class, and how each of them has done.
 import calls
 import fields
 import server/backend { User }
 import ../share/terms { Round }
 import ./access
 import ./account
+import ./misunderstandings
+import ./question { Response }
 import ./state { State }
 
-pub data Student { key id: Text, name: Text, is_removed: Bool }
+// The counts are of the closed questions that the student answered both times.
+pub data Student {
+  key id: Text,
+  name: Text,
+  is_removed: Bool,
+  answered: Int = 0,
+  right_at_first: Int = 0,
+  right_after: Int = 0,
+  persistent: List<Text> = [],
+}
 
 pub Student is fields.Fields
 
 export query list(user: User, db: State, class_id: Text) -> List<Student> {
-  _ = access.taught_class(db, user, class_id)
-  db.students.all().under(class_id).map(row => {
-    (_, id) = row.key()
-    Student { id, name: account.name_of(db, id), is_removed: row.value() is :removed }
-  })
+  var students = Map<Text, Student>()
+  for id, enrollment in access.students(db, user, class_id) {
+    students[id] = Student { id, name: account.name_of(db, id), is_removed: enrollment is :removed }
+  }
+
+  questions = misunderstandings.closed_questions(db, user, class_id)
+  for question in questions {
+    for response in question.responses {
+      if edit students.get(response.student_id) is some(student) {
+        student.count(response, question.key.correct_option())
+      }
+    }
+  }
+
+  for report in misunderstandings.reports(db, user, class_id, questions) {
+    for holder in report.holders {
+      if edit students.get(holder.id) is some(student) { student.persistent.push(report.name) }
+    }
+  }
+
+  students.values()
+}
+
+fn Student.count(edit self, response: Response, correct: Int) {
+  if response.first is none or response.second is none { return }
+  @answered += 1
+  if response.first == correct { @right_at_first += 1 }
+  if response.second == correct { @right_after += 1 }
 }
 
 // Returns the class's id. Joining twice does no harm.

@@ -6,6 +6,7 @@ import ./account_mail
 import ./answering
 import ./classes
 import ./drafts
+import ./misunderstandings
 import ./people
 import ./progress
 import ./reset
@@ -26,6 +27,7 @@ pub fn add(edit router: backend.Router) {
   answering.add_routes(edit router)
   classes.add_routes(edit router)
   drafts.add_routes(edit router)
+  misunderstandings.add_routes(edit router)
   people.add_routes(edit router)
   progress.add_routes(edit router)
   reset.add_routes(edit router)

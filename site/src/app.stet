@@ -5,6 +5,7 @@ import site
 import ./layout { Layout }
 import ./account_screen
 import ./home_screen
+import ./misunderstandings_screen
 import ./people_screen
 import ./progress_screen
 import ./question_editor

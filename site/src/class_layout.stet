@@ -22,6 +22,12 @@ pub view ClassLayout(class_id: Text, children: view()) at "/teach/{class_id}" in
       <a href="/teach/{class_id}" aria-current={if @section is "questions" | "asked" { "page" }}>
         "Questions"
       </a>
+      <a
+        href="/teach/{class_id}/misunderstandings"
+        aria-current={if @section == "misunderstandings" { "page" }}
+      >
+        "Misunderstandings"
+      </a>
       <a href="/teach/{class_id}/students" aria-current={if @section == "students" { "page" }}>
         "Students"
       </a>

@@ -9,6 +9,10 @@ view StudentsScreen(class_id: Text) at "/teach/{class_id}/students" in ClassLayo
   live removed = @everyone.filter(student => student.is_removed)
   live columns = [
     data_table.column("name", "Student"),
+    data_table.column("answered", "Answered twice"),
+    data_table.column("right_at_first", "Right at first"),
+    data_table.column("right_after", "Right after arguing"),
+    data_table.column("persistent", "Keeps ending on", cell_class: "wrap"),
     data_table.actions_column("Remove", width: 110),
   ]
   live table = data_table.table(
@@ -26,6 +30,7 @@ view StudentsScreen(class_id: Text) at "/teach/{class_id}/students" in ClassLayo
     view cell(student, field) {
       match field {
         "actions" => <RemoveButton class_id={class_id} student={student}/>
+        "persistent" => "{student.persistent.join(" · ")}"
         else => "{@table.cell_text(student, field)}"
       }
     }

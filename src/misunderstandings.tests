@@ -1,0 +1,72 @@
+import test_tabs { css }
+import server/scenarios
+import ./lesson { Lesson, a, b, c, falling }
+import ./main { play }
+import ./wording { Option, Wording }
+
+with scenarios, test_tabs
+
+// "Heavy is faster" is option C here, where it's A in `falling`.
+fn sledding() -> Wording {
+  Wording {
+    prompt: "Whose sled wins?",
+    options: [
+      Option { text: "It's a tie", is_correct: true },
+      Option { text: "The one that's pushed", misunderstanding: "Force is used up" },
+      Option { text: "The adult's", misunderstanding: "Heavy is faster" },
+    ],
+  }
+}
+
+// Ann ends on "Heavy is faster" twice. Bo and Di each do once, since Di doesn't answer again.
+fn two_questions() -> Lesson {
+  lesson = Lesson()
+  students = lesson.enroll_all(["Ann", "Bo", "Cy", "Di"])
+  _ = lesson.play(falling(), students, [a, a, c, a], [a, b, b, a])
+  _ = lesson.play(sledding(), students, [c, a, a, c], [c, c, b, none])
+  lesson
+}
+
+test "the teacher sees which misunderstandings persist, and in whom" {
+  play(() => {
+    lesson = two_questions()
+    var unasked = falling()
+    unasked.options[2].misunderstanding = "Air holds things up"
+    _ = lesson.write(unasked)
+
+    desk = lesson.teacher_tab("/misunderstandings")
+    expect desk.texts(css(".report h2"))
+      == ["Heavy is faster", "Force is used up", "Small is faster", "Air holds things up"]
+    expect desk.texts(css(".report .badge"))
+      == ["Persists", "Survived last time", "Gone last time", "Not tested yet"]
+    expect desk.texts(css(".persists .reading b")) == ["3", "2", "1", "2"]
+    expect desk.attribute(css(".persists .reading:first-child .before"), "style")?.contains("75%")
+      == true
+    expect desk.texts(css(".persists .summary"))
+      == ["After arguing about question 2, 2 of 3 held it. 1 student keeps ending on it:"]
+    expect desk.texts(css(".holders li")) == ["Ann Q1, Q2"]
+  })
+}
+
+test "the list of students says how each has done" {
+  play(() => {
+    desk = two_questions().teacher_tab("/students")
+    expect desk.texts(css("tbody td:not(:last-child)")).chunks(5).map(row => row.join("|"))
+      == ["Ann|2|0|0|Heavy is faster", "Bo|2|1|1|", "Cy|2|1|1|", "Di|1|0|0|"]
+  })
+}
+
+test "renaming a misunderstanding to another's name merges them" {
+  play(() => {
+    lesson = two_questions()
+    desk = lesson.teacher_tab("/misunderstandings")
+    desk.click("Rename Small is faster")
+    desk.type("Name", "heavy is faster")
+    desk.click(css("dialog button", text: "Rename"))
+    expect desk.texts(css(".report h2")) == ["Heavy is faster", "Force is used up"]
+    expect desk.texts(css(".persists .reading b")) == ["4", "2", "1", "2"]
+
+    renaming_again = Server.misunderstandings.rename(lesson.class_id, "Small is faster", "Tiny")
+    expect lesson.teacher.send(renaming_again) fails e and e.kind is :invalid
+  })
+}
