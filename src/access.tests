@@ -56,7 +56,9 @@ fn set_up_users(name: Str) -> Customer {
   student = lesson.enroll("student-{name}")
   _ = lesson.write(Wording { ..falling(), prompt: "Will {name} land first?" })
   _ = lesson.play(Wording { ..falling(), prompt: "Has {name} landed?" }, [copy student], [a], [b])
-  lesson.teacher.send(Server.misunderstandings.rename(lesson.class_id, "Small is faster", name))
+  lesson.teacher.send(
+    Server.misunderstandings.rename(lesson.class_id, "Small is faster", "Small is faster")
+  )
   id = lesson.ask(Wording { ..falling(), prompt: "Did {name} land first?" })
   student.send(Server.answering.answer(id, :first, 0))
   (signed_out, admin) = (joined("old-{name}"), signed_in("admin"))

@@ -59,7 +59,7 @@ pub fn append(edit db: State, edit tx: Tx, user: User, class_id: Str, wording: W
   id
 }
 
-fn unasked(db: State, user: User, id: Str) -> Question {
+pub fn unasked(db: State, user: User, id: Str) -> Question {
   saved = access.own_question(db, user, id)
   if saved.stage is not :draft {
     fail calls.invalid("This question has been asked, so it can't be changed.")

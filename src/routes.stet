@@ -8,6 +8,7 @@ import ./classes
 import ./drafts
 import ./misunderstandings
 import ./people
+import ./planning
 import ./progress
 import ./reset
 import ./roster
@@ -29,6 +30,7 @@ pub fn add(edit router: backend.Router) {
   drafts.add_routes(edit router)
   misunderstandings.add_routes(edit router)
   people.add_routes(edit router)
+  planning.add_routes(edit router)
   progress.add_routes(edit router)
   reset.add_routes(edit router)
   roster.add_routes(edit router)

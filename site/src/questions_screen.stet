@@ -1,13 +1,13 @@
 // A teacher's list of a class's questions.
-import icons { Icon }
-import router
 import ../../share/tally { percent }
-import ../../src/drafts { Draft }
+import ../../src/classes
+import ../../src/drafts
 import ../../src/progress { Summary }
-import ../../src/rounds
 import ./class_layout { ClassLayout }
+import ./draft_list { DraftList }
 
 view QuestionsScreen(class_id: Text) at "/teach/{class_id}" in ClassLayout {
+  live mine = await Server.classes.mine()
   live waiting = await Server.drafts.list(class_id)
   live asked = await Server.progress.list(class_id)
   live open = @asked.first_where(question => question.stage.is_open())
@@ -19,22 +19,12 @@ view QuestionsScreen(class_id: Text) at "/teach/{class_id}" in ClassLayout {
       <span class="prompt">{question.prompt}</span>
     </a>
   }
-  <div class="stack">
-    <header class="row">
-      <h2>"Up next"</h2>
-      <a class="button end" href="/teach/{class_id}/questions/new">
-        <Icon name={icons.plus}/>"Write a question"
-      </a>
-    </header>
-    if @waiting.is_empty() {
-      <p class="empty">"There are no questions waiting to be asked."</p>
-    }
-    <ul class="list">
-      for draft in @waiting {
-        <li><DraftRow class_id={class_id} draft={draft} may_ask={@open is none}/></li>
-      }
-    </ul>
-  </div>
+  <DraftList
+    class_id={class_id}
+    waiting={@waiting}
+    other_classes={@mine.taught.filter(class => class.id != class_id)}
+    may_ask={@open is none}
+  />
   if not @closed.is_empty() {
     <section>
       <h2>"Asked"</h2>
@@ -43,39 +33,6 @@ view QuestionsScreen(class_id: Text) at "/teach/{class_id}" in ClassLayout {
       </ul>
     </section>
   }
-}
-
-view DraftRow(class_id: Text, draft: Draft, may_ask: Bool) {
-  <div class="draft">
-    <div>
-      <p class="prompt">{draft.prompt}</p>
-      <small class="muted">{draft.misunderstandings.join(" · ")}</small>
-    </div>
-    <a
-      class="button ghost"
-      href="/teach/{class_id}/questions/{draft.id}/edit"
-      aria-label="Edit {draft.prompt}"
-    >
-      "Edit"
-    </a>
-    <button
-      aria-label="Ask {draft.prompt}"
-      disabled={not may_ask}
-      title={if not may_ask { "Finish the open question first" }}
-      on.click={ask(class_id, draft.id)}
-    >
-      <Icon name={icons.play}/>
-      "Ask"
-    </button>
-  </div>
-}
-
-// This isn't in the row, since that has gone by the time the question is open.
-action ask(class_id: Text, id: Text) {
-  skip if running
-
-  await Server.rounds.ask(id)
-  router.push("/teach/{class_id}/asked/{id}")
 }
 
 view ClosedRow(class_id: Text, question: Summary) {

@@ -1,0 +1,56 @@
+import test_tabs { css }
+import server/scenarios
+import ./classes
+import ./lesson { Lesson, a, b, falling }
+import ./main { play }
+import ./question { Prompt }
+
+with scenarios, test_tabs
+
+fn titled(prompt: Prompt) -> Wording { Wording { ..falling(), prompt } }
+
+test "a teacher copies the samples" {
+  play(() => {
+    desk = Lesson().teacher_tab()
+    desk.click("Copy from")
+    desk.click("Samples: forces and motion")
+    expect desk.count(css(".draft")) == 4
+  })
+}
+
+test "a teacher duplicates a draft and reorders the list" {
+  play(() => {
+    lesson = Lesson()
+    _ = (lesson.write(titled("One")), lesson.write(titled("Two")))
+    desk = lesson.teacher_tab()
+    desk.click("More for Two")
+    desk.click("Duplicate")
+    desk.press_in("Move One", "space")
+    desk.press("down")
+    desk.press("space")
+    expect desk.texts(css(".draft .prompt")) == ["Two", "One", "Two"]
+    desk.reload()
+    expect desk.texts(css(".draft .prompt")) == ["Two", "One", "Two"]
+  })
+}
+
+test "a teacher copies her own class's questions as drafts, but nobody else's" {
+  play(() => {
+    (lesson, other) = (Lesson(), Lesson("Otto"))
+    _ = lesson.write(titled("Waiting"))
+    _ = lesson.play(titled("Asked"), [lesson.enroll("Ann")], [a], [b])
+    next_year = Lesson {
+      ..lesson,
+      class_id: lesson.teacher.send(Server.classes.start("Next year")),
+    }
+
+    desk = next_year.teacher_tab()
+    desk.click("Copy from")
+    desk.click("Physics")
+    expect desk.texts(css(".draft .prompt")) == ["Asked", "Waiting"]
+
+    for (to, from) in [(other.class_id, lesson.class_id), (lesson.class_id, other.class_id)] {
+      expect other.teacher.send(Server.planning.copy_class(to, from)) fails _
+    }
+  })
+}
