@@ -31,3 +31,6 @@ fieldset[name=code] { display: contents }
 .option-5 { --option: #667085 }
 .letter { display: inline-grid; flex: none; place-items: center; width: 2em; height: 2em; border-radius: 30%; background: var(--option); color: white; font-weight: 700; line-height: 1 }
 .prompt { font-family: var(--font-heading); white-space: pre-line; overflow-wrap: anywhere }
+
+/* Inside these, a paragraph is a line of a compact layout, which has its own gaps. */
+:is(li, article, .stack) p { margin-block: 0 }

@@ -1,5 +1,5 @@
 article { --gap: 1.25rem }
-h2 { font-size: 1.5rem; line-height: 1.3 }
+h2 { font-size: 1.5rem; line-height: 1.3; text-wrap: pretty }
 
 .options { display: grid; gap: .6rem }
 .option { display: flex; align-items: center; gap: .85rem; width: 100%; min-height: 3.75rem; padding: .65rem .85rem; border: 2px solid var(--border); border-radius: var(--radius); background: var(--card); font-size: 1.05rem; text-align: start; white-space: normal }

@@ -8,7 +8,7 @@ pub view Letter(option: Int) {
 
 const steps: List<(Stage, Text)> = [
   (:first_round, "Answer"),
-  (:second_round, "Argue, answer again"),
+  (:second_round, "Argue and answer again"),
   (:closed, "Results"),
 ]
 

@@ -1,4 +1,6 @@
-h2.prompt { max-width: 50rem; font-size: 1.6rem; line-height: 1.3 }
+.heading { align-items: end }
+.heading hgroup { flex: 1 1 20rem }
+h2.prompt { text-wrap: pretty; font-size: 1.6rem; line-height: 1.3 }
 .private { display: flex; align-items: center; gap: .5rem; font-size: .9rem }
 
 .turnout { display: flex; flex-wrap: wrap; align-items: center; gap: 1rem 2rem }

@@ -11,11 +11,13 @@ view ProgressScreen(class_id: Text, id: Text) at "/teach/{class_id}/asked/{id}" 
   live progress = await Server.progress.one(id)
   live question = @progress.question
 
-  <Steps stage={@question.stage}/>
-  <hgroup>
-    <p>"Question {@question.number}"</p>
-    <h2 class="prompt">{@question.prompt}</h2>
-  </hgroup>
+  <div class="row heading">
+    <hgroup>
+      <p>"Question {@question.number}"</p>
+      <h2 class="prompt">{@question.prompt}</h2>
+    </hgroup>
+  </div>
+  if @question.stage.is_open() { <Steps stage={@question.stage}/> }
   if @question.stage.is_open() {
     <Turnout progress={@progress}/>
     <p class="muted private">

@@ -8,10 +8,10 @@
 .option-fields > :global(.letter) { margin-top: .2rem }
 .option-fields :global(input:not([type=radio])) { width: 100% }
 
-.misunderstanding { display: grid; grid-template-columns: auto 1fr; gap: .5rem }
-.misunderstanding > :global(svg) { margin-top: .6rem; color: var(--muted-foreground) }
+.misunderstanding { display: grid; grid-template-columns: auto 1fr; gap: 0 .5rem; align-items: baseline }
 
 @media (max-width: 36rem) {
   .option-fields { grid-template-columns: auto 1fr auto }
   .option-fields > .stack { grid-area: 2 / 1 / 3 / -1 }
+  .misunderstanding { grid-template-columns: 1fr }
 }

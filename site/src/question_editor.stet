@@ -147,7 +147,7 @@ view OptionFields(
 
 view MisunderstandingField(edit typed: Draft<Text>, option_name: Text, known: List<Text>) {
   <div class="misunderstanding">
-    <Icon name={icons.corner_down_right}/>
+    <small class="muted">"Misunderstanding"</small>
     <div>
       <Combobox
         aria-label="Misunderstanding behind {option_name}"

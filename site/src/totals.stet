@@ -12,7 +12,7 @@ pub view Totals(outcome: Outcome, has_second: Bool = true) {
         <div class="words">
           <p>{option.text}</p>
           if option.misunderstanding is some(name) {
-            <small class="muted">{name}</small>
+            <small class="muted">"Misunderstanding: {name}"</small>
           } else {
             <small class="success"><Icon name={icons.check}/>"Correct"</small>
           }
