@@ -6,7 +6,7 @@ import server/private_rows
 import ../share/terms { Choice, Round }
 import ./join_code
 import ./outcome { Outcome }
-import ./question { AnswerKey, Group, Question, Response }
+import ./question { AnswerKey, Group, Message, Question, Response }
 import ./state { Class, Enrollment, State }
 
 // ## Classes
@@ -211,4 +211,14 @@ pub fn own_group(db: State, user: User, id: Str) -> (Int, Group)? {
   all_groups = try db.groups.get(id)
   position = try all_groups.find_where(group => group.has(user.id))
   (position + 1, all_groups[position])
+}
+
+// A group's messages, for its members and the teacher.
+pub fn messages(db: State, user: User, id: Str, group_number: Int) -> List<Message> {
+  question = db.questions.get(id) else fail no_such_question()
+  is_teacher = db.classes.get(question.class_id)?.teacher_id == user.id
+  is_member =
+    is_in_class(db, user, question.class_id) and own_group(db, user, id)?.0 == group_number
+  if not is_teacher and not is_member { fail no_such_question() }
+  db.messages.all().under((Text(id), group_number)).values()
 }

@@ -1,14 +1,14 @@
 import server/access_test { Customer }
-import server/scenarios { anonymous }
+import server/scenarios { TestClient, anonymous }
 import server/two_worlds
 import ./account { joined, signed_in }
-import ./lesson { Lesson, a, b, falling }
+import ./lesson { Lesson, a, answer_all, b, falling }
 import ./main { play }
 import ./people { invited }
 import ./roster
 import ./wording { Wording }
-import ./answering
 import ./misunderstandings
+import ./discussion
 
 // This fails if a user can see or change what's another's, or use what's only for staff. It finds
 // each export by itself.
@@ -46,28 +46,23 @@ const only_for_admins = """
 const only_for_teachers = """
   /_calls/* except /_calls/account/* /_calls/reset/* /_calls/session /_calls/sign_out
   /_calls/classes/mine /_calls/classes/start /_calls/classes/attended /_calls/roster/join
-  /_calls/answering/*
+  /_calls/answering/* /_calls/discussion/*
   """
 
 // This is called for each of two users, on one server. If the test can't make an export work, it
 // prints a line to add here, and a release waits for that.
 fn set_up_users(name: Str) -> Customer {
-  lesson = Lesson(name)
-  student = lesson.enroll("student-{name}")
-  _ = lesson.write(Wording { ..falling(), prompt: "Will {name} land first?" })
-  _ = lesson.play(Wording { ..falling(), prompt: "Has {name} landed?" }, [copy student], [a], [b])
-  lesson.teacher.send(
-    Server.misunderstandings.rename(lesson.class_id, "Small is faster", "Small is faster")
-  )
-  id = lesson.ask(Wording { ..falling(), prompt: "Did {name} land first?" })
-  student.send(Server.answering.answer(id, :first, 0))
   (signed_out, admin) = (joined("old-{name}"), signed_in("admin"))
   expect signed_out.post("/_calls/sign_out", "").status() == 204
   ((clerk, _), (leaver, leaver_id)) =
     (invited("clerk-{name}", :staff), invited("left-{name}", :staff))
+
+  lesson = Lesson(name)
+  (student, classmate) = (lesson.enroll("student-{name}"), lesson.enroll("classmate-{name}"))
   _ = leaver.send(Server.roster.join(lesson.code))
+  fill_class(lesson, [copy student, copy classmate], name)
   Customer {
-    people: [copy lesson.teacher, copy student],
+    people: [copy lesson.teacher, copy student, classmate],
     staff: [copy admin, copy clerk],  // They may see every user's account.
     staff_only: ["/_calls/people/*"],
     refused: [
@@ -77,4 +72,25 @@ fn set_up_users(name: Str) -> Customer {
     ],
     leavers: [(leaver, admin.new_call(Server.people.set_disabled(leaver_id, true)))],
   }
+}
+
+// Gives the class a draft, a closed question and one that's being argued about.
+fn fill_class(lesson: Lesson, students: [TestClient], name: Str) {
+  _ = lesson.write(Wording { ..falling(), prompt: "Will {name} land first?" })
+  _ = lesson.play(
+    Wording { ..falling(), prompt: "Did {name} land first?" },
+    students,
+    [a, b],
+    [b, b],
+  )
+  lesson.teacher.send(
+    Server.misunderstandings.rename(lesson.class_id, "Small is faster", "Small is faster")
+  )
+
+  id = lesson.ask(Wording { ..falling(), prompt: "Does {name} land first?" })
+  answer_all(students, id, :first, [a, b])
+  lesson.close_first(id)
+  students[0].send(Server.discussion.send(id, "Ask {name}"))
+  _ = students[0].send(Server.discussion.messages(id, 1))
+  answer_all(students, id, :second, [b, b])
 }

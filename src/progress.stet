@@ -12,12 +12,14 @@ pub data Summary { key id: Text, number: Int, prompt: Text, stage: Stage, outcom
 
 pub data Member { key id: Text, name: Text, first: Choice?, second: Choice? }
 
+pub data Group { key number: Int, members: List<Member>, message_count: Int }
+
 // `awaited` names the students who haven't answered in the round that's open. `ungrouped` are those
 // who answered alone, or only in the second round.
 pub data Progress {
   question: Summary,
   awaited: List<Text>,
-  groups: List<List<Member>>,
+  groups: List<Group>,
   ungrouped: List<Member>,
 }
 
@@ -52,7 +54,11 @@ export query one(user: User, db: State, id: Text) -> Progress {
   Progress {
     question: Summary(db, user, id, question, responses),
     awaited: db.awaited(id, question).map(student_id => account.name_of(db, student_id)).sorted(),
-    groups: groups.map(group => group.map(it => members.get(it) else panic("they answered"))),
+    groups: List.filled_by(groups.size, i => Group {
+      number: i + 1,
+      members: groups[i].map(it => members.get(it) else panic("everyone in a group has answered")),
+      message_count: db.messages.count_under((copy id, i + 1)),
+    }),
     ungrouped: members.values().filter(it => not grouped.has(it.id)),
   }
 }

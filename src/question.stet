@@ -70,3 +70,8 @@ pub type Group = List<Text> where 2 <= it.size <= 3
 
 // What one student answered in each round.
 pub data Response { student_id: Text, first: Choice? = none, second: Choice? = none }
+
+pub type MessageText = Text
+  where not it.is_blank() and it.char_count() <= 500, "Write a message of up to 500 characters."
+
+pub data Message { author_id: Text, text: MessageText }

@@ -100,3 +100,16 @@ pub fn groups_cover_the_answers(before: State, after: State) -> Bool {
     if answered.size == 1 { grouped.is_empty() } else { grouped.sorted() == answered.sorted() }
   })
 }
+
+pub fn members_write_messages(before: State, after: State, user_id: Str) -> Bool {
+  after.messages.all_changes(before.messages, (key, old_row, new_row) => {
+    (question_id, group_number, _) = key
+    question = after.questions.get(question_id) else return false
+    groups = after.groups.get(question_id) else return false
+    old_row is none
+      and new_row?.author_id == user_id
+      and question.stage is :second_round
+      and 1 <= group_number <= groups.size
+      and groups[group_number - 1].has(user_id)
+  })
+}

@@ -6,7 +6,7 @@ import server/saved_state
 import server/store
 import ../share/terms { Choice, Round }
 import ./join_code
-import ./question { AnswerKey, Group, Question, QuestionIndexes }
+import ./question { AnswerKey, Group, Message, Question, QuestionIndexes }
 import ./roles { Role }
 import ./rules
 
@@ -60,6 +60,9 @@ pub type State {
   pub answers: store.Table<(Text, Int, Text), Private<Choice>> = store.Table(),
 
   pub groups: store.Table<Text, List<Group>> = store.Table(),  // by question
+
+  // By question, group number and position.
+  pub messages: store.Table<(Text, Int, Int), Message> = store.Table(),
 }
 
 pub State is store.Tables
@@ -106,7 +109,16 @@ pub State is saved_state.Stored {
   // nothing is saved. Each `proved require` has `stet prove` show that no mutation breaks its rule.
   fn rules(before: State, after: State, edit tx: saved_state.Tx) {
     // A new table won't compile until it's listed here, as a reminder to give it a rule.
-    State { names, classes: _, students: _, questions: _, keys, answers: _, groups: _ } = after
+    State {
+      names,
+      classes: _,
+      students: _,
+      questions: _,
+      keys,
+      answers: _,
+      groups: _,
+      messages: _,
+    } = after
 
     only_own_name = names.all_changes(before.names, (member_id, _, _) => member_id == tx.user_id)
     tx.guard_rule(
@@ -151,6 +163,12 @@ pub State is saved_state.Stored {
       "everyone who answered lands in exactly one group",
       rules.groups_cover_the_answers(before, after),
     )
+
+    kept_messages = tx.keeps_rule(
+      "only a group's members write to it, during the second round",
+      rules.members_write_messages(before, after, tx.user_id),
+    )
+    proved require kept_messages
 
     keys_fit = keys.all_changes(before.keys, (id, old_row, new_row) => {
       new_key = new_row?.read(private_rows.read_as(tx.user_id))

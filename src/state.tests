@@ -155,3 +155,21 @@ test "groups never change" {
   expect verdict(before, "tess", db => db.groups.put("q", [["ann", "cy"]])) == "groups never change"
   expect verdict(before, "tess", db => db.groups.remove("q")) == "groups never change"
 }
+
+fn write(edit db: State, author_id: Str, group_number: Int) {
+  db.messages.put(("q", group_number, 0), Message { author_id, text: "Why?" })
+}
+
+test "only a group's members write to it, during the second round" {
+  rule = "only a group's members write to it, during the second round"
+  var before = school_at(:second_round)
+  before.groups.put("q", [["ann", "bo"], ["cy", "di"]])
+  expect verdict(before, "ann", db => write(edit db, "ann", 1)) == "allowed"
+  expect verdict(before, "ann", db => write(edit db, "ann", each(0, 2, 3))) == rule
+  expect verdict(before, "ann", db => write(edit db, "bo", 1)) == rule
+
+  write(edit before, "bo", 1)
+  expect verdict(before, "ann", db => write(edit db, "ann", 1)) == rule
+  move_to(edit before, :closed)
+  expect verdict(before, "cy", db => write(edit db, "cy", 2)) == rule
+}

@@ -2,6 +2,7 @@
 import icons { Icon }
 import ../../share/terms { Choice, Round, letter }
 import ../../src/answering { Asked }
+import ./chat { Chat }
 import ./parts { Letter, Steps }
 import ./student_result { StudentResult }
 
@@ -18,6 +19,9 @@ pub view AnswerCard(asked: Asked) {
       :first_round => <Options asked={asked} round={:first} chosen={asked.first}/>
       :second_round => <Options asked={asked} round={:second} chosen={asked.second}/>
       else => {}
+    }
+    if asked.stage is :second_round and asked.seat is some(seat) {
+      <Chat question_id={asked.id} group_number={seat.group_number}/>
     }
     if asked.outcome is some(outcome) { <StudentResult asked={asked} outcome={outcome}/> }
   </article>

@@ -7,10 +7,3 @@ h2.prompt { text-wrap: pretty; font-size: 1.6rem; line-height: 1.3 }
 .turnout > .stack { flex: 1 1 18rem; --gap: .5rem }
 .turnout progress { width: 100% }
 .count strong { font-size: 1.6rem }
-
-.groups { display: grid; grid-template-columns: repeat(auto-fill, minmax(min(15.5rem, 100%), 1fr)); gap: .75rem; padding: 0; list-style: none }
-.groups > li { display: grid; gap: .4rem; align-content: start; margin: 0; padding: .85rem 1rem }
-.groups h3 { display: flex; justify-content: space-between; align-items: center; font-size: 1rem }
-.member { display: flex; align-items: center; gap: .35rem; font-size: .8rem }
-.member > :first-child { flex: 1; font-size: .95rem; overflow-wrap: anywhere }
-.unanswered { background: var(--muted); color: var(--muted-foreground) }

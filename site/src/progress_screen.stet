@@ -1,9 +1,10 @@
 // A teacher's screen for one question that she has asked.
 import icons { Icon }
-import ../../src/progress { Member, Progress }
+import ../../src/progress { Progress }
 import ./class_layout { ClassLayout }
+import ./group_cards { Groups }
 import ./moves { Moves }
-import ./parts { Letter, Steps }
+import ./parts { Steps }
 import ./round_button { RoundButton }
 import ./totals { Totals }
 
@@ -60,46 +61,4 @@ view Turnout(progress: Progress) {
       awaited={progress.awaited.size}
     />
   </div>
-}
-
-view Groups(progress: Progress) {
-  <section>
-    <h2>"Groups"</h2>
-    <ul class="groups">
-      for i, group in progress.groups key i {
-        <li class="card">
-          <h3>
-            "Group {i + 1}"
-            if group.all(it => it.first == group[0].first) {
-              <span class="badge">"Agreed at first"</span>
-            }
-          </h3>
-          for member in group { <MemberRow member={member}/> }
-        </li>
-      }
-      if not progress.ungrouped.is_empty() {
-        <li class="card">
-          <h3>"No group"</h3>
-          for member in progress.ungrouped { <MemberRow member={member}/> }
-        </li>
-      }
-    </ul>
-  </section>
-}
-
-view MemberRow(member: Member) {
-  <p class="member">
-    <span>{member.name}</span>
-    <Answer choice={member.first}/>
-    <span class="muted">" → "</span>
-    <Answer choice={member.second}/>
-  </p>
-}
-
-view Answer(choice: Int?) {
-  if choice is some(option) {
-    <Letter option={option}/>
-  } else {
-    <span class="letter unanswered" role="img" aria-label="No answer">"–"</span>
-  }
 }
