@@ -11,6 +11,7 @@ import ./misunderstandings
 import ./people
 import ./planning
 import ./progress
+import ./projector
 import ./reset
 import ./roster
 import ./rounds
@@ -34,6 +35,7 @@ pub fn add(edit router: backend.Router) {
   people.add_routes(edit router)
   planning.add_routes(edit router)
   progress.add_routes(edit router)
+  projector.add_routes(edit router)
   reset.add_routes(edit router)
   roster.add_routes(edit router)
   rounds.add_routes(edit router)

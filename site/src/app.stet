@@ -8,6 +8,7 @@ import ./home_screen
 import ./misunderstandings_screen
 import ./people_screen
 import ./progress_screen
+import ./projector_screen
 import ./question_editor
 import ./questions_screen
 import ./reset_screens

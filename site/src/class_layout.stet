@@ -1,4 +1,5 @@
 // What a teacher's screens for one class share.
+import icons { Icon }
 import router
 import ../../src/classes
 import ./layout { Shell }
@@ -17,6 +18,9 @@ pub view ClassLayout(class_id: Text, children: view()) at "/teach/{class_id}" in
           <code>{@class.code}</code>
         </p>
       </hgroup>
+      <a class="button" href="/projector/{class_id}">
+        <Icon name={icons.presentation}/>"Projector view"
+      </a>
     </header>
     <nav class="sections" aria-label="This class">
       <a href="/teach/{class_id}" aria-current={if @section is "questions" | "asked" { "page" }}>

@@ -23,7 +23,7 @@ view ProgressScreen(class_id: Text, id: Text) at "/teach/{class_id}/asked/{id}" 
     <Turnout progress={@progress}/>
     <p class="muted private">
       <Icon name={icons.eye_off}/>
-      "Only you can see what's below, so keep this screen off the projector."
+      "Students mustn't see what's below yet. To show the room, use the projector view."
     </p>
   }
   <Totals outcome={@question.outcome} has_second={@question.stage is not :first_round}/>

@@ -1,0 +1,31 @@
+/* Everything here is sized in em, so that it grows with the screen. */
+.projector { display: grid; grid-template: auto 1fr auto / minmax(0, 1fr); min-height: 100dvh; font-size: clamp(1rem, 1.7vw, 2.4rem) }
+header, footer { display: flex; flex-wrap: wrap; align-items: center; gap: .5em 1em; padding: .6em 1.5em }
+header { font-size: .8em }
+.progress { flex: 1 1 20em; max-width: 30em; margin-inline: auto }
+footer { position: sticky; bottom: 0; justify-content: end; border-top: 1px solid var(--border); background: var(--background) }
+footer p { margin: 0 auto 0 0 }
+footer :global(button) { padding: .5em 1em; height: auto; font-size: .8em }
+
+main { display: grid; gap: 1em; align-content: center; padding: .5em 2em 1em }
+h1 { font-size: 1.6em; line-height: 1.2; text-wrap: pretty }
+ul { padding: 0; list-style: none }
+li { margin: 0 }
+
+.lobby { display: grid; justify-items: center; font-size: 1.3em }
+.lobby p { margin: 0 }
+.lobby .join-code { color: var(--primary-text); font-size: min(5em, 14vw) }
+
+.halves { display: grid; grid-template-columns: repeat(auto-fit, minmax(min(20em, 100%), 1fr)); gap: 1em 2em; align-items: start }
+.options { display: grid; gap: .5em }
+.options li { display: flex; align-items: center; gap: .75em; padding: .5em .7em; border: 1px solid var(--border); border-radius: var(--radius); background: var(--card); overflow-wrap: anywhere }
+.groups { display: grid; grid-template-columns: repeat(auto-fill, minmax(13em, 1fr)); gap: .4em; font-size: .85em }
+.groups li { display: flex; align-items: center; gap: .6em; padding: .4em .7em; border-radius: var(--radius); background: color-mix(in srgb, var(--primary) 11%, var(--card)); overflow-wrap: anywhere }
+.groups b { flex: none; min-width: 1.2em; color: var(--primary-text); font-size: 1.2em }
+
+.results { font-size: .8em }
+.explanation { white-space: pre-line; overflow-wrap: anywhere }
+
+@media (min-width: 60rem) {
+  .results { grid-template-columns: 3fr 2fr }
+}

@@ -1,0 +1,96 @@
+// The screen for the front of the room. A whole lesson can be run from it.
+import icons { Icon }
+import ../../src/classes
+import ../../src/outcome { Outcome }
+import ../../src/projector { OnScreen }
+import ../../src/rounds
+import ./layout { Layout }
+import ./moves { Flow }
+import ./parts { Letter, Steps }
+import ./round_button { RoundButton }
+import ./totals { Totals }
+
+view ProjectorScreen(class_id: Text) at "/projector/{class_id}" in Layout {
+  live class = await Server.classes.taught(class_id)
+  live slide = await Server.projector.slide(class_id)
+
+  task live { await Server.follow_changes() }
+
+  <title>{@class.name}</title>
+  <div class="projector">
+    <header>
+      <a class="button ghost icon" href="/teach/{class_id}" aria-label="Leave the projector view">
+        <Icon name={icons.x}/>
+      </a>
+      <strong>{@class.name}</strong>
+      if @slide.question is some(question) {
+        <div class="progress"><Steps stage={question.stage}/></div>
+        <span class="muted">"Join with " <b>{@class.code}</b></span>
+      }
+    </header>
+    <main>
+      if @slide.question is some(question) {
+        <Question question={question}/>
+      } else {
+        <div class="lobby">
+          <p>"Sign in, and join with the code"</p>
+          <p class="join-code">{@class.code}</p>
+          <p class="muted">
+            "{@class.student_count.with_noun("student has", "students have")} joined"
+          </p>
+        </div>
+      }
+    </main>
+    <footer>
+      if @slide.question is some(question) and question.stage.is_open() {
+        <p role="status">
+          <b>"{question.answered} of {question.answered + question.awaited}"</b>
+          " have answered"
+          if question.stage is :second_round { " again" }
+        </p>
+        <RoundButton
+          id={question.id}
+          stage={question.stage}
+          answered={question.answered}
+          awaited={question.awaited}
+        />
+      } else if @slide.next_draft_id is some(id) {
+        <button class="primary" on.click={await Server.rounds.ask(id)}>
+          "Ask the next question"
+        </button>
+      } else {
+        <p class="muted">"No more questions are waiting."</p>
+      }
+    </footer>
+  </div>
+}
+
+view Question(question: OnScreen) {
+  <h1 class="prompt"><span class="muted">"{question.number}. "</span> {question.prompt}</h1>
+  if question.outcome is some(outcome) {
+    <Results outcome={outcome}/>
+  } else {
+    <div class="halves">
+      <ul class="options">
+        for i, text in question.options key i { <li><Letter option={i}/><span>{text}</span></li> }
+      </ul>
+      if not question.groups.is_empty() {
+        <ul class="groups" aria-label="Groups">
+          for i, names in question.groups key i {
+            <li><b>"{i + 1}"</b> " " <span>{names.join(", ")}</span></li>
+          }
+        </ul>
+      }
+    </div>
+  }
+}
+
+view Results(outcome: Outcome) {
+  <div class="halves results">
+    <Totals outcome={outcome}/>
+    <div class="stack">
+      if outcome.tally.answered_twice() > 0 { <Flow outcome={outcome}/> }
+      if not outcome.explanation.is_blank() { <p class="explanation">{outcome.explanation}</p> }
+    </div>
+  </div>
+}

@@ -1,0 +1,45 @@
+// What the teacher shows the whole room. She is the one signed in, but students are the ones
+// looking, so the answer and the totals come by the same way as theirs do.
+import server/backend { User }
+import ../share/terms { Round, Stage }
+import ./access
+import ./account
+import ./outcome { Outcome }
+import ./question { Question }
+import ./state { State }
+
+// `answered` and `awaited` count students in the round that's open. `groups` has their names.
+pub data OnScreen {
+  key id: Text,
+  number: Int,
+  prompt: Text,
+  options: List<Text>,
+  stage: Stage,
+  answered: Int,
+  awaited: Int,
+  groups: List<List<Text>>,
+  outcome: Outcome?,
+}
+
+pub data Slide { question: OnScreen?, next_draft_id: Text? }
+
+export query slide(user: User, db: State, class_id: Text) -> Slide {
+  next_draft_id = access.drafts(db, user, class_id).keys().first()
+  (id, question) = db.latest_question(class_id) else return Slide { question: none, next_draft_id }
+  Slide { question: on_screen(db, user, id, question), next_draft_id }
+}
+
+fn on_screen(db: State, user: User, id: Str, question: Question) -> OnScreen {
+  round = if question.stage is :first_round { Round.first } else { Round.second }
+  OnScreen {
+    id,
+    number: question.number,
+    prompt: question.prompt,
+    options: question.options.map(option => Text(option)),
+    stage: question.stage,
+    answered: db.answers.count_under((Text(id), round.number)),
+    awaited: db.awaited(id, question).size,
+    groups: access.groups(db, user, id).map(group => group.map(it => account.name_of(db, it))),
+    outcome: access.revealed(db, user, id),
+  }
+}
