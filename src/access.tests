@@ -8,7 +8,9 @@ import ./people { invited }
 import ./roster
 import ./wording { Wording }
 import ./misunderstandings
+import ./deleting { ClassHeading, QuestionHeading }
 import ./discussion
+import ./classes
 
 // This fails if a user can see or change what's another's, or use what's only for staff. It finds
 // each export by itself.
@@ -74,8 +76,14 @@ fn set_up_users(name: Str) -> Customer {
   }
 }
 
-// Gives the class a draft, a closed question and one that's being argued about.
+// Gives the class a draft, a closed question and one that's being argued about. The calls that
+// the test couldn't work out for itself are made here too.
 fn fill_class(lesson: Lesson, students: [TestClient], name: Str) {
+  spare = QuestionHeading { id: lesson.write(falling()), prompt: falling().prompt, stage: :draft }
+  lesson.teacher.send(Server.deleting.delete_question(calls.Seen.of(spare)))
+  spare_class = ClassHeading { id: lesson.teacher.send(Server.classes.start("Art")), name: "Art" }
+  lesson.teacher.send(Server.deleting.delete_class(calls.Seen.of(spare_class)))
+
   _ = lesson.write(Wording { ..falling(), prompt: "Will {name} land first?" })
   _ = lesson.play(
     Wording { ..falling(), prompt: "Did {name} land first?" },

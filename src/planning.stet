@@ -36,12 +36,16 @@ export mutation copy_class(
   }
 }
 
-fn wording_of(db: State, user: User, id: Str) -> Wording {
+pub fn wording_of(db: State, user: User, id: Str) -> Wording {
   Wording.of(access.own_question(db, user, id), access.own_key(db, user, id))
 }
 
-// Puts a draft just before another. It goes last if `before` is none, or is no longer a draft.
 export mutation move(user: User, edit db: State, id: Text, before: Text?) {
+  place(edit db, user, id, before)
+}
+
+// Puts a draft just before another. It goes last if `before` is none, or is no longer a draft.
+pub fn place(edit db: State, user: User, id: Str, before: Text?) {
   class_id = drafts.unasked(db, user, id).class_id
   var order = access.drafts(db, user, class_id).keys().filter(other => other != id)
   order.insert(order.find_where(other => other == before) else order.size, id)

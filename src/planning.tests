@@ -24,7 +24,7 @@ test "a teacher duplicates a draft and reorders the list" {
     _ = (lesson.write(titled("One")), lesson.write(titled("Two")))
     desk = lesson.teacher_tab()
     desk.click("More for Two")
-    desk.click("Duplicate")
+    desk.click("Copy as a new draft")
     desk.press_in("Move One", "space")
     desk.press("down")
     desk.press("space")

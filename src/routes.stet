@@ -5,6 +5,7 @@ import ./account
 import ./account_mail
 import ./answering
 import ./classes
+import ./deleting
 import ./discussion
 import ./drafts
 import ./misunderstandings
@@ -29,6 +30,7 @@ pub fn add(edit router: backend.Router) {
   account.add_routes(edit router)
   answering.add_routes(edit router)
   classes.add_routes(edit router)
+  deleting.add_routes(edit router)
   discussion.add_routes(edit router)
   drafts.add_routes(edit router)
   misunderstandings.add_routes(edit router)

@@ -72,7 +72,7 @@ fn is_enrolled(db: State, student_id: Str, class_id: Str) -> Bool {
 pub fn students_answer_in_time(before: State, after: State, user_id: Str) -> Bool {
   after.answers.all_changes(before.answers, (key, _, new_row) => {
     (question_id, round, student_id) = key
-    question = after.questions.get(question_id) else return false
+    question = after.questions.get(question_id) else return new_row is none
     is_open = (round, question.stage) is (1, :first_round) | (2, :second_round)
     is_student = is_enrolled(after, student_id, question.class_id)
     match new_row {
@@ -82,9 +82,10 @@ pub fn students_answer_in_time(before: State, after: State, user_id: Str) -> Boo
   })
 }
 
-// They're saved as the first round closes, and at no other time.
+// They're saved as the first round closes, and stay for as long as their question does.
 pub fn groups_are_fixed(before: State, after: State) -> Bool {
-  after.groups.all_changes(before.groups, (id, _, _) => {
+  after.groups.all_changes(before.groups, (id, _, new_row) => {
+    if not after.questions.has(id) { return new_row is none }
     before.questions.get(id)?.stage == :first_round
       and after.questions.get(id)?.stage == :second_round
   })
@@ -104,12 +105,23 @@ pub fn groups_cover_the_answers(before: State, after: State) -> Bool {
 pub fn members_write_messages(before: State, after: State, user_id: Str) -> Bool {
   after.messages.all_changes(before.messages, (key, old_row, new_row) => {
     (question_id, group_number, _) = key
-    question = after.questions.get(question_id) else return false
+    question = after.questions.get(question_id) else return new_row is none
     groups = after.groups.get(question_id) else return false
     old_row is none
       and new_row?.author_id == user_id
       and question.stage is :second_round
       and 1 <= group_number <= groups.size
       and groups[group_number - 1].has(user_id)
+  })
+}
+
+pub fn nothing_is_left_behind(before: State, after: State) -> Bool {
+  questions_are_cleared = after.questions.all_changes(before.questions, (id, _, question) => {
+    rows_left = after.answers.count_under(id) + after.messages.count_under(id)
+    question is not none or (rows_left == 0 and not after.keys.has(id) and not after.groups.has(id))
+  })
+
+  questions_are_cleared and after.classes.all_changes(before.classes, (id, _, class) => {
+    class is not none or (after.students.count_under(id) == 0 and after.question_ids(id).is_empty())
   })
 }

@@ -170,6 +170,11 @@ pub State is saved_state.Stored {
     )
     proved require kept_messages
 
+    tx.guard_rule(
+      "what's deleted leaves nothing behind",
+      rules.nothing_is_left_behind(before, after),
+    )
+
     keys_fit = keys.all_changes(before.keys, (id, old_row, new_row) => {
       new_key = new_row?.read(private_rows.read_as(tx.user_id))
       old_key = old_row?.read(private_rows.read_as(tx.user_id))

@@ -173,3 +173,14 @@ test "only a group's members write to it, during the second round" {
   move_to(edit before, :closed)
   expect verdict(before, "cy", db => write(edit db, "cy", 2)) == rule
 }
+
+test "what's deleted leaves nothing behind" {
+  rule = "what's deleted leaves nothing behind"
+  expect verdict(school(), "tess", db => db.classes.remove("physics")) == rule
+  expect verdict(school_at(:draft), "tess", db => db.questions.remove("q")) == rule
+
+  var answered = school_at(:first_round)
+  answer(edit answered, "ann", 1)
+  answered.keys.remove("q")
+  expect verdict(answered, "tess", db => db.questions.remove("q")) == rule
+}

@@ -4,9 +4,11 @@ import router
 import extra/sortable { Sortable }
 import widgets/menus { Menu, MenuItem }
 import ../../src/classes { TaughtClass }
+import ../../src/deleting { QuestionHeading }
 import ../../src/drafts { Draft }
 import ../../src/planning
 import ../../src/rounds
+import ./question_menu { QuestionMenu }
 
 pub view DraftList(
   class_id: Text,
@@ -87,10 +89,10 @@ view DraftRow(class_id: Text, draft: Draft, may_ask: Bool) {
     >
       "Edit"
     </a>
-    <Menu class="ghost icon" aria-label="More for {draft.prompt}">
-      view label() { <Icon name={icons.ellipsis}/> }
-      <MenuItem on.click={await Server.planning.duplicate(draft.id)}>"Duplicate"</MenuItem>
-    </Menu>
+    <QuestionMenu
+      class_id={class_id}
+      question={QuestionHeading { id: draft.id, prompt: draft.prompt, stage: :draft }}
+    />
   </div>
 }
 

@@ -1,10 +1,12 @@
 // A teacher's screen for one question that she has asked.
 import icons { Icon }
+import ../../src/deleting { QuestionHeading }
 import ../../src/progress { Progress }
 import ./class_layout { ClassLayout }
 import ./group_cards { Groups }
 import ./moves { Moves }
 import ./parts { Steps }
+import ./question_menu { QuestionMenu }
 import ./round_button { RoundButton }
 import ./totals { Totals }
 
@@ -17,6 +19,10 @@ view ProgressScreen(class_id: Text, id: Text) at "/teach/{class_id}/asked/{id}" 
       <p>"Question {@question.number}"</p>
       <h2 class="prompt">{@question.prompt}</h2>
     </hgroup>
+    <QuestionMenu
+      class_id={class_id}
+      question={QuestionHeading { id, prompt: @question.prompt, stage: @question.stage }}
+    />
   </div>
   if @question.stage.is_open() { <Steps stage={@question.stage}/> }
   if @question.stage.is_open() {

@@ -1,8 +1,11 @@
-// A class's name and its code.
+// A class's code and its name, and the way to delete it.
+import calls
 import editing { Draft }
+import router
 import widgets/dialog
 import widgets/toasts
 import ../../src/classes { TaughtClass }
+import ../../src/deleting { ClassHeading }
 import ./class_layout { ClassLayout }
 import ./layout { Field }
 
@@ -13,6 +16,7 @@ view SettingsScreen(class_id: Text) at "/teach/{class_id}/settings" in ClassLayo
     <CodeCard taught={@class}/>
     <NameForm taught={@class}/>
   </div>
+  <DeleteSection heading={ClassHeading { id: class_id, name: @class.name }}/>
 }
 
 view CodeCard(taught: TaughtClass) {
@@ -61,4 +65,34 @@ view NameForm(taught: TaughtClass) {
     <Field label="Class name" value={edit @draft} required/>
     <footer><button>"Rename"</button></footer>
   </form>
+}
+
+view DeleteSection(heading: ClassHeading) {
+  live decision = calls.deciding_on(heading)
+
+  <section>
+    <hgroup>
+      <h2>"When the course is over"</h2>
+      <p>"To keep its questions, first copy them into another class."</p>
+    </hgroup>
+    <div>
+      <button
+        class="danger"
+        on.click={
+          detail = "Its questions, answers and messages will be gone for good."
+          if await dialog.confirm(
+            "Delete {heading.name}?",
+            detail,
+            accept: "Delete it",
+            is_destructive: true,
+          ) {
+            await Server.deleting.delete_class(@decision.seen)
+            router.replace("/")
+          }
+        }
+      >
+        "Delete this class"
+      </button>
+    </div>
+  </section>
 }

@@ -1,0 +1,78 @@
+// The less common things that a teacher does to a question.
+import calls
+import icons { Icon }
+import router
+import widgets/dialog
+import widgets/menus { Menu, MenuItem }
+import widgets/toasts
+import ../../src/deleting { QuestionHeading }
+import ../../src/planning
+
+pub view QuestionMenu(class_id: Text, question: QuestionHeading) {
+  live decision = calls.deciding_on(question)
+
+  <Menu class="ghost icon" aria-label="More for {question.prompt}">
+    view label() { <Icon name={icons.ellipsis}/> }
+    <MenuItem on.click={duplicate(question.id)}>"Copy as a new draft"</MenuItem>
+    if question.stage.is_open() {
+      <MenuItem
+        on.click={
+          detail = "It becomes a draft again, and the answers so far are thrown away."
+          if await dialog.confirm(
+            "Take this question back?",
+            detail,
+            accept: "Take it back",
+            is_destructive: true,
+          ) {
+            take_back(class_id, question.id)
+          }
+        }
+      >
+        "Take back"
+      </MenuItem>
+    } else {
+      <MenuItem
+        on.click={
+          detail = if question.stage is :draft {
+            question.prompt
+          } else {
+            "Its answers and messages go too, and it will no longer count in any report."
+          }
+          if await dialog.confirm(
+            "Delete this question?",
+            detail,
+            accept: "Delete it",
+            is_destructive: true,
+          ) {
+            delete(class_id, @decision.seen)
+          }
+        }
+      >
+        "Delete"
+      </MenuItem>
+    }
+  </Menu>
+}
+
+// These aren't in the view, since that may have gone by the time they've finished.
+
+action duplicate(id: Text) {
+  skip if running
+
+  await Server.planning.duplicate(id)
+  toasts.show("A copy has been added to Up next.", kind: :success)
+}
+
+action take_back(class_id: Text, id: Text) {
+  skip if running
+
+  await Server.deleting.take_back(id)
+  router.replace("/teach/{class_id}")
+}
+
+action delete(class_id: Text, seen: calls.Seen<QuestionHeading>) {
+  skip if running
+
+  await Server.deleting.delete_question(seen)
+  router.replace("/teach/{class_id}")
+}
