@@ -52,7 +52,7 @@ export query earlier(user: User, db: State, class_id: Text) -> List<Earlier> {
   })
 }
 
-fn asked(db: State, user: User, id: Str) -> Asked {
+pub fn asked(db: State, user: User, id: Str) -> Asked {
   question = access.question_to_answer(db, user, id)
   Asked {
     id,

@@ -40,19 +40,38 @@ export mutation take_back(user: User, edit db: State, edit tx: Tx, id: Text) {
 export mutation delete_class(user: User, edit db: State, seen: Seen<ClassHeading>) {
   id = seen.value.id
   seen.check_unchanged(ClassHeading { id, name: access.taught_class(db, user, id).name })
+  spec earlier = db
   for question_id in db.question_ids(id) {
-    _ = access.own_question(db, user, question_id)
+    invariant has_only_lost_questions(earlier, db, id)
+
+    if db.questions.get(question_id)?.class_id != id { panic("those are this class's ids") }
     remove_question(edit db, question_id)
   }
 
-  for key in db.students.all().under(id).keys() { db.students.remove(key) }
+  _ = db.students.remove_range(:under(id))
   db.classes.remove(id)
 }
 
 fn remove_question(edit db: State, id: Str) {
-  for key in db.answers.all().under(id).keys() { db.answers.remove(key) }
-  for key in db.messages.all().under(id).keys() { db.messages.remove(key) }
+  _ = db.answers.remove_range(:under(id))
+  _ = db.messages.remove_range(:under(id))
   db.groups.remove(id)
   db.keys.remove(id)
   db.questions.remove(id)
+}
+
+// For the rules' proofs. All that has gone is questions of this class, and rows of those questions.
+spec fn has_only_lost_questions(earlier: State, db: State, class_id: Str) -> Bool {
+  every id: Text {
+    identical(db.questions.row(id), earlier.questions.row(id))
+      or (db.questions.row(id) is none and earlier.questions.row(id)?.class_id == class_id)
+  }
+    and every key: (Text, Int, Text) {
+      identical(db.answers.row(key), earlier.answers.row(key))
+        or (db.answers.row(key) is none and db.questions.row(key.0) is none)
+    }
+    and every key: (Text, Int, Int) {
+      identical(db.messages.row(key), earlier.messages.row(key))
+        or (db.messages.row(key) is none and db.questions.row(key.0) is none)
+    }
 }

@@ -24,8 +24,10 @@ export query messages(user: User, db: State, id: Text, group_number: Int) -> Lis
 }
 
 export mutation send(user: User, edit db: State, id: Text, text: MessageText) {
-  if access.question_to_answer(db, user, id).stage is :closed {
-    fail calls.invalid("The question has closed, so your message wasn't sent.")
+  match access.question_to_answer(db, user, id).stage {
+    :second_round => {}
+    :closed => fail calls.invalid("The question has closed, so your message wasn't sent.")
+    else => fail calls.invalid("The groups haven't been made yet.")
   }
 
   (group_number, _) =

@@ -33,6 +33,10 @@ fn count(responses: [Response], options: Size) -> Tally {
     }
   }
 
+  // However they're spread, there are as many moves as students who answered both times.
+  claim result.moves.sum(row => row.sum())
+    == responses.count(it => it.first is not none and it.second is not none)
+
   var tally = Tally {
     first: List.filled(options, 0),
     second: List.filled(options, 0),
@@ -46,16 +50,6 @@ fn count(responses: [Response], options: Size) -> Tally {
   }
 
   tally
-}
-
-// Someone who answered only once makes no difference to any change of mind.
-pub proof fn one_answer_is_no_change(others: [Response], once: Response, options: Size) {
-  require once.first is none or once.second is none
-  claim every from in 0..options {
-    every to in 0..options {
-      count(others + [once], options).moves[from][to] == count(others, options).moves[from][to]
-    }
-  }
 }
 
 test "someone who answered once is in that round's totals, and in no move" {

@@ -9,9 +9,7 @@ import ./state { State }
 import ./wording { Wording }
 
 export mutation add_samples(user: User, edit db: State, edit tx: Tx, class_id: Text) {
-  for sample in samples.forces_and_motion() {
-    _ = drafts.append(edit db, edit tx, user, class_id, sample)
-  }
+  append_all(edit db, edit tx, user, class_id, samples.forces_and_motion())
 }
 
 // Adds a draft that's worded as this question is.
@@ -31,8 +29,19 @@ export mutation copy_class(
   _ = access.taught_class(db, user, source_id)
   ids = db.question_ids(source_id)
   if ids.is_empty() { fail calls.invalid("That class has no questions to copy.") }
-  for id in ids {
-    _ = drafts.append(edit db, edit tx, user, class_id, wording_of(db, user, id))
+  wordings = ids.map(id => wording_of(db, user, id))
+  append_all(edit db, edit tx, user, class_id, wordings)
+}
+
+fn append_all(edit db: State, edit tx: Tx, user: User, class_id: Str, wordings: [Wording]) {
+  spec earlier = db.questions
+  for wording in wordings {
+    // The questions that were there are left alone.
+    invariant every id: Text {
+      earlier.row(id) is none or identical(db.questions.row(id), earlier.row(id))
+    }
+
+    _ = drafts.append(edit db, edit tx, user, class_id, wording)
   }
 }
 

@@ -102,6 +102,7 @@ view ReadingBars(class_id: Text, reading: Reading) {
 
 view RenameDialog(class_id: Text, old_name: Text, on.close) {
   <dialog.Dialog aria-label="Rename a misunderstanding" on.close={on.close()}>
+    // allow(unchecked-edit): The call takes the old name, and is refused if that has changed.
     <form
       on.submit={
         await Server.misunderstandings.rename(class_id, old_name, form)
