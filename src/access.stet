@@ -131,6 +131,22 @@ pub fn own_key(db: State, user: User, id: Str) -> AnswerKey {
   stored.read(private_rows.read_as(user.id)) else fail no_such_question()
 }
 
+spec fn is_revealed_to(db: State, user_id: Str, id: Str) -> Bool {
+  db.questions.row(id) is some(saved)
+    and saved.stage is :closed
+    and (teaches(db, user_id, saved.class_id) or studies_in(db, user_id, saved.class_id))
+}
+
+// This is a student's only way to a key. It's none until the question has closed.
+pub fn revealed_key(db: State, user: User, id: Str) -> AnswerKey? {
+  claim (result is not none) == is_revealed_to(db, user.id, id)
+
+  question = try db.questions.get(id)
+  if question.stage is not :closed or not is_in_class(db, user, question.class_id) { return none }
+  stored = db.keys.get(id) else panic("every question has a key")
+  stored.read(private_rows.read_as(stored.owner)) else panic("that's its owner")
+}
+
 // The misunderstandings that a class's questions name, leaving out the question `except`.
 pub fn known_misunderstandings(
   db: State,
@@ -164,23 +180,12 @@ pub fn responses(db: State, user: User, id: Str) -> List<Response> {
   read_responses(db, id)
 }
 
-// The correct answer and the totals, for anyone in the class. This is a student's only way to them.
+// The correct answer and the totals. This is a student's only way to the totals.
 pub fn revealed(db: State, user: User, id: Str) -> Outcome? {
-  claim if succeeds and result is not none {
-    db.questions.row(id) is some(saved)
-      and saved.stage is :closed
-      and (teaches(db, user.id, saved.class_id) or studies_in(db, user.id, saved.class_id))
-  }
+  claim (result is not none) == is_revealed_to(db, user.id, id)
 
-  question = db.questions.get(id) else fail no_such_question()
-  if question.stage is :draft or not is_in_class(db, user, question.class_id) {
-    fail no_such_question()
-  }
-
-  if question.stage is not :closed { return none }
-
-  stored = db.keys.get(id) else panic("every question has a key")
-  key = stored.read(private_rows.read_as(stored.owner)) else panic("that's its owner")
+  key = try revealed_key(db, user, id)
+  question = try db.questions.get(id)
   Outcome(question, key, read_responses(db, id))
 }
 
@@ -215,6 +220,14 @@ pub fn own_group(db: State, user: User, id: Str) -> (Int, Group)? {
 
 // A group's messages, for its members and the teacher.
 pub fn messages(db: State, user: User, id: Str, group_number: Int) -> List<Message> {
+  claim if succeeds {
+    db.questions.row(id) is some(saved)
+      and (teaches(db, user.id, saved.class_id)
+        or (studies_in(db, user.id, saved.class_id)
+          and db.groups.row(id) is some(made)
+          and made[group_number - 1].has(user.id)))
+  }
+
   question = db.questions.get(id) else fail no_such_question()
   is_teacher = db.classes.get(question.class_id)?.teacher_id == user.id
   is_member =

@@ -43,13 +43,24 @@ pub data Earlier {
   correct: Int,
 }
 
-// The questions that have closed, with the newest first.
+// The questions that have closed, with the newest first. Every student's page runs this again after
+// each save, so it doesn't count anyone else's answers.
 export query earlier(user: User, db: State, class_id: Text) -> List<Earlier> {
   _ = access.attended_class(db, user, class_id)
-  access.asked_questions(db, user, class_id).keys().reversed().filter_map(id => {
-    Asked { number, prompt, first, second, outcome, .. } = asked(db, user, id)
-    Earlier { id, number, prompt, first, second, correct: (try outcome).correct }
-  })
+  var found = List<Earlier>()
+  for id, question in access.asked_questions(db, user, class_id) {
+    key = access.revealed_key(db, user, id) else continue
+    found.push(Earlier {
+      id,
+      number: question.number,
+      prompt: question.prompt,
+      first: access.own_answer(db, user, id, :first),
+      second: access.own_answer(db, user, id, :second),
+      correct: key.correct_option(),
+    })
+  }
+
+  found.reversed()
 }
 
 pub fn asked(db: State, user: User, id: Str) -> Asked {

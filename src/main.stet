@@ -25,6 +25,7 @@ claim never uses private_rows.read_as except [
   access.own_answer,
   access.responses,
   access.revealed,
+  access.revealed_key,
   state.State.rules,
 ]
 
