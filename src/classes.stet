@@ -8,16 +8,34 @@ import ./state { Class, State }
 
 pub type ClassName = state.ClassName
 
-pub data TaughtClass { key id: Text, name: ClassName, code: Text, student_count: Int }
-pub data AttendedClass { key id: Text, name: Text, teacher: Text }
+pub data TaughtClass {
+  key id: Text,
+  name: ClassName,
+  code: Text,
+  student_count: Int,
+  has_open_question: Bool,
+}
+
+pub data AttendedClass { key id: Text, name: Text, teacher: Text, has_open_question: Bool }
 pub data MyClasses { taught: List<TaughtClass>, attended: List<AttendedClass> }
 
 fn TaughtClass.new(db: State, id: Str, class: Class) -> TaughtClass {
-  TaughtClass { id, name: class.name, code: class.code, student_count: db.class_size(id) }
+  TaughtClass {
+    id,
+    name: class.name,
+    code: class.code,
+    student_count: db.class_size(id),
+    has_open_question: db.open_question(id) is not none,
+  }
 }
 
 fn AttendedClass.new(db: State, class: access.Classroom) -> AttendedClass {
-  AttendedClass { id: class.id, name: class.name, teacher: account.name_of(db, class.teacher_id) }
+  AttendedClass {
+    id: class.id,
+    name: class.name,
+    teacher: account.name_of(db, class.teacher_id),
+    has_open_question: db.open_question(class.id) is not none,
+  }
 }
 
 export query mine(user: User, db: State) -> MyClasses {

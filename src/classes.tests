@@ -1,7 +1,7 @@
 import test_tabs { css, open_tab }
 import server/scenarios
 import ./account { join_by_form, joined }
-import ./lesson { Lesson }
+import ./lesson { Lesson, a, b, falling }
 import ./main { play }
 import ./roster
 
@@ -46,5 +46,16 @@ test "a teacher renames a class and changes its code, and its students stay" wit
     bo = joined("Bo")
     expect bo.send(Server.roster.join(lesson.code)) fails e and e.kind is :invalid
     expect bo.send(Server.roster.join(desk.copied() else "")) == lesson.class_id
+  })
+}
+
+test "the first screen says when a class has a question open" with test_tabs {
+  play(() => {
+    lesson = Lesson()
+    ann = lesson.enroll("Ann")
+    _ = lesson.play(falling(), [copy ann], [a], [b])
+    expect not ann.open_tab("/").is_visible("A question is open")
+    _ = lesson.ask(falling())
+    expect ann.open_tab("/").is_visible("A question is open")
   })
 }

@@ -76,7 +76,7 @@ export mutation set_removed(
 
   // Otherwise a classmate would be put in a group with someone who isn't there.
   if is_removed
-      and db.questions.find(it => it.open, class_id) is some((id, open))
+      and db.open_question(class_id) is some((id, open))
       and open.stage is :first_round {
     db.answers.remove((id, Round.first.number, student_id))
   }

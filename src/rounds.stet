@@ -11,7 +11,7 @@ import ./state { State }
 
 export mutation ask(user: User, edit db: State, id: Text) {
   draft = question_at(db, user, id, :draft)
-  if db.questions.find(it => it.open, draft.class_id) is some((_, other)) {
+  if db.open_question(draft.class_id) is some((_, other)) {
     fail calls.invalid("Question {other.number} is still open. Finish that one first.")
   }
 

@@ -75,6 +75,9 @@ pub fn State.question_ids(self, class_id: Str) -> List<Text> {
     + @questions.all_by(it => it.drafts).under(class_id).keys()
 }
 
+// The question that's in its first or second round, and its id.
+pub fn State.open_question(self, class_id: Str) -> (Text, Question)? { @questions.find(it => it.open, class_id) }
+
 // The question that was asked last, and its id.
 pub fn State.latest_question(self, class_id: Str) -> (Text, Question)? {
   @questions.all_by(it => it.asked).under(class_id).reversed().limit(1).to_list().first()

@@ -14,11 +14,11 @@ view HomeScreen() at "/" in Shell {
     } else {
       <ul class="class-cards">
         for class in @mine.attended {
-          <ClassCard name={class.name} detail="with {class.teacher}" href="/class/{class.id}"/>
+          <ClassCard name={class.name} detail="with {class.teacher}" is_live={class.has_open_question} href="/class/{class.id}"/>
         }
         for class in @mine.taught {
           detail = "You teach {class.student_count.with_noun("student", "students")}"
-          <ClassCard name={class.name} detail={detail} href="/teach/{class.id}"/>
+          <ClassCard name={class.name} detail={detail} is_live={class.has_open_question} href="/teach/{class.id}"/>
         }
       </ul>
     }
@@ -29,9 +29,10 @@ view HomeScreen() at "/" in Shell {
   </main>
 }
 
-view ClassCard(name: Str, detail: Str, ...a) {
+view ClassCard(name: Str, detail: Str, is_live: Bool, ...a) {
   <li>
     <a class="card class-card" aria-label={name} ...>
+      if is_live { <span class="status primary">"A question is open"</span> }
       <h2>{name}</h2>
       <p class="muted">{detail}</p>
     </a>

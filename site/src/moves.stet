@@ -81,6 +81,7 @@ pub view Flow(outcome: Outcome) {
         />
       }
     </svg>
+    <small class="muted">"{outcome.tally.answered_twice().with_noun("student", "students")} answered both times."</small>
   </figure>
 }
 

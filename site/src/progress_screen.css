@@ -1,5 +1,5 @@
-.heading { align-items: end }
-.heading hgroup { flex: 1 1 20rem }
+.heading { flex-wrap: nowrap; align-items: start }
+.heading hgroup { flex: 1 }
 h2.prompt { text-wrap: pretty; font-size: 1.6rem; line-height: 1.3 }
 .private { display: flex; align-items: center; gap: .5rem; font-size: .9rem }
 

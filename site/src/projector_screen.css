@@ -8,7 +8,7 @@ footer p { margin: 0 auto 0 0 }
 footer :global(button) { padding: .5em 1em; height: auto; font-size: .8em }
 
 main { display: grid; gap: 1em; align-content: center; padding: .5em 2em 1em }
-h1 { font-size: 1.6em; line-height: 1.2; text-wrap: pretty }
+h1 { font-size: 1.45em; line-height: 1.2; text-wrap: pretty }
 ul { padding: 0; list-style: none }
 li { margin: 0 }
 
@@ -24,6 +24,7 @@ li { margin: 0 }
 .groups b { flex: none; min-width: 1.2em; color: var(--primary-text); font-size: 1.2em }
 
 .results { font-size: .8em }
+.results :global(li) { padding-block: .4em }
 .explanation { white-space: pre-line; overflow-wrap: anywhere }
 
 @media (min-width: 60rem) {

@@ -18,10 +18,7 @@ pub view StudentResult(asked: Asked, outcome: Outcome) {
   </div>
   <Totals outcome={outcome}/>
   if outcome.tally.answered_twice() > 0 {
-    <hgroup>
-      <h3>"How the class moved"</h3>
-      <p>"This counts only those who answered both times."</p>
-    </hgroup>
+    <h3>"How the class moved"</h3>
     <Flow outcome={outcome}/>
   }
 }
