@@ -2,15 +2,15 @@ import server/access_test { Customer }
 import server/scenarios { TestClient, anonymous }
 import server/two_worlds
 import ./account { joined, signed_in }
+import ./classes
+import ./deleting { ClassHeading, QuestionHeading }
+import ./discussion
 import ./lesson { Lesson, a, answer_all, b, falling }
 import ./main { play }
+import ./misunderstandings
 import ./people { invited }
 import ./roster
 import ./wording { Wording }
-import ./misunderstandings
-import ./deleting { ClassHeading, QuestionHeading }
-import ./discussion
-import ./classes
 
 // This fails if a user can see or change what's another's, or use what's only for staff. It finds
 // each export by itself.

@@ -75,9 +75,7 @@ export mutation set_removed(
   db.students.put((class_id, student_id), if is_removed { :removed } else { :enrolled })
 
   // Otherwise a classmate would be put in a group with someone who isn't there.
-  if is_removed
-      and db.open_question(class_id) is some((id, open))
-      and open.stage is :first_round {
+  if is_removed and db.open_question(class_id) is some((id, open)) and open.stage is :first_round {
     db.answers.remove((id, Round.first.number, student_id))
   }
 }

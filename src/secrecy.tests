@@ -5,14 +5,14 @@ import server/scenarios { TestClient }
 import server/two_worlds
 import ../share/terms { Round }
 import ./answering
+import ./discussion
 import ./drafts
 import ./lesson { Lesson, a, answer_all, b, falling }
 import ./main { play }
+import ./misunderstandings
 import ./roster
 import ./rounds
 import ./wording { Wording }
-import ./discussion
-import ./misunderstandings
 
 with scenarios
 

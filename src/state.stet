@@ -76,7 +76,9 @@ pub fn State.question_ids(self, class_id: Str) -> List<Text> {
 }
 
 // The question that's in its first or second round, and its id.
-pub fn State.open_question(self, class_id: Str) -> (Text, Question)? { @questions.find(it => it.open, class_id) }
+pub fn State.open_question(self, class_id: Str) -> (Text, Question)? {
+  @questions.find(it => it.open, class_id)
+}
 
 // The question that was asked last, and its id.
 pub fn State.latest_question(self, class_id: Str) -> (Text, Question)? {
@@ -112,16 +114,8 @@ pub State is saved_state.Stored {
   // nothing is saved. Each `proved require` has `stet prove` show that no mutation breaks its rule.
   fn rules(before: State, after: State, edit tx: saved_state.Tx) {
     // A new table won't compile until it's listed here, as a reminder to give it a rule.
-    State {
-      names,
-      classes: _,
-      students: _,
-      questions: _,
-      keys,
-      answers: _,
-      groups: _,
-      messages: _,
-    } = after
+    State { names, classes: _, students: _, questions, keys, answers: _, groups: _, messages: _ } =
+      after
 
     only_own_name = names.all_changes(before.names, (member_id, _, _) => member_id == tx.user_id)
     tx.guard_rule(
@@ -184,9 +178,14 @@ pub State is saved_state.Stored {
       rules.key_fits(before, after, tx.user_id, id, old_key, new_key)
     })
 
+    questions_fit = questions.all_changes(before.questions, (id, _, new_row) => {
+      stored = keys.get(id) else return new_row is none
+      stored.read(private_rows.read_as(tx.user_id))?.meanings.size == new_row?.options.size
+    })
+
     tx.guard_rule(
       "the teacher's key fits the question, and its answer is fixed once it's asked",
-      keys_fit,
+      keys_fit and questions_fit,
     )
   }
 }

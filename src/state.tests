@@ -88,6 +88,8 @@ test "the teacher's key fits the question, and its answer is fixed once it's ask
   expect verdict(asked, "tess", db => db.keys.put("q", swapped)) == rule
   expect verdict(draft, "tess", db => db.keys.put("q", key_of("tess", [:correct]))) == rule
   expect verdict(draft, "tess", db => db.keys.remove("q")) == rule
+  longer = Question { ..falling(:draft), options: ["Brick", "Neither", "Marble"] }
+  expect verdict(draft, "tess", db => db.questions.put(each("q", "r"), longer)) == rule
   expect verdict(draft, "ann", db => db.keys.put("q", key_of("ann", [
     :correct, :misled_by("Heavy"),
   ]))) == rule

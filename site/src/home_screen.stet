@@ -14,11 +14,21 @@ view HomeScreen() at "/" in Shell {
     } else {
       <ul class="class-cards">
         for class in @mine.attended {
-          <ClassCard name={class.name} detail="with {class.teacher}" is_live={class.has_open_question} href="/class/{class.id}"/>
+          <ClassCard
+            name={class.name}
+            detail="with {class.teacher}"
+            is_live={class.has_open_question}
+            href="/class/{class.id}"
+          />
         }
         for class in @mine.taught {
           detail = "You teach {class.student_count.with_noun("student", "students")}"
-          <ClassCard name={class.name} detail={detail} is_live={class.has_open_question} href="/teach/{class.id}"/>
+          <ClassCard
+            name={class.name}
+            detail={detail}
+            is_live={class.has_open_question}
+            href="/teach/{class.id}"
+          />
         }
       </ul>
     }

@@ -81,7 +81,9 @@ pub view Flow(outcome: Outcome) {
         />
       }
     </svg>
-    <small class="muted">"{outcome.tally.answered_twice().with_noun("student", "students")} answered both times."</small>
+    <small class="muted">
+      "{outcome.tally.answered_twice().with_noun("student", "students")} answered both times."
+    </small>
   </figure>
 }
 
