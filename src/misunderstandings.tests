@@ -1,6 +1,6 @@
 import test_tabs { css }
-import server/scenarios
-import ./lesson { Lesson, a, b, c, falling }
+import server/scenarios { TestClient }
+import ./lesson { Lesson, a, answer_all, b, c, falling }
 import ./main { play }
 import ./wording { Option, Wording }
 
@@ -19,17 +19,23 @@ fn sledding() -> Wording {
 }
 
 // Ann ends on "Heavy is faster" twice. Bo and Di each do once, since Di doesn't answer again.
-fn two_questions() -> Lesson {
+fn two_questions() -> (Lesson, List<TestClient>) {
   lesson = Lesson()
   students = lesson.enroll_all(["Ann", "Bo", "Cy", "Di"])
   _ = lesson.play(falling(), students, [a, a, c, a], [a, b, b, a])
   _ = lesson.play(sledding(), students, [c, a, a, c], [c, c, b, none])
-  lesson
+  (lesson, students)
 }
 
 test "the teacher sees which misunderstandings persist, and in whom" {
   play(() => {
-    lesson = two_questions()
+    (lesson, students) = two_questions()
+
+    // Neither a question that's still open nor a draft counts yet.
+    open_id = lesson.ask(falling())
+    answer_all(students, open_id, :first, [a, a, a, a])
+    lesson.close_first(open_id)
+    answer_all(students, open_id, :second, [b, a, a, a])
     var unasked = falling()
     unasked.options[2].misunderstanding = "Air holds things up"
     _ = lesson.write(unasked)
@@ -50,15 +56,17 @@ test "the teacher sees which misunderstandings persist, and in whom" {
 
 test "the list of students says how each has done" {
   play(() => {
-    desk = two_questions().teacher_tab("/students")
+    (lesson, students) = two_questions()
+    _ = lesson.play(falling(), students, [none, c, b, c], [b, b, c, b])
+    desk = lesson.teacher_tab("/students")
     expect desk.texts(css("tbody td:not(:last-child)")).chunks(5).map(row => row.join("|"))
-      == ["Ann|2|0|0|Heavy is faster", "Bo|2|1|1|", "Cy|2|1|1|", "Di|1|0|0|"]
+      == ["Ann|2|0|0|Heavy is faster", "Bo|3|1|2|", "Cy|3|2|1|", "Di|2|0|1|"]
   })
 }
 
 test "renaming a misunderstanding to another's name merges them" {
   play(() => {
-    lesson = two_questions()
+    (lesson, _) = two_questions()
     desk = lesson.teacher_tab("/misunderstandings")
     desk.click("Rename Small is faster")
     desk.type("Name", "heavy is faster")

@@ -27,6 +27,13 @@ test "the teacher sees how many moved from each option to each other one" {
     expect desk.texts(css(".moved")) == ["1", "2", "0", "0", "1", "1", "1", "0", "0"]
     expect desk.texts(css("figure text")) == ["A 3", "B 2 ✓", "C 1", "A 2", "B 3 ✓", "C 1"]
     expect desk.count(css("figure path")) == 5
+
+    // Four of the seven first answers were A.
+    expect desk.attribute(css(".option-0 .faint .track > span"), "style")?.contains("57%") == true
+
+    // Each student is 37 high, so the two who went from A to B leave at 50 and arrive at 113.
+    expect desk.attribute(css("path.option-0:not(.stayed)"), "d")
+      == "M84 50 C240 50 240 113 396 113 V187 C240 187 240 124 84 124 Z"
   })
 }
 

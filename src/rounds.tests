@@ -147,3 +147,21 @@ test "the groups are made once, even if the server crashes, and outlast a restar
     expect students.map(student => lesson.seen_by(student)) == before
   })
 }
+
+test "a lone dissenter's partners and group number are left to chance" {
+  answers = List.filled_by(8, i => grouping.Answer {
+    student_id: "s{i}",
+    choice: if i == 0 { 1 } else { 0 },
+  })
+
+  var numbers = Set<Int>(), companions = Set<Text>()
+  for seed in 0..50 {
+    for number, group in random_groups(copy answers, seed) {
+      if not group.has("s0") { continue }
+      _ = numbers.add(number)
+      for member in group { _ = companions.add(member) }
+    }
+  }
+
+  expect numbers.size == 3 and companions.size == 8
+}
