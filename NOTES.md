@@ -5,7 +5,7 @@ The brief is silent on these. Each says what the app does today.
 
 - **Who is a teacher?** Whoever starts a class teaches it, and any account may start one. A school may prefer that an admin appoints its teachers.
 - **May someone who missed the first round answer in the second?** Yes. They get no group, and count in the second round's totals but not as a change of mind.
-- **Do partners see each other's answers?** No, they tell each other. In a small class, showing them would give away the totals. Being grouped with someone is still a hint that they disagree.
+- **Do partners see each other's answers?** No, they tell each other. In a small class, showing them would give away the totals. Some hints can't be avoided: a partner probably disagrees, many threes mean that one option is popular, and once a tiny class's totals are shown, its students can work out who chose what.
 - **When does a misunderstanding persist?** When the same student ends on it in two or more questions, one of which is the latest that tested them on it. Only questions that they answered both times count.
 
 ## Rules that always hold
@@ -13,7 +13,7 @@ Who may see and do what:
 - A **visitor** can only sign in or create an account.
 - Anyone with an account can start a class, or join one with its code.
 - A class's **teacher** writes its questions, opens and closes their rounds, and sees every answer and every group's messages. Nobody else changes the class or its questions.
-- A **student** sees the questions that have been asked in their class, their own answers, and their own group and its messages. They never see a draft, or what a named classmate answered.
+- A **student** sees the questions that have been asked in their class, their own answers, and their own group and its messages. They're never shown a draft, or what a named classmate answered.
 - **Staff and admins** look after accounts. That gives them no way into a class.
 
 The brief's rules:
@@ -31,3 +31,17 @@ What those rest on:
 9. Groups don't change once they're made.
 10. Only a group's members write to it, in their own names, during the second round.
 11. A class has at most one question open at a time.
+
+## Other things that a user would notice
+- A question has from two to six options.
+- A student can change their answer until its round closes. The first answer isn't carried over, so they have to answer again to be counted.
+- Groups are pairs where they can be. They're threes when the class is odd, or when too few disagree with the most popular option to give every pair one of them. Partners are drawn at random each time.
+- The first round can't be closed until someone has answered. The teacher is asked before she closes a round that some students haven't answered.
+- The teacher sees the totals as they come in. The projector view shows only how many have answered, and the groups, until the question closes.
+- Once a question has closed, students see the correct answer, the explanation, the totals, the moves and the misunderstanding behind each wrong option.
+- An option's two bars count everyone who answered in that round. Every other figure about a closed question counts only those who answered both times.
+- Taking an open question back makes it the first draft again, and throws away its answers and messages.
+- Deleting a question takes it out of every report. The others keep their numbers.
+- Misunderstandings are matched by name within a class, ignoring case and spaces at the ends. Renaming one changes it in every question, and giving it another's name merges the two.
+- A removed student can't rejoin with the code until the teacher lets them back in. If the first round is open, their answer is dropped. Otherwise their answers still count, and they stay in their group.
+- A student can send up to 50 messages about one question.
