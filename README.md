@@ -14,7 +14,7 @@ NOTES.md has the rules, and the decisions that the brief left open.
 **Proved**
 - The function that forms groups puts each student it's given in exactly one group of two or three, and makes none for someone alone. It leaves a group in agreement only if no group has two students who disagree with that group.
 - Until a question closes, what the server makes of it for a student's screen doesn't depend on the correct answer, or on any classmate's answer other than through the groups.
-- Answers and answer keys can be opened only by the store's rules and five functions in src/access.stet. Those give someone their own rows, give a teacher her class's answers, and give the class the key and the totals once the question has closed.
+- Answers and answer keys can be opened only by the store's rules and five functions in src/access.stet. Those give nothing unless the person owns the row, teaches the class, or is in the class and the question has closed. That they then pick the right rows is only tested.
 - The function that counts answers gets each total and each move right, and counts as many moves as there are students who answered both times.
 - Whatever is called, only a class's teacher changes the class or its questions. A question moves on a step at a time, and its wording is fixed once it's asked. Students answer only for themselves, while that round is open. Groups never change, and only their members write to them.
 
