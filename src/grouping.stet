@@ -1,6 +1,7 @@
 // Puts students into groups of two or three, mixing different answers wherever it can. It isn't
 // told which answer is correct, so the groups can't give that away.
 import ../share/terms { Choice, most_options }
+import ./mixing { ceiling, challenged, is_grouping, is_mixed }
 
 pub data Answer { student_id: Text, choice: Choice }
 
@@ -21,6 +22,12 @@ pub fn form_groups(answers: [Answer]) -> List<List<Answer>> {
     }
   }
 
+  // No other grouping gives more students someone to disagree with.
+  claim if answers.size >= 2 { is_grouping(result, answers) }
+  claim every other: List<List<Answer>> {
+    if is_grouping(other, answers) { challenged(other) <= challenged(result) }
+  }
+
   if answers.size < 2 { return [] }
 
   favorite = most_chosen(answers)
@@ -31,6 +38,7 @@ pub fn form_groups(answers: [Answer]) -> List<List<Answer>> {
   // their own, and threes let more of the others meet one.
   group_count = dissenters.clamp(answers.size.ceil_div(3), answers.size / 2)
   groups = deal(line, group_count)
+  proof seats_make_a_permutation(groups, answers)
 
   // With enough dissenters, every group is mixed. With too few, each is in a different group.
   if dissenters >= group_count {
@@ -39,9 +47,21 @@ pub fn form_groups(answers: [Answer]) -> List<List<Answer>> {
     }
 
     prove every i in 0..group_count { groups[i][0].choice != groups[i][1].choice }
+    prove every i in 0..group_count { is_mixed(groups[i]) == (i < group_count) }
+    proof first_groups_are_mixed(groups, answers.size - 2 * group_count, group_count)
   } else {
     prove every i in 0..group_count { groups[i][1].choice == favorite }
     prove every i in 0..group_count { groups[i].count(it => it.choice != favorite) <= 1 }
+    prove every i in 0..group_count { is_mixed(groups[i]) == (i < dissenters) }
+    proof first_groups_are_mixed(groups, answers.size - 2 * group_count, dissenters)
+  }
+
+  prove challenged(groups) == ceiling(answers.size, dissenters)
+  prove answers.count(it => it.choice != favorite) == dissenters
+  prove every other: List<List<Answer>> {
+    if is_grouping(other, answers) { challenged(other) <= ceiling(answers.size, dissenters) }
+  } by {
+    mixing.nothing_beats_the_ceiling(other, answers, favorite)
   }
 
   groups
@@ -144,4 +164,43 @@ proof fn partners_differ(line: [Answer], favorite: Choice, dissenters: Int, coun
   if line[i + count].choice == choice {
     prove line[i..i + count + 1].count(it => it.choice == choice) == count + 1
   }
+}
+
+// The threes come first, and so do the mixed groups.
+proof fn first_groups_are_mixed(groups: [List<Answer>], threes: Int, mixed: Int) {
+  require 0 <= threes and 0 <= mixed
+  require every i in 0..groups.size {
+    groups[i].size == if i < threes { 3 } else { 2 }
+  }
+
+  require every i in 0..groups.size { is_mixed(groups[i]) == (i < mixed) }
+  claim challenged(groups) == 2 * min(mixed, groups.size) + min(threes, min(mixed, groups.size))
+
+  if groups.size > 0 {
+    first_groups_are_mixed(groups[..groups.size - 1], threes, mixed)
+  }
+}
+
+proof fn seats_make_a_permutation(groups: [List<Answer>], answers: [Answer]) {
+  require every answer: Answer { seats(groups, answer) == answers.count(it => it == answer) }
+
+  spec everyone = groups.flat_map(group => group)
+  claim is_permutation(everyone, answers)
+
+  prove every answer in everyone + answers {
+    everyone.count_of(answer) == answers.count_of(answer)
+  } by {
+    prove seats(groups, answer) == answers.count(it => it == answer)
+    seats_are_copies(groups, answer)
+    copies_are_equal(everyone, answer)
+    copies_are_equal(answers, answer)
+  }
+}
+
+proof fn seats_are_copies(groups: [List<Answer>], answer: Answer) {
+  claim seats(groups, answer) == groups.flat_map(group => group).count(it => it == answer)
+}
+
+proof fn copies_are_equal(answers: [Answer], answer: Answer) {
+  claim answers.count_of(answer) == answers.count(it => it == answer)
 }

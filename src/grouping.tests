@@ -22,7 +22,7 @@ test "a class that agrees is still grouped, and someone who answered alone isn't
 }
 
 // How many of a group have someone to disagree with.
-fn challenged(group: [Choice]) -> Int {
+fn with_a_challenger(group: [Choice]) -> Int {
   if group.any(it => it != group[0]) { group.size } else { 0 }
 }
 
@@ -39,7 +39,7 @@ fn best_possible(choices: [Choice]) -> Int? {
         if i != second and i != third { rest.push(choices[i]) }
       }
 
-      if best_possible(rest) is some(score) { scores.push(score + challenged(group)) }
+      if best_possible(rest) is some(score) { scores.push(score + with_a_challenger(group)) }
     }
   }
 
@@ -54,5 +54,5 @@ test "no other grouping gives more students someone to disagree with" {
     + List<Choice>.filled(a, 1)
     + List<Choice>.filled(d, 2)
     + List<Choice>.filled(c, 5)
-  expect grouped(choices).sum(group => challenged(group)) == best_possible(choices)
+  expect grouped(choices).sum(group => with_a_challenger(group)) == best_possible(choices)
 }

@@ -1,0 +1,40 @@
+// What it means for groups to mix answers as well as they can, and how well that is. A student is
+// challenged if someone in their group chose differently.
+import ../share/terms { Choice, most_options }
+import ./grouping { Answer }
+
+// Everyone is in exactly one group of two or three, and nobody else is in any.
+pub spec fn is_grouping(groups: [List<Answer>], answers: [Answer]) -> Bool {
+  is_permutation(groups.flat_map(group => group), answers)
+    and every group in groups { 2 <= group.size <= 3 }
+}
+
+pub spec fn is_mixed(group: [Answer]) -> Bool {
+  any it in group { it.choice != group[0].choice }
+}
+
+pub spec fn challenged(groups: [List<Answer>]) -> Int {
+  groups.sum(group => if is_mixed(group) { group.size } else { 0 })
+}
+
+// The most students that can be challenged, if all but `dissenters` of them chose alike. A mixed
+// group holds a dissenter and at most two others, and nobody can be left over on their own.
+pub spec fn ceiling(students: Int, dissenters: Int) -> Int {
+  if students == 3 * dissenters + 1 { students - 2 } else { min(students, 3 * dissenters) }
+}
+
+pub proof fn nothing_beats_the_ceiling(groups: [List<Answer>], answers: [Answer], choice: Choice) {
+  require is_grouping(groups, answers)
+  claim challenged(groups) <= ceiling(answers.size, answers.count(it => it.choice != choice))
+
+  bounds(groups, choice)
+}
+
+proof fn bounds(groups: [List<Answer>], choice: Choice) {
+  require every group in groups { 2 <= group.size <= 3 }
+  spec everyone = groups.flat_map(group => group)
+  claim challenged(groups) <= 3 * everyone.count(it => it.choice != choice)
+  claim challenged(groups) == everyone.size or challenged(groups) <= everyone.size - 2
+
+  if groups.size > 0 { bounds(groups[..groups.size - 1], choice) }
+}
