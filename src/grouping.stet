@@ -1,7 +1,7 @@
 // Puts students into groups of two or three, mixing different answers wherever it can. It isn't
 // told which answer is correct, so the groups can't give that away.
 import ../share/terms { Choice, most_options }
-import ./mixing { ceiling, challenged, is_grouping, is_mixed }
+import ./mixing { ceiling, challenged, is_grouping, is_mixed, meets_a_ceiling }
 
 pub data Answer { student_id: Text, choice: Choice }
 
@@ -27,6 +27,9 @@ pub fn form_groups(answers: [Answer]) -> List<List<Answer>> {
   claim every other: List<List<Answer>> {
     if is_grouping(other, answers) { challenged(other) <= challenged(result) }
   }
+
+  // So the store's check, `mixing.is_best`, accepts them.
+  claim meets_a_ceiling(result, result.flat_map(group => group))
 
   if answers.size < 2 { return [] }
 
@@ -58,6 +61,7 @@ pub fn form_groups(answers: [Answer]) -> List<List<Answer>> {
 
   prove challenged(groups) == ceiling(answers.size, dissenters)
   prove answers.count(it => it.choice != favorite) == dissenters
+  prove groups.flat_map(group => group).count(it => it.choice != favorite) == dissenters
   prove every other: List<List<Answer>> {
     if is_grouping(other, answers) { challenged(other) <= ceiling(answers.size, dissenters) }
   } by {

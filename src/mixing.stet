@@ -3,6 +3,43 @@
 import ../share/terms { Choice, most_options }
 import ./grouping { Answer }
 
+// The store asks this of the groups that are about to be saved.
+pub fn is_best(groups: [List<Answer>]) -> Bool {
+  spec members = groups.flat_map(group => group)
+  claim if result {
+    every other: List<List<Answer>> {
+      if is_grouping(other, members) { challenged(other) <= challenged(groups) }
+    }
+  }
+
+  // `form_groups` claims to meet one, so its groups are never refused.
+  claim if meets_a_ceiling(groups, members) { result }
+
+  everyone = groups.flat_map(group => copy group)
+  reached =
+    groups.sum(group => if group.any(it => it.choice != group[0].choice) { group.size } else { 0 })
+  for choice in 0..most_options {
+    dissenters = everyone.count(it => it.choice != choice)
+    most = if everyone.size == 3 * dissenters + 1 {
+      everyone.size - 2
+    } else {
+      min(everyone.size, 3 * dissenters)
+    }
+
+    if reached == most {
+      prove every other: List<List<Answer>> {
+        if is_grouping(other, members) { challenged(other) <= most }
+      } by {
+        nothing_beats_the_ceiling(other, members, choice)
+      }
+
+      return true
+    }
+  }
+
+  false
+}
+
 // Everyone is in exactly one group of two or three, and nobody else is in any.
 pub spec fn is_grouping(groups: [List<Answer>], answers: [Answer]) -> Bool {
   is_permutation(groups.flat_map(group => group), answers)
@@ -23,6 +60,12 @@ pub spec fn ceiling(students: Int, dissenters: Int) -> Int {
   if students == 3 * dissenters + 1 { students - 2 } else { min(students, 3 * dissenters) }
 }
 
+pub spec fn meets_a_ceiling(groups: [List<Answer>], answers: [Answer]) -> Bool {
+  any choice in 0..most_options {
+    challenged(groups) == ceiling(answers.size, answers.count(it => it.choice != choice))
+  }
+}
+
 pub proof fn nothing_beats_the_ceiling(groups: [List<Answer>], answers: [Answer], choice: Choice) {
   require is_grouping(groups, answers)
   claim challenged(groups) <= ceiling(answers.size, answers.count(it => it.choice != choice))
@@ -32,6 +75,7 @@ pub proof fn nothing_beats_the_ceiling(groups: [List<Answer>], answers: [Answer]
 
 proof fn bounds(groups: [List<Answer>], choice: Choice) {
   require every group in groups { 2 <= group.size <= 3 }
+
   spec everyone = groups.flat_map(group => group)
   claim challenged(groups) <= 3 * everyone.count(it => it.choice != choice)
   claim challenged(groups) == everyone.size or challenged(groups) <= everyone.size - 2

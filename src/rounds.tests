@@ -1,11 +1,13 @@
 import calls
 import tasks
 import server/scenarios { kill, start }
+import ../share/terms { Choice }
 import ./account { joined }
 import ./answering
 import ./drafts
 import ./lesson { Lesson, a, answer_all, b, c, falling }
 import ./main { play }
+import ./rules
 
 with scenarios
 
@@ -164,4 +166,18 @@ test "a lone dissenter's partners and group number are left to chance" {
   }
 
   expect numbers.size == 3 and companions.size == 8
+}
+
+test "shuffling keeps everyone in a group, and the groups as mixed as they can be" (
+  crowd: u8,
+  others: List<Choice>,
+  seed: u32,
+) {
+  choices = List<Choice>.filled(Int(crowd) + 2, 3) + others
+  answers =
+    List.filled_by(choices.size, i => grouping.Answer { student_id: "{i}", choice: choices[i] })
+  groups = random_groups(copy answers, seed)
+  expect groups.flat_map(group => copy group).sorted()
+    == answers.map(it => copy it.student_id).sorted()
+  expect rules.groups_mix(groups, id => choices[try id.to_int()])
 }

@@ -1,7 +1,9 @@
 // What each rule in `State.rules` means. Each function compares the State before a change with the
 // State after it. The mutations don't call these, so that one slip can't be in both places.
-import ../share/terms { Stage }
-import ./question { AnswerKey, Question }
+import ../share/terms { Choice, Stage }
+import ./grouping { Answer }
+import ./mixing
+import ./question { AnswerKey, Group, Question }
 import ./state { State }
 
 fn teaches(db: State, user_id: Str, class_id: Str) -> Bool {
@@ -100,6 +102,18 @@ pub fn groups_cover_the_answers(before: State, after: State) -> Bool {
     grouped = groups.flat_map(group => copy group)
     if answered.size == 1 { grouped.is_empty() } else { grouped.sorted() == answered.sorted() }
   })
+}
+
+// `first_choice` gives a student's answer in this question's first round.
+pub fn groups_mix(groups: [Group], first_choice: fn(Str) -> Choice?) -> Bool {
+  var seated = List<List<Answer>>()
+  for group in groups {
+    answers = group.filter_map(id => Answer { student_id: id, choice: try first_choice(id) })
+    if answers.size < group.size { return false }
+    seated.push(answers)
+  }
+
+  mixing.is_best(seated)
 }
 
 pub fn members_write_messages(before: State, after: State, user_id: Str) -> Bool {

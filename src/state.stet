@@ -114,8 +114,7 @@ pub State is saved_state.Stored {
   // nothing is saved. Each `proved require` has `stet prove` show that no mutation breaks its rule.
   fn rules(before: State, after: State, edit tx: saved_state.Tx) {
     // A new table won't compile until it's listed here, as a reminder to give it a rule.
-    State { names, classes: _, students: _, questions, keys, answers: _, groups: _, messages: _ } =
-      after
+    State { names, classes: _, students: _, questions, keys, answers, groups, messages: _ } = after
 
     only_own_name = names.all_changes(before.names, (member_id, _, _) => member_id == tx.user_id)
     tx.guard_rule(
@@ -160,6 +159,15 @@ pub State is saved_state.Stored {
       "everyone who answered lands in exactly one group",
       rules.groups_cover_the_answers(before, after),
     )
+
+    are_mixed = groups.all_changes(before.groups, (id, _, new_row) => {
+      rules.groups_mix(new_row else [], student_id => {
+        stored = try answers.get((id, Round.first.number, student_id))
+        stored.read(private_rows.read_as(student_id))
+      })
+    })
+
+    tx.guard_rule("groups mix different answers wherever they can", are_mixed)
 
     kept_messages = tx.keeps_rule(
       "only a group's members write to it, during the second round",

@@ -151,6 +151,36 @@ test "everyone who answered lands in exactly one group" {
     == if is_right { "allowed" } else { "everyone who answered lands in exactly one group" }
 }
 
+// Returns the verdict on saving these groups. Each letter is a student, and what they answered.
+fn verdict_on_groups(letters: [Str]) -> Text {
+  var before = school_at(:first_round), groups = List<Group>()
+  for number, choices in letters {
+    group = Group(List.filled_by(choices.size, seat => "s{number}-{seat}"))
+    for seat, id in group {
+      before.answers.put(("q", 1, id), Private(id, Choice(Int(choices[seat]) - 'A')))
+    }
+
+    groups.push(group)
+  }
+
+  verdict(before, "tess", db => {
+    move_to(edit db, :second_round)
+    db.groups.put("q", groups)
+  })
+}
+
+test "groups mix different answers wherever they can" {
+  (best, worse): (List<Str>, List<Str>) = each(
+    (["AB", "AB"], ["AA", "BB"]),
+    (["AAB", "AAC"], ["AB", "AC", "AA"]),
+    (["FFB", "FF"], ["FB", "FFF"]),
+    (["AAB", "AB", "AA"], ["AB", "AB", "AAA"]),
+  )
+
+  expect verdict_on_groups(best) == "allowed"
+  expect verdict_on_groups(worse) == "groups mix different answers wherever they can"
+}
+
 test "groups never change" {
   var before = school_at(each(:second_round, :closed))
   before.groups.put("q", [["ann", "bo"]])
