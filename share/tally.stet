@@ -15,8 +15,16 @@ pub fn Tally.changed_minds(self) -> Int {
   @answered_twice() - List.filled_by(@moves.size, option => @stayed_on(option)).sum()
 }
 
+// Those who came to the option from another, and those who left it for another.
+pub fn Tally.moved_to(self, option: Int) -> Int { @ended_on(option) - @stayed_on(option) }
+pub fn Tally.moved_from(self, option: Int) -> Int { @started_on(option) - @stayed_on(option) }
+
 // Rounds to the nearest whole number, and is 0 if there's nobody to count.
 pub fn percent(part: Int, whole: Int) -> Int {
+  claim if whole == 0 { result == 0 }
+  claim if 0 <= part <= whole { 0 <= result <= 100 }
+  claim if 0 <= part and 0 < whole { -whole < 2 * (result * whole - 100 * part) <= whole }
+
   if whole == 0 { 0 } else { (200 * part + whole) / (2 * whole) }
 }
 

@@ -1,5 +1,6 @@
 // A question's correct answer and the class's totals, which students don't see until it has closed.
 import ../share/tally { Tally }
+import ./figures
 import ./question { AnswerKey, Question, Response }
 
 // The correct option has no misunderstanding.
@@ -8,6 +9,16 @@ pub data Option { text: Text, misunderstanding: Text? }
 pub data Outcome { options: List<Option>, correct: Int, explanation: Text, tally: Tally }
 
 pub fn Outcome.new(question: Question, key: AnswerKey, responses: [Response]) -> Outcome {
+  claim figures.is_tally_of(result.tally, responses, question.options.size)
+  claim key.meanings[result.correct] is :correct
+  claim result.options.size == question.options.size
+  claim every i, option in result.options {
+    option.text == question.options[i] and match key.meanings[i] {
+      :correct => option.misunderstanding is none
+      :misled_by(name) => option.misunderstanding == name
+    }
+  }
+
   Outcome {
     options: List.filled_by(question.options.size, i => Option {
       text: question.options[i],
@@ -36,6 +47,10 @@ fn count(responses: [Response], options: Size) -> Tally {
   // However they're spread, there are as many moves as students who answered both times.
   claim result.moves.sum(row => row.sum())
     == responses.count(it => it.first is not none and it.second is not none)
+
+  claim every it in responses {
+    (it.first else -1) < options and (it.second else -1) < options
+  }
 
   var tally = Tally {
     first: List.filled(options, 0),
@@ -66,4 +81,5 @@ test "someone who answered once is in that round's totals, and in no move" {
   expect tally == Tally { first: [2, 1], second: [0, 3], moves: [[0, 1], [0, 1]] }
   expect tally.answered_twice() == 2 and tally.changed_minds() == 1
   expect tally.started_on(0) == 1 and tally.ended_on(1) == 2
+  expect tally.moved_to(1) == 1 and tally.moved_from(1) == 0 and tally.moved_from(0) == 1
 }

@@ -36,15 +36,14 @@ view Headlines(outcome: Outcome) {
   live counted = @tally.answered_twice()
   live before = @tally.started_on(outcome.correct)
   live after = @tally.ended_on(outcome.correct)
-  live stayed = @tally.stayed_on(outcome.correct)
 
   <dl class="stats">
     <div>
       <dt>"Correct"</dt><dd>"{percent(@before, @counted)}% → {percent(@after, @counted)}%"</dd>
     </div>
     <div><dt>"Changed their mind"</dt><dd>"{@tally.changed_minds()}"</dd></div>
-    <div><dt>"Wrong to right"</dt><dd>"{@after - @stayed}"</dd></div>
-    <div><dt>"Right to wrong"</dt><dd>"{@before - @stayed}"</dd></div>
+    <div><dt>"Wrong to right"</dt><dd>"{@tally.moved_to(outcome.correct)}"</dd></div>
+    <div><dt>"Right to wrong"</dt><dd>"{@tally.moved_from(outcome.correct)}"</dd></div>
   </dl>
 }
 
