@@ -7,6 +7,7 @@ import ../share/terms { Choice, Round }
 import ./join_code
 import ./outcome { Outcome }
 import ./question { AnswerKey, Group, Message, Question, Response }
+import ./saved_rows { are_the_responses, is_outcome_of, saved_answer, saved_key }
 import ./state { Class, Enrollment, State }
 
 // ## Classes
@@ -15,7 +16,7 @@ spec fn teaches(db: State, user_id: Str, class_id: Str) -> Bool {
   db.classes.row(class_id) is some(class) and class.teacher_id == user_id
 }
 
-spec fn studies_in(db: State, user_id: Str, class_id: Str) -> Bool {
+pub spec fn studies_in(db: State, user_id: Str, class_id: Str) -> Bool {
   db.classes.row(class_id) is not none and db.students.row((class_id, user_id)) is some(:enrolled)
 }
 
@@ -126,6 +127,7 @@ pub fn asked_questions(db: State, user: User, class_id: Str) -> Map<Text, Questi
 
 pub fn own_key(db: State, user: User, id: Str) -> AnswerKey {
   claim if succeeds { db.keys.row(id) is some(saved) and saved.owner == user.id }
+  claim if succeeds { identical(some(result), saved_key(db, id)) }
 
   stored = db.keys.get(id) else fail no_such_question()
   stored.read(private_rows.read_as(user.id)) else fail no_such_question()
@@ -140,6 +142,7 @@ spec fn is_revealed_to(db: State, user_id: Str, id: Str) -> Bool {
 // This is a student's only way to a key. It's none until the question has closed.
 pub fn revealed_key(db: State, user: User, id: Str) -> AnswerKey? {
   claim (result is not none) == is_revealed_to(db, user.id, id)
+  claim result is none or identical(result, saved_key(db, id))
 
   question = try db.questions.get(id)
   if question.stage is not :closed or not is_in_class(db, user, question.class_id) { return none }
@@ -166,6 +169,8 @@ pub fn own_answer(db: State, user: User, id: Str, round: Round) -> Choice? {
     db.answers.row((id, round.number, user.id))?.owner == user.id
   }
 
+  claim result is none or result == saved_answer(db, id, round.number, user.id)
+
   stored = try db.answers.get((id, round.number, user.id))
   stored.read(private_rows.read_as(user.id))
 }
@@ -176,6 +181,8 @@ pub fn responses(db: State, user: User, id: Str) -> List<Response> {
     db.questions.row(id) is some(saved) and teaches(db, user.id, saved.class_id)
   }
 
+  claim if succeeds { are_the_responses(result, db, id) }
+
   _ = own_question(db, user, id)
   read_responses(db, id)
 }
@@ -183,6 +190,7 @@ pub fn responses(db: State, user: User, id: Str) -> List<Response> {
 // The correct answer and the totals. This is a student's only way to the totals.
 pub fn revealed(db: State, user: User, id: Str) -> Outcome? {
   claim (result is not none) == is_revealed_to(db, user.id, id)
+  claim if result is some(outcome) { is_outcome_of(outcome, db, id) }
 
   key = try revealed_key(db, user, id)
   question = try db.questions.get(id)
@@ -190,12 +198,37 @@ pub fn revealed(db: State, user: User, id: Str) -> Outcome? {
 }
 
 fn read_responses(db: State, id: Str) -> List<Response> {
+  claim are_the_responses(result, db, id)
+
   var found = Map<Text, Response>()
   for row in db.answers.all().under(id) {
+    invariant every student_id, it in found {
+      it.student_id == student_id
+        and (it.first is not none or it.second is not none)
+        and (it.first is none or it.first == saved_answer(db, id, 1, student_id))
+        and (it.second is none or it.second == saved_answer(db, id, 2, student_id))
+    }
+
+    invariant every student_id: Text {
+      _rest.rows_left().get((id, 1, student_id)) is not none
+        or found.get(student_id)?.first == saved_answer(db, id, 1, student_id)
+    }
+
+    invariant every student_id: Text {
+      _rest.rows_left().get((id, 2, student_id)) is not none
+        or found.get(student_id)?.second == saved_answer(db, id, 2, student_id)
+    }
+
     ((_, round, student_id), stored) = (row.key(), row.value())
     choice: Choice? = stored.read(private_rows.read_as(stored.owner))
     edit response = found.get_or_insert(student_id, Response { student_id })
-    if round == Round.first.number { response.first = choice } else { response.second = choice }
+    if round == Round.first.number {
+      response.first = choice
+    } else if round == Round.second.number {
+      response.second = choice
+    } else {
+      panic("a question has two rounds")
+    }
   }
 
   found.values()

@@ -6,6 +6,7 @@ import ../share/terms { Choice, Round, Stage }
 import ./access
 import ./account
 import ./outcome { Outcome }
+import ./saved_rows { is_outcome_of, saved_answer }
 import ./state { State }
 
 // `partners` leaves out the student themselves.
@@ -64,6 +65,9 @@ export query earlier(user: User, db: State, class_id: Text) -> List<Earlier> {
 }
 
 pub fn asked(db: State, user: User, id: Str) -> Asked {
+  claim if succeeds { (result.outcome is not none) == (result.stage is :closed) }
+  claim if succeeds and result.outcome is some(outcome) { is_outcome_of(outcome, db, id) }
+
   question = access.question_to_answer(db, user, id)
   Asked {
     id,
@@ -87,6 +91,14 @@ fn seat(db: State, user: User, id: Str) -> Seat? {
 // A student may change their answer until its round closes. The page says which round it showed, so
 // that a first answer which arrives late isn't taken for a second.
 export mutation answer(user: User, edit db: State, id: Text, round: Round, choice: Choice) {
+  claim succeeds
+    == (db.questions.row(id) is some(saved)
+      and saved.stage == round.stage
+      and choice < saved.options.size
+      and access.studies_in(db, user.id, saved.class_id))
+  claim if succeeds { saved_answer(db, id, round.number, user.id) == choice }
+  claim db.answers.differs_only_at(old db.answers, (id, round.number, user.id))
+
   question = access.question_to_answer(db, user, id)
   if question.stage != round.stage {
     fail calls.invalid(

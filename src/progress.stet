@@ -6,6 +6,7 @@ import ./access
 import ./account
 import ./outcome { Outcome }
 import ./question { Question, Response }
+import ./saved_rows { are_the_responses, is_outcome_of }
 import ./state { State }
 
 pub data Summary { key id: Text, number: Int, prompt: Text, stage: Stage, outcome: Outcome }
@@ -30,12 +31,20 @@ fn Summary.new(
   question: Question,
   responses: [Response],
 ) -> Summary {
+  proved require identical(db.questions.row(id), some(question))
+    and are_the_responses(responses, db, id)
+  claim if succeeds { result.id == id and is_outcome_of(result.outcome, db, id) }
+
   outcome = Outcome(question, access.own_key(db, user, id), responses)
   Summary { id, number: question.number, prompt: question.prompt, stage: question.stage, outcome }
 }
 
 // The newest comes first.
 export query list(user: User, db: State, class_id: Text) -> List<Summary> {
+  claim if succeeds {
+    every it in result { is_outcome_of(it.outcome, db, it.id) }
+  }
+
   _ = access.taught_class(db, user, class_id)
   asked = access.asked_questions(db, user, class_id)
   asked
@@ -44,6 +53,8 @@ export query list(user: User, db: State, class_id: Text) -> List<Summary> {
 }
 
 export query one(user: User, db: State, id: Text) -> Progress {
+  claim if succeeds { is_outcome_of(result.question.outcome, db, id) }
+
   question = access.own_question(db, user, id)
   if question.stage is :draft { fail calls.not_found("This question hasn't been asked yet.") }
 

@@ -6,6 +6,7 @@ import ./access
 import ./account
 import ./outcome { Outcome }
 import ./question { Question }
+import ./saved_rows { is_outcome_of }
 import ./state { State }
 
 // `answered` and `awaited` count students in the round that's open. `groups` has their names.
@@ -24,6 +25,10 @@ pub data OnScreen {
 pub data Slide { question: OnScreen?, next_draft_id: Text? }
 
 export query slide(user: User, db: State, class_id: Text) -> Slide {
+  claim if succeeds and result.question is some(shown) and shown.outcome is some(outcome) {
+    is_outcome_of(outcome, db, shown.id)
+  }
+
   next_draft_id = access.drafts(db, user, class_id).keys().first()
   (id, question) = db.latest_question(class_id) else return Slide { question: none, next_draft_id }
   Slide { question: on_screen(db, user, id, question), next_draft_id }
