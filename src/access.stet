@@ -117,10 +117,32 @@ pub fn drafts(db: State, user: User, class_id: Str) -> Map<Text, Question> {
   db.questions.all_by(it => it.drafts).under(class_id).to_map()
 }
 
-// Those that aren't drafts, by id, in the order that they were asked.
-pub fn asked_questions(db: State, user: User, class_id: Str) -> Map<Text, Question> {
+// Those that aren't drafts, and their ids, in the order that they were asked.
+pub fn asked_questions(db: State, user: User, class_id: Str) -> List<(Text, Question)> {
+  claim if succeeds {
+    every (id, it) in result {
+      identical(db.questions.row(id), some(it))
+        and it.class_id == class_id
+        and it.stage is not :draft
+    }
+  }
+
+  claim if succeeds {
+    every id: Text {
+      if db.questions.row(id) is some(it) and it.class_id == class_id and it.stage is not :draft {
+        any row in result { row.0 == id }
+      }
+    }
+  }
+
+  claim if succeeds {
+    every i in 0..result.size {
+      every j in i..result.size { result[i].1.number <= result[j].1.number }
+    }
+  }
+
   if not is_in_class(db, user, class_id) { fail no_such_class() }
-  db.questions.all_by(it => it.asked).under(class_id).to_map()
+  db.questions.all_by(it => it.asked).under(class_id).to_list()
 }
 
 // ## Answer keys

@@ -49,7 +49,7 @@ pub data Earlier {
 export query earlier(user: User, db: State, class_id: Text) -> List<Earlier> {
   _ = access.attended_class(db, user, class_id)
   var found = List<Earlier>()
-  for id, question in access.asked_questions(db, user, class_id) {
+  for (id, question) in access.asked_questions(db, user, class_id) {
     key = access.revealed_key(db, user, id) else continue
     found.push(Earlier {
       id,

@@ -6,6 +6,7 @@ import ./access
 import ./account
 import ./persistence { Closed, Reading, Status }
 import ./question { Misunderstanding }
+import ./saved_rows { are_the_responses, saved_key }
 import ./state { State }
 import ./wording
 
@@ -14,13 +15,25 @@ pub data Report { key name: Text, status: Status, readings: List<Reading>, holde
 
 // Those that need most attention come first.
 export query report(user: User, db: State, class_id: Text) -> List<Report> {
+  claim if succeeds {
+    any questions: List<Closed> {
+      are_the_closed(questions, db, class_id) and every it in result { is_report_on(it, questions) }
+    }
+  }
+
   reports(db, user, class_id, closed_questions(db, user, class_id))
 }
 
 pub fn closed_questions(db: State, user: User, class_id: Str) -> List<Closed> {
+  claim if succeeds {
+    every it in result { is_as_saved(it, db, class_id) }
+  }
+
+  claim if succeeds { are_the_closed(result, db, class_id) }
+
   _ = access.taught_class(db, user, class_id)
-  closed = access.asked_questions(db, user, class_id).filter((_, it) => it.stage is :closed)
-  closed.map((id, it) => Closed {
+  closed = access.asked_questions(db, user, class_id).filter(((_, it)) => it.stage is :closed)
+  closed.map(((id, it)) => Closed {
     id,
     number: it.number,
     key: access.own_key(db, user, id),
@@ -29,6 +42,14 @@ pub fn closed_questions(db: State, user: User, class_id: Str) -> List<Closed> {
 }
 
 pub fn reports(db: State, user: User, class_id: Str, questions: [Closed]) -> List<Report> {
+  proved require every question in questions {
+    question.responses.all_distinct(it => it.student_id)
+  }
+
+  claim if succeeds {
+    every report in result { is_report_on(report, questions) }
+  }
+
   found = access.known_misunderstandings(db, user, class_id).map(name => {
     trend = persistence.follow(name, questions)
     holders = trend.holders.map(it => Holder {
@@ -74,5 +95,36 @@ export mutation rename(
     })
 
     db.keys.put(id, Private(user.id, key))
+  }
+}
+
+// ## What the claims mean
+
+spec fn is_closed_in(db: State, class_id: Str, id: Str) -> Bool {
+  db.questions.row(id) is some(saved) and saved.class_id == class_id and saved.stage is :closed
+}
+
+spec fn is_as_saved(question: Closed, db: State, class_id: Str) -> Bool {
+  is_closed_in(db, class_id, question.id)
+    and db.questions.row(question.id)?.number == question.number
+    and identical(saved_key(db, question.id), some(question.key))
+    and are_the_responses(question.responses, db, question.id)
+}
+
+// The class's closed questions and no others, in the order that they were asked.
+spec fn are_the_closed(questions: [Closed], db: State, class_id: Str) -> Bool {
+  (every it in questions { is_as_saved(it, db, class_id) })
+    and (every id: Text {
+      if is_closed_in(db, class_id, id) {
+        any it in questions { it.id == id }
+      }
+    })
+    and every i in 1..questions.size { questions[i - 1].number <= questions[i].number }
+}
+
+spec fn is_report_on(report: Report, questions: [Closed]) -> Bool {
+  (report.status is :persists) == not report.holders.is_empty() and every student_id: Text {
+    persistence.persists_in(report.name, questions, student_id)
+      == any it in report.holders { it.id == student_id }
   }
 }

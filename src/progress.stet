@@ -48,7 +48,7 @@ export query list(user: User, db: State, class_id: Text) -> List<Summary> {
   _ = access.taught_class(db, user, class_id)
   asked = access.asked_questions(db, user, class_id)
   asked
-    .map((id, question) => Summary(db, user, id, question, access.responses(db, user, id)))
+    .map(((id, question)) => Summary(db, user, id, question, access.responses(db, user, id)))
     .reversed()
 }
 
