@@ -181,3 +181,8 @@ test "shuffling keeps everyone in a group, and the groups as mixed as they can b
     == answers.map(it => copy it.student_id).sorted()
   expect rules.groups_mix(groups, id => choices[try id.to_int()])
 }
+
+// For a test that calls the exports itself, with no server to run the change for it.
+pub fn close_first_now(user: User, edit db: State, edit tx: Tx, id: Text, seed: Int) {
+  Grouping { id, seed }.save(user, edit db, edit tx)
+}

@@ -1,0 +1,251 @@
+// Takes a class through drawn courses, with missed rounds, removed students, questions that are
+// deleted or taken back, and names that are merged. After each step, every report has to agree with
+// the plain model, and the store's rules have to hold.
+import calls { Seen }
+import sim
+import server/backend { Tx, User, fake_user }
+import server/saved_state
+import ../share/terms { Choice, Round }
+import ./answering
+import ./course_model { Entry, Model, students }
+import ./deleting { QuestionHeading }
+import ./drafts
+import ./misunderstandings
+import ./outcome { Outcome }
+import ./progress
+import ./question { Misunderstanding, OptionText }
+import ./roster
+import ./rounds
+import ./state { Class, State, UserName }
+import ./wording { Option, Wording }
+
+const class_id = "physics"
+const teacher = "tess"
+
+// With so few, questions often share a name, and a rename often merges two.
+const spellings: List<Text> = ["Heavy", " heavy", "HEAVY ", "Small", "small", "Spin", "Drag"]
+
+fn plain(name: Str) -> Text { name.trim().lower_ascii() }
+
+data Course { db: State = State {}, model: Model = Model {}, now: Moment = Moment.epoch() }
+
+fn Course.new() -> Course {
+  var course = Course {}
+  course.db.classes.put(class_id, Class { name: "Physics", teacher_id: teacher, code: "A" })
+  for id in students {
+    course.db.names.put(id, UserName(id))
+    course.db.students.put((class_id, id), :enrolled)
+  }
+
+  course
+}
+
+// Makes one change as the server would, and fails if that breaks one of the store's rules.
+fn Course.change(edit self, user_id: Str, make: fn(User, edit State, edit Tx)) {
+  before = copy @db
+  @now += 1s  // A fake Tx makes its ids from the time.
+  var tx = saved_state.fake_tx(user_id, @now)
+  make(fake_user(user_id), edit @db, edit tx)
+  saved_state.run_rules(before, @db, edit tx)
+  expect tx.broken_rule?.text() is none
+}
+
+// ## Steps
+
+fn Course.write(edit self) {
+  size = 2 + Sim.below(3)
+  correct = Sim.below(size)
+  options = List.filled_by(size, i => Option {
+    text: OptionText("Option {i}"),
+    is_correct: i == correct,
+    misunderstanding: sim.one_of(spellings),
+  })
+
+  var id = ""
+  @change(teacher, (user, db, tx) => {
+    id = drafts.add(user, edit db, edit tx, class_id, Wording { prompt: "Which?", options })
+  })
+
+  names = options.map(it => if it.is_correct { none } else { some(plain(it.misunderstanding)) })
+  @model.entries.push(Entry { id, names })
+}
+
+// Any draft may be asked, so questions aren't asked in the order of their ids.
+fn Course.ask(edit self) {
+  id = sim.one_of(@model.entries.filter(it => it.stage is :draft)).id
+  @change(teacher, (user, db, _) => rounds.ask(user, edit db, id))
+  number = (@model.asked().last()?.number else 0) + 1
+  for edit entry in @model.entries {
+    if entry.id == id { (entry.stage, entry.number) = (:first_round, number) }
+  }
+}
+
+// Most of the class answers, and some of them may have done so already.
+fn Course.answer(edit self, open: Int) {
+  entry = copy @model.entries[open]
+  round = if entry.stage is :first_round { Round.first } else { Round.second }
+  for student, id in students {
+    if @model.removed.has(student) or Sim.below(5) == 4 { continue }
+    choice = Choice(Sim.below(entry.names.size))
+    @change(id, (user, db, _) => answering.answer(user, edit db, entry.id, round, choice))
+    match round {
+      :first => @model.entries[open].first[student] = choice
+      :second => @model.entries[open].second[student] = choice
+    }
+  }
+}
+
+fn Course.close(edit self, open: Int) {
+  entry = copy @model.entries[open]
+  if entry.stage is :second_round {
+    @change(teacher, (user, db, _) => rounds.close_second(user, edit db, entry.id))
+    @model.entries[open].stage = :closed
+  } else if entry.first.any(it => it is not none) {
+    seed = Sim.below(1000)
+    @change(
+      teacher,
+      (user, db, tx) => rounds.close_first_now(user, edit db, edit tx, entry.id, seed),
+    )
+    @model.entries[open].stage = :second_round
+  }
+}
+
+fn Course.take_back(edit self, open: Int) {
+  entry = @model.entries.remove(open)
+  @change(teacher, (user, db, tx) => deleting.take_back(user, edit db, edit tx, entry.id))
+  first_draft = drafts.list(fake_user(teacher), @db, class_id)[0]
+  @model.entries.push(Entry { id: first_draft.id, names: entry.names })
+}
+
+fn Course.delete(edit self) {
+  entry = @model.entries.remove(Sim.below(@model.entries.size))
+  seen = Seen.of(QuestionHeading { id: entry.id, prompt: "Which?", stage: entry.stage })
+  @change(teacher, (user, db, _) => deleting.delete_question(user, edit db, seen))
+}
+
+fn Course.rename(edit self) {
+  old_name = sim.one_of(drafts.misunderstandings(fake_user(teacher), @db, class_id))
+  name = Misunderstanding(sim.one_of(spellings))
+  @change(
+    teacher,
+    (user, db, _) => misunderstandings.rename(user, edit db, class_id, old_name, name),
+  )
+  for edit entry in @model.entries {
+    for edit it in entry.names {
+      if it == plain(old_name) { it = plain(name) }
+    }
+  }
+}
+
+// Removes a student, or lets one back in.
+fn Course.toggle_student(edit self) {
+  student = @model.removed.keys().first() else Sim.below(students.size)
+  is_removed = not @model.removed.has(student)
+  @change(
+    teacher,
+    (user, db, _) => roster.set_removed(user, edit db, class_id, students[student], is_removed),
+  )
+  @model.removed = if is_removed { Set.of([student]) } else { Set() }
+  for edit entry in @model.entries {
+    if is_removed and entry.stage is :first_round { entry.first[student] = none }
+  }
+}
+
+fn Course.step(edit self) {
+  open = @model.entries.find_where(it => it.stage.is_open())
+  has_draft = @model.entries.any(it => it.stage is :draft)
+  match (Sim.below(20), open) {
+    (19, _) if not @model.entries.is_empty() => @delete()
+    (18, _) if not @model.entries.is_empty() => @rename()
+    (17, _) => @toggle_student()
+    (16, some(at)) => @take_back(at)
+    (15, some(at)) => @close(at)
+    (13..=14, some(at)) => @answer(at)
+    (0..=11, some(at)) => {
+      @answer(at)
+      @close(at)
+    }
+    (0..=11, none) if has_draft => @ask()
+    else => @write()
+  }
+}
+
+// ## Comparisons
+
+fn Course.compare_report(self) {
+  report = misunderstandings.report(fake_user(teacher), @db, class_id)
+  expect report.map(it => plain(it.name)).sorted() == @model.names()
+  for it in report {
+    name = plain(it.name)
+    expect it.status.name == @model.status(name)
+    expect it.holders.map(holder => (copy holder.name, copy holder.question_numbers))
+      == @model.holders(name)
+    expect it.readings.map(at => (at.number, at.tested, at.before, at.after))
+      == @model.readings(name)
+  }
+
+  // Those that need most attention come first.
+  statuses: List<Str> = ["persists", "survived", "cleared", "untested"]
+  ranks =
+    report.map(it => (statuses.find(it.status.name) else panic("no such status"), -it.holders.size))
+  expect ranks == ranks.sorted()
+}
+
+fn Course.compare_students(self) {
+  listed = roster.list(fake_user(teacher), @db, class_id)
+  expect listed.map(it => copy it.id) == students
+  for student, it in listed {
+    counted = @model.closed().filter(entry => entry.both(student) is not none)
+    expect it.is_removed == @model.removed.has(student) and it.answered == counted.size
+    expect it.right_at_first == counted.count(entry => entry.first[student] == entry.correct())
+    expect it.right_after == counted.count(entry => entry.second[student] == entry.correct())
+    expect it.persistent.map(name => plain(name)).sorted()
+      == @model.names().filter(name => @model.holders(name).any(holder => holder.0 == it.id))
+  }
+}
+
+fn compare_outcome(outcome: Outcome, entry: Entry) {
+  (tally, moves) = (outcome.tally, entry.moves())
+  expect outcome.correct == entry.correct()
+  expect outcome.options.map(it => it.misunderstanding.map(name => plain(name))) == entry.names
+  expect tally.changed_minds() == moves.count(move => move.0 != move.1)
+  for option in 0..entry.names.size {
+    expect tally.first[option] == entry.first.count(it => it == option)
+    expect tally.second[option] == entry.second.count(it => it == option)
+    expect tally.moves[option]
+      == List.filled_by(entry.names.size, to => moves.count(it => it == (option, to)))
+  }
+}
+
+fn Course.compare_questions(self) {
+  (listed, asked) = (progress.list(fake_user(teacher), @db, class_id), @model.asked().reversed())
+  expect listed.map(it => (it.number, it.stage)) == asked.map(it => (it.number, it.stage))
+  for i, entry in asked { compare_outcome(listed[i].outcome, entry) }
+
+  student = Sim.below(students.size)
+  if @model.removed.has(student) { return }
+  user = fake_user(students[student])
+  expect answering.earlier(user, @db, class_id)
+      .map(it => (it.number, it.first, it.second, it.correct))
+    == @model.closed()
+      .reversed()
+      .map(it => (it.number, it.first[student], it.second[student], it.correct()))
+
+  latest = answering.latest(user, @db, class_id)
+  expect latest?.id == asked.first()?.id
+  expect (latest?.outcome is not none) == (asked.first()?.stage == :closed)
+  if latest?.outcome is some(outcome) { compare_outcome(outcome, asked[0]) }
+}
+
+type Length = Int where 20 <= it <= 50
+
+test "every report agrees with a plain model, on drawn courses" (length: Length) {
+  set_time_limit(2m)
+  var course = Course()
+  for _ in 0..length {
+    course.step()
+    course.compare_report()
+    course.compare_students()
+    course.compare_questions()
+  }
+}

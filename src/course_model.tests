@@ -1,0 +1,78 @@
+// A slow, plain account of one class's course, written from SPEC.md and NOTES.md. It calls none of
+// the server's reckoning, so that one slip can't be in both. course.tests compares the two.
+import ../share/terms { Choice, Stage }
+
+// A student is known by their position here.
+pub const students: List<Text> = ["ann", "bo", "cy", "di", "ed"]
+
+// `names` is by option, in lower case, and is none for the correct one. `first` and `second` are by
+// student.
+pub data Entry {
+  id: Text,
+  names: List<Text?>,
+  stage: Stage = :draft,
+  number: Int = 0,
+  first: List<Choice?> = List.filled(students.size, none),
+  second: List<Choice?> = List.filled(students.size, none),
+}
+
+pub data Model { entries: List<Entry> = [], removed: Set<Int> = Set() }
+
+pub fn Model.asked(self) -> List<Entry> {
+  @entries.filter(it => it.stage is not :draft).sorted_by(it => it.number)
+}
+
+pub fn Model.closed(self) -> List<Entry> { @asked().filter(it => it.stage is :closed) }
+
+pub fn Model.names(self) -> List<Text> {
+  Set.of(@entries.flat_map(it => it.names.filter_map(name => copy name))).keys().sorted()
+}
+
+pub fn Entry.correct(self) -> Int {
+  @names.find_where(name => name is none) else panic("one option is correct")
+}
+
+// The two answers of a student who gave both.
+pub fn Entry.both(self, student: Int) -> (Int, Int)? { (try @first[student], try @second[student]) }
+
+pub fn Entry.moves(self) -> List<(Int, Int)> {
+  List.filled_by(students.size, student => @both(student)).filter_map(it => it)
+}
+
+// For each question that tested anyone: its number, how many it tested, and how many of them held
+// the misunderstanding before and after.
+pub fn Model.readings(self, name: Str) -> List<(Int, Int, Int, Int)> {
+  var found = List<(Int, Int, Int, Int)>()
+  for entry in @closed() {
+    moves = entry.moves()
+    if moves.is_empty() or not entry.names.any(it => it == name) { continue }
+    before = moves.count(move => entry.names[move.0] == name)
+    after = moves.count(move => entry.names[move.1] == name)
+    found.push((entry.number, moves.size, before, after))
+  }
+
+  found
+}
+
+// The students in whom it persists, and the numbers of the questions in which they ended on it.
+pub fn Model.holders(self, name: Str) -> List<(Text, List<Int>)> {
+  var found = List<(Text, List<Int>)>()
+  for student, id in students {
+    var tested = List<Int>(), ended_on = List<Int>()
+    for entry in @closed() {
+      (_, second) = entry.both(student) else continue
+      if entry.names.any(it => it == name) { tested.push(entry.number) }
+      if entry.names[second] == name { ended_on.push(entry.number) }
+    }
+
+    if ended_on.size >= 2 and ended_on.last() == tested.last() { found.push((id, ended_on)) }
+  }
+
+  found
+}
+
+pub fn Model.status(self, name: Str) -> Text {
+  if not @holders(name).is_empty() { return "persists" }
+  (_, _, _, after) = @readings(name).last() else return "untested"
+  if after > 0 { "survived" } else { "cleared" }
+}
