@@ -48,20 +48,15 @@ pub data Earlier {
 // each save, so it doesn't count anyone else's answers.
 export query earlier(user: User, db: State, class_id: Text) -> List<Earlier> {
   _ = access.attended_class(db, user, class_id)
-  var found = List<Earlier>()
-  for (id, question) in access.asked_questions(db, user, class_id) {
-    key = access.revealed_key(db, user, id) else continue
-    found.push(Earlier {
-      id,
-      number: question.number,
-      prompt: question.prompt,
-      first: access.own_answer(db, user, id, :first),
-      second: access.own_answer(db, user, id, :second),
-      correct: key.correct_option(),
-    })
-  }
-
-  found.reversed()
+  closed = access.asked_questions(db, user, class_id).filter(((_, it)) => it.stage is :closed)
+  closed.reversed().map(((id, question)) => Earlier {
+    id,
+    number: question.number,
+    prompt: question.prompt,
+    first: access.own_answer(db, user, id, :first),
+    second: access.own_answer(db, user, id, :second),
+    correct: access.revealed_key(db, user, id)?.correct_option() else panic("it has closed"),
+  })
 }
 
 pub fn asked(db: State, user: User, id: Str) -> Asked {

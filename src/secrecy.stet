@@ -1,40 +1,52 @@
-// Proofs that a student's screen gives nothing away before the second round closes. Each asks for a
-// question, changes a secret, and asks again. Nothing calls them. secrecy.tests tries the other
-// routes.
-import calls { CallError }
+// Proofs that neither a student's screen nor the projector gives anything away before the second
+// round closes. Each calls a query, changes a secret, and calls it again. Nothing calls them.
+// secrecy.tests tries the other routes.
+//
+// The groups stay as they are here. Who is in them does depend on the first round's answers.
 import server/backend { User }
 import server/private_rows { Private }
 import ../share/terms { Choice }
-import ./answering { Asked }
+import ./answering { Asked, Earlier }
+import ./classes { AttendedClass, MyClasses, TaughtClass }
+import ./discussion { Message }
+import ./projector { Slide }
 import ./question { AnswerKey }
 import ./state { State }
 
-// A refusal could give a secret away too.
-type Reply = shown(Asked) | refused(CallError)
+// What those screens ask the server about a class. Add a case for each new query of theirs.
+pub type Query =
+  | my_classes
+  | attended_class(class_id: Text)
+  | latest(class_id: Text)
+  | earlier(class_id: Text)
+  | one(id: Text)
+  | messages(id: Text, group_number: Int)
+  | taught_class(class_id: Text)
+  | slide(class_id: Text)
 
-fn reply(db: State, user: User, id: Str) -> Reply {
-  :shown(answering.asked(db, user, id) catch refusal { return :refused(refusal) })
-}
-
+// It doesn't matter who is asking, since the teacher is the one signed in at the projector.
 pub fn key_is_hidden(
   edit db: State,
   user: User,
+  query: Query,
   id: Str,
   other_key: Private<AnswerKey>,
 ) -> ProofOnly<Bool> fails nothing {
   claim result
 
-  if db.questions.get(id)?.stage == :closed { return proof_only(true) }
-  before = reply(db, user, id)
+  if has_closed(db, id) { return proof_only(true) }
+  before = reply(() => run(db, user, query))
   db.keys.put(id, other_key)
-  after = reply(db, user, id)
+  after = reply(() => run(db, user, query))
   proof_only(identical(before, after))
 }
 
-// The groups stay as they are here. Who is in them does depend on the first round's answers.
+// A closed question's totals are left out here. `is_outcome_of` says that they count only its own
+// answers.
 pub fn classmates_answers_are_hidden(
   edit db: State,
   user: User,
+  query: Query,
   id: Str,
   round: Int,
   classmate_id: Str,
@@ -42,9 +54,69 @@ pub fn classmates_answers_are_hidden(
 ) -> ProofOnly<Bool> fails nothing {
   claim result
 
-  if db.questions.get(id)?.stage == :closed or classmate_id == user.id { return proof_only(true) }
-  before = reply(db, user, id)
+  if query is :slide(_) or shows_totals(db, query) or classmate_id == user.id {
+    return proof_only(true)
+  }
+
+  before = reply(() => run(db, user, query))
   db.answers.put((id, round, classmate_id), other_answer)
-  after = reply(db, user, id)
+  after = reply(() => run(db, user, query))
   proof_only(identical(before, after))
+}
+
+// The projector does count who has answered, so this changes an answer that's already there.
+pub fn projector_hides_answers(
+  edit db: State,
+  user: User,
+  class_id: Text,
+  key: (Text, Int, Text),
+  other_answer: Private<Choice>,
+) -> ProofOnly<Bool> fails nothing {
+  claim result
+
+  if shows_totals(db, :slide(class_id)) or not db.answers.has(key) { return proof_only(true) }
+  before = reply(() => run(db, user, :slide(class_id)))
+  db.answers.put(key, other_answer)
+  after = reply(() => run(db, user, :slide(class_id)))
+  proof_only(identical(before, after))
+}
+
+fn has_closed(db: State, id: Str) -> Bool { db.questions.get(id)?.stage == :closed }
+
+fn shows_totals(db: State, query: Query) -> Bool {
+  match query {
+    :one(id) => has_closed(db, id)
+    :latest(class_id) | :slide(class_id) =>
+      db.latest_question(class_id) is some((id, _)) and has_closed(db, id)
+    else => false
+  }
+}
+
+type Shown =
+  | my_classes(MyClasses)
+  | attended_class(AttendedClass)
+  | asked(Asked?)
+  | earlier(List<Earlier>)
+  | messages(List<Message>)
+  | taught_class(TaughtClass)
+  | slide(Slide)
+
+fn run(db: State, user: User, query: Query) -> Shown {
+  match query {
+    :my_classes => :my_classes(classes.mine(user, db))
+    :attended_class(class_id) => :attended_class(classes.attended(user, db, class_id))
+    :latest(class_id) => :asked(answering.latest(user, db, class_id))
+    :earlier(class_id) => :earlier(answering.earlier(user, db, class_id))
+    :one(id) => :asked(answering.one(user, db, id))
+    :messages(id, group_number) => :messages(discussion.messages(user, db, id, group_number))
+    :taught_class(class_id) => :taught_class(classes.taught(user, db, class_id))
+    :slide(class_id) => :slide(projector.slide(user, db, class_id))
+  }
+}
+
+// A refusal could give a secret away too.
+type Reply<E> = shown(Shown) | refused(E)
+
+fn reply<E>(call: fn() -> Shown fails E) -> Reply<E> {
+  :shown(call() catch refusal { return :refused(refusal) })
 }

@@ -89,7 +89,8 @@ pub fn State.latest_question(self, class_id: Str) -> (Text, Question)? {
 pub fn State.awaited(self, id: Str, question: Question) -> List<Text> {
   round = Round.all.first_where(it => it.stage == question.stage) else return []
   enrolled = @students.all_with_key(it => it.class, question.class_id).keys().map(key => copy key.1)
-  enrolled.filter(student_id => not @answers.has((id, round.number, student_id)))
+  turnout = enrolled.map(it => (copy it, @answers.has((id, round.number, it))))
+  turnout.filter(((_, has_answered)) => not has_answered).map(((student_id, _)) => copy student_id)
 }
 
 pub const database = saved_state.Database<State>.new()
