@@ -1,7 +1,10 @@
-import test_tabs { css }
-import server/scenarios { becomes_true, wait }
+import test_tabs { BrowserTab, css }
+import server/scenarios { TestClient, becomes_true, wait }
+import ../share/terms { Choice }
+import ./deleting
 import ./lesson { Lesson, a, answer_all, b, c, falling }
 import ./main { play }
+import ./wording { Wording }
 
 with scenarios, test_tabs
 
@@ -29,5 +32,43 @@ test "a lesson is run from the projector, which holds back the answer until the 
     expect wall.texts(css(".correct p")) == ["Neither"]
     expect wall.texts(css(".bar b")) == ["1", "1", "0", "2", "1", "0"]
     expect wall.is_visible("No more questions are waiting.")
+  })
+}
+
+// Returns what the wall shows in each round of a question, which is then taken back.
+fn shown_while_open(
+  lesson: Lesson,
+  wall: BrowserTab,
+  wording: Wording,
+  students: [TestClient],
+  choices: [Choice?],
+) -> (Text, Text) {
+  id = lesson.ask(wording)
+  answer_all(students, id, :first, choices)
+  expect becomes_true(2s, () => wall.is_visible("3 of 3 have answered"))
+  in_first = wall.screen()
+  lesson.close_first(id)
+  answer_all(students, id, :second, choices)
+  expect becomes_true(2s, () => wall.is_visible("3 of 3 have answered again"))
+  in_second = wall.screen()
+  lesson.teacher.send(Server.deleting.take_back(id))
+  (in_first, in_second)
+}
+
+// The teacher may call any query, so the server can't stop this page from asking for too much.
+test "the projector's page looks the same whatever the answers are, and never fetches the key" {
+  play(() => {
+    lesson = Lesson()
+    students = lesson.enroll_all(["Ann", "Bo", "Cy"])
+    wall = lesson.teacher.open_tab("/projector/{lesson.class_id}")
+    var swapped = falling()
+    (swapped.options[0].is_correct, swapped.options[1].is_correct) = (true, false)
+    swapped.options[1].misunderstanding = "Everything is alike"
+    expect shown_while_open(lesson, wall, falling(), students, [a, a, a])
+      == shown_while_open(lesson, wall, swapped, students, [b, c, b])
+
+    received = wall.received_text()
+    expect received.contains("The marble")
+    expect not ["is faster", "Gravity", `"tally"`, `"correct"`].any(it => received.contains(it))
   })
 }

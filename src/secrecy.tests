@@ -1,15 +1,19 @@
 // Each of these plays a scene twice, changing only a secret, and fails if any route then sends a
-// student something different.
+// student something different, or if the projector shows the room anything different.
 import calls { Edit }
+import codec
+import sha256
 import server/scenarios { TestClient }
 import server/two_worlds
 import ../share/terms { Round }
 import ./answering
+import ./classes { ClassName }
 import ./discussion
 import ./drafts
 import ./lesson { Lesson, a, answer_all, b, falling }
 import ./main { play }
 import ./misunderstandings
+import ./projector
 import ./roster
 import ./rounds
 import ./wording { Wording }
@@ -23,6 +27,16 @@ fn try_other_calls(lesson: Lesson, student: TestClient, id: Str) {
   _ = student.post_call(Server.misunderstandings.rename(lesson.class_id, "Heavy is faster", "Mass"))
 }
 
+// Only what's sent to an outsider is compared, and the projector is signed in as the teacher. So
+// the student names a class of their own after a digest of what the projector is sent.
+fn watch_the_projector(lesson: Lesson, student: TestClient) {
+  slide = lesson.teacher.post_call(Server.projector.slide(lesson.class_id))
+  class = lesson.teacher.post_call(Server.classes.taught(lesson.class_id))
+  expect slide.status() == 200 and class.status() == 200
+  digest = codec.hex(sha256.sha256(slide.body + class.body))
+  _ = student.send(Server.classes.start(ClassName(digest)))
+}
+
 // A password has nothing to do with a class.
 const unrelated: [Str] = ["POST /_calls/reset/set_password"]
 
@@ -31,7 +45,9 @@ test "a student can't tell which option is correct until the second round closes
   round = each(Round.first, Round.second)
   two_worlds.run(play, worlds => {
     lesson = Lesson()
-    (students, id) = (lesson.enroll_all(["Ann", "Bo"]), lesson.write(falling()))
+    students = lesson.enroll_all(["Ann", "Bo"])
+    _ = lesson.play(falling(), students, [a, b], [b, b])  // so that there's an earlier question
+    id = lesson.write(falling())
     var swapped = Wording { ..falling(), explanation: "Bricks are special." }
     (swapped.options[0].is_correct, swapped.options[1].is_correct) = (true, false)
     swapped.options[1].misunderstanding = "Everything is alike"
@@ -45,6 +61,7 @@ test "a student can't tell which option is correct until the second round closes
     lesson.teacher.send(Server.rounds.ask(id))
     answer_all(students, id, :first, [a, b])
     if round is :second { lesson.close_first(id) }
+    watch_the_projector(lesson, students[0])
     try_other_calls(lesson, students[0], id)
   }, except: unrelated)
 }
@@ -56,7 +73,9 @@ test "a student can't tell what a classmate answered, or so the totals, in eithe
     each((Round.first, Round.first), (Round.first, Round.second), (Round.second, Round.second))
   two_worlds.run(play, worlds => {
     lesson = Lesson()
-    (students, id) = (lesson.enroll_all(["Ann", "Bo", "Cy"]), lesson.ask(falling()))
+    students = lesson.enroll_all(["Ann", "Bo", "Cy"])
+    _ = lesson.play(falling(), students, [a, b, b], [b, b, b])
+    id = lesson.ask(falling())
     answer_all(students, id, :first, [a, b, b])
     if answered_in is :second { lesson.close_first(id) }
     _ = worlds.secretly_either(
@@ -67,6 +86,7 @@ test "a student can't tell what a classmate answered, or so the totals, in eithe
     )
 
     if looked_in != answered_in { lesson.close_first(id) }
+    watch_the_projector(lesson, students[0])
     try_other_calls(lesson, students[0], id)
   }, except: unrelated)
 }
@@ -84,6 +104,7 @@ test "a student can't tell what a draft says" {
       () => lesson.teacher.post_call(Server.drafts.update(id, Edit.of(falling(), reworded))),
     )
 
+    watch_the_projector(lesson, ann)
     try_other_calls(lesson, ann, id)
   }, except: unrelated)
 }
@@ -103,6 +124,7 @@ test "once a question has closed, a student still can't tell who answered what" 
     )
 
     lesson.close_second(id)
+    watch_the_projector(lesson, students[0])
     try_other_calls(lesson, students[0], id)
   }, except: unrelated)
 }
