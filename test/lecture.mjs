@@ -1,6 +1,7 @@
 #!/usr/bin/env node
 // Takes a lecture hall through a course on the built server. Everyone signs up from one address, as
-// they do behind a school's router, and everyone answers at once.
+// they do behind a school's router, and everyone answers at once. Every student's page is open
+// throughout, as are the teacher's and the projector, and each step has to reach them all.
 import assert from "node:assert/strict"
 import { spawn } from "node:child_process"
 import { randomUUID } from "node:crypto"
@@ -8,6 +9,7 @@ import { mkdtempSync, rmSync } from "node:fs"
 import { tmpdir } from "node:os"
 import { join } from "node:path"
 import { setTimeout as sleep } from "node:timers/promises"
+import { LivePage } from "./live_page.mjs"
 
 const studentCount = 151
 const questionCount = 20
@@ -49,7 +51,27 @@ async function signUp(name) {
   return person
 }
 
-async function playQuestion(teacher, students, class_id) {
+const pages = []
+
+function openPage(person, queries) {
+  pages.push(new LivePage(person, { "account/my_name": {}, ...queries }))
+  return pages.at(-1)
+}
+
+// The longest that each step has taken, until every page showed it.
+const slowest = {}
+
+async function step(name, run) {
+  const start = performance.now()
+  await run()
+  slowest[name] = Math.max(slowest[name] ?? 0, Math.round(performance.now() - start))
+}
+
+const firstChoice = i => i % 3
+const secondChoice = i => (i % 3 === 1 ? 1 : 0)
+const moves = [[51, 0, 0], [0, 50, 0], [50, 0, 0]]
+
+async function playQuestion({ teacher, students, class_id, desk, wall }, number) {
   const options = [
     { text: "Right", is_correct: true, misunderstanding: "" },
     { text: "Wrong", is_correct: false, misunderstanding: "Stubborn" },
@@ -57,14 +79,48 @@ async function playQuestion(teacher, students, class_id) {
   ]
   const wording = { prompt: "Which?", options, explanation: "" }
   const id = await call(teacher, "drafts/add", { class_id, wording })
-  const answerAll = (round, choose) =>
-    Promise.all(students.map((it, i) => call(it, "answering/answer", { id, round, choice: choose(i) })))
+  const everyone = act => Promise.all(students.map(act))
+  const seenBy = (student, check) => student.page.until("answering/latest", check)
+  const onWall = check => wall.until("projector/slide", slide => check(slide.question))
 
-  await call(teacher, "rounds/ask", { id })
-  await answerAll("first", i => i % 3)
-  await call(teacher, "rounds/close_first", { id })
-  await answerAll("second", i => (i % 3 === 1 ? 1 : 0))
-  await call(teacher, "rounds/close_second", { id })
+  async function advance(mutation, stage) {
+    await call(teacher, `rounds/${mutation}`, { id })
+    const check = shown => {
+      assert.deepEqual([shown.id, shown.stage], [id, stage])
+      assert.deepEqual(shown.outcome?.tally.moves, stage === "closed" ? moves : undefined)
+    }
+    await Promise.all([onWall(check), everyone(student => seenBy(student, check))])
+  }
+
+  async function answerAll(round, choose, totals) {
+    await everyone(async (student, i) => {
+      await call(student, "answering/answer", { id, round, choice: choose(i) })
+      await seenBy(student, shown => assert.deepEqual([shown[round], shown.outcome], [choose(i), undefined]))
+    })
+    await onWall(shown => assert.deepEqual([shown.answered, shown.awaited], [studentCount, 0]))
+    await desk.until("progress/one", it => assert.deepEqual(it.question.outcome.tally[round], totals))
+  }
+
+  // Each student has to hear from just the partners that their page names.
+  async function argue(student) {
+    const { group_number, partners } = student.page.shown["answering/latest"].seat
+    student.page.follow("discussion/messages", { id, group_number })
+    await call(student, "discussion/send", { id, text: "Why?" })
+    await student.page.until("discussion/messages", messages =>
+      assert.deepEqual(messages.map(it => it.author).sort(), [student.name, ...partners].sort()),
+    )
+  }
+
+  await step("asking", () => advance("ask", "first_round"))
+  desk.follow("progress/one", { id })
+  await step("answering", () => answerAll("first", firstChoice, [51, 50, 50]))
+  await step("grouping", () => advance("close_first", "second_round"))
+  await step("arguing", () => everyone(argue))
+  await step("answering again", () => answerAll("second", secondChoice, [101, 50, 0]))
+  await step("revealing", async () => {
+    await advance("close_second", "closed")
+    await everyone(it => it.page.until("answering/earlier", listed => assert.equal(listed.length, number)))
+  })
   return id
 }
 
@@ -84,11 +140,24 @@ try {
   for (let i = 0; i < studentCount; i++) students.push(await signUp(`student${i}`))
   await Promise.all(students.map(student => call(student, "roster/join", { code })))
 
+  const following = (...names) => Object.fromEntries(names.map(name => [name, { class_id }]))
+  for (const student of students) {
+    student.page = openPage(student, following("classes/attended", "answering/latest", "answering/earlier"))
+  }
+  const desk = openPage(teacher, following("classes/taught"))
+  const wall = openPage(teacher, following("classes/taught", "projector/slide"))
+
+  // This is the costliest screen, since it reads the whole course again after each save.
+  const reportPage = openPage(teacher, following("classes/taught", "misunderstandings/report"))
+
   let id
-  for (let i = 0; i < questionCount; i++) id = await playQuestion(teacher, students, class_id)
+  for (let number = 1; number <= questionCount; number++) {
+    id = await playQuestion({ teacher, students, class_id, desk, wall }, number)
+  }
+  for (const [name, time] of Object.entries(slowest)) console.log(`${name} took up to ${time} ms`)
 
   const { question, groups } = await timed(teacher, "progress/one", { id })
-  assert.deepEqual(question.outcome.tally.moves, [[51, 0, 0], [0, 50, 0], [50, 0, 0]])
+  assert.deepEqual(question.outcome.tally.moves, moves)
   const grouped = groups.flatMap(group => group.members.map(member => member.name))
   assert.deepEqual(grouped.sort(), students.map(student => student.name).sort())
   assert.ok(groups.every(({ members }) => members.some(it => it.first !== members[0].first)))
@@ -98,8 +167,10 @@ try {
     report.map(it => [it.name, it.status, it.holders.length]),
     [["Stubborn", "persists", 50], ["Fleeting", "cleared", 0]],
   )
+  await reportPage.until("misunderstandings/report", shown => assert.deepEqual(shown, report))
   assert.equal((await timed(students[0], "answering/earlier", { class_id })).length, questionCount)
 } finally {
+  for (const page of pages) page.close()
   server.on("exit", () => rmSync(data, { recursive: true }))
   server.kill()
 }
