@@ -179,9 +179,32 @@ pub fn known_misunderstandings(
   class_id: Str,
   except: Str = "",
 ) -> List<Text> {
+  claim if succeeds {
+    every id: Text {
+      if id != except
+          and db.questions.row(id)?.class_id == class_id
+          and saved_key(db, id) is some(key) {
+        every meaning in key.meanings {
+          if meaning is :misled_by(name) { result.has(name) }
+        }
+      }
+    }
+  }
+
   _ = taught_class(db, user, class_id)
   ids = db.question_ids(class_id).filter(id => id != except)
-  Set.of(ids.flat_map(id => own_key(db, user, id).misunderstandings())).keys().sorted()
+  var names = Set<Text>()
+  for done, id in ids {
+    invariant every earlier in ids[..done] {
+      saved_key(db, earlier) is some(key) and every meaning in key.meanings {
+        if meaning is :misled_by(name) { names.has(name) }
+      }
+    }
+
+    for name in own_key(db, user, id).misunderstandings() { _ = names.add(name) }
+  }
+
+  names.keys().sorted()
 }
 
 // ## Answers

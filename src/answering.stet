@@ -47,6 +47,14 @@ pub data Earlier {
 // The questions that have closed, with the newest first. Every student's page runs this again after
 // each save, so it doesn't count anyone else's answers.
 export query earlier(user: User, db: State, class_id: Text) -> List<Earlier> {
+  claim if succeeds {
+    every it in result {
+      db.questions.row(it.id) is some(saved)
+        and saved.class_id == class_id
+        and saved.stage is :closed
+    }
+  }
+
   _ = access.attended_class(db, user, class_id)
   closed = access.asked_questions(db, user, class_id).filter(((_, it)) => it.stage is :closed)
   closed.reversed().map(((id, question)) => Earlier {

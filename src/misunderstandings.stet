@@ -21,6 +21,8 @@ export query report(user: User, db: State, class_id: Text) -> List<Report> {
     }
   }
 
+  claim if succeeds { leaves_none_out(result, db, class_id) }
+
   reports(db, user, class_id, closed_questions(db, user, class_id))
 }
 
@@ -49,6 +51,8 @@ pub fn reports(db: State, user: User, class_id: Str, questions: [Closed]) -> Lis
   claim if succeeds {
     every report in result { is_report_on(report, questions) }
   }
+
+  claim if succeeds { leaves_none_out(result, db, class_id) }
 
   found = access.known_misunderstandings(db, user, class_id).map(name => {
     trend = persistence.follow(name, questions)
@@ -126,5 +130,18 @@ spec fn is_report_on(report: Report, questions: [Closed]) -> Bool {
   (report.status is :persists) == not report.holders.is_empty() and every student_id: Text {
     persistence.persists_in(report.name, questions, student_id)
       == any it in report.holders { it.id == student_id }
+  }
+}
+
+// Each misunderstanding that one of the class's questions names has a report. No id is empty.
+spec fn leaves_none_out(listed: [Report], db: State, class_id: Str) -> Bool {
+  every id: Text {
+    if id != "" and db.questions.row(id)?.class_id == class_id and saved_key(db, id) is some(key) {
+      every meaning in key.meanings {
+        if meaning is :misled_by(name) {
+          any it in listed { it.name == name }
+        }
+      }
+    }
   }
 }

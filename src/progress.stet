@@ -45,6 +45,16 @@ export query list(user: User, db: State, class_id: Text) -> List<Summary> {
     every it in result { is_outcome_of(it.outcome, db, it.id) }
   }
 
+  claim if succeeds {
+    every id: Text {
+      if db.questions.row(id) is some(saved)
+          and saved.class_id == class_id
+          and saved.stage is not :draft {
+        any it in result { it.id == id }
+      }
+    }
+  }
+
   _ = access.taught_class(db, user, class_id)
   asked = access.asked_questions(db, user, class_id)
   asked

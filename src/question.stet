@@ -62,6 +62,10 @@ pub fn AnswerKey.correct_option(self) -> Int {
 }
 
 pub fn AnswerKey.misunderstandings(self) -> List<Text> {
+  claim every meaning in @meanings {
+    if meaning is :misled_by(name) { result.has(name) }
+  }
+
   @meanings.filter_map(meaning => meaning.misunderstanding())
 }
 

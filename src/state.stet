@@ -71,6 +71,10 @@ pub fn State.class_size(self, class_id: Str) -> Int { @students.count_by(it => i
 
 // Those that have been asked come first, and then the drafts.
 pub fn State.question_ids(self, class_id: Str) -> List<Text> {
+  claim every id: Text {
+    if @questions.row(id)?.class_id == class_id { result.has(id) }
+  }
+
   @questions.all_by(it => it.asked).under(class_id).keys()
     + @questions.all_by(it => it.drafts).under(class_id).keys()
 }
