@@ -3,6 +3,7 @@
 ## Open questions
 The brief is silent on these. Each says what the app does today.
 
+- **May the number of groups give away a total?** Today it can. When between a third and a half of those who answered disagree with the most popular option, there's one group for each of them, and the projector lists every group. So if 30 answer and there are 12 groups, the room can work out that 18 chose alike, though not what they chose or whether it's correct. Making threes whenever pairs can't all be mixed would hide that number, at the cost of fewer pairs.
 - **Who is a teacher?** Whoever starts a class teaches it, and any account may start one. A school may prefer that an admin appoints its teachers.
 - **May someone who missed the first round answer in the second?** Yes. They get no group, and count in the second round's totals but not as a change of mind.
 - **Do partners see each other's answers?** No, they tell each other. In a small class, showing them would give away the totals. Some hints can't be avoided: a partner probably disagrees, many threes mean that one option is popular, and once a tiny class's totals are shown, its students can work out who chose what.
