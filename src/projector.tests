@@ -72,3 +72,20 @@ test "the projector's page looks the same whatever the answers are, and never fe
     expect not ["is faster", "Gravity", `"tally"`, `"correct"`].any(it => received.contains(it))
   })
 }
+
+test "the room can't tell a tie from a majority by counting the groups" {
+  play(() => {
+    lesson = Lesson()
+    students = lesson.enroll_all(["Ann", "Bo", "Cy", "Di", "Ed", "Flo"])
+    sizes = [[a, a, a, b, b, b], [a, a, a, a, b, b]].map(choices => {
+      id = lesson.ask(falling())
+      answer_all(students, id, :first, choices)
+      lesson.close_first(id)
+      slide = lesson.teacher.send(Server.projector.slide(lesson.class_id))
+      lesson.close_second(id)
+      (slide.question?.groups else []).map(group => group.size)
+    })
+
+    expect sizes[0].sum() == 6 and sizes[0] == sizes[1]
+  })
+}
