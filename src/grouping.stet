@@ -71,6 +71,14 @@ pub fn form_groups(answers: [Answer]) -> List<List<Answer>> {
   groups
 }
 
+// The room can count the groups and see their sizes, so those mustn't depend on what anyone chose.
+pub proof fn sizes_hide_the_totals(answers: [Answer], other_answers: [Answer]) {
+  require answers.size == other_answers.size
+  claim if form_groups(answers) returns groups and form_groups(other_answers) returns others {
+    groups.size == others.size and every i in 0..groups.size { groups[i].size == others[i].size }
+  }
+}
+
 // Lines everyone up so that those who chose alike are together, and the favorite's are last.
 fn dissenters_first(answers: [Answer], favorite: Choice) -> List<Answer> {
   claim is_permutation(result, answers)

@@ -182,6 +182,17 @@ test "shuffling keeps everyone in a group, and the groups as mixed as they can b
   expect rules.groups_mix(groups, id => choices[try id.to_int()])
 }
 
+test "the shuffled groups have the sizes that they would if everyone had agreed" (
+  choices: List<Choice>,
+  seed: u32,
+) {
+  answers =
+    List.filled_by(choices.size, i => grouping.Answer { student_id: "{i}", choice: choices[i] })
+  agreed = answers.map(it => grouping.Answer { ..it, choice: 0 })
+  expect random_groups(answers, seed).map(group => group.size)
+    == random_groups(agreed, seed).map(group => group.size)
+}
+
 // For a test that calls the exports itself, with no server to run the change for it.
 pub fn close_first_now(user: User, edit db: State, edit tx: Tx, id: Text, seed: Int) {
   Grouping { id, seed }.save(user, edit db, edit tx)
