@@ -3,10 +3,10 @@
 ## Open questions
 The brief is silent on these. Each says what the app does today.
 
-- **May the number of groups give away a total?** Today it can. When between a third and a half of those who answered disagree with the most popular option, there's one group for each of them, and the projector lists every group. So if 30 answer and there are 12 groups, the room can work out that 18 chose alike, though not what they chose or whether it's correct. Making threes whenever pairs can't all be mixed would hide that number, at the cost of fewer pairs.
+- **Are pairs worth giving away the totals?** No, so nearly every group is a three. Mixing needs threes when few disagree, and if there were pairs at other times, the room could count the groups to learn how it had split. Always making pairs would keep the secret too, but leave more students with nobody to disagree with.
 - **Who is a teacher?** Whoever starts a class teaches it, and any account may start one. A school may prefer that an admin appoints its teachers.
 - **May someone who missed the first round answer in the second?** Yes. They get no group, and count in the second round's totals but not as a change of mind.
-- **Do partners see each other's answers?** No, they tell each other. In a small class, showing them would give away the totals. Some hints can't be avoided: a partner probably disagrees, many threes mean that one option is popular, and once a tiny class's totals are shown, its students can work out who chose what.
+- **Do partners see each other's answers?** No, they tell each other. In a small class, showing them would give away the totals. Some hints can't be avoided: a partner probably disagrees, a group that finds it agrees knows that its option is the most popular, and once a tiny class's totals are shown, its students can work out who chose what.
 - **When does a misunderstanding persist?** When the same student ends on it in two or more questions, one of which is the latest that tested them on it. Only questions that they answered both times count.
 
 ## Rules that always hold
@@ -19,7 +19,7 @@ Who may see and do what:
 
 The brief's rules:
 1. A question has one correct option, and each wrong option names a misunderstanding.
-2. Students see neither the correct answer nor the class totals until the second round closes.
+2. Students see neither the correct answer nor the class totals until the second round closes. So the groups' sizes depend only on how many answered.
 3. Everyone who answered in the first round lands in exactly one group of two or three, unless they answered alone.
 4. Groups mix different answers wherever they can: no other grouping would give more students someone to disagree with.
 5. Changes of mind count only students who answered both times.
@@ -36,7 +36,7 @@ What those rest on:
 ## Other things that a user would notice
 - A question has from two to six options.
 - A student can change their answer until its round closes. The first answer isn't carried over, so they have to answer again to be counted.
-- Groups are pairs where they can be. They're threes when the class is odd, or when too few disagree with the most popular option to give every pair one of them. Partners are drawn at random each time.
+- Groups are threes, with one or two pairs if the number who answered calls for that. Partners are drawn at random each time.
 - The first round can't be closed until someone has answered. The teacher is asked before she closes a round that some students haven't answered.
 - The teacher sees the totals as they come in. The projector view shows only how many have answered, and the groups, until the question closes.
 - Once a question has closed, students see the correct answer, the explanation, the totals, the moves and the misunderstanding behind each wrong option.

@@ -12,11 +12,11 @@ NOTES.md has the rules, and the decisions that the brief left open.
 
 ## What's proved, and what's tested
 **Proved,** for calls that don't panic, and taking Stet's store at its word
-- **Groups.** The function that forms them puts each student it's given in exactly one group of two or three, and makes none for someone alone. No other grouping gives more students someone to disagree with, whatever the size of the class. The proof stops before the groups are shuffled and saved, where the checks below take over.
+- **Groups.** The function that forms them puts each student it's given in exactly one group of two or three, and makes none for someone alone. No other grouping gives more students someone to disagree with, whatever the size of the class. The number of groups and their sizes don't depend on what anyone chose. The proof stops before the groups are shuffled and saved, where the checks below take over.
 - **Answering.** The route takes an answer just when it's from a student of the class, in the open round, for one of the options. It saves that choice, and changes no other answer.
 - **Totals and moves.** Those that are sent to the teacher, a student or the projector count each saved answer to that question once, and nothing else, and come with the question's own correct option. The figures that are worked out from the moves, such as how many changed their mind or went from wrong to right, count just the students who did so and answered both times. Percentages are rounded to the nearest whole number. That the page puts each figure beside the right label is only tested.
 - **What persists.** The report has every misunderstanding that the class's questions name. It's drawn from all of the class's closed questions and no others, in the order that they were asked. It lists a student just when NOTES.md says that the misunderstanding persists in them, and its counts and its status follow from the saved answers. That no question or misunderstanding comes twice is only tested, as are the report's order and the matching and merging of names.
-- **Secrets.** Until a question closes, its correct answer, explanation and misunderstandings make no difference to any reply or refusal about a class on a student's screens or the projector. That includes the list of earlier questions. Nor do a classmate's answers, other than through the groups, though the projector counts who has answered. A reply that shows a closed question's totals is left out of that second proof, and covered by "Totals and moves". The proofs cover the eight queries that src/secrecy.stet lists, and say nothing of timing. The groups do give something away, as NOTES.md explains.
+- **Secrets.** Until a question closes, its correct answer, explanation and misunderstandings make no difference to any reply or refusal about a class on a student's screens or the projector. That includes the list of earlier questions. Nor do a classmate's answers, other than through the groups, though the projector counts who has answered. A reply that shows a closed question's totals is left out of that second proof, and covered by "Totals and moves". The proofs cover the eight queries that src/secrecy.stet lists, and say nothing of timing. Who is grouped with whom does give hints, as NOTES.md explains.
 - **Private rows.** Answers and answer keys can be opened only by the store's rules and five functions in src/access.stet. Those give nothing unless the person owns the row, teaches the class, or is in the class and the question has closed.
 - **Changes.** Whatever is called, only a class's teacher changes the class or its questions. A question moves on a step at a time, and its wording is fixed once it's asked. Students answer only for themselves, while that round is open. Groups never change, and only their members write to them.
 

@@ -10,6 +10,12 @@ pub fn form_groups(answers: [Answer]) -> List<List<Answer>> {
   claim if answers.size < 2 { result.is_empty() }
   claim every group in result { 2 <= group.size <= 3 }
 
+  // There are as few groups as there can be, and the threes come first.
+  claim if answers.size >= 2 { result.size == answers.size.ceil_div(3) }
+  claim every i in 0..result.size {
+    (result[i].size == 3) == (i < answers.size - 2 * result.size)
+  }
+
   // Everyone is in exactly one group, and nobody else is in any.
   claim if answers.size >= 2 {
     every answer: Answer { seats(result, answer) == answers.count(it => it == answer) }
@@ -37,19 +43,21 @@ pub fn form_groups(answers: [Answer]) -> List<List<Answer>> {
   line = dissenters_first(answers, favorite)
   dissenters = answers.size - times_chosen(answers, favorite)
 
-  // Pairs give everyone most time to talk. But when dissenters are scarce, each gets a group of
-  // their own, and threes let more of the others meet one.
-  group_count = dissenters.clamp(answers.size.ceil_div(3), answers.size / 2)
+  // When dissenters are scarce, threes let most of the others meet one. Making pairs when they
+  // aren't would tell the room about the totals.
+  group_count = answers.size.ceil_div(3)
   groups = deal(line, group_count)
   proof seats_make_a_permutation(groups, answers)
 
   // With enough dissenters, every group is mixed. With too few, each is in a different group.
   if dissenters >= group_count {
-    prove every i in 0..group_count { line[i].choice != line[i + group_count].choice } by {
+    prove every i in 0..group_count {
+      line[i].choice != line[last_dealt(line.size, group_count, i)].choice
+    } by {
       partners_differ(line, favorite, dissenters, group_count, i)
     }
 
-    prove every i in 0..group_count { groups[i][0].choice != groups[i][1].choice }
+    prove every i in 0..group_count { groups[i][0].choice != groups[i][groups[i].size - 1].choice }
     prove every i in 0..group_count { is_mixed(groups[i]) == (i < group_count) }
     proof first_groups_are_mixed(groups, answers.size - 2 * group_count, group_count)
   } else {
@@ -164,17 +172,24 @@ spec fn is_lined_up(line: [Answer], favorite: Choice, dissenters: Int) -> Bool {
     }
 }
 
-// If two dissenters who are dealt to one group chose alike, so did everyone between them. Their
-// option would then be more popular than the favorite.
+// Where the last member of group `i` stood in the line.
+spec fn last_dealt(students: Int, count: Int, i: Int) -> Int {
+  if i + 2 * count < students { i + 2 * count } else { i + count }
+}
+
+// If a dissenter chose as their group's last member did, so did everyone between them. Their option
+// would then be more popular than the favorite.
 proof fn partners_differ(line: [Answer], favorite: Choice, dissenters: Int, count: Int, i: Int) {
   require is_lined_up(line, favorite, dissenters) and 0 <= i < count <= dissenters
-  require 2 * count <= line.size and (count == dissenters or count == line.size / 2)
+  require 2 * count <= line.size <= 3 * count
   require times_chosen(line, line[i].choice) <= line.size - dissenters
-  claim line[i].choice != line[i + count].choice
+
+  spec last = last_dealt(line.size, count, i)
+  claim line[i].choice != line[last].choice
 
   choice = line[i].choice
-  if line[i + count].choice == choice {
-    prove line[i..i + count + 1].count(it => it.choice == choice) == count + 1
+  if line[last].choice == choice {
+    prove line[i..last + 1].count(it => it.choice == choice) == last + 1 - i
   }
 }
 

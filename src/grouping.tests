@@ -6,7 +6,8 @@ fn grouped(choices: [Choice]) -> List<List<Choice>> {
   form_groups(class_of(choices)).map(group => group.map(it => it.choice).sorted())
 }
 
-test "an even split makes pairs who disagree" {
+test "an even split makes groups that all disagree" {
+  expect grouped([0, 0, 0, 1, 1, 1]) == [[0, 1, 1], [0, 0, 1]]
   expect grouped([0, 0, 1, 1]) == [[0, 1], [0, 1]]
   expect grouped([0, 1, 0, 1, 0]) == [[0, 0, 1], [0, 1]]
 }
