@@ -61,3 +61,19 @@ test "an answer is saved, whatever the network loses or repeats" {
     expect lesson.seen_by(ann).first == 1
   })
 }
+
+test "a student who goes back to their first choice on a slow network ends on it" {
+  play(() => {
+    lesson = Lesson()
+    (ann, _) = (lesson.enroll("Ann"), lesson.ask(falling()))
+    phone = lesson.student_tab(ann)
+    phone.set_network(:late_request(5s))
+    for option in ["A: The brick", "B: Neither", "A: The brick"] {
+      phone.click(option)
+      wait(1s)
+    }
+
+    wait(30s)
+    expect lesson.seen_by(ann).first == 0
+  })
+}
