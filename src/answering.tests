@@ -1,5 +1,6 @@
 import test_tabs { css }
 import server/scenarios { becomes_true, wait }
+import ../share/terms { Round }
 import ./lesson { Lesson, falling }
 import ./main { play }
 
@@ -75,5 +76,29 @@ test "a student who goes back to their first choice on a slow network ends on it
 
     wait(30s)
     expect lesson.seen_by(ann).first == 0
+  })
+}
+
+test "whatever a student presses while a round's answers are on their way, the last press counts" {
+  set_time_limit(3m)
+  play(() => {
+    lesson = Lesson()
+    (ann, id) = (lesson.enroll("Ann"), lesson.ask(falling()))
+    phone = lesson.student_tab(ann)
+    presses = [each(0, 1), each(0, 1), each(0, 1)]
+    for round in Round.all {
+      phone.set_network(if round is :first { :late_request(5s) } else { :offline })
+      for option in presses {
+        phone.click(css("button.option-{option}"))
+        wait(1s)
+      }
+
+      phone.set_network(:ok)
+      wait(30s)
+      seen = lesson.seen_by(ann)
+      expect (if round is :first { seen.first } else { seen.second }) == presses[2]
+      if round is :first { lesson.close_first(id) }
+      wait(2s)
+    }
   })
 }
