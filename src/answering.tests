@@ -71,11 +71,13 @@ test "a student who goes back to their first choice on a slow network ends on it
     phone.set_network(:late_request(5s))
     for option in ["A: The brick", "B: Neither", "A: The brick"] {
       phone.click(option)
+      expect phone.is_visible("Sending {option[..1]}…")
       wait(1s)
     }
 
     wait(30s)
     expect lesson.seen_by(ann).first == 0
+    expect phone.is_visible("Your first answer is A. You can change it until the round closes.")
   })
 }
 

@@ -27,14 +27,17 @@ pub view AnswerCard(asked: Asked) {
   </article>
 }
 
+// A press isn't awaited, since its button would then ignore any other until the reply had come.
 view Options(asked: Asked, round: Round, chosen: Choice?) {
+  live sending = Server.answering.answer.pending_for(asked.id)
+
   <div class="options" role="group" aria-label="Your {round.name} answer">
     for i, text in asked.options key i {
       <button
         class="plain option option-{i}"
         aria-label="{letter(i)}: {text}"
         aria-pressed={chosen == i}
-        on.click={await Server.answering.answer(asked.id, round, i)}
+        on.click={Server.answering.answer(asked.id, round, i)}
       >
         <Letter option={i}/>
         <span>
@@ -45,7 +48,13 @@ view Options(asked: Asked, round: Round, chosen: Choice?) {
       </button>
     }
   </div>
-  <p role="status" class="muted">{guidance(round, chosen, asked.first)}</p>
+  <p role="status" class="muted">
+    if @sending is some(call) and call.round == round {
+      "Sending {letter(call.choice)}…"
+    } else {
+      {guidance(round, chosen, asked.first)}
+    }
+  </p>
 }
 
 fn guidance(round: Round, chosen: Choice?, first: Choice?) -> Text {
