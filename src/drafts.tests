@@ -72,3 +72,16 @@ test "an edit doesn't overwrite one from another device" {
       and e.code == "changed_elsewhere"
   })
 }
+
+test "a half-written question with a fourth option outlasts a reload" with test_tabs {
+  play(() => {
+    desk = Lesson().teacher_tab("/questions/new")
+    desk.type("Question", "Which is more?")
+    desk.click("Add an option")
+    desk.type("Option D", "0.25")
+    desk.type("Misunderstanding behind D", "Longer is larger")
+    desk.reload()
+    expect desk.value("Question") == "Which is more?" and desk.value("Option D") == "0.25"
+    expect desk.value("Misunderstanding behind D") == "Longer is larger"
+  })
+}
