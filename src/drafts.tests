@@ -85,3 +85,32 @@ test "a half-written question with a fourth option outlasts a reload" with test_
     expect desk.value("Misunderstanding behind D") == "Longer is larger"
   })
 }
+
+test "an edit is kept until it's saved or canceled, and no longer" with test_tabs {
+  play(() => {
+    lesson = Lesson()
+    desk = lesson.teacher_tab("/questions/{lesson.write(falling())}/edit")
+    desk.click("Remove option A")
+    desk.reload()
+    expect desk.value("Option A") == "Neither" and desk.is_checked("A is correct")
+    (button, first_option) = each(("Cancel", "The brick"), ("Save question", "Neither"))
+    desk.click(button)
+    desk.click("Edit Which lands first?")
+    expect desk.value("Option A") == first_option
+  })
+}
+
+test "a new question starts blank once the last was saved or canceled" with test_tabs {
+  play(() => {
+    desk = Lesson().teacher_tab("/questions/new")
+    desk.click("Remove option C")
+    desk.click("A is correct")
+    for field in ["Question", "Option A", "Option B", "Misunderstanding behind B"] {
+      desk.type(field, field)
+    }
+
+    desk.click(each("Cancel", "Save question"))
+    desk.click("Write a question")
+    expect desk.value("Question") == "" and desk.value("Option C") == ""
+  })
+}

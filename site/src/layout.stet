@@ -1,5 +1,6 @@
 // What the screens share.
 import avatar { Avatar }
+import drafts { UnsavedDrafts }
 import icons { Icon }
 import widgets/dialog
 import widgets/toasts
@@ -50,6 +51,7 @@ pub view Shell(children: view()) in Layout {
         </button>
       </div>
     </header>
+    <UnsavedDrafts/>
     children()
   </div>
 }

@@ -1,4 +1,5 @@
 // The screens for writing a question and for editing a draft.
+import drafts as unsaved
 import editing { Draft }
 import icons { Icon }
 import router
@@ -26,6 +27,7 @@ view NewQuestionScreen(class_id: Text) at "/teach/{class_id}/questions/new" in C
     }
   >
     <h2>"New question"</h2>
+    <unsaved.Autosave name="question"/>
     <QuestionFields draft={edit @draft} known={@known} class_id={class_id}/>
   </form>
 }
@@ -48,6 +50,7 @@ view EditQuestionScreen(
     }
   >
     <h2>"Edit question"</h2>
+    <unsaved.Autosave name="question"/>
     <QuestionFields draft={edit @draft} known={@known} class_id={class_id}/>
   </form>
 }
@@ -88,7 +91,15 @@ view QuestionFields(edit draft: Draft<Wording>, known: List<Text>, class_id: Tex
   </div>
   <footer>
     <button class="primary">"Save question"</button>
-    <button type="button" on.click={router.push("/teach/{class_id}")}>"Cancel"</button>
+    <button
+      type="button"
+      on.click={
+        form.reset()
+        router.push("/teach/{class_id}")
+      }
+    >
+      "Cancel"
+    </button>
   </footer>
 }
 
