@@ -3,53 +3,11 @@
 // they do behind a school's router, and everyone answers at once. Every student's page is open
 // throughout, as are the teacher's and the projector, and each step has to reach them all.
 import assert from "node:assert/strict"
-import { spawn } from "node:child_process"
-import { randomUUID } from "node:crypto"
-import { mkdtempSync, rmSync } from "node:fs"
-import { tmpdir } from "node:os"
-import { join } from "node:path"
-import { setTimeout as sleep } from "node:timers/promises"
 import { LivePage } from "./live_page.mjs"
+import { call, ready, signUp, stop } from "./server.mjs"
 
 const studentCount = 151
 const questionCount = 20
-
-const data = mkdtempSync(join(tmpdir(), "lecture-"))
-const env = { ...process.env, DATA: data, SMTP: "log" }
-const server = spawn(process.env.PROGRAM, { env, timeout: 300_000 })
-let log = ""
-for (const output of [server.stdout, server.stderr]) output.on("data", text => (log += text))
-
-async function findInLog(pattern) {
-  for (let tries = 0; tries < 600; tries++) {
-    const found = log.match(pattern)
-    if (found) return found
-    await sleep(50)
-  }
-  throw new Error(`the server never logged ${pattern}\n${log.slice(-1500)}`)
-}
-
-async function call(person, name, args) {
-  const reply = await fetch(`http://127.0.0.1:${process.env.PORT}/_calls/${name}`, {
-    method: "POST",
-    headers: { "content-type": "application/json", "idempotency-key": randomUUID(), ...person.headers },
-    body: JSON.stringify(args),
-  })
-  const body = await reply.text()
-  assert.ok(reply.ok, `${name} gave ${person.name} ${reply.status}: ${body}`)
-  const cookies = reply.headers.getSetCookie().map(cookie => cookie.split(";")[0])
-  if (cookies.length > 0) person.headers = { cookie: cookies.join("; ") }
-  return body ? JSON.parse(body) : null
-}
-
-async function signUp(name) {
-  const person = { name }
-  const details = { name, email: `${name}@example.com`, password: "a-password" }
-  await call(person, "account/join", { ...details, code: null })
-  const [, code] = await findInLog(new RegExp(`to "${details.email}"[^]*?mail: +(\\w+-\\w+-\\w+)\\n`))
-  await call(person, "account/join", { ...details, code })
-  return person
-}
 
 const pages = []
 
@@ -132,7 +90,7 @@ async function timed(person, name, args) {
 }
 
 try {
-  await findInLog(/ready/)
+  await ready()
   const teacher = await signUp("teacher")
   const class_id = await call(teacher, "classes/start", { name: "Physics" })
   const { code } = await call(teacher, "classes/taught", { class_id })
@@ -171,6 +129,5 @@ try {
   assert.equal((await timed(students[0], "answering/earlier", { class_id })).length, questionCount)
 } finally {
   for (const page of pages) page.close()
-  server.on("exit", () => rmSync(data, { recursive: true }))
-  server.kill()
+  stop()
 }
