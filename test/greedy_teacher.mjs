@@ -1,6 +1,6 @@
 #!/usr/bin/env node
 // Anyone can sign up and start a class. This checks, on the built server, that such a person can't
-// hold up someone else's lesson.
+// fill its memory with a few requests, or hold up someone else's lesson with any one of them.
 import assert from "node:assert/strict"
 import { setTimeout as sleep } from "node:timers/promises"
 import { call, post, ready, signUp, stop } from "./server.mjs"
@@ -18,6 +18,17 @@ async function startLesson() {
   const [{ id }] = await call(teacher, "drafts/list", { class_id })
   await call(teacher, "rounds/ask", { id })
   return () => call(student, "answering/answer", { id, round: "first", choice: 0 })
+}
+
+// Every text is as long as it may be, and each misunderstanding differs only at its end.
+function largestQuestion(number) {
+  const text = (length, end = "") => "𐐀".repeat(length - end.length) + end
+  const options = [0, 1, 2, 3, 4, 5].map(i => ({
+    text: text(200, `${i}`),
+    is_correct: i === 0,
+    misunderstanding: text(120, `${number}-${i}`),
+  }))
+  return { prompt: text(1_000), options, explanation: text(2_000) }
 }
 
 try {
@@ -40,6 +51,39 @@ try {
   for (let copies = 0; copies < 11; copies++) {
     await besideLesson("planning/copy_class", { class_id, source_id: class_id })
   }
+
+  async function accepted(name, args) {
+    const { ok, body } = await besideLesson(name, args)
+    assert.ok(ok, `${name} was refused: ${body}`)
+    return JSON.parse(body)
+  }
+
+  // Five questions a day for a school year have to fit in one class.
+  const full = { class_id: await accepted("classes/start", { name: "Full" }) }
+  let id
+  for (let number = 0; number < 1_000; number++) {
+    id = await call(greedy, "drafts/add", { ...full, wording: largestQuestion(number) })
+  }
+
+  const old_name = largestQuestion(0).options[1].misunderstanding
+  await accepted("misunderstandings/rename", { ...full, old_name, name: "Other" })
+  await accepted("planning/move", { id, before: null })
+  await accepted("rounds/ask", { id })
+  await accepted("deleting/take_back", { id })
+  for (const query of ["drafts/list", "misunderstandings/report", "roster/list", "projector/slide"]) {
+    await accepted(query, full)
+  }
+
+  // Each copy takes about 19 MB. A teacher needs a few, and mustn't be able to go on for ever.
+  let copies = 0
+  for (; copies < 12; copies++) {
+    const class_id = await accepted("classes/start", { name: "Copy" })
+    const reply = await besideLesson("planning/copy_class", { class_id, source_id: full.class_id })
+    if (reply.ok) continue
+    assert.equal(reply.status, 409, reply.body)
+    break
+  }
+  assert.ok(6 <= copies && copies < 12, `it took ${copies} copies of a full class`)
 } finally {
   stop()
 }
