@@ -35,6 +35,7 @@ What those rest on:
 
 ## Other things that a user would notice
 - A question has from two to six options.
+- A class holds up to 1,000 questions. A teacher can have 200 classes, and 10,000 questions in all. A copy that wouldn't fit adds nothing.
 - A question that's being written or edited stays on the teacher's device until she saves it or cancels, even if she signs out. Only her account is shown it.
 - A student can change their answer until its round closes, and their last press counts. The first answer isn't carried over, so they have to answer again to be counted.
 - Groups are threes, with one or two pairs if the number who answered calls for that. Partners are drawn at random each time.

@@ -8,7 +8,7 @@ import ./persistence { Closed, Reading, Status }
 import ./question { Misunderstanding }
 import ./saved_rows { are_the_responses, saved_key }
 import ./state { State }
-import ./wording
+import ./wording { Spellings }
 
 pub data Holder { key id: Text, name: Text, question_numbers: List<Int> }
 pub data Report { key name: Text, status: Status, readings: List<Reading>, holders: List<Holder> }
@@ -86,7 +86,8 @@ export mutation rename(
     fail calls.invalid("No question has that misunderstanding now. It may have been renamed.")
   }
 
-  new_name = Misunderstanding.of(wording.usual_spelling(name, known.filter(it => it != old_name)))
+  var others = Spellings.of(known.filter(it => it != old_name))
+  new_name = Misunderstanding.of(others.settle(name))
     else fail calls.invalid("Name the misunderstanding.", field: "name")
 
   for id in db.question_ids(class_id) {

@@ -9,7 +9,7 @@ import ./state { State }
 import ./wording { Wording }
 
 export mutation add_samples(user: User, edit db: State, edit tx: Tx, class_id: Text) {
-  append_all(edit db, edit tx, user, class_id, samples.forces_and_motion())
+  drafts.append_all(edit db, edit tx, user, class_id, samples.forces_and_motion())
 }
 
 // Adds a draft that's worded as this question is.
@@ -30,19 +30,7 @@ export mutation copy_class(
   ids = db.question_ids(source_id)
   if ids.is_empty() { fail calls.invalid("That class has no questions to copy.") }
   wordings = ids.map(id => wording_of(db, user, id))
-  append_all(edit db, edit tx, user, class_id, wordings)
-}
-
-fn append_all(edit db: State, edit tx: Tx, user: User, class_id: Str, wordings: [Wording]) {
-  spec earlier = db.questions
-  for wording in wordings {
-    // The questions that were there are left alone.
-    invariant every id: Text {
-      earlier.row(id) is none or identical(db.questions.row(id), earlier.row(id))
-    }
-
-    _ = drafts.append(edit db, edit tx, user, class_id, wording)
-  }
+  drafts.append_all(edit db, edit tx, user, class_id, wordings)
 }
 
 pub fn wording_of(db: State, user: User, id: Str) -> Wording {

@@ -54,3 +54,15 @@ test "a teacher copies her own class's questions as drafts, but nobody else's" {
     }
   })
 }
+
+test "a copy that would overfill a class adds nothing, and the teacher is told why" {
+  play(() => {
+    lesson = Lesson()
+    _ = lesson.write(falling())
+    doubling = Server.planning.copy_class(lesson.class_id, lesson.class_id)
+    for _ in 0..9 { lesson.teacher.send(doubling) }
+    expect lesson.teacher.send(doubling) fails e
+      and e.message.starts_with("A class can have up to 1,000 questions.")
+    expect lesson.teacher.send(Server.drafts.list(lesson.class_id)).size == 512
+  })
+}

@@ -7,6 +7,7 @@ import server/store
 import ../share/terms { Choice, Round }
 import ./join_code
 import ./question { AnswerKey, Group, Message, Question, QuestionIndexes }
+import ./quota
 import ./roles { Role }
 import ./rules
 
@@ -200,5 +201,7 @@ pub State is saved_state.Stored {
       "the teacher's key fits the question, and its answer is fixed once it's asked",
       keys_fit and questions_fit,
     )
+
+    quota.guard(before, after, edit tx)
   }
 }

@@ -16,7 +16,8 @@ fn school() -> State {
   db
 }
 
-// Returns the name of the rule that `user_id` would break by making this edit, or "allowed".
+// Returns the name of the rule that `user_id` would break by making this edit, or "allowed". A rule
+// that has a message goes by that.
 fn verdict(before: State, user_id: Str, role: Int = 0, make_edit: fn(edit State)) -> Text {
   var after = copy before, tx = saved_state.fake_tx(user_id, Moment.epoch(), role)
   make_edit(edit after)
@@ -215,4 +216,52 @@ test "what's deleted leaves nothing behind" {
   answer(edit answered, "ann", 1)
   answered.keys.remove("q")
   expect verdict(answered, "tess", db => db.questions.remove("q")) == rule
+}
+
+fn add_drafts(edit db: State, class_id: Str, count: Int) {
+  for _ in 0..count {
+    id = "q{db.questions.size()}"
+    db.questions.insert(id, Question { ..falling(:draft), class_id })
+    db.keys.insert(id, key_of("tess", [:misled_by("Heavy"), :correct]))
+  }
+}
+
+fn add_classes(edit db: State, teacher_id: Str, count: Int) {
+  for _ in 0..count {
+    id = "c{db.classes.size()}"
+    db.classes.insert(id, physics(teacher_id, id))
+  }
+}
+
+test "a teacher's classes are limited" {
+  var before = school()
+  add_classes(edit before, "tess", 198)
+  expect verdict(before, "tess", db => add_classes(edit db, "tess", 1)) == "allowed"
+  expect verdict(before, "ann", db => add_classes(edit db, "ann", 2)) == "allowed"
+  expect verdict(before, "tess", db => add_classes(edit db, "tess", 2))
+    == "You can teach up to 200 classes. Delete one that's over first."
+}
+
+test "a class's questions are limited, but one that's already over can still be used" {
+  rule = "A class can have up to 1,000 questions. Delete some, or start another class."
+  var before = school()
+  add_classes(edit before, "tess", 1)
+  add_drafts(edit before, "physics", 999)
+  before.questions.put("q0", falling(:closed))
+  expect verdict(before, "tess", db => add_drafts(edit db, "physics", 1)) == "allowed"
+  expect verdict(before, "tess", db => add_drafts(edit db, "physics", 2)) == rule
+
+  add_drafts(edit before, "physics", 5)
+  expect verdict(before, "tess", db => db.questions.put("q1", falling(:first_round))) == "allowed"
+  expect verdict(before, "tess", db => add_drafts(edit db, "c1", 1)) == "allowed"
+  expect verdict(before, "tess", db => add_drafts(edit db, "physics", 1)) == rule
+}
+
+test "a teacher's questions are limited" {
+  var before = school()
+  add_classes(edit before, "tess", 10)
+  for number in 1..=10 { add_drafts(edit before, "c{number}", 999) }
+  expect verdict(before, "tess", db => add_drafts(edit db, "physics", 10)) == "allowed"
+  expect verdict(before, "tess", db => add_drafts(edit db, "physics", 11))
+    == "Your classes can have up to 10,000 questions in all. Delete a class that's over first."
 }

@@ -21,8 +21,13 @@ pub fn Wording.of(question: Question, key: AnswerKey) -> Wording {
   Wording { prompt: question.prompt, options, explanation: key.explanation }
 }
 
-// Fails with what the teacher has to mend, if anything. `known` is the class's misunderstandings.
-pub fn Wording.to_rows(self, class_id: Str, number: Int, known: [Text]) -> (Question, AnswerKey) {
+// Fails with what the teacher has to mend, if anything.
+pub fn Wording.to_rows(
+  self,
+  class_id: Str,
+  number: Int,
+  edit spellings: Spellings,
+) -> (Question, AnswerKey) {
   options = @options.map(option => copy option.text)
   if not (fewest_options <= options.size <= most_options) {
     fail calls.invalid("A question needs from {fewest_options} to {most_options} options.")
@@ -34,7 +39,7 @@ pub fn Wording.to_rows(self, class_id: Str, number: Int, known: [Text]) -> (Ques
     }
   }
 
-  meanings = @meanings(known)
+  meanings = @meanings(edit spellings)
   if meanings.count(meaning => meaning is :correct) != 1 { fail needs_one_correct() }
   (
     Question { class_id, prompt: @prompt, options, number },
@@ -44,23 +49,21 @@ pub fn Wording.to_rows(self, class_id: Str, number: Int, known: [Text]) -> (Ques
 
 fn needs_one_correct() -> calls.CallError { calls.invalid("Mark one option as correct.") }
 
-fn Wording.meanings(self, known: [Text]) -> List<Meaning> {
+fn Wording.meanings(self, edit spellings: Spellings) -> List<Meaning> {
   if not @options.any(option => option.is_correct) { fail needs_one_correct() }
 
-  var meanings = List<Meaning>(), names: List<Text> = copy known
+  var meanings = List<Meaning>()
   for i, option in @options {
     if option.is_correct {
       meanings.push(:correct)
       continue
     }
 
-    name = Misunderstanding.of(usual_spelling(option.misunderstanding, names))
-      else fail calls.invalid(
-        "Name the misunderstanding behind this option, in up to 120 characters.",
-        field: "options.{i}.misunderstanding",
-      )
+    name = Misunderstanding.of(spellings.settle(option.misunderstanding)) else fail calls.invalid(
+      "Name the misunderstanding behind this option, in up to 120 characters.",
+      field: "options.{i}.misunderstanding",
+    )
 
-    names.push(name)
     meanings.push(:misled_by(name))
   }
 
@@ -69,10 +72,21 @@ fn Wording.meanings(self, known: [Text]) -> List<Meaning> {
 
 // A misunderstanding is followed from question to question by its name, so a stray capital or space
 // mustn't start a second one.
-pub fn usual_spelling(typed: Str, known: [Text]) -> Text {
-  wanted = unicode.name_key(typed)
-  known.first_where(name => unicode.name_key(name) == wanted) else Text(unicode.trim(typed))
+pub type Spellings { by_key: Map<Text, Text> }
+
+// `known` is a class's misunderstandings.
+pub fn Spellings.of(known: [Text]) -> Spellings {
+  Spellings { by_key: Map.of(known, name => (unicode.name_key(name), copy name)) }
 }
 
-expect usual_spelling(" heavy IS faster", ["Air", "Heavy is faster"]) == "Heavy is faster"
-expect usual_spelling(" No air ", ["Air"]) == "No air"
+// Returns the name as it was first spelled, which is as it's typed here if it's new.
+pub fn Spellings.settle(edit self, typed: Str) -> Text {
+  @by_key.get_or_insert(unicode.name_key(typed), Text(unicode.trim(typed)))
+}
+
+test "a name keeps its first spelling" {
+  var spellings = Spellings.of(["Air", "Heavy is faster"])
+  expect spellings.settle(" heavy IS faster") == "Heavy is faster"
+  expect spellings.settle(" No air ") == "No air"
+  expect spellings.settle("NO AIR") == "No air"
+}
