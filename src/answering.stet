@@ -28,12 +28,35 @@ pub data Asked {
 
 // The question that was asked last, whether or not it's still open.
 export query latest(user: User, db: State, class_id: Text) -> Asked? {
+  claim if succeeds and result is some(shown) { is_true_to_the_rows(shown, db, user.id) }
+
   _ = access.attended_class(db, user, class_id)
   (id, _) = try db.latest_question(class_id)
   asked(db, user, id)
 }
 
-export query one(user: User, db: State, id: Text) -> Asked { asked(db, user, id) }
+export query one(user: User, db: State, id: Text) -> Asked {
+  claim if succeeds { result.id == id and is_true_to_the_rows(result, db, user.id) }
+
+  asked(db, user, id)
+}
+
+// It has the totals just when the question has closed, and a seat just when the student has a
+// group.
+spec fn is_true_to_the_rows(shown: Asked, db: State, student_id: Str) -> Bool {
+  db.questions.row(shown.id)?.stage == shown.stage
+    and (shown.outcome is not none) == (shown.stage is :closed)
+    and (shown.outcome is not some(outcome) or is_outcome_of(outcome, db, shown.id))
+    and is_seat_of(shown.seat, db, shown.id, student_id)
+}
+
+spec fn is_seat_of(shown: Seat?, db: State, id: Str, student_id: Str) -> Bool {
+  groups = db.groups.row(id) else return shown is none
+  match shown {
+    some(it) => groups.get(it.group_number - 1) is some(group) and group.has(student_id)
+    none => every group in groups { not group.has(student_id) }
+  }
+}
 
 pub data Earlier {
   key id: Text,
@@ -68,8 +91,7 @@ export query earlier(user: User, db: State, class_id: Text) -> List<Earlier> {
 }
 
 pub fn asked(db: State, user: User, id: Str) -> Asked {
-  claim if succeeds { (result.outcome is not none) == (result.stage is :closed) }
-  claim if succeeds and result.outcome is some(outcome) { is_outcome_of(outcome, db, id) }
+  claim if succeeds { result.id == id and is_true_to_the_rows(result, db, user.id) }
 
   question = access.question_to_answer(db, user, id)
   Asked {
@@ -86,6 +108,8 @@ pub fn asked(db: State, user: User, id: Str) -> Asked {
 }
 
 fn seat(db: State, user: User, id: Str) -> Seat? {
+  claim is_seat_of(result, db, id, user.id)
+
   (group_number, group) = try access.own_group(db, user, id)
   partners = group.filter(member => member != user.id).map(member => account.name_of(db, member))
   Seat { group_number, partners }

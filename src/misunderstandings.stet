@@ -128,10 +128,15 @@ spec fn are_the_closed(questions: [Closed], db: State, class_id: Str) -> Bool {
 }
 
 spec fn is_report_on(report: Report, questions: [Closed]) -> Bool {
-  (report.status is :persists) == not report.holders.is_empty() and every student_id: Text {
-    persistence.persists_in(report.name, questions, student_id)
-      == any it in report.holders { it.id == student_id }
-  }
+  persistence.are_readings_of(report.readings, report.name, questions)
+    and persistence.is_status_of(report.status, report.readings, report.holders.size)
+    and (every it in report.holders {
+      it.question_numbers == persistence.numbers_ended_on(report.name, questions, it.id)
+    })
+    and every student_id: Text {
+      persistence.persists_in(report.name, questions, student_id)
+        == any it in report.holders { it.id == student_id }
+    }
 }
 
 // Each misunderstanding that one of the class's questions names has a report. No id is empty.
