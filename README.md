@@ -12,7 +12,7 @@ NOTES.md has the rules, and the decisions that the brief left open.
 
 ## What's proved, and what's tested
 **Proved,** for calls that don't panic, and taking Stet's store at its word
-- **Groups.** The function that forms them puts each student it's given in exactly one group of two or three, and makes none for someone alone. No other grouping gives more students someone to disagree with, whatever the size of the class. The number of groups and their sizes don't depend on what anyone chose. The proof stops before the groups are shuffled and saved, where the checks below take over.
+- **Groups.** The function that forms them puts each student it's given in exactly one group of two or three, and makes none for someone alone. No other grouping gives more students someone to disagree with, whatever the size of the class. The number of groups and their sizes don't depend on what anyone chose. The proof stops before the groups are shuffled and saved, where the checks below take over. A student is sent a group's number just when they're in a saved group, and it's that group's. Their partners' names are only tested.
 - **Answering.** The route takes an answer just when it's from a student of the class, in the open round, for one of the options. It saves that choice, and changes no other answer.
 - **Totals and moves.** Those that are sent to the teacher, a student or the projector count each saved answer to that question once, and nothing else, and come with the question's own correct option. The figures that are worked out from the moves, such as how many changed their mind or went from wrong to right, count just the students who did so and answered both times. Percentages are rounded to the nearest whole number. That the page puts each figure beside the right label is only tested.
 - **What persists.** The report has every misunderstanding that the class's questions name. It's drawn from all of the class's closed questions and no others, in the order that they were asked. It lists a student just when NOTES.md says that the misunderstanding persists in them, and its counts and its status follow from the saved answers. That no question or misunderstanding comes twice is only tested, as are the report's order and the matching and merging of names.
@@ -25,15 +25,17 @@ NOTES.md has the rules, and the decisions that the brief left open.
 - No other grouping would mix their saved answers better. The function that judges this is proved to refuse any worse grouping, and to accept the one that's formed. Looking up the answers for it is only tested.
 - A question has one correct option, which is fixed once it's asked, and each wrong one names a misunderstanding.
 - A class has at most one question open, and what's deleted leaves nothing behind.
+- A teacher's classes and questions don't grow past the limits in NOTES.md.
 
 **Only tested**
 - The counts in the list of students. They're compared with a plain model, along with the report and each question's totals, after every step of drawn courses. Those have missed rounds, removed students, merged names, and questions that are deleted or taken back.
 - That no other route gives a student the answer or the totals, that neither a student nor the projector is sent a draft's wording, that the projector's page asks for nothing that it shouldn't, and that classes are kept apart.
 - Everything that the page shows, and what happens with a stale screen, a race, a lost reply or a crash.
+- That no single request of one teacher's holds up another's lesson. test/greedy_teacher.mjs tries that with a full class of the largest drafts. Nothing limits how many requests one account sends at once.
 - Live updates. One test runs a lesson on 12 students' real pages and the projector. test/lecture.mjs takes 151 students through 20 questions on the built server, with all of their pages open. There a script stands in for each page by sending its polls, so it needs mending if a new Stet changes those. Neither has a real school's network.
 
 ## Reading the code
-- src/ is the server. Start with state.stet and question.stet for what's saved, rules.stet for how it may change, and access.stet for who may see it. grouping.stet, outcome.stet and persistence.stet do the reckoning. mixing.stet, figures.stet, saved_rows.stet and secrecy.stet say what the claims about those mean.
+- src/ is the server. Start with state.stet and question.stet for what's saved, rules.stet and quota.stet for how it may change, and access.stet for who may see it. grouping.stet, outcome.stet and persistence.stet do the reckoning. mixing.stet, figures.stet, saved_rows.stet and secrecy.stet say what the claims about those mean.
 - site/ is the page, which starts in site/src/app.stet. Both sides use share/.
 - It uses Stet's tables, sortable list, combobox, menus, dialogs and toasts. A class's sections are links and not widgets/tabs, since each is a screen with its own address. The charts are drawn by hand, since there's no part for them.
 
