@@ -1,16 +1,7 @@
 # Notes
 
 ## Open questions
-The brief is silent on these. Each says what the app does today.
-
-- **Are pairs worth giving away the totals?** No, so nearly every group is a three. Mixing needs threes when few disagree, and if there were pairs at other times, the room could count the groups to learn how it had split. Always making pairs would keep the secret too, but leave more students with nobody to disagree with.
-- **Who is a teacher?** Whoever starts a class teaches it, and any account may start one. A school may prefer that an admin appoints its teachers.
-- **Are the limits on a teacher right?** They're listed below, and fit five questions a day for a year. One account can still keep about 190 MB, and anyone can make more accounts. A public server may want to be by invitation, in share/joining.stet.
-- **Should the teacher approve each student?** Today anyone with the code joins, under any name, and the projector shows the code. So one person can answer from several accounts, and two students with the same name can't be told apart.
-- **Should a disabled account leave its classes?** Today it stays, and is waited for in each round, until the teacher removes it.
-- **May someone who missed the first round answer in the second?** Yes. They get no group, and count in the second round's totals but not as a change of mind.
-- **Do partners see each other's answers?** No, they tell each other. In a small class, showing them would give away the totals. Some hints can't be avoided: a partner probably disagrees, a group that finds it agrees knows that its option is the most popular, and once a tiny class's totals are shown, its students can work out who chose what.
-- **When does a misunderstanding persist?** When the same student ends on it in two or more questions, one of which is the latest that tested them on it. Only questions that they answered both times count.
+None.
 
 ## Rules that always hold
 Who may see and do what:
@@ -51,3 +42,12 @@ What those rest on:
 - Misunderstandings are matched by name within a class, ignoring case and spaces at the ends. Renaming one changes it in every question, and giving it another's name merges the two.
 - A removed student can't rejoin with the code until the teacher lets them back in. If the first round is open, their answer is dropped. Otherwise their answers still count, and they stay in their group.
 - A student can send up to 50 messages about one question.
+
+### Decided by the owner
+- **Groups stay threes, to keep the totals hidden.** Mixing needs threes when few disagree, and if there were pairs at other times, the room could count the groups to learn how it had split.
+- **Any account may start a class, within the limits above.** So one account can keep about 190 MB, and anyone can make more accounts.
+- **Anyone with the code joins without approval,** and the projector shows the code. So one person can answer from several accounts.
+- **A disabled account stays in its classes,** and is waited for in each round, until the teacher removes it.
+- **Someone who missed the first round may answer in the second.** They get no group, and count in the second round's totals but not as a change of mind.
+- **Partners aren't shown each other's answers.** In a small class, that would give away the totals. Some hints can't be avoided: a partner probably disagrees, a group that finds it agrees knows that its option is the most popular, and once a tiny class's totals are shown, its students can work out who chose what.
+- **A misunderstanding persists per student:** when the same one ends on it in two or more questions, one of which is the latest that tested them on it. Only questions that they answered both times count.
