@@ -30,6 +30,20 @@ pub fn Lesson.enroll_all(self, names: [Str]) -> List<TestClient> {
   names.map(name => @enroll(name))
 }
 
+// Like `enroll_all`, but the accounts' names may be the same, or unfit for an email address.
+pub fn Lesson.enroll_namesakes(self, account_names: [Str]) -> List<TestClient> {
+  account_names.map(account_name => {
+    student = joined("student-{@names().size}", account_name)
+    _ = student.send(Server.roster.join(@code))
+    student
+  })
+}
+
+// The teacher's list of students, removed or not, in the order that their accounts were made.
+pub fn Lesson.names(self) -> List<Text> {
+  @teacher.send(Server.roster.list(@class_id)).map(student => copy student.name)
+}
+
 pub fn Lesson.id_of(self, name: Str) -> Text {
   students = @teacher.send(Server.roster.list(@class_id))
   copy (students.first_where(it => it.name == name) else panic("not in the class")).id

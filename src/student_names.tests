@@ -1,0 +1,67 @@
+import test_tabs { css }
+import server/scenarios
+import ./account
+import ./discussion
+import ./lesson { Lesson, a, answer_all, b, falling }
+import ./main { play }
+import ./roster
+
+with scenarios
+
+test "namesakes are numbered as they join, in that class alone" {
+  play(() => {
+    lesson = Lesson()
+    second = copy lesson.enroll_namesakes(["Sam", "Sam", "SAM"])[1]
+    expect lesson.names() == ["Sam", "Sam (2)", "SAM (3)"]
+    _ = second.send(Server.roster.join(lesson.code))
+    expect lesson.names() == ["Sam", "Sam (2)", "SAM (3)"]
+
+    other = Lesson("Otto")
+    _ = second.send(Server.roster.join(other.code))
+    expect other.names() == ["Sam"]
+    expect second.send(Server.account.my_name()) == "Sam"
+  })
+}
+
+test "namesakes are told apart on every screen of a lesson" with test_tabs {
+  play(() => {
+    lesson = Lesson()
+    (students, id) = (lesson.enroll_namesakes(["Sam", "Sam", "Ann"]), lesson.ask(falling()))
+    expect lesson.teacher_tab("/asked/{id}").is_visible("Waiting for Ann, Sam, Sam (2)")
+    answer_all(students, id, :first, [b, a, b])
+    lesson.close_first(id)
+    students[1].send(Server.discussion.send(id, "Why?"))
+
+    for i, partners in ["Sam (2) and Ann", "Sam and Ann", "Sam and Sam (2)"] {
+      phone = lesson.student_tab(students[i])
+      expect phone.is_visible("Talk it over with {partners}")
+      expect phone.texts(css(".messages small")) == ["Sam (2)"]
+    }
+
+    wall = lesson.teacher.open_tab("/projector/{lesson.class_id}")
+    expect wall.texts(css(".groups span")) == ["Sam, Sam (2), Ann"]
+    desk = lesson.teacher_tab("/asked/{id}")
+    expect desk.texts(css(".member > :first-child")) == ["Sam", "Sam (2)", "Ann"]
+  })
+}
+
+test "the report says which namesake a misunderstanding persists in" with test_tabs {
+  play(() => {
+    lesson = Lesson()
+    students = lesson.enroll_namesakes(["Sam", "Sam", "Ann"])
+    for _ in 0..2 { _ = lesson.play(falling(), students, [a, a, b], [b, a, b]) }
+    expect lesson.teacher_tab("/misunderstandings").texts(css(".holders li")) == ["Sam (2) Q1, Q2"]
+  })
+}
+
+test "a removed student's name stays taken, and is theirs when they're let back in" {
+  play(() => {
+    lesson = Lesson()
+    _ = lesson.enroll_namesakes(["Bo (2)", "Bo"])
+    lesson.remove("Bo")
+    _ = lesson.enroll_namesakes(["Bo"])
+    expect lesson.names() == ["Bo (2)", "Bo", "Bo (3)"]
+    lesson.teacher.send(Server.roster.set_removed(lesson.class_id, lesson.id_of("Bo"), false))
+    expect lesson.names() == ["Bo (2)", "Bo", "Bo (3)"]
+  })
+}
