@@ -1,19 +1,21 @@
-// Takes a class through drawn courses, with missed rounds, removed students, questions that are
-// deleted or taken back, and names that are merged. After each step, every report has to agree with
-// the plain model, and the store's rules have to hold.
+// Takes a class through drawn courses, with namesakes, missed rounds, removed students, questions
+// that are deleted or taken back, and misunderstandings that are merged. After each step, every
+// report has to agree with the plain model, and the store's rules have to hold.
 import calls { Seen }
 import sim
 import server/backend { Tx, User, fake_user }
 import server/saved_state
 import ../share/terms { Choice, Round }
 import ./answering
-import ./course_model { Entry, Model, students }
+import ./course_model { Entry, Model, are_alike, students }
 import ./deleting { QuestionHeading }
+import ./discussion
 import ./drafts
 import ./misunderstandings
 import ./outcome { Outcome }
 import ./progress
-import ./question { Misunderstanding, OptionText }
+import ./projector
+import ./question { MessageText, Misunderstanding, OptionText }
 import ./roster
 import ./rounds
 import ./state { Class, State, UserName }
@@ -25,6 +27,11 @@ const teacher = "tess"
 // With so few, questions often share a name, and a rename often merges two.
 const spellings: List<Text> = ["Heavy", " heavy", "HEAVY ", "Small", "small", "Spin", "Drag"]
 
+// Most of these are alike, or alike to what a namesake would be given.
+const student_names: List<UserName> = [
+  "Sam", "SAM", " sam ", "Sam (2)", "sam  (3)", "Sam (2) (2)", "Sam K", "Sam  k", "SamK", "Ann",
+]
+
 fn plain(name: Str) -> Text { name.trim().lower_ascii() }
 
 data Course { db: State = State {}, model: Model = Model {}, now: Moment = Moment.epoch() }
@@ -33,8 +40,10 @@ fn Course.new() -> Course {
   var course = Course {}
   course.db.classes.put(class_id, Class { name: "Physics", teacher_id: teacher, code: "A" })
   for id in students {
-    course.db.names.put(id, UserName(id))
-    course.db.students.put((class_id, id), :enrolled)
+    account_name = sim.one_of(student_names)
+    course.db.names.put(id, account_name)
+    course.enter_code(id)
+    course.model.join(account_name)
   }
 
   course
@@ -51,6 +60,10 @@ fn Course.change(edit self, user_id: Str, make: fn(User, edit State, edit Tx)) {
 }
 
 // ## Steps
+
+fn Course.enter_code(edit self, id: Str) {
+  @change(id, (user, db, _) => { _ = roster.join(user, edit db, "A") })
+}
 
 fn Course.write(edit self) {
   size = 2 + Sim.below(3)
@@ -80,7 +93,8 @@ fn Course.ask(edit self) {
   }
 }
 
-// Most of the class answers, and some of them may have done so already.
+// Most of the class answers, and some of them may have done so already. Those who have a group also
+// send it their id.
 fn Course.answer(edit self, open: Int) {
   entry = copy @model.entries[open]
   round = if entry.stage is :first_round { Round.first } else { Round.second }
@@ -91,6 +105,10 @@ fn Course.answer(edit self, open: Int) {
     match round {
       :first => @model.entries[open].first[student] = choice
       :second => @model.entries[open].second[student] = choice
+    }
+
+    if answering.one(fake_user(id), @db, entry.id).seat is not none {
+      @change(id, (user, db, _) => discussion.send(user, edit db, entry.id, MessageText(id)))
     }
   }
 }
@@ -137,7 +155,7 @@ fn Course.rename(edit self) {
   }
 }
 
-// Removes a student, or lets one back in.
+// Removes a student, or lets one back in, who then enters the code again.
 fn Course.toggle_student(edit self) {
   student = @model.removed.keys().first() else Sim.below(students.size)
   is_removed = not @model.removed.has(student)
@@ -145,6 +163,7 @@ fn Course.toggle_student(edit self) {
     teacher,
     (user, db, _) => roster.set_removed(user, edit db, class_id, students[student], is_removed),
   )
+  if not is_removed { @enter_code(students[student]) }
   @model.removed = if is_removed { Set.of([student]) } else { Set() }
   for edit entry in @model.entries {
     if is_removed and entry.stage is :first_round { entry.first[student] = none }
@@ -179,7 +198,7 @@ fn Course.compare_report(self) {
     name = plain(it.name)
     expect it.status.name == @model.status(name)
     expect it.holders.map(holder => (copy holder.name, copy holder.question_numbers))
-      == @model.holders(name)
+      == @model.holders(name).map(((id, numbers)) => (@model.name_of(id), copy numbers)).sorted()
     expect it.readings.map(at => (at.number, at.tested, at.before, at.after))
       == @model.readings(name)
   }
@@ -201,6 +220,35 @@ fn Course.compare_students(self) {
     expect it.right_after == counted.count(entry => entry.second[student] == entry.correct())
     expect it.persistent.map(name => plain(name)).sorted()
       == @model.names().filter(name => @model.holders(name).any(holder => holder.0 == it.id))
+  }
+}
+
+fn Course.compare_names(self) {
+  user = fake_user(teacher)
+  listed = roster.list(user, @db, class_id).map(it => copy it.name)
+  expect listed.all(name => listed.count(other => are_alike(name, other)) == 1)
+  expect listed == @model.goes_by
+
+  var groups = List<List<Text>>()
+  for entry in @model.asked() {
+    shown = progress.one(user, @db, entry.id)
+    expect shown.awaited == @model.awaited(entry)
+    expect shown.ungrouped.all(it => it.name == @model.name_of(it.id))
+    for group in shown.groups { @compare_group(entry.id, group) }
+    groups = shown.groups.map(group => group.members.map(it => copy it.name))
+  }
+
+  expect (projector.slide(user, @db, class_id).question?.groups else []) == groups
+}
+
+fn Course.compare_group(self, id: Text, group: progress.Group) {
+  expect group.members.all(it => it.name == @model.name_of(it.id))
+  messages = discussion.messages(fake_user(teacher), @db, id, group.number)
+  expect messages.all(it => it.author == @model.name_of(it.text))
+  for student, student_id in students {
+    if @model.removed.has(student) or not group.members.any(it => it.id == student_id) { continue }
+    expect answering.one(fake_user(student_id), @db, id).seat?.partners
+      == group.members.filter(it => it.id != student_id).map(it => copy it.name)
   }
 }
 
@@ -246,6 +294,7 @@ test "every report agrees with a plain model, on drawn courses" (length: Length)
     course.step()
     course.compare_report()
     course.compare_students()
+    course.compare_names()
     course.compare_questions()
   }
 }

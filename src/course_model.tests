@@ -16,7 +16,23 @@ pub data Entry {
   second: List<Choice?> = List.filled(students.size, none),
 }
 
-pub data Model { entries: List<Entry> = [], removed: Set<Int> = Set() }
+// `goes_by` is by student.
+pub data Model { entries: List<Entry> = [], removed: Set<Int> = Set(), goes_by: List<Text> = [] }
+
+pub fn are_alike(one: Str, other: Str) -> Bool {
+  one.lower_ascii().words().list() == other.lower_ascii().words().list()
+}
+
+// The next student joins.
+pub fn Model.join(edit self, account_name: Str) {
+  choices = [Text(account_name)] + List.filled_by(students.size, i => "{account_name} ({i + 2})")
+  free = choices.filter(name => not @goes_by.any(taken => are_alike(name, taken)))
+  @goes_by.push(free[0])
+}
+
+pub fn Model.name_of(self, id: Str) -> Text {
+  @goes_by[students.find(id) else panic("no such student")]
+}
 
 pub fn Model.asked(self) -> List<Entry> {
   @entries.filter(it => it.stage is not :draft).sorted_by(it => it.number)
@@ -26,6 +42,16 @@ pub fn Model.closed(self) -> List<Entry> { @asked().filter(it => it.stage is :cl
 
 pub fn Model.names(self) -> List<Text> {
   Set.of(@entries.flat_map(it => it.names.filter_map(name => copy name))).keys().sorted()
+}
+
+pub fn Model.awaited(self, entry: Entry) -> List<Text> {
+  if not entry.stage.is_open() { return [] }
+  var found = List<Text>()
+  for student, answer in if entry.stage is :first_round { entry.first } else { entry.second } {
+    if answer is none and not @removed.has(student) { found.push(@goes_by[student]) }
+  }
+
+  found.sorted()
 }
 
 pub fn Entry.correct(self) -> Int {

@@ -13,6 +13,8 @@ import server/http
 import server/private_rows
 import server/saved_state
 import ./access
+import ./account
+import ./classes
 import ./people
 import ./routes
 import ./secrecy  // so that it's proved
@@ -27,6 +29,15 @@ claim never uses private_rows.read_as except [
   access.revealed,
   access.revealed_key,
   state.State.rules,
+]
+
+// Accounts may share a name, so no class shows its students by those. The two in classes.stet name
+// a class's teacher.
+claim never uses account.name_of except [
+  account.my_name,
+  people.list,
+  classes.mine,
+  classes.attended,
 ]
 
 fn main() {
