@@ -4,10 +4,10 @@ import server/backend { User }
 import server/private_rows { Private }
 import ../share/terms { Choice, Round, Stage }
 import ./access
-import ./account
 import ./outcome { Outcome }
 import ./saved_rows { is_outcome_of, saved_answer }
 import ./state { State }
+import ./student_names
 
 // `partners` leaves out the student themselves.
 pub data Seat { group_number: Int, partners: List<Text> }
@@ -102,17 +102,17 @@ pub fn asked(db: State, user: User, id: Str) -> Asked {
     stage: question.stage,
     first: access.own_answer(db, user, id, :first),
     second: access.own_answer(db, user, id, :second),
-    seat: seat(db, user, id),
+    seat: seat(db, user, question.class_id, id),
     outcome: access.revealed(db, user, id),
   }
 }
 
-fn seat(db: State, user: User, id: Str) -> Seat? {
+fn seat(db: State, user: User, class_id: Str, id: Str) -> Seat? {
   claim is_seat_of(result, db, id, user.id)
 
   (group_number, group) = try access.own_group(db, user, id)
-  partners = group.filter(member => member != user.id).map(member => account.name_of(db, member))
-  Seat { group_number, partners }
+  partners = group.filter(member => member != user.id)
+  Seat { group_number, partners: partners.map(it => student_names.name_in(db, class_id, it)) }
 }
 
 // A student may change their answer until its round closes. The page says which round it showed, so

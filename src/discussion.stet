@@ -2,9 +2,9 @@
 import calls
 import server/backend { User }
 import ./access
-import ./account
 import ./question
 import ./state { State }
+import ./student_names
 
 pub type MessageText = question.MessageText
 
@@ -15,9 +15,10 @@ const most_messages_each = 50
 
 export query messages(user: User, db: State, id: Text, group_number: Int) -> List<Message> {
   saved = access.messages(db, user, id, group_number)
+  class_id = db.questions.get(id)?.class_id else panic("its messages were just found")
   List.filled_by(saved.size, position => Message {
     position,
-    author: account.name_of(db, saved[position].author_id),
+    author: student_names.name_in(db, class_id, saved[position].author_id),
     text: saved[position].text,
     is_mine: saved[position].author_id == user.id,
   })

@@ -19,6 +19,7 @@ import ./people
 import ./routes
 import ./secrecy  // so that it's proved
 import ./state { database }
+import ./student_names
 
 // Only these can look inside a saved answer or key. Each in access.stet claims whom it does that
 // for.
@@ -38,6 +39,8 @@ claim never uses account.name_of except [
   people.list,
   classes.mine,
   classes.attended,
+  student_names.give,
+  student_names.name_saved_classes,
 ]
 
 fn main() {
@@ -50,6 +53,7 @@ fn main() {
     // After a deploy, a returning visitor then downloads only what has changed in the scripts.
     earlier_pages.remember(edit page, database.upload_folder().path)
     people.add_first_admin()
+    student_names.name_saved_classes()
 
     // Up to four cores serve requests. They share what's provided above, and each has its own
     // copy of anything that's created inside this call (stet doc SERVICE.cores).

@@ -3,11 +3,11 @@ import calls
 import server/backend { User }
 import server/private_rows { Private }
 import ./access
-import ./account
 import ./persistence { Closed, Reading, Status }
 import ./question { Misunderstanding }
 import ./saved_rows { are_the_responses, saved_key }
 import ./state { State }
+import ./student_names
 import ./wording { Spellings }
 
 pub data Holder { key id: Text, name: Text, question_numbers: List<Int> }
@@ -58,7 +58,7 @@ pub fn reports(db: State, user: User, class_id: Str, questions: [Closed]) -> Lis
     trend = persistence.follow(name, questions)
     holders = trend.holders.map(it => Holder {
       id: it.student_id,
-      name: account.name_of(db, it.student_id),
+      name: student_names.name_in(db, class_id, it.student_id),
       question_numbers: it.question_numbers,
     })
 

@@ -3,11 +3,11 @@ import calls
 import server/backend { User }
 import ../share/terms { Choice, Stage }
 import ./access
-import ./account
 import ./outcome { Outcome }
 import ./question { Question, Response }
 import ./saved_rows { are_the_responses, is_outcome_of }
 import ./state { State }
+import ./student_names
 
 pub data Summary { key id: Text, number: Int, prompt: Text, stage: Stage, outcome: Outcome }
 
@@ -69,12 +69,13 @@ export query one(user: User, db: State, id: Text) -> Progress {
   if question.stage is :draft { fail calls.not_found("This question hasn't been asked yet.") }
 
   responses = access.responses(db, user, id)
-  members = Map.of(responses, it => (copy it.student_id, member(db, it)))
+  members = Map.of(responses, it => (copy it.student_id, member(db, question.class_id, it)))
   groups = access.groups(db, user, id)
   grouped = Set.of(groups.flat_map(group => copy group))
+  awaited = db.awaited(id, question).map(it => student_names.name_in(db, question.class_id, it))
   Progress {
     question: Summary(db, user, id, question, responses),
-    awaited: db.awaited(id, question).map(student_id => account.name_of(db, student_id)).sorted(),
+    awaited: awaited.sorted(),
     groups: List.filled_by(groups.size, i => Group {
       number: i + 1,
       members: groups[i].map(it => members.get(it) else panic("everyone in a group has answered")),
@@ -84,7 +85,7 @@ export query one(user: User, db: State, id: Text) -> Progress {
   }
 }
 
-fn member(db: State, response: Response) -> Member {
+fn member(db: State, class_id: Str, response: Response) -> Member {
   Response { student_id, first, second } = response
-  Member { id: student_id, name: account.name_of(db, student_id), first, second }
+  Member { id: student_id, name: student_names.name_in(db, class_id, student_id), first, second }
 }

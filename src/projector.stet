@@ -3,11 +3,11 @@
 import server/backend { User }
 import ../share/terms { Round, Stage }
 import ./access
-import ./account
 import ./outcome { Outcome }
 import ./question { Question }
 import ./saved_rows { is_outcome_of }
 import ./state { State }
+import ./student_names
 
 // `answered` and `awaited` count students in the round that's open. `groups` has their names.
 pub data OnScreen {
@@ -44,7 +44,9 @@ fn on_screen(db: State, user: User, id: Str, question: Question) -> OnScreen {
     stage: question.stage,
     answered: db.answers.count_under((Text(id), round.number)),
     awaited: db.awaited(id, question).size,
-    groups: access.groups(db, user, id).map(group => group.map(it => account.name_of(db, it))),
+    groups: access.groups(db, user, id).map(group => {
+      group.map(it => student_names.name_in(db, question.class_id, it))
+    }),
     outcome: access.revealed(db, user, id),
   }
 }

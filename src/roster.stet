@@ -4,10 +4,10 @@ import fields
 import server/backend { User }
 import ../share/terms { Round }
 import ./access
-import ./account
 import ./misunderstandings
 import ./question { Response }
 import ./state { State }
+import ./student_names
 
 // The counts are of the closed questions that the student answered both times.
 pub data Student {
@@ -25,7 +25,8 @@ pub Student is fields.Fields
 export query list(user: User, db: State, class_id: Text) -> List<Student> {
   var students = Map<Text, Student>()
   for id, enrollment in access.students(db, user, class_id) {
-    students[id] = Student { id, name: account.name_of(db, id), is_removed: enrollment is :removed }
+    name = student_names.name_in(db, class_id, id)
+    students[id] = Student { id, name, is_removed: enrollment is :removed }
   }
 
   questions = misunderstandings.closed_questions(db, user, class_id)
@@ -56,7 +57,9 @@ fn Student.count(edit self, response: Response, correct: Int) {
 // Returns the class's id. Joining twice does no harm.
 export mutation join(user: User, edit db: State, code: Text) -> Text {
   class_id = access.class_to_join(db, user, code)
-  db.students.put((class_id, user.id), :enrolled)
+  if db.students.has((class_id, user.id)) { return class_id }
+  db.students.insert((class_id, user.id), :enrolled)
+  student_names.give(edit db, class_id, user.id)
   class_id
 }
 

@@ -25,6 +25,15 @@ pub fn students_join_by_themselves(before: State, after: State, user_id: Str) ->
   })
 }
 
+pub fn students_have_names(before: State, after: State) -> Bool {
+  after.students.all_changes(before.students, (key, _, new_row) => {
+    after.student_names.has(key) == (new_row is not none)
+  })
+    and after.student_names.all_changes(before.student_names, (key, _, new_name) => {
+      after.students.has(key) == (new_name is not none)
+    })
+}
+
 pub fn only_teachers_change_questions(before: State, after: State, user_id: Str) -> Bool {
   after.questions.all_old_rows(before.questions, it => teaches(before, user_id, it.class_id))
     and after.questions.all_new_values(

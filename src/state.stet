@@ -10,6 +10,7 @@ import ./question { AnswerKey, Group, Message, Question, QuestionIndexes }
 import ./quota
 import ./roles { Role }
 import ./rules
+import ./student_names { NameIndexes }
 
 // A form shows the message that follows each `where`.
 pub type UserName = Text
@@ -43,13 +44,16 @@ pub StudentIndexes is store.Indexes<(Text, Text), Enrollment> {
 }
 
 pub type State {
-  // By user id. Show these to others, and not email addresses.
+  // Accounts' names, by user id. A class shows its students by `student_names` instead.
   pub names: store.Table<Text, UserName> = store.Table(),
   pub classes: store.Table<Text, Class, store.InMemory, ClassIndexes> = store.Table(),  // by id
 
   // By class and student.
   pub students: store.Table<(Text, Text), Enrollment, store.InMemory, StudentIndexes> =
     store.Table(),
+
+  // By class and student. With its number, a name can be longer than a UserName.
+  pub student_names: store.Table<(Text, Text), Text, store.InMemory, NameIndexes> = store.Table(),
 
   // by id
   pub questions: store.Table<Text, Question, store.InMemory, QuestionIndexes> = store.Table(),
@@ -120,7 +124,17 @@ pub State is saved_state.Stored {
   // nothing is saved. Each `proved require` has `stet prove` show that no mutation breaks its rule.
   fn rules(before: State, after: State, edit tx: saved_state.Tx) {
     // A new table won't compile until it's listed here, as a reminder to give it a rule.
-    State { names, classes: _, students: _, questions, keys, answers, groups, messages: _ } = after
+    State {
+      names,
+      classes: _,
+      students: _,
+      student_names: _,
+      questions,
+      keys,
+      answers,
+      groups,
+      messages: _,
+    } = after
 
     only_own_name = names.all_changes(before.names, (member_id, _, _) => member_id == tx.user_id)
     tx.guard_rule(
@@ -139,6 +153,11 @@ pub State is saved_state.Stored {
       rules.students_join_by_themselves(before, after, tx.user_id),
     )
     proved require kept_roster
+
+    tx.guard_rule(
+      "a class has a name for each of its students, and for nobody else",
+      rules.students_have_names(before, after),
+    )
 
     kept_questions = tx.keeps_rule(
       "only a class's teacher changes its questions",

@@ -7,12 +7,17 @@ fn physics(teacher_id: Str, code: Str = "A") -> Class {
   Class { name: "Physics", teacher_id, code }
 }
 
+fn enroll(edit db: State, id: Str) {
+  db.students.insert(("physics", id), :enrolled)
+  db.student_names.insert(("physics", id), id)
+}
+
 // Tess teaches the class "physics", to Ann, Bo and Cy. She has removed Rex.
 fn school() -> State {
   var db = State {}
   db.classes.insert("physics", physics("tess"))
-  for id in ["ann", "bo", "cy"] { db.students.insert(("physics", id), :enrolled) }
-  db.students.insert(("physics", "rex"), :removed)
+  for id in ["ann", "bo", "cy", "rex"] { enroll(edit db, id) }
+  db.students.put(("physics", "rex"), :removed)
   db
 }
 
@@ -42,11 +47,19 @@ test "only its teacher changes a class" {
 
 test "students join by themselves, and only the teacher removes them" {
   rule = "students join by themselves, and only the teacher removes them"
-  expect verdict(school(), "di", db => db.students.put(("physics", "di"), :enrolled)) == "allowed"
+  expect verdict(school(), "di", db => enroll(edit db, "di")) == "allowed"
   expect verdict(school(), "tess", db => db.students.put(("physics", "bo"), :removed)) == "allowed"
-  expect verdict(school(), "tess", db => db.students.put(("physics", "di"), :enrolled)) == rule
+  expect verdict(school(), "tess", db => enroll(edit db, "di")) == rule
   expect verdict(school(), "ann", db => db.students.put(("physics", "bo"), :removed)) == rule
   expect verdict(school(), "rex", db => db.students.put(("physics", "rex"), :enrolled)) == rule
+}
+
+test "a class has a name for each of its students, and for nobody else" {
+  rule = "a class has a name for each of its students, and for nobody else"
+  expect verdict(school(), "di", db => db.students.put(("physics", "di"), :enrolled)) == rule
+  expect verdict(school(), "di", db => db.student_names.put(("physics", "di"), "Di")) == rule
+  expect verdict(school(), "tess", db => db.student_names.remove(("physics", "rex"))) == rule
+  expect verdict(school(), "tess", db => db.students.remove(("physics", "rex"))) == rule
 }
 
 fn falling(stage: Stage) -> Question {

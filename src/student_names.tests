@@ -1,10 +1,12 @@
+import tasks
 import test_tabs { css }
 import server/scenarios
-import ./account
+import ./account { joined }
 import ./discussion
 import ./lesson { Lesson, a, answer_all, b, falling }
 import ./main { play }
 import ./roster
+import ./state { UserName }
 
 with scenarios
 
@@ -64,4 +66,35 @@ test "a removed student's name stays taken, and is theirs when they're let back 
     lesson.teacher.send(Server.roster.set_removed(lesson.class_id, lesson.id_of("Bo"), false))
     expect lesson.names() == ["Bo (2)", "Bo", "Bo (3)"]
   })
+}
+
+test "two accounts with the same longest name join at the same moment" {
+  set_time_limit(2m)
+  play(() => {
+    (lesson, name) = (Lesson(), "é".repeat(100))
+    twins = [joined("one", name), joined("two", name)]
+    simulate(only: [], () => {
+      replies = tasks.map(twins, twin => twin.post_call(Server.roster.join(lesson.code)))
+      expect replies.map(reply => reply.status()) == [200, 200]
+      expect lesson.names().sorted() == [copy name, "{name} (2)"]
+    })
+  })
+}
+
+test "the store wouldn't take an alike name in the same class" {
+  var db = State {}
+  db.student_names.insert(("physics", "one"), "Sam K")
+  expect db.student_names.has_conflict(("physics", "two"), " sam  k ")
+  expect not db.student_names.has_conflict(("art", "two"), "Sam K")
+}
+
+test "in a saved class, only namesakes are numbered, and removed students are named too" {
+  var db = State {}
+  for i, name in ["Sam", "sam", "Sam (2)", "Ann"] {
+    db.names.insert("s{i}", UserName(name))
+    db.students.insert(("physics", "s{i}"), if i == 0 { :removed } else { :enrolled })
+  }
+
+  name_saved_class(edit db, "physics")
+  expect db.student_names.all().values() == ["Sam", "sam (3)", "Sam (2)", "Ann"]
 }
