@@ -43,7 +43,7 @@ What those rest on:
 - Misunderstandings are matched by name within a class, ignoring case and spaces at the ends. Renaming one changes it in every question, and giving it another's name merges the two.
 - A removed student can't rejoin with the code until the teacher lets them back in. If the first round is open, their answer is dropped. Otherwise their answers still count, and they stay in their group.
 - A student who joins a class goes by their account's name there. If that's taken, it gets " (2)", or the lowest number above that which makes it free, even past 100 characters. Joining twice, or being removed and let back in, changes no name.
-- A class shows a student by that name everywhere, for past questions too.
+- A class shows a student by that name everywhere, for past questions too. Their own page for the class tells them what it is.
 - Classes that were saved without these names get them when the server starts. Of those with alike names, the oldest account keeps its own, and the rest are numbered.
 - A student can send up to 50 messages about one question.
 

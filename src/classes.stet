@@ -5,6 +5,7 @@ import ./access
 import ./account
 import ./join_code
 import ./state { Class, State }
+import ./student_names
 
 pub type ClassName = state.ClassName
 
@@ -16,7 +17,9 @@ pub data TaughtClass {
   has_open_question: Bool,
 }
 
-pub data AttendedClass { key id: Text, name: Text, teacher: Text, has_open_question: Bool }
+// `own_name` is what the student goes by in it.
+pub data AttendedClass { key id: Text, name: Text, teacher: Text, own_name: Text, has_open_question: Bool }
+
 pub data MyClasses { taught: List<TaughtClass>, attended: List<AttendedClass> }
 
 fn TaughtClass.new(db: State, id: Str, class: Class) -> TaughtClass {
@@ -29,11 +32,12 @@ fn TaughtClass.new(db: State, id: Str, class: Class) -> TaughtClass {
   }
 }
 
-fn AttendedClass.new(db: State, class: access.Classroom) -> AttendedClass {
+fn AttendedClass.new(db: State, user: User, class: access.Classroom) -> AttendedClass {
   AttendedClass {
     id: class.id,
     name: class.name,
     teacher: account.name_of(db, class.teacher_id),
+    own_name: student_names.name_in(db, class.id, user.id),
     has_open_question: db.open_question(class.id) is not none,
   }
 }
@@ -41,7 +45,7 @@ fn AttendedClass.new(db: State, class: access.Classroom) -> AttendedClass {
 export query mine(user: User, db: State) -> MyClasses {
   MyClasses {
     taught: access.taught_classes(db, user).map((id, class) => TaughtClass(db, id, class)),
-    attended: access.attended_classes(db, user).map(class => AttendedClass(db, class)),
+    attended: access.attended_classes(db, user).map(class => AttendedClass(db, user, class)),
   }
 }
 
@@ -50,7 +54,7 @@ export query taught(user: User, db: State, class_id: Text) -> TaughtClass {
 }
 
 export query attended(user: User, db: State, class_id: Text) -> AttendedClass {
-  AttendedClass(db, access.attended_class(db, user, class_id))
+  AttendedClass(db, user, access.attended_class(db, user, class_id))
 }
 
 // Whoever starts a class is its teacher. A transaction can't draw a random code, so that's done

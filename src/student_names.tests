@@ -10,17 +10,22 @@ import ./state { UserName }
 
 with scenarios
 
-test "namesakes are numbered as they join, in that class alone" {
+test "namesakes are numbered as they join, in that class alone" with test_tabs {
   play(() => {
     lesson = Lesson()
-    second = copy lesson.enroll_namesakes(["Sam", "Sam", "SAM"])[1]
+    students = lesson.enroll_namesakes(["Sam", "Sam", "SAM"])
     expect lesson.names() == ["Sam", "Sam (2)", "SAM (3)"]
+    for i, name in lesson.names() {
+      expect lesson.student_tab(students[i]).is_visible("You go by {name}")
+    }
+
+    second = students[1]
     _ = second.send(Server.roster.join(lesson.code))
     expect lesson.names() == ["Sam", "Sam (2)", "SAM (3)"]
 
     other = Lesson("Otto")
     _ = second.send(Server.roster.join(other.code))
-    expect other.names() == ["Sam"]
+    expect other.names() == ["Sam"] and other.student_tab(second).is_visible("You go by Sam")
     expect second.send(Server.account.my_name()) == "Sam"
   })
 }

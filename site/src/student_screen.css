@@ -1,3 +1,4 @@
 .class-name { display: flex; flex-wrap: wrap; align-items: baseline; gap: 0 .6rem }
 .class-name h1 { font-size: 1.15rem }
+.own-name { margin-inline-start: auto; overflow-wrap: anywhere }
 .earlier a { color: inherit; text-decoration-color: var(--border) }

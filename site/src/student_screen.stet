@@ -15,7 +15,11 @@ view StudentScreen(class_id: Text) at "/class/{class_id}" in Shell {
 
   <title>{@class.name}</title>
   <main class="flow narrow">
-    <hgroup class="class-name"><h1>{@class.name}</h1><p>"with {@class.teacher}"</p></hgroup>
+    <hgroup class="class-name">
+      <h1>{@class.name}</h1>
+      <p>"with {@class.teacher}"</p>
+      <p class="own-name">"You go by " <strong>{@class.own_name}</strong></p>
+    </hgroup>
     if @latest is some(asked) {
       <AnswerCard asked={asked} key={asked.id}/>
     } else {
