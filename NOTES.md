@@ -26,7 +26,8 @@ What those rest on:
 9. Groups don't change once they're made.
 10. Only a group's members write to it, in their own names, during the second round.
 11. A class has at most one question open at a time.
-12. No two students of a class go by alike names, even if they join at the same moment. Names are alike if they differ only in case, in spaces at the ends, or in repeated spaces. Removed students' names count.
+12. No two students of a class go by alike names, even if they join or are renamed at the same moment. Names are alike if they differ only in case, in spaces at the ends, or in repeated spaces. Removed students' names count.
+13. Only a class's teacher renames its students, and a rename changes no answer, group or count.
 
 ## Other things that a user would notice
 - A question has from two to six options.
@@ -44,6 +45,7 @@ What those rest on:
 - A removed student can't rejoin with the code until the teacher lets them back in. If the first round is open, their answer is dropped. Otherwise their answers still count, and they stay in their group.
 - A student who joins a class goes by their account's name there. If that's taken, it gets " (2)", or the lowest number above that which makes it free, even past 100 characters. Joining twice, or being removed and let back in, changes no name.
 - A class shows a student by that name everywhere, for past questions too. Their own page for the class tells them what it is.
+- The teacher can rename a student from the list of students, even a removed one, and even while a question is open. The new name isn't blank, and has up to 100 characters. One that's alike to another student's is refused, with the reason. The student's account and their other classes don't change.
 - Classes that were saved without these names get them when the server starts. Of those with alike names, the oldest account keeps its own, and the rest are numbered.
 - A student can send up to 50 messages about one question.
 

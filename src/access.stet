@@ -67,6 +67,15 @@ pub fn students(db: State, user: User, class_id: Str) -> Map<Text, Enrollment> {
   )
 }
 
+// Fails unless the user teaches the class, and the student has joined it. They may have been
+// removed.
+pub fn check_own_student(db: State, user: User, class_id: Str, student_id: Str) {
+  _ = taught_class(db, user, class_id)
+  if not db.students.has((class_id, student_id)) {
+    fail calls.not_found("That student hasn't joined this class.")
+  }
+}
+
 // Returns the id of the class that has this code, if the user may join it.
 pub fn class_to_join(db: State, user: User, code: Str) -> Text {
   (id, class) = db.classes.find(it => it.code, join_code.key(code))

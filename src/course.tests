@@ -1,7 +1,7 @@
-// Takes a class through drawn courses, with namesakes, missed rounds, removed students, questions
-// that are deleted or taken back, and misunderstandings that are merged. After each step, every
-// report has to agree with the plain model, and the store's rules have to hold.
-import calls { Seen }
+// Takes a class through drawn courses, with namesakes, missed rounds, removed or renamed students,
+// questions that are deleted or taken back, and misunderstandings that are merged. After each step,
+// every report has to agree with the plain model, and the store's rules have to hold.
+import calls { Edit, Seen }
 import sim
 import server/backend { Tx, User, fake_user }
 import server/saved_state
@@ -170,6 +170,19 @@ fn Course.toggle_student(edit self) {
   }
 }
 
+fn Course.rename_student(edit self) {
+  (student, name) = (Sim.below(students.size), Text(sim.one_of(student_names)))
+  renaming = Edit.of(@model.goes_by[student], name)
+  var is_accepted = true
+  @change(teacher, (user, db, _) => {
+    _ = roster.rename(user, edit db, class_id, students[student], renaming) catch _ {
+      is_accepted = false
+    }
+  })
+
+  expect is_accepted == @model.rename(student, name)
+}
+
 fn Course.step(edit self) {
   open = @model.entries.find_where(it => it.stage.is_open())
   has_draft = @model.entries.any(it => it.stage is :draft)
@@ -292,6 +305,7 @@ test "every report agrees with a plain model, on drawn courses" (length: Length)
   var course = Course()
   for _ in 0..length {
     course.step()
+    if Sim.below(5) == 4 { course.rename_student() }
     course.compare_report()
     course.compare_students()
     course.compare_names()

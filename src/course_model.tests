@@ -30,6 +30,16 @@ pub fn Model.join(edit self, account_name: Str) {
   @goes_by.push(free[0])
 }
 
+// Returns false if it's refused.
+pub fn Model.rename(edit self, student: Int, name: Str) -> Bool {
+  for other, taken in @goes_by {
+    if other != student and are_alike(name, taken) { return false }
+  }
+
+  @goes_by[student] = name
+  true
+}
+
 pub fn Model.name_of(self, id: Str) -> Text {
   @goes_by[students.find(id) else panic("no such student")]
 }

@@ -1,12 +1,12 @@
 // Who is in a class, and how each of them has done.
-import calls
+import calls { Edit }
 import fields
 import server/backend { User }
 import ../share/terms { Round }
 import ./access
 import ./misunderstandings
 import ./question { Response }
-import ./state { State }
+import ./state { State, UserName }
 import ./student_names
 
 // The counts are of the closed questions that the student answered both times.
@@ -70,15 +70,34 @@ export mutation set_removed(
   student_id: Text,
   is_removed: Bool,
 ) {
-  _ = access.taught_class(db, user, class_id)
-  if not db.students.has((class_id, student_id)) {
-    fail calls.not_found("That student hasn't joined this class.")
-  }
-
+  access.check_own_student(db, user, class_id, student_id)
   db.students.put((class_id, student_id), if is_removed { :removed } else { :enrolled })
 
   // Otherwise a classmate would be put in a group with someone who isn't there.
   if is_removed and db.open_question(class_id) is some((id, open)) and open.stage is :first_round {
     db.answers.remove((id, Round.first.number, student_id))
   }
+}
+
+// The Edit isn't of a UserName, since with its number the old name may be too long for one.
+export mutation rename(
+  user: User,
+  edit db: State,
+  class_id: Text,
+  student_id: Text,
+  name: Edit<Text>,
+) -> Text {
+  access.check_own_student(db, user, class_id, student_id)
+  new_name = UserName.of(name.over(student_names.name_in(db, class_id, student_id)))
+    else fail calls.invalid("Enter a name of up to 100 characters.")
+
+  if student_names.holder_of(db, class_id, new_name) is some(holder) and holder != student_id {
+    is_removed = db.students.get((class_id, holder)) is some(:removed)
+    who = if is_removed { "A removed student" } else { "Another student" }
+    taken = student_names.name_in(db, class_id, holder)
+    fail calls.invalid("{who} already goes by “{taken}”.")
+  }
+
+  db.student_names.put((class_id, student_id), new_name)
+  new_name
 }

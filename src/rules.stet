@@ -34,6 +34,12 @@ pub fn students_have_names(before: State, after: State) -> Bool {
     })
 }
 
+pub fn only_teachers_rename_students(before: State, after: State, user_id: Str) -> Bool {
+  after.student_names.all_changes(before.student_names, (key, old_name, _) => {
+    old_name is none or teaches(before, user_id, key.0)
+  })
+}
+
 pub fn only_teachers_change_questions(before: State, after: State, user_id: Str) -> Bool {
   after.questions.all_old_rows(before.questions, it => teaches(before, user_id, it.class_id))
     and after.questions.all_new_values(

@@ -159,6 +159,12 @@ pub State is saved_state.Stored {
       rules.students_have_names(before, after),
     )
 
+    kept_names = tx.keeps_rule(
+      "only a class's teacher renames its students",
+      rules.only_teachers_rename_students(before, after, tx.user_id),
+    )
+    proved require kept_names
+
     kept_questions = tx.keeps_rule(
       "only a class's teacher changes its questions",
       rules.only_teachers_change_questions(before, after, tx.user_id),

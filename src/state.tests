@@ -62,6 +62,12 @@ test "a class has a name for each of its students, and for nobody else" {
   expect verdict(school(), "tess", db => db.students.remove(("physics", "rex"))) == rule
 }
 
+test "only a class's teacher renames its students" {
+  (user_id, role) = each(("tess", 0), ("ann", 0), ("bo", 0), ("", 0), ("al", Role.admin.rank()))
+  expect verdict(school(), user_id, role, db => db.student_names.put(("physics", "ann"), "Annie"))
+    == if user_id == "tess" { "allowed" } else { "only a class's teacher renames its students" }
+}
+
 fn falling(stage: Stage) -> Question {
   Question {
     class_id: "physics",

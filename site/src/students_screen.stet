@@ -1,19 +1,21 @@
 // A teacher's list of the students in a class.
+import editing { Draft }
 import extra/data_table { DataTable }
 import widgets/dialog
 import ../../src/roster { Student }
 import ./class_layout { ClassLayout }
+import ./layout { Field }
 
 view StudentsScreen(class_id: Text) at "/teach/{class_id}/students" in ClassLayout {
   live everyone = await Server.roster.list(class_id)
   live removed = @everyone.filter(student => student.is_removed)
   live columns = [
-    data_table.column("name", "Student"),
+    data_table.column("name", "Student", cell_class: "wrap"),
     data_table.column("answered", "Answered twice"),
     data_table.column("right_at_first", "Right at first"),
     data_table.column("right_after", "Right after arguing"),
     data_table.column("persistent", "Keeps ending on", cell_class: "wrap"),
-    data_table.actions_column("Remove", width: 110),
+    data_table.actions_column("Actions", width: 190),
   ]
   live table = data_table.table(
     @everyone.filter(student => not student.is_removed),
@@ -21,6 +23,7 @@ view StudentsScreen(class_id: Text) at "/teach/{class_id}/students" in ClassLayo
     @columns,
     default_sort: "name",
   )
+  var renaming_id: Text? = none
 
   <DataTable
     table={@table}
@@ -29,7 +32,11 @@ view StudentsScreen(class_id: Text) at "/teach/{class_id}/students" in ClassLayo
   >
     view cell(student, field) {
       match field {
-        "actions" => <RemoveButton class_id={class_id} student={student}/>
+        "actions" => {
+          <RenameButton student={student} on.press={@renaming_id = student.id}/>
+          <RemoveButton class_id={class_id} student={student}/>
+        }
+        "name" => <span class="student-name">{student.name}</span>
         "persistent" => "{student.persistent.join(" · ")}"
         else => "{@table.cell_text(student, field)}"
       }
@@ -42,6 +49,7 @@ view StudentsScreen(class_id: Text) at "/teach/{class_id}/students" in ClassLayo
         for student in @removed {
           <li>
             <div>{student.name}</div>
+            <RenameButton student={student} on.press={@renaming_id = student.id}/>
             <button
               class="small"
               aria-label="Let {student.name} back in"
@@ -54,6 +62,40 @@ view StudentsScreen(class_id: Text) at "/teach/{class_id}/students" in ClassLayo
       </ul>
     </section>
   }
+  if @everyone.first_where(it => it.id == @renaming_id) is some(student) {
+    <RenameDialog class_id={class_id} student={student} on.close={@renaming_id = none}/>
+  }
+}
+
+view RenameButton(student: Student, on.press) {
+  <button class="ghost small" aria-label="Rename {student.name}" on.click={on.press()}>
+    "Rename"
+  </button>
+}
+
+view RenameDialog(class_id: Text, student: Student, on.close) {
+  var draft = Draft.of(student.name)
+
+  <dialog.Dialog aria-label="Rename a student" on.close={on.close()}>
+    <form
+      edits={edit @draft}
+      key={student.id}
+      on.submit={
+        await Server.roster.rename(class_id, student.id, form)
+        await on.close()
+      }
+    >
+      <hgroup>
+        <h2 class="student-name">"Rename {student.name}"</h2>
+        <p>"This class will use the new name, for past questions too. Their account won't change."</p>
+      </hgroup>
+      <Field label="Name" value={edit @draft} required autofocus autocomplete="off"/>
+      <footer>
+        <button class="primary">"Rename"</button>
+        <button type="button" on.click={on.close()}>"Cancel"</button>
+      </footer>
+    </form>
+  </dialog.Dialog>
 }
 
 view RemoveButton(class_id: Text, student: Student) {
