@@ -6,7 +6,7 @@ None.
 ## Rules that always hold
 Who may see and do what:
 - A **visitor** can only sign in or create an account.
-- Anyone with an account can start a class, or join one with its code.
+- Anyone with an account can start a class, or join one with its code. Nobody joins a class without its present code.
 - A class's **teacher** writes its questions, opens and closes their rounds, and sees every answer and every group's messages. Nobody else changes the class or its questions.
 - A **student** sees the questions that have been asked in their class, their own answers, and their own group and its messages. They're never shown a draft, or what a named classmate answered.
 - **Staff and admins** look after accounts. That gives them no way into a class.

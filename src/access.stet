@@ -76,8 +76,18 @@ pub fn check_own_student(db: State, user: User, class_id: Str, student_id: Str) 
   }
 }
 
+// The code is the class's present one, and the user neither teaches it nor has been removed from it.
+pub spec fn may_join(db: State, user_id: Str, class_id: Str, code: Str) -> Bool {
+  db.classes.row(class_id) is some(class)
+    and join_code.key(class.code) == join_code.key(code)
+    and class.teacher_id != user_id
+    and db.students.row((class_id, user_id)) is not some(:removed)
+}
+
 // Returns the id of the class that has this code, if the user may join it.
 pub fn class_to_join(db: State, user: User, code: Str) -> Text {
+  claim if succeeds { may_join(db, user.id, result, code) }
+
   (id, class) = db.classes.find(it => it.code, join_code.key(code))
     else fail calls.invalid("No class has that code. Check it with your teacher.", field: "code")
 

@@ -56,6 +56,12 @@ fn Student.count(edit self, response: Response, correct: Int) {
 
 // Returns the class's id. Joining twice does no harm.
 export mutation join(user: User, edit db: State, code: Text) -> Text {
+  claim if succeeds {
+    access.may_join(old db, user.id, result, code)
+      and access.studies_in(db, user.id, result)
+      and db.students.differs_only_at(old db.students, (result, user.id))
+  }
+
   class_id = access.class_to_join(db, user, code)
   if db.students.has((class_id, user.id)) { return class_id }
   db.students.insert((class_id, user.id), :enrolled)

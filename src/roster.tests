@@ -51,3 +51,20 @@ test "a removed student stays out until the teacher lets them back in" with test
     expect ann.send(Server.classes.mine()).attended.size == 1
   })
 }
+
+test "only the class's present code lets a newcomer in" {
+  play(() => {
+    lesson = Lesson()
+    _ = lesson.enroll("Ann")
+    lesson.teacher.send(Server.classes.change_code(lesson.class_id))
+    (bo, code) = (joined("Bo"), lesson.teacher.send(Server.classes.taught(lesson.class_id)).code)
+    guesses: List<Text> = [lesson.code, lesson.class_id, code[..7], code[..8], "{code}2", "-", ""]
+    for guess in guesses {
+      expect bo.send(Server.roster.join(guess)) fails e
+        and e.message == "No class has that code. Check it with your teacher."
+      expect lesson.names() == ["Ann"]
+    }
+
+    expect bo.send(Server.roster.join(code)) == lesson.class_id and lesson.names() == ["Ann", "Bo"]
+  })
+}
