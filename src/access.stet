@@ -76,7 +76,8 @@ pub fn check_own_student(db: State, user: User, class_id: Str, student_id: Str) 
   }
 }
 
-// The code is the class's present one, and the user neither teaches it nor has been removed from it.
+// The code is the class's present one, and the user neither teaches it nor has been removed from
+// it.
 pub spec fn may_join(db: State, user_id: Str, class_id: Str, code: Str) -> Bool {
   db.classes.row(class_id) is some(class)
     and join_code.key(class.code) == join_code.key(code)

@@ -18,7 +18,13 @@ pub data TaughtClass {
 }
 
 // `own_name` is what the student goes by in it.
-pub data AttendedClass { key id: Text, name: Text, teacher: Text, own_name: Text, has_open_question: Bool }
+pub data AttendedClass {
+  key id: Text,
+  name: Text,
+  teacher: Text,
+  own_name: Text,
+  has_open_question: Bool,
+}
 
 pub data MyClasses { taught: List<TaughtClass>, attended: List<AttendedClass> }
 

@@ -87,7 +87,9 @@ view RenameDialog(class_id: Text, student: Student, on.close) {
     >
       <hgroup>
         <h2 class="student-name">"Rename {student.name}"</h2>
-        <p>"This class will use the new name, for past questions too. Their account won't change."</p>
+        <p>
+          "This class will use the new name, for past questions too. Their account won't change."
+        </p>
       </hgroup>
       <Field label="Name" value={edit @draft} required autofocus autocomplete="off"/>
       <footer>
