@@ -23,7 +23,7 @@ What those rest on:
 6. A question goes from draft to first round to second round to closed, and never skips a step or goes back.
 7. Once a question has been asked, its wording, its options and its correct answer don't change.
 8. Only a student of the class answers, only for themselves, and only while that round is open. An answer that arrives late is refused, and is never counted in the next round.
-9. Groups don't change once they're made.
+9. Groups don't change once they're made. A student is told of all their partners, and nobody else.
 10. Only a group's members write to it, in their own names, during the second round.
 11. A class has at most one question open at a time.
 12. No two students of a class go by alike names, even if they join or are renamed at the same moment. Names are alike if they differ only in case, in spaces at the ends, or in repeated spaces. Removed students' names count.

@@ -50,12 +50,26 @@ spec fn is_true_to_the_rows(shown: Asked, db: State, student_id: Str) -> Bool {
     and is_seat_of(shown.seat, db, shown.id, student_id)
 }
 
+// Its partners are all of the group's other members and nobody else, by their names in the class.
 spec fn is_seat_of(shown: Seat?, db: State, id: Str, student_id: Str) -> Bool {
   groups = db.groups.row(id) else return shown is none
   match shown {
-    some(it) => groups.get(it.group_number - 1) is some(group) and group.has(student_id)
+    some(it) => groups.get(it.group_number - 1) is some(group)
+      and group.has(student_id)
+      and db.questions.row(id) is some(question)
+      and are_names_of(
+        it.partners,
+        db,
+        question.class_id,
+        group.filter(member => member != student_id),
+      )
     none => every group in groups { not group.has(student_id) }
   }
+}
+
+spec fn are_names_of(names: [Text], db: State, class_id: Str, ids: [Text]) -> Bool {
+  names.size == ids.size
+    and every i in 0..ids.size { db.student_names.row((class_id, ids[i])) == names[i] }
 }
 
 pub data Earlier {
@@ -108,6 +122,7 @@ pub fn asked(db: State, user: User, id: Str) -> Asked {
 }
 
 fn seat(db: State, user: User, class_id: Str, id: Str) -> Seat? {
+  proved require db.questions.row(id)?.class_id == class_id
   claim is_seat_of(result, db, id, user.id)
 
   (group_number, group) = try access.own_group(db, user, id)
