@@ -62,6 +62,12 @@ export mutation join(user: User, edit db: State, code: Text) -> Text {
       and db.students.differs_only_at(old db.students, (result, user.id))
   }
 
+  claim if succeeds and (old db).students.has((result, user.id)) { identical(db, old db) }
+  claim if succeeds and not (old db).students.has((result, user.id)) {
+    db.student_names.differs_only_at(old db.student_names, (result, user.id))
+      and student_names.is_told_apart(db, result, user.id)
+  }
+
   class_id = access.class_to_join(db, user, code)
   if db.students.has((class_id, user.id)) { return class_id }
   db.students.insert((class_id, user.id), :enrolled)
@@ -93,6 +99,13 @@ export mutation rename(
   student_id: Text,
   name: Edit<Text>,
 ) -> Text {
+  claim identical(db, State { ..old db, student_names: db.student_names })
+  claim db.student_names.differs_only_at(old db.student_names, (class_id, student_id))
+  claim if succeeds {
+    db.student_names.row((class_id, student_id)) == result
+      and student_names.is_told_apart(db, class_id, student_id)
+  }
+
   access.check_own_student(db, user, class_id, student_id)
   new_name = UserName.of(name.over(student_names.name_in(db, class_id, student_id)))
     else fail calls.invalid("Enter a name of up to 100 characters.")

@@ -23,6 +23,15 @@ pub fn name_in(db: State, class_id: Str, student_id: Str) -> Text {
   db.student_names.get((class_id, student_id)) else panic("every student has a name")
 }
 
+// The student has a name, and nobody else's in the class is alike to it.
+pub spec fn is_told_apart(db: State, class_id: Str, student_id: Str) -> Bool {
+  db.student_names.row((class_id, student_id)) is some(name) and every other_id: Text {
+    if other_id != student_id and db.student_names.row((class_id, other_id)) is some(other) {
+      key(other) != key(name)
+    }
+  }
+}
+
 // The id of the student, removed or not, whose name is alike to this one.
 pub fn holder_of(db: State, class_id: Str, name: Str) -> Text? {
   ((_, student_id), _) = try db.student_names.find(it => it.taken, (class_id, key(name)))
