@@ -46,7 +46,7 @@ What those rest on:
 - A student who joins a class goes by their account's name there. If that's taken, it gets " (2)", or the lowest number above that which makes it free, even past 100 characters. Joining twice, or being removed and let back in, changes no name.
 - A class shows a student by that name everywhere, for past questions too. Their own page for the class tells them what it is.
 - The teacher can rename a student from the list of students, even a removed one, and even while a question is open. The new name isn't blank, and has up to 100 characters. One that's alike to another student's is refused, with the reason. The student's account and their other classes don't change.
-- Classes that were saved without these names get them when the server starts. Of those with alike names, the oldest account keeps its own, and the rest are numbered.
+- Classes that were saved without these names get them when the server starts. Of those with alike names, the oldest account keeps its own, and the rest get numbers, which then stay.
 - A student can send up to 50 messages about one question.
 
 ### Decided by the owner
