@@ -7,15 +7,15 @@ None.
 Who may see and do what:
 - A **visitor** can only sign in or create an account.
 - Anyone with an account can start a class, or join one with its code. Nobody joins a class without its present code.
-- A class's **teacher** writes its questions, opens and closes their rounds, and sees every answer and every group's messages. Nobody else changes the class or its questions.
-- A **student** sees the questions that have been asked in their class, their own answers, and their own group and its messages. They're never shown a draft, or what a named classmate answered.
+- A class's **teacher** writes its questions, opens and closes their rounds, and sees every answer and every group's messages. Nobody else changes the class, its tables or its questions.
+- A **student** sees the questions that have been asked in their class, their own answers, the class's tables and their own seat, and their own group and its messages. They're never shown a draft, or what a named classmate answered.
 - **Staff and admins** look after accounts. That gives them no way into a class.
 
 The brief's rules:
 1. A question has one correct option, and each wrong option names a misunderstanding.
-2. Students see neither the correct answer nor the class totals until the second round closes. So the groups' sizes depend only on how many answered.
-3. Everyone who answered in the first round lands in exactly one group of two or three, unless they answered alone.
-4. Groups mix different answers wherever they can: no other grouping would give more students someone to disagree with.
+2. Students see neither the correct answer nor the class totals until the second round closes. So the pools, and how many groups of each size each has, depend only on who answered and where they sat. What each way of grouping would give is sent to neither a student nor the projector.
+3. Everyone who answered in the first round lands in exactly one group of two or three, from their own pool, unless they answered alone.
+4. Groups mix different answers wherever they can: no other grouping of the same pools would give more students someone to disagree with.
 5. Changes of mind count only students who answered both times.
 
 What those rest on:
@@ -23,18 +23,30 @@ What those rest on:
 6. A question goes from draft to first round to second round to closed, and never skips a step or goes back.
 7. Once a question has been asked, its wording, its options and its correct answer don't change.
 8. Only a student of the class answers, only for themselves, and only while that round is open. An answer that arrives late is refused, and is never counted in the next round.
-9. Groups don't change once they're made. A student is told of all their partners, and nobody else.
+9. Groups and their tables' names don't change once they're made, whatever happens to tables or seats. A student is told of all their partners, and nobody else.
 10. Only a group's members write to it, in their own names, during the second round.
 11. A class has at most one question open at a time.
 12. No two students of a class go by alike names, even if they join or are renamed at the same moment. Names are alike if they differ only in case, in spaces at the ends, or in repeated spaces. Removed students' names count.
 13. Only a class's teacher renames its students, and a rename changes no answer, group or count.
+14. A student sits at one of their class's tables, or at none. Only they and the teacher change their seat. Deleting a table leaves its students with none, and a removed student has none.
+15. No two tables of a class have alike names, by rule 12.
+16. Across the **whole room**, or in a class without tables, those who answered are one pool. **At tables**, it goes by where they sit when the first round closes:
+    - Each table at which two or more answered is a pool.
+    - All the others, alone at a table or without one, are one more pool: the rest.
+    - If the rest is one student, they join the smallest table's pool, the earliest listed on a tie, and their seat doesn't change. If there's no such pool, they answered alone.
 
 ## Other things that a user would notice
 - A question has from two to six options.
 - A class holds up to 1,000 questions. A teacher can have 200 classes, and 10,000 questions in all. A copy that wouldn't fit adds nothing.
 - A question that's being written or edited stays on the teacher's device until she saves it or cancels, even if she signs out. Only her account is shown it.
 - A student can change their answer until its round closes, and their last press counts. The first answer isn't carried over, so they have to answer again to be counted.
-- Groups are threes, with one or two pairs if the number who answered calls for that. Partners are drawn at random each time.
+- A class has up to 100 tables, listed in the order added. A table's name isn't blank, and has up to 40 characters. Classes that were saved before tables have none.
+- A student chooses a table on their own page, and the teacher can seat anyone who hasn't been removed. Either may do so at any time, and the last change counts. A seat lasts from question to question, even one that's taken back. A student who is let back in has none.
+- In a class with tables, the teacher closes each first round at tables or across the whole room, from her own screen or the projector. Until then her own screen shows how many of those who have answered would have someone to disagree with each way.
+- A pool's groups are threes, with one or two pairs if its size calls for that. Partners are drawn at random each time.
+- Groups are numbered across the class, table by table in the list's order, with the rest's last. A table's threes come before its pairs.
+- A group has its table's name as that was when the group was made. The rest's groups and whole-room groups have no table. The projector and the teacher's list put groups under those names, and the rest's under "No table".
+- A student's page names their group's table. It tells them to go there if they sat elsewhere, or nowhere, when the round closed. Moving afterward doesn't change what it says.
 - The first round can't be closed until someone has answered. The teacher is asked before she closes a round that some students haven't answered.
 - The teacher sees the totals as they come in. The projector view shows only how many have answered, and the groups, until the question closes.
 - Once a question has closed, students see the correct answer, the explanation, the totals, the moves and the misunderstanding behind each wrong option.
@@ -55,5 +67,5 @@ What those rest on:
 - **Anyone with the code joins without approval,** and the projector shows the code. So one person can answer from several accounts.
 - **A disabled account stays in its classes,** and is waited for in each round, until the teacher removes it.
 - **Someone who missed the first round may answer in the second.** They get no group, and count in the second round's totals but not as a change of mind.
-- **Partners aren't shown each other's answers.** In a small class, that would give away the totals. Some hints can't be avoided: a partner probably disagrees, a group that finds it agrees knows that its option is the most popular, and once a tiny class's totals are shown, its students can work out who chose what.
+- **Partners aren't shown each other's answers.** In a small class, that would give away the totals. Some hints can't be avoided: a partner probably disagrees, a group that finds it agrees knows that its option is the most popular in its pool, and once a tiny class's totals are shown, its students can work out who chose what.
 - **A misunderstanding persists per student:** when the same one ends on it in two or more questions, one of which is the latest that tested them on it. Only questions that they answered both times count.
