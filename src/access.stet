@@ -8,7 +8,7 @@ import ./join_code
 import ./outcome { Outcome }
 import ./question { AnswerKey, Group, Message, Question, Response }
 import ./saved_rows { are_the_responses, is_outcome_of, saved_answer, saved_key }
-import ./state { Class, Enrollment, State }
+import ./state { Class, Enrollment, State, TableName }
 
 // ## Classes
 
@@ -101,6 +101,18 @@ pub fn class_to_join(db: State, user: User, code: Str) -> Text {
   }
 
   id
+}
+
+// ## Tables
+
+fn no_such_table() -> CallError {
+  calls.not_found("That table has been deleted, or isn't in this class.")
+}
+
+// The name of a table in a class that the user teaches.
+pub fn own_table(db: State, user: User, class_id: Str, id: Str) -> TableName {
+  _ = taught_class(db, user, class_id)
+  db.tables.get((class_id, id)) else fail no_such_table()
 }
 
 // ## Questions

@@ -10,6 +10,7 @@ import ./main { play }
 import ./misunderstandings
 import ./people { invited }
 import ./roster
+import ./tables
 import ./wording { Wording }
 
 // This fails if a user can see or change what's another's, or use what's only for staff. It finds
@@ -83,6 +84,9 @@ fn fill_class(lesson: Lesson, students: [TestClient], name: Str) {
   lesson.teacher.send(Server.deleting.delete_question(calls.Seen.of(spare)))
   spare_class = ClassHeading { id: lesson.teacher.send(Server.classes.start("Art")), name: "Art" }
   lesson.teacher.send(Server.deleting.delete_class(calls.Seen.of(spare_class)))
+
+  lesson.add_tables(["Spare", "Table of {name}"])
+  lesson.teacher.send(Server.tables.delete(lesson.class_id, calls.Seen.of(lesson.table("Spare"))))
 
   _ = lesson.write(Wording { ..falling(), prompt: "Will {name} land first?" })
   _ = lesson.play(

@@ -8,6 +8,7 @@ import ./classes
 import ./drafts
 import ./roster
 import ./rounds
+import ./tables { Table, TableName }
 import ./wording { Option, Wording }
 
 pub data Lesson { teacher: TestClient, class_id: Text, code: Text }
@@ -51,6 +52,16 @@ pub fn Lesson.id_of(self, name: Str) -> Text {
 
 pub fn Lesson.remove(self, name: Str) {
   @teacher.send(Server.roster.set_removed(@class_id, @id_of(name), true))
+}
+
+pub fn Lesson.add_tables(self, names: [Str]) {
+  for name in names { _ = @teacher.send(Server.tables.add(@class_id, TableName(name))) }
+}
+
+pub fn Lesson.tables(self) -> List<Table> { @teacher.send(Server.tables.list(@class_id)) }
+
+pub fn Lesson.table(self, name: Str) -> Table {
+  @tables().first_where(it => it.name == name) else panic("no such table")
 }
 
 // B is correct.

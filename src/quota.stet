@@ -5,11 +5,23 @@ import server/saved_state { Tx }
 import ./state { State }
 
 const most_classes = 200
+const most_tables_in_a_class = 100
 const most_questions_in_a_class = 1_000
 const most_questions_in_all = 10_000
 
 // Only its teacher adds to a class, so this looks just at the classes of whoever made the change.
 pub fn guard(before: State, after: State, edit tx: Tx) {
+  tx.guard_rule(
+    "a class's tables are limited",
+    after.tables.all_changes(
+      before.tables,
+      (key, old_name, _) => {
+        old_name is not none or after.tables.count_under(key.0) <= most_tables_in_a_class
+      },
+    ),
+    message: "A class can have up to 100 tables. Delete one first.",
+  )
+
   has_more_classes = after.classes.size() > before.classes.size()
   has_more_questions = after.questions.size() > before.questions.size()
   if not has_more_classes and not has_more_questions { return }

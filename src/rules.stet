@@ -40,6 +40,10 @@ pub fn only_teachers_rename_students(before: State, after: State, user_id: Str) 
   })
 }
 
+pub fn only_teachers_change_tables(before: State, after: State, user_id: Str) -> Bool {
+  after.tables.all_changes(before.tables, (key, _, _) => teaches(before, user_id, key.0))
+}
+
 pub fn only_teachers_change_questions(before: State, after: State, user_id: Str) -> Bool {
   after.questions.all_old_rows(before.questions, it => teaches(before, user_id, it.class_id))
     and after.questions.all_new_values(
@@ -151,6 +155,7 @@ pub fn nothing_is_left_behind(before: State, after: State) -> Bool {
   })
 
   questions_are_cleared and after.classes.all_changes(before.classes, (id, _, class) => {
-    class is not none or (after.students.count_under(id) == 0 and after.question_ids(id).is_empty())
+    rows_left = after.students.count_under(id) + after.tables.count_under(id)
+    class is not none or (rows_left == 0 and after.question_ids(id).is_empty())
   })
 }

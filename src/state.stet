@@ -19,6 +19,18 @@ pub type UserName = Text
 pub type ClassName = Text
   where not it.is_blank() and it.char_count() <= 80, "Enter a name of up to 80 characters."
 
+pub type TableName = Text
+  where not it.is_blank() and it.char_count() <= 40, "Enter a name of up to 40 characters."
+
+// By class, and by the key that students' names are compared by.
+pub data TableIndexes { taken: store.Index<(Text, Text)> }
+
+pub TableIndexes is store.Indexes<(Text, Text), TableName> {
+  fn add_keys(edit self, ids: (Text, Text), name: TableName) {
+    @taken.add_unique((ids.0, student_names.key(name)))
+  }
+}
+
 pub data Class { name: ClassName, teacher_id: Text, code: Text }
 
 pub data ClassIndexes { teacher: store.Index<Text>, code: store.Index<Text> }
@@ -54,6 +66,9 @@ pub type State {
 
   // By class and student. With its number, a name can be longer than a UserName.
   pub student_names: store.Table<(Text, Text), Text, store.InMemory, NameIndexes> = store.Table(),
+
+  // By class and id, so a class's are in the order that they were added.
+  pub tables: store.Table<(Text, Text), TableName, store.InMemory, TableIndexes> = store.Table(),
 
   // by id
   pub questions: store.Table<Text, Question, store.InMemory, QuestionIndexes> = store.Table(),
@@ -129,6 +144,7 @@ pub State is saved_state.Stored {
       classes: _,
       students: _,
       student_names: _,
+      tables: _,
       questions,
       keys,
       answers,
@@ -164,6 +180,12 @@ pub State is saved_state.Stored {
       rules.only_teachers_rename_students(before, after, tx.user_id),
     )
     proved require kept_names
+
+    kept_tables = tx.keeps_rule(
+      "only a class's teacher changes its tables",
+      rules.only_teachers_change_tables(before, after, tx.user_id),
+    )
+    proved require kept_tables
 
     kept_questions = tx.keeps_rule(
       "only a class's teacher changes its questions",

@@ -68,6 +68,16 @@ test "only a class's teacher renames its students" {
     == if user_id == "tess" { "allowed" } else { "only a class's teacher renames its students" }
 }
 
+test "only a class's teacher changes its tables" {
+  (user_id, role) = each(("tess", 0), ("ann", 0), ("", 0), ("al", Role.admin.rank()))
+  expected = if user_id == "tess" { "allowed" } else { "only a class's teacher changes its tables" }
+  var before = school()
+  before.tables.put(("physics", "t1"), "Window")
+  expect verdict(before, user_id, role, db => db.tables.put(("physics", each("t1", "t2")), "Door"))
+    == expected
+  expect verdict(before, user_id, role, db => db.tables.remove(("physics", "t1"))) == expected
+}
+
 fn falling(stage: Stage) -> Question {
   Question {
     class_id: "physics",
@@ -230,6 +240,11 @@ test "what's deleted leaves nothing behind" {
   rule = "what's deleted leaves nothing behind"
   expect verdict(school(), "tess", db => db.classes.remove("physics")) == rule
   expect verdict(school_at(:draft), "tess", db => db.questions.remove("q")) == rule
+
+  var furnished = State {}
+  furnished.classes.insert("physics", physics("tess"))
+  furnished.tables.insert(("physics", "t1"), "Window")
+  expect verdict(furnished, "tess", db => db.classes.remove("physics")) == rule
 
   var answered = school_at(:first_round)
   answer(edit answered, "ann", 1)

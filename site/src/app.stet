@@ -15,6 +15,7 @@ import ./reset_screens
 import ./settings_screen
 import ./student_screen
 import ./students_screen
+import ./tables_screen
 import ./welcome { Welcome }
 
 // The page's settings, which an ordinary app leaves as they are.

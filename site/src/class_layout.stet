@@ -35,6 +35,9 @@ pub view ClassLayout(class_id: Text, children: view()) at "/teach/{class_id}" in
       <a href="/teach/{class_id}/students" aria-current={if @section == "students" { "page" }}>
         "Students"
       </a>
+      <a href="/teach/{class_id}/tables" aria-current={if @section == "tables" { "page" }}>
+        "Tables"
+      </a>
       <a href="/teach/{class_id}/settings" aria-current={if @section == "settings" { "page" }}>
         "Settings"
       </a>
