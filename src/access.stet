@@ -105,7 +105,7 @@ pub fn class_to_join(db: State, user: User, code: Str) -> Text {
 
 // ## Tables
 
-fn no_such_table() -> CallError {
+pub fn no_such_table() -> CallError {
   calls.not_found("That table has been deleted, or isn't in this class.")
 }
 

@@ -10,7 +10,8 @@ import ./main { play }
 import ./misunderstandings
 import ./people { invited }
 import ./roster
-import ./tables
+import ./progress
+import ./seating
 import ./wording { Wording }
 
 // This fails if a user can see or change what's another's, or use what's only for staff. It finds
@@ -49,7 +50,7 @@ const only_for_admins = """
 const only_for_teachers = """
   /_calls/* except /_calls/account/* /_calls/reset/* /_calls/session /_calls/sign_out
   /_calls/classes/mine /_calls/classes/start /_calls/classes/attended /_calls/roster/join
-  /_calls/answering/* /_calls/discussion/*
+  /_calls/answering/* /_calls/discussion/* /_calls/seating/own /_calls/seating/sit
   """
 
 // This is called for each of two users, on one server. If the test can't make an export work, it
@@ -86,7 +87,8 @@ fn fill_class(lesson: Lesson, students: [TestClient], name: Str) {
   lesson.teacher.send(Server.deleting.delete_class(calls.Seen.of(spare_class)))
 
   lesson.add_tables(["Spare", "Table of {name}"])
-  lesson.teacher.send(Server.tables.delete(lesson.class_id, calls.Seen.of(lesson.table("Spare"))))
+  lesson.delete_table("Spare")
+  students[0].send(Server.seating.sit(lesson.class_id, lesson.table("Table of {name}").id))
 
   _ = lesson.write(Wording { ..falling(), prompt: "Will {name} land first?" })
   _ = lesson.play(
@@ -105,4 +107,11 @@ fn fill_class(lesson: Lesson, students: [TestClient], name: Str) {
   students[0].send(Server.discussion.send(id, "Ask {name}"))
   _ = students[0].send(Server.discussion.messages(id, 1))
   answer_all(students, id, :second, [b, b])
+
+  // The id isn't taken from the list of students. The test would find the leaver there first, and
+  // take them out of the class before it had tried them.
+  classmate = copy lesson.teacher.send(Server.progress.one(id)).groups[0].members[1]
+  lesson.teacher.send(
+    Server.seating.seat(lesson.class_id, classmate.id, lesson.table("Table of {name}").id)
+  )
 }

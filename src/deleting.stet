@@ -50,6 +50,7 @@ export mutation delete_class(user: User, edit db: State, seen: Seen<ClassHeading
 
   _ = db.students.remove_range(:under(id))
   _ = db.student_names.remove_range(:under(id))
+  _ = db.seats.remove_range(:under(id))
   _ = db.tables.remove_range(:under(id))
   db.classes.remove(id)
 }

@@ -1,4 +1,5 @@
 // The class that most scenes begin with.
+import calls { Seen }
 import test_tabs { BrowserTab }
 import server/scenarios { TestClient }
 import ../share/terms { Choice, Round }
@@ -8,6 +9,7 @@ import ./classes
 import ./drafts
 import ./roster
 import ./rounds
+import ./seating
 import ./tables { Table, TableName }
 import ./wording { Option, Wording }
 
@@ -55,13 +57,36 @@ pub fn Lesson.remove(self, name: Str) {
 }
 
 pub fn Lesson.add_tables(self, names: [Str]) {
-  for name in names { _ = @teacher.send(Server.tables.add(@class_id, TableName(name))) }
+  for name in names {
+    _ = @teacher.send(Server.tables.add(@class_id, TableName(name)))
+  }
 }
 
 pub fn Lesson.tables(self) -> List<Table> { @teacher.send(Server.tables.list(@class_id)) }
 
 pub fn Lesson.table(self, name: Str) -> Table {
   @tables().first_where(it => it.name == name) else panic("no such table")
+}
+
+pub fn Lesson.delete_table(self, name: Str) {
+  @teacher.send(Server.tables.delete(@class_id, Seen.of(@table(name))))
+}
+
+pub fn Lesson.seat(self, names: [Str], table_name: Str) {
+  table = @table(table_name)
+  for name in names {
+    @teacher.send(Server.seating.seat(@class_id, @id_of(name), table.id))
+  }
+}
+
+// Each student is given as "Ann: Window", or as just "Ann" if they have no table.
+pub fn Lesson.seats(self) -> List<Text> {
+  names = Map.of(@tables(), it => (copy it.id, copy it.name))
+  @teacher.send(Server.seating.list(@class_id)).map(it => {
+    id = it.table_id else return copy it.name
+    name = names.get(id) else panic("no such table")
+    "{it.name}: {name}"
+  })
 }
 
 // B is correct.

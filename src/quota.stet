@@ -13,12 +13,9 @@ const most_questions_in_all = 10_000
 pub fn guard(before: State, after: State, edit tx: Tx) {
   tx.guard_rule(
     "a class's tables are limited",
-    after.tables.all_changes(
-      before.tables,
-      (key, old_name, _) => {
-        old_name is not none or after.tables.count_under(key.0) <= most_tables_in_a_class
-      },
-    ),
+    after.tables.all_changes(before.tables, (key, old_name, _) => {
+      old_name is not none or after.tables.count_under(key.0) <= most_tables_in_a_class
+    }),
     message: "A class can have up to 100 tables. Delete one first.",
   )
 

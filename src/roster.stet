@@ -84,6 +84,7 @@ export mutation set_removed(
 ) {
   access.check_own_student(db, user, class_id, student_id)
   db.students.put((class_id, student_id), if is_removed { :removed } else { :enrolled })
+  if is_removed { db.seats.remove((class_id, student_id)) }
 
   // Otherwise a classmate would be put in a group with someone who isn't there.
   if is_removed and db.open_question(class_id) is some((id, open)) and open.stage is :first_round {

@@ -16,6 +16,7 @@ import ./projector
 import ./reset
 import ./roster
 import ./rounds
+import ./seating
 import ./state { database }
 import ./tables
 
@@ -42,6 +43,7 @@ pub fn add(edit router: backend.Router) {
   reset.add_routes(edit router)
   roster.add_routes(edit router)
   rounds.add_routes(edit router)
+  seating.add_routes(edit router)
   tables.add_routes(edit router)
   backend.add_sign_out(edit router, database)
   router.background(() => account_mail.send_codes(database))

@@ -44,6 +44,30 @@ pub fn only_teachers_change_tables(before: State, after: State, user_id: Str) ->
   after.tables.all_changes(before.tables, (key, _, _) => teaches(before, user_id, key.0))
 }
 
+pub fn students_or_teachers_change_seats(before: State, after: State, user_id: Str) -> Bool {
+  after.seats.all_changes(before.seats, (key, _, _) => {
+    (class_id, student_id) = key
+    student_id == user_id or teaches(before, user_id, class_id)
+  })
+}
+
+// It can be broken by saving a seat, by removing a student, or by deleting a table.
+pub fn students_sit_at_tables(before: State, after: State) -> Bool {
+  after.seats.all_changes(before.seats, (key, _, _) => is_seat_sound(after, key.0, key.1))
+    and after.students.all_changes(
+      before.students,
+      (key, _, _) => is_seat_sound(after, key.0, key.1),
+    )
+    and after.tables.all_changes(before.tables, (key, _, name) => {
+      name is not none or not after.seats.all().under(key.0).values().has(key.1)
+    })
+}
+
+fn is_seat_sound(db: State, class_id: Str, student_id: Str) -> Bool {
+  table_id = db.seats.get((class_id, student_id)) else return true
+  is_enrolled(db, student_id, class_id) and db.tables.has((class_id, table_id))
+}
+
 pub fn only_teachers_change_questions(before: State, after: State, user_id: Str) -> Bool {
   after.questions.all_old_rows(before.questions, it => teaches(before, user_id, it.class_id))
     and after.questions.all_new_values(

@@ -11,12 +11,14 @@ import ./classes { AttendedClass, MyClasses, TaughtClass }
 import ./discussion { Message }
 import ./projector { Slide }
 import ./question { AnswerKey }
+import ./seating { OwnSeat }
 import ./state { State }
 
 // What those screens ask the server about a class. Add a case for each new query of theirs.
 pub type Query =
   | my_classes
   | attended_class(class_id: Text)
+  | own_seat(class_id: Text)
   | latest(class_id: Text)
   | earlier(class_id: Text)
   | one(id: Text)
@@ -95,6 +97,7 @@ fn shows_totals(db: State, query: Query) -> Bool {
 type Shown =
   | my_classes(MyClasses)
   | attended_class(AttendedClass)
+  | own_seat(OwnSeat)
   | asked(Asked?)
   | earlier(List<Earlier>)
   | messages(List<Message>)
@@ -105,6 +108,7 @@ fn run(db: State, user: User, query: Query) -> Shown {
   match query {
     :my_classes => :my_classes(classes.mine(user, db))
     :attended_class(class_id) => :attended_class(classes.attended(user, db, class_id))
+    :own_seat(class_id) => :own_seat(seating.own(user, db, class_id))
     :latest(class_id) => :asked(answering.latest(user, db, class_id))
     :earlier(class_id) => :earlier(answering.earlier(user, db, class_id))
     :one(id) => :asked(answering.one(user, db, id))

@@ -70,6 +70,9 @@ pub type State {
   // By class and id, so a class's are in the order that they were added.
   pub tables: store.Table<(Text, Text), TableName, store.InMemory, TableIndexes> = store.Table(),
 
+  // The id of the table that a student sits at, by class and student.
+  pub seats: store.Table<(Text, Text), Text> = store.Table(),
+
   // by id
   pub questions: store.Table<Text, Question, store.InMemory, QuestionIndexes> = store.Table(),
 
@@ -145,6 +148,7 @@ pub State is saved_state.Stored {
       students: _,
       student_names: _,
       tables: _,
+      seats: _,
       questions,
       keys,
       answers,
@@ -186,6 +190,17 @@ pub State is saved_state.Stored {
       rules.only_teachers_change_tables(before, after, tx.user_id),
     )
     proved require kept_tables
+
+    kept_seats = tx.keeps_rule(
+      "only a student and their teacher change their seat",
+      rules.students_or_teachers_change_seats(before, after, tx.user_id),
+    )
+    proved require kept_seats
+
+    tx.guard_rule(
+      "a seat is a student's, at one of their class's tables",
+      rules.students_sit_at_tables(before, after),
+    )
 
     kept_questions = tx.keeps_rule(
       "only a class's teacher changes its questions",

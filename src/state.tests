@@ -78,6 +78,33 @@ test "only a class's teacher changes its tables" {
   expect verdict(before, user_id, role, db => db.tables.remove(("physics", "t1"))) == expected
 }
 
+// The school, where Ann sits at the table "window".
+fn seated_school() -> State {
+  var db = school()
+  db.tables.insert(("physics", "window"), "Window")
+  db.tables.insert(("art", "easel"), "Easel")
+  db.seats.insert(("physics", "ann"), "window")
+  db
+}
+
+test "only a student and their teacher change their seat" {
+  (rule, before) = ("only a student and their teacher change their seat", seated_school())
+  (user_id, role) = each(("tess", 0), ("ann", 0), ("bo", 0), ("", 0), ("al", Role.admin.rank()))
+  expect verdict(before, user_id, role, db => db.seats.remove(("physics", "ann")))
+    == if user_id is "tess" | "ann" { "allowed" } else { rule }
+  expect verdict(before, user_id, role, db => db.seats.put(("physics", "bo"), "window"))
+    == if user_id is "tess" | "bo" { "allowed" } else { rule }
+}
+
+test "a seat is a student's, at one of their class's tables" {
+  (rule, before) = ("a seat is a student's, at one of their class's tables", seated_school())
+  expect verdict(before, "bo", db => db.seats.put(("physics", "bo"), each("easel", ""))) == rule
+  expect verdict(before, "tess", db => db.seats.put(("physics", each("rex", "di")), "window"))
+    == rule
+  expect verdict(before, "tess", db => db.students.put(("physics", "ann"), :removed)) == rule
+  expect verdict(before, "tess", db => db.tables.remove(("physics", "window"))) == rule
+}
+
 fn falling(stage: Stage) -> Question {
   Question {
     class_id: "physics",

@@ -57,5 +57,9 @@ fn save(edit db: State, class_id: Str, id: Str, name: TableName) {
 export mutation delete(user: User, edit db: State, class_id: Text, seen: Seen<Table>) {
   id = seen.value.id
   seen.check_unchanged(Table { id, name: access.own_table(db, user, class_id, id) })
+  for (key, table_id) in db.seats.all().under(class_id).to_list() {
+    if table_id == id { db.seats.remove(key) }
+  }
+
   db.tables.remove((class_id, id))
 }

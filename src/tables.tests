@@ -2,7 +2,6 @@ import tasks
 import test_tabs { BrowserTab, css }
 import server/scenarios
 import ./account { signed_in }
-import ./deleting { ClassHeading }
 import ./lesson { Lesson }
 import ./main { play }
 
@@ -115,15 +114,5 @@ test "when two screens race for a table's name, just one of them gets it" {
       expect (statuses.map(it => it == 200), names(lesson)) is ([true, false], ["Door", "Window"])
         | ([false, true], ["window"])
     })
-  })
-}
-
-test "a class that has tables can be deleted" {
-  play(() => {
-    lesson = Lesson()
-    lesson.add_tables(["Window"])
-    seen = Seen.of(ClassHeading { id: lesson.class_id, name: "Physics" })
-    lesson.teacher.send(Server.deleting.delete_class(seen))
-    expect lesson.tables() fails e and e.kind is :not_found
   })
 }

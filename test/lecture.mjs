@@ -100,7 +100,7 @@ try {
 
   const following = (...names) => Object.fromEntries(names.map(name => [name, { class_id }]))
   for (const student of students) {
-    student.page = openPage(student, following("classes/attended", "answering/latest", "answering/earlier"))
+    student.page = openPage(student, following("classes/attended", "seating/own", "answering/latest", "answering/earlier"))
   }
   const desk = openPage(teacher, following("classes/taught"))
   const wall = openPage(teacher, following("classes/taught", "projector/slide"))

@@ -3,12 +3,14 @@ import icons { Icon }
 import ../../share/terms { letter }
 import ../../src/answering { Earlier }
 import ../../src/classes
+import ../../src/seating { OwnSeat }
 import ./answer_card { AnswerCard }
 import ./layout { Shell }
 import ./student_result { own_story }
 
 view StudentScreen(class_id: Text) at "/class/{class_id}" in Shell {
   live class = await Server.classes.attended(class_id)
+  live seat = await Server.seating.own(class_id)
   live latest = await Server.answering.latest(class_id)
   live closed = await Server.answering.earlier(class_id)
   live earlier = @closed.filter(question => question.id != @latest?.id)
@@ -20,6 +22,7 @@ view StudentScreen(class_id: Text) at "/class/{class_id}" in Shell {
       <p>"with {@class.teacher}"</p>
       <p class="own-name">"You go by " <strong>{@class.own_name}</strong></p>
     </hgroup>
+    if not @seat.tables.is_empty() { <TablePicker class_id={class_id} seat={@seat}/> }
     if @latest is some(asked) {
       <AnswerCard asked={asked} key={asked.id}/>
     } else {
@@ -37,6 +40,21 @@ view StudentScreen(class_id: Text) at "/class/{class_id}" in Shell {
       </section>
     }
   </main>
+}
+
+view TablePicker(class_id: Text, seat: OwnSeat) {
+  live chosen = match Server.seating.sit.pending_for(class_id) {
+    some(call) => call.table_id
+    none => seat.table_id
+  }
+
+  <label class="own-table">
+    "Your table"
+    <select value={@chosen} on.change={Server.seating.sit(class_id, value)}>
+      <option value="">"No table"</option>
+      for table in seat.tables { <option value={table.id}>{table.name}</option> }
+    </select>
+  </label>
 }
 
 view EarlierRow(class_id: Text, question: Earlier) {

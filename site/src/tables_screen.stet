@@ -1,15 +1,17 @@
-// A teacher's screen for a class's tables.
+// A teacher's screen for a class's tables, and who sits at each.
 import calls
 import editing { Draft }
 import icons { Icon }
 import widgets/dialog
-import widgets/menus { Menu, MenuItem }
+import widgets/menus { Menu, MenuItem, RadioItem }
+import ../../src/seating { Sitter }
 import ../../src/tables { Table }
 import ./class_layout { ClassLayout }
 import ./layout { Field }
 
 view TablesScreen(class_id: Text) at "/teach/{class_id}/tables" in ClassLayout {
   live listed = await Server.tables.list(class_id)
+  live students = await Server.seating.list(class_id)
   var renaming_id: Text? = none
 
   <form
@@ -40,11 +42,40 @@ view TablesScreen(class_id: Text) at "/teach/{class_id}/tables" in ClassLayout {
           <h2>{table.name}</h2>
           <TableMenu class_id={class_id} table={table} on.rename={@renaming_id = table.id}/>
         </header>
+        <Sitters class_id={class_id} listed={@listed} students={@students} table_id={table.id}/>
+      </li>
+    }
+    if not @listed.is_empty() {
+      <li class="card unseated">
+        <header><h3>"No table"</h3></header>
+        <Sitters class_id={class_id} listed={@listed} students={@students} table_id={none}/>
       </li>
     }
   </ul>
   if @listed.first_where(it => it.id == @renaming_id) is some(table) {
     <RenameDialog class_id={class_id} table={table} on.close={@renaming_id = none}/>
+  }
+}
+
+// Those of the students who sit at this table, or at none.
+view Sitters(class_id: Text, listed: List<Table>, students: List<Sitter>, table_id: Text?) {
+  live here = students.filter(student => student.table_id == table_id)
+
+  if @here.is_empty() { <p class="muted">"Nobody"</p> }
+  for student in @here {
+    <Menu class="ghost sitter" aria-label="Move {student.name}">
+      view label() {
+        <span>{student.name}</span> <Icon name={icons.chevron_down}/>
+      }
+      for table in listed {
+        <RadioItem checked={table_id == table.id} on.click={seat(class_id, student.id, table.id)}>
+          {table.name}
+        </RadioItem>
+      }
+      <RadioItem checked={table_id is none} on.click={seat(class_id, student.id, none)}>
+        "No table"
+      </RadioItem>
+    </Menu>
   }
 }
 
@@ -71,7 +102,14 @@ view TableMenu(class_id: Text, table: Table, on.rename) {
   </Menu>
 }
 
-// This isn't in the view, since that may have gone by the time it has finished.
+// These aren't in the views, since those may have gone by the time they've finished.
+
+action seat(class_id: Text, student_id: Text, table_id: Text?) {
+  queue if running
+
+  await Server.seating.seat(class_id, student_id, table_id)
+}
+
 action delete(class_id: Text, seen: calls.Seen<Table>) {
   overlap if running
 

@@ -1,0 +1,59 @@
+// Who sits at which table. A student chooses for themselves, and the teacher can seat anyone.
+import calls
+import server/backend { User }
+import ./access
+import ./state { State }
+import ./student_names
+import ./tables { Table }
+
+pub data Sitter { key id: Text, name: Text, table_id: Text? }
+
+// The class's students by name, leaving out those who have been removed.
+export query list(user: User, db: State, class_id: Text) -> List<Sitter> {
+  var sitters = List<Sitter>()
+  for id, enrollment in access.students(db, user, class_id) {
+    if enrollment is :removed { continue }
+    name = student_names.name_in(db, class_id, id)
+    sitters.push(Sitter { id, name, table_id: db.seats.get((class_id, id)) })
+  }
+
+  sitters.sorted_by(it => student_names.key(it.name))
+}
+
+// The tables that a student can choose from, and the one that they sit at.
+pub data OwnSeat { tables: List<Table>, table_id: Text? }
+
+export query own(user: User, db: State, class_id: Text) -> OwnSeat {
+  _ = access.attended_class(db, user, class_id)
+  OwnSeat { tables: tables.of_class(db, class_id), table_id: db.seats.get((class_id, user.id)) }
+}
+
+export mutation sit(user: User, edit db: State, class_id: Text, table_id: Text?) {
+  _ = access.attended_class(db, user, class_id)
+  move(edit db, class_id, user.id, table_id)
+}
+
+export mutation seat(
+  user: User,
+  edit db: State,
+  class_id: Text,
+  student_id: Text,
+  table_id: Text?,
+) {
+  access.check_own_student(db, user, class_id, student_id)
+  if db.students.get((class_id, student_id)) is some(:removed) {
+    fail calls.invalid("That student has been removed. Let them back in first.")
+  }
+
+  move(edit db, class_id, student_id, table_id)
+}
+
+fn move(edit db: State, class_id: Str, student_id: Str, table_id: Text?) {
+  match table_id {
+    some(id) => {
+      if not db.tables.has((class_id, id)) { fail access.no_such_table() }
+      db.seats.put((class_id, student_id), id)
+    }
+    none => db.seats.remove((class_id, student_id))
+  }
+}
