@@ -321,10 +321,10 @@ pub fn groups(db: State, user: User, id: Str) -> List<Group> {
 
 // The user's group and its number, which counts from 1.
 pub fn own_group(db: State, user: User, id: Str) -> (Int, Group)? {
-  claim if result is some((_, group)) { group.has(user.id) }
+  claim if result is some((_, group)) { group.members.has(user.id) }
 
   all_groups = try db.groups.get(id)
-  position = try all_groups.find_where(group => group.has(user.id))
+  position = try all_groups.find_where(group => group.members.has(user.id))
   (position + 1, all_groups[position])
 }
 
@@ -335,7 +335,7 @@ pub fn messages(db: State, user: User, id: Str, group_number: Int) -> List<Messa
       and (teaches(db, user.id, saved.class_id)
         or (studies_in(db, user.id, saved.class_id)
           and db.groups.row(id) is some(made)
-          and made[group_number - 1].has(user.id)))
+          and made[group_number - 1].members.has(user.id)))
   }
 
   question = db.questions.get(id) else fail no_such_question()

@@ -55,15 +55,15 @@ spec fn is_seat_of(shown: Seat?, db: State, id: Str, student_id: Str) -> Bool {
   groups = db.groups.row(id) else return shown is none
   match shown {
     some(it) => groups.get(it.group_number - 1) is some(group)
-      and group.has(student_id)
+      and group.members.has(student_id)
       and db.questions.row(id) is some(question)
       and are_names_of(
         it.partners,
         db,
         question.class_id,
-        group.filter(member => member != student_id),
+        group.members.filter(member => member != student_id),
       )
-    none => every group in groups { not group.has(student_id) }
+    none => every group in groups { not group.members.has(student_id) }
   }
 }
 
@@ -126,7 +126,7 @@ fn seat(db: State, user: User, class_id: Str, id: Str) -> Seat? {
   claim is_seat_of(result, db, id, user.id)
 
   (group_number, group) = try access.own_group(db, user, id)
-  partners = group.filter(member => member != user.id)
+  partners = group.members.filter(member => member != user.id)
   Seat { group_number, partners: partners.map(it => student_names.name_in(db, class_id, it)) }
 }
 

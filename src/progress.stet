@@ -71,14 +71,14 @@ export query one(user: User, db: State, id: Text) -> Progress {
   responses = access.responses(db, user, id)
   members = Map.of(responses, it => (copy it.student_id, member(db, question.class_id, it)))
   groups = access.groups(db, user, id)
-  grouped = Set.of(groups.flat_map(group => copy group))
+  grouped = Set.of(groups.flat_map(group => copy group.members))
   awaited = db.awaited(id, question).map(it => student_names.name_in(db, question.class_id, it))
   Progress {
     question: Summary(db, user, id, question, responses),
     awaited: awaited.sorted(),
     groups: List.filled_by(groups.size, i => Group {
       number: i + 1,
-      members: groups[i].map(it => members.get(it) else panic("everyone in a group has answered")),
+      members: groups[i].members.map(it => members.get(it) else panic("everyone in a group has answered")),
       message_count: db.messages.count_under((copy id, i + 1)),
     }),
     ungrouped: members.values().filter(it => not grouped.has(it.id)),

@@ -45,7 +45,7 @@ fn on_screen(db: State, user: User, id: Str, question: Question) -> OnScreen {
     answered: db.answers.count_under((Text(id), round.number)),
     awaited: db.awaited(id, question).size,
     groups: access.groups(db, user, id).map(group => {
-      group.map(it => student_names.name_in(db, question.class_id, it))
+      group.members.map(it => student_names.name_in(db, question.class_id, it))
     }),
     outcome: access.revealed(db, user, id),
   }

@@ -70,7 +70,16 @@ pub fn AnswerKey.misunderstandings(self) -> List<Text> {
 }
 
 // The ids of students who discuss a question together.
-pub type Group = List<Text> where 2 <= it.size <= 3
+pub type Members = List<Text> where 2 <= it.size <= 3
+
+// `table_name` is as it was when the group was made. `visitor_id` is the member, if any, who wasn't
+// sitting at that table then.
+pub data Group { members: Members, table_name: Text? = none, visitor_id: Text? = none }
+
+pub Group is store.Row {
+  version = 2
+  fn upgrade(take members: Members) -> Group { Group { members } }
+}
 
 // What one student answered in each round.
 pub data Response { student_id: Text, first: Choice? = none, second: Choice? = none }

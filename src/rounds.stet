@@ -6,7 +6,7 @@ import server/backend { After, Tx, User }
 import ../share/terms { Stage }
 import ./access
 import ./grouping
-import ./question { Group, Question }
+import ./question { Group, Members, Question }
 import ./state { State }
 
 export mutation ask(user: User, edit db: State, id: Text) {
@@ -43,8 +43,8 @@ Grouping is backend.Change {
 fn random_groups(take answers: List<grouping.Answer>, seed: Int) -> List<Group> {
   var rng = random.new(seed)
   rng.shuffle(edit answers)
-  var groups =
-    grouping.form_groups(answers).map(group => Group(group.map(it => copy it.student_id).sorted()))
+  var groups = grouping.form_groups(answers)
+    .map(group => Group { members: Members(group.map(it => copy it.student_id).sorted()) })
   rng.shuffle(edit groups)
   groups
 }

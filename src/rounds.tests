@@ -159,9 +159,9 @@ test "a lone dissenter's partners and group number are left to chance" {
   var numbers = Set<Int>(), companions = Set<Text>()
   for seed in 0..50 {
     for number, group in random_groups(copy answers, seed) {
-      if not group.has("s0") { continue }
+      if not group.members.has("s0") { continue }
       _ = numbers.add(number)
-      for member in group { _ = companions.add(member) }
+      for member in group.members { _ = companions.add(member) }
     }
   }
 
@@ -177,7 +177,7 @@ test "shuffling keeps everyone in a group, and the groups as mixed as they can b
   answers =
     List.filled_by(choices.size, i => grouping.Answer { student_id: "{i}", choice: choices[i] })
   groups = random_groups(copy answers, seed)
-  expect groups.flat_map(group => copy group).sorted()
+  expect groups.flat_map(group => copy group.members).sorted()
     == answers.map(it => copy it.student_id).sorted()
   expect rules.groups_mix(groups, id => choices[try id.to_int()])
 }
@@ -189,8 +189,8 @@ test "the shuffled groups have the sizes that they would if everyone had agreed"
   answers =
     List.filled_by(choices.size, i => grouping.Answer { student_id: "{i}", choice: choices[i] })
   agreed = answers.map(it => grouping.Answer { ..it, choice: 0 })
-  expect random_groups(answers, seed).map(group => group.size)
-    == random_groups(agreed, seed).map(group => group.size)
+  expect random_groups(answers, seed).map(group => group.members.size)
+    == random_groups(agreed, seed).map(group => group.members.size)
 }
 
 // For a test that calls the exports itself, with no server to run the change for it.

@@ -142,7 +142,7 @@ pub fn groups_cover_the_answers(before: State, after: State) -> Bool {
     if question?.stage != :second_round { return true }
     groups = after.groups.get(id) else return false
     answered = after.answers.all().under((copy id, 1)).keys().map(key => copy key.2)
-    grouped = groups.flat_map(group => copy group)
+    grouped = groups.flat_map(group => copy group.members)
     if answered.size == 1 { grouped.is_empty() } else { grouped.sorted() == answered.sorted() }
   })
 }
@@ -151,8 +151,8 @@ pub fn groups_cover_the_answers(before: State, after: State) -> Bool {
 pub fn groups_mix(groups: [Group], first_choice: fn(Str) -> Choice?) -> Bool {
   var seated = List<List<Answer>>()
   for group in groups {
-    answers = group.filter_map(id => Answer { student_id: id, choice: try first_choice(id) })
-    if answers.size < group.size { return false }
+    answers = group.members.filter_map(id => Answer { student_id: id, choice: try first_choice(id) })
+    if answers.size < group.members.size { return false }
     seated.push(answers)
   }
 
@@ -168,7 +168,7 @@ pub fn members_write_messages(before: State, after: State, user_id: Str) -> Bool
       and new_row?.author_id == user_id
       and question.stage is :second_round
       and 1 <= group_number <= groups.size
-      and groups[group_number - 1].has(user_id)
+      and groups[group_number - 1].members.has(user_id)
   })
 }
 

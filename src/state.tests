@@ -1,7 +1,7 @@
 // These tests break each rule in `State.rules` on purpose. The mutations never do, so nothing else
 // would notice if a rule were weakened or removed.
 import ../share/terms { Stage }
-import ./question { Meaning }
+import ./question { Meaning, Members }
 
 fn physics(teacher_id: Str, code: Str = "A") -> Class {
   Class { name: "Physics", teacher_id, code }
@@ -187,10 +187,12 @@ test "students answer for themselves, while the round is open" {
   expect verdict(answered, "tess", db => db.answers.remove(("q", 1, "ann"))) == rule
 }
 
+fn groups_of(lists: [Members]) -> List<Group> { lists.map(members => Group { members }) }
+
 test "everyone who answered lands in exactly one group" {
   var before = school_at(:first_round)
   for id in ["ann", "bo", "cy"] { answer(edit before, id, 1) }
-  groups: List<Group> = each(
+  groups: List<Members> = each(
     [["cy", "ann", "bo"]],
     [],
     [["ann", "bo"]],
@@ -200,7 +202,7 @@ test "everyone who answered lands in exactly one group" {
 
   outcome = verdict(before, "tess", db => {
     move_to(edit db, :second_round)
-    db.groups.put("q", groups)
+    db.groups.put("q", groups_of(groups))
   })
 
   is_right = groups.first()?.size == 3
@@ -212,12 +214,12 @@ test "everyone who answered lands in exactly one group" {
 fn verdict_on_groups(letters: [Str]) -> Text {
   var before = school_at(:first_round), groups = List<Group>()
   for number, choices in letters {
-    group = Group(List.filled_by(choices.size, seat => "s{number}-{seat}"))
-    for seat, id in group {
+    members = Members(List.filled_by(choices.size, seat => "s{number}-{seat}"))
+    for seat, id in members {
       before.answers.put(("q", 1, id), Private(id, Choice(Int(choices[seat]) - 'A')))
     }
 
-    groups.push(group)
+    groups.push(Group { members })
   }
 
   verdict(before, "tess", db => {
@@ -240,8 +242,15 @@ test "groups mix different answers wherever they can" {
 
 test "groups never change" {
   var before = school_at(each(:second_round, :closed))
-  before.groups.put("q", [["ann", "bo"]])
-  expect verdict(before, "tess", db => db.groups.put("q", [["ann", "cy"]])) == "groups never change"
+  group = Group { members: ["ann", "bo"], table_name: "Window" }
+  before.groups.put("q", [group])
+  changed = each(
+    Group { ..group, members: ["ann", "cy"] },
+    Group { ..group, table_name: "Front" },
+    Group { ..group, visitor_id: "bo" },
+  )
+
+  expect verdict(before, "tess", db => db.groups.put("q", [changed])) == "groups never change"
   expect verdict(before, "tess", db => db.groups.remove("q")) == "groups never change"
 }
 
@@ -252,7 +261,7 @@ fn write(edit db: State, author_id: Str, group_number: Int) {
 test "only a group's members write to it, during the second round" {
   rule = "only a group's members write to it, during the second round"
   var before = school_at(:second_round)
-  before.groups.put("q", [["ann", "bo"], ["cy", "di"]])
+  before.groups.put("q", groups_of([["ann", "bo"], ["cy", "di"]]))
   expect verdict(before, "ann", db => write(edit db, "ann", 1)) == "allowed"
   expect verdict(before, "ann", db => write(edit db, "ann", each(0, 2, 3))) == rule
   expect verdict(before, "ann", db => write(edit db, "bo", 1)) == rule

@@ -1,0 +1,2 @@
+ט¯‚םUo¡²קיֳGy,|÷w1.פG¼
+ָ¦״´€ִׁ?T
