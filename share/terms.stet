@@ -25,3 +25,6 @@ pub table Round | number: Int | stage: Stage {
   first         | 1           | :first_round
   second        | 2           | :second_round
 }
+
+// How the teacher has students grouped as she closes a first round.
+pub type Way = at_tables | whole_room

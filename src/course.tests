@@ -122,7 +122,7 @@ fn Course.close(edit self, open: Int) {
     seed = Sim.below(1000)
     @change(
       teacher,
-      (user, db, tx) => rounds.close_first_now(user, edit db, edit tx, entry.id, seed),
+      (user, db, tx) => rounds.close_first_now(user, edit db, edit tx, entry.id, :whole_room, seed),
     )
     @model.entries[open].stage = :second_round
   }

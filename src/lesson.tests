@@ -2,7 +2,7 @@
 import calls { Seen }
 import test_tabs { BrowserTab }
 import server/scenarios { TestClient }
-import ../share/terms { Choice, Round }
+import ../share/terms { Choice, Round, Way }
 import ./account { joined }
 import ./answering { Asked }
 import ./classes
@@ -114,7 +114,10 @@ pub fn Lesson.ask(self, wording: Wording) -> Text {
   id
 }
 
-pub fn Lesson.close_first(self, id: Str) { @teacher.send(Server.rounds.close_first(id)) }
+pub fn Lesson.close_first(self, id: Str, way: Way = :whole_room) {
+  @teacher.send(Server.rounds.close_first(id, way))
+}
+
 pub fn Lesson.close_second(self, id: Str) { @teacher.send(Server.rounds.close_second(id)) }
 
 pub const a: Choice? = 0

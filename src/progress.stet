@@ -13,7 +13,7 @@ pub data Summary { key id: Text, number: Int, prompt: Text, stage: Stage, outcom
 
 pub data Member { key id: Text, name: Text, first: Choice?, second: Choice? }
 
-pub data Group { key number: Int, members: List<Member>, message_count: Int }
+pub data Group { key number: Int, table_name: Text?, members: List<Member>, message_count: Int }
 
 // `awaited` names the students who haven't answered in the round that's open. `ungrouped` are those
 // who answered alone, or only in the second round.
@@ -78,6 +78,7 @@ export query one(user: User, db: State, id: Text) -> Progress {
     awaited: awaited.sorted(),
     groups: List.filled_by(groups.size, i => Group {
       number: i + 1,
+      table_name: groups[i].table_name,
       members: groups[i].members.map(it => members.get(it) else panic("everyone in a group has answered")),
       message_count: db.messages.count_under((copy id, i + 1)),
     }),

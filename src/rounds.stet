@@ -3,11 +3,13 @@
 import calls
 import random
 import server/backend { After, Tx, User }
-import ../share/terms { Stage }
+import ../share/terms { Stage, Way }
 import ./access
-import ./grouping
+import ./pools { Seated }
 import ./question { Group, Members, Question }
+import ./seating
 import ./state { State }
+import ./tables { Table }
 
 export mutation ask(user: User, edit db: State, id: Text) {
   draft = question_at(db, user, id, :draft)
@@ -19,34 +21,44 @@ export mutation ask(user: User, edit db: State, id: Text) {
   db.questions.put(id, Question { ..draft, stage: :first_round, number: last_number + 1 })
 }
 
-export mutation close_first(_user: User, id: Text) -> After<Grouping, ()> {
-  After(Grouping { id, seed: Random.below(1 << 60) })
+export mutation close_first(_user: User, id: Text, way: Way = :whole_room) -> After<Grouping, ()> {
+  After(Grouping { id, way, seed: Random.below(1 << 60) })
 }
 
-data Grouping { id: Text, seed: Int }
+data Grouping { id: Text, way: Way, seed: Int }
 
 Grouping is backend.Change {
   fn save(self, user: User, edit db: State, edit _tx: Tx) {
     asked = question_at(db, user, @id, :first_round)
-    answers = access.responses(db, user, @id).filter_map(response => {
-      response.first.map(choice => grouping.Answer { student_id: response.student_id, choice })
-    })
-
-    if answers.is_empty() { fail calls.invalid("Nobody has answered yet.") }
-    db.groups.put(@id, random_groups(answers, @seed))
+    in_use: List<Table> = if @way is :at_tables { tables.of_class(db, asked.class_id) } else { [] }
+    seated = seating.first_answers(db, asked.class_id, in_use, access.responses(db, user, @id))
+    if seated.is_empty() { fail calls.invalid("Nobody has answered yet.") }
+    db.groups.put(@id, random_groups(seated, in_use, @seed))
     db.questions.put(@id, Question { ..asked, stage: :second_round })
   }
 }
 
 // The first shuffle gives students new partners each time. The second keeps a group's number from
 // saying anything about its answers, and sorting does the same for the order of its names.
-fn random_groups(take answers: List<grouping.Answer>, seed: Int) -> List<Group> {
-  var rng = random.new(seed)
-  rng.shuffle(edit answers)
-  var groups = grouping.form_groups(answers)
-    .map(group => Group { members: Members(group.map(it => copy it.student_id).sorted()) })
-  rng.shuffle(edit groups)
-  groups
+fn random_groups(take seated: List<Seated>, in_use: [Table], seed: Int) -> List<Group> {
+  var rng = random.new(seed), numbered = List<Group>()
+  rng.shuffle(edit seated)
+  for pool in pools.group(seated, in_use.size) {
+    var groups = pool.groups.map(answers => {
+      members = Members(answers.map(it => copy it.student_id).sorted())
+      Group {
+        table_name: pool.table.map(position => Text(in_use[position].name)),
+        visitor_id: members.first_where(id => id == pool.visitor_id),
+        members,
+      }
+    })
+
+    rng.shuffle(edit groups)
+    if pool.table is not none { groups.sort_by(group => -group.members.size) }
+    numbered.append(groups)
+  }
+
+  numbered
 }
 
 export mutation close_second(user: User, edit db: State, id: Text) {

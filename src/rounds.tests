@@ -5,6 +5,7 @@ import ../share/terms { Choice }
 import ./account { joined }
 import ./answering
 import ./drafts
+import ./grouping
 import ./lesson { Lesson, a, answer_all, b, c, falling }
 import ./main { play }
 import ./rules
@@ -150,6 +151,10 @@ test "the groups are made once, even if the server crashes, and outlast a restar
   })
 }
 
+fn whole_room_groups(answers: [grouping.Answer], seed: Int) -> List<Group> {
+  random_groups(answers.map(answer => Seated { table: none, answer }), [], seed)
+}
+
 test "a lone dissenter's partners and group number are left to chance" {
   answers = List.filled_by(8, i => grouping.Answer {
     student_id: "s{i}",
@@ -158,7 +163,7 @@ test "a lone dissenter's partners and group number are left to chance" {
 
   var numbers = Set<Int>(), companions = Set<Text>()
   for seed in 0..50 {
-    for number, group in random_groups(copy answers, seed) {
+    for number, group in whole_room_groups(answers, seed) {
       if not group.members.has("s0") { continue }
       _ = numbers.add(number)
       for member in group.members { _ = companions.add(member) }
@@ -166,6 +171,27 @@ test "a lone dissenter's partners and group number are left to chance" {
   }
 
   expect numbers.size == 3 and companions.size == 8
+}
+
+test "at a table too, a lone dissenter's partners and group number are left to chance" {
+  seated = List.filled_by(8, i => Seated {
+    table: 0,
+    answer: grouping.Answer { student_id: "s{i}", choice: if i == 0 { 1 } else { 0 } },
+  })
+
+  var numbers = Set<Int>(), companions = Set<Text>()
+  for seed in 0..50 {
+    groups = random_groups(copy seated, [Table { id: "t", name: "Window" }], seed)
+    expect groups.map(group => group.members.size) == [3, 3, 2]
+    for number, group in groups {
+      if not group.members.has("s0") { continue }
+      _ = numbers.add(number)
+      for member in group.members { _ = companions.add(member) }
+    }
+  }
+
+  // They're always in a three, where they give two others someone to disagree with.
+  expect numbers.size == 2 and companions.size == 8
 }
 
 test "shuffling keeps everyone in a group, and the groups as mixed as they can be" (
@@ -176,7 +202,7 @@ test "shuffling keeps everyone in a group, and the groups as mixed as they can b
   choices = List<Choice>.filled(Int(crowd) + 2, 3) + others
   answers =
     List.filled_by(choices.size, i => grouping.Answer { student_id: "{i}", choice: choices[i] })
-  groups = random_groups(copy answers, seed)
+  groups = whole_room_groups(answers, seed)
   expect groups.flat_map(group => copy group.members).sorted()
     == answers.map(it => copy it.student_id).sorted()
   expect rules.groups_mix(groups, id => choices[try id.to_int()])
@@ -189,11 +215,11 @@ test "the shuffled groups have the sizes that they would if everyone had agreed"
   answers =
     List.filled_by(choices.size, i => grouping.Answer { student_id: "{i}", choice: choices[i] })
   agreed = answers.map(it => grouping.Answer { ..it, choice: 0 })
-  expect random_groups(answers, seed).map(group => group.members.size)
-    == random_groups(agreed, seed).map(group => group.members.size)
+  expect whole_room_groups(answers, seed).map(group => group.members.size)
+    == whole_room_groups(agreed, seed).map(group => group.members.size)
 }
 
 // For a test that calls the exports itself, with no server to run the change for it.
-pub fn close_first_now(user: User, edit db: State, edit tx: Tx, id: Text, seed: Int) {
-  Grouping { id, seed }.save(user, edit db, edit tx)
+pub fn close_first_now(user: User, edit db: State, edit tx: Tx, id: Text, way: Way, seed: Int) {
+  Grouping { id, way, seed }.save(user, edit db, edit tx)
 }

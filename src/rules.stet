@@ -147,16 +147,53 @@ pub fn groups_cover_the_answers(before: State, after: State) -> Bool {
   })
 }
 
-// `first_choice` gives a student's answer in this question's first round.
+// If no group has a table then they're all of one pool, which the whole room always may be.
+pub fn groups_keep_to_their_pools(before: State, after: State) -> Bool {
+  after.groups.all_changes(before.groups, (id, _, new_row) => {
+    groups = new_row else return true
+    class_id = after.questions.get(id)?.class_id else return false
+    groups.all(it => it.table_name is none and it.visitor_id is none)
+      or are_at_tables(after, class_id, groups)
+  })
+}
+
+fn are_at_tables(db: State, class_id: Str, groups: [Group]) -> Bool {
+  everyone = groups.flat_map(group => copy group.members)
+  var sitters = Map.of(db.tables.all().under(class_id).values(), it => (Text(it), List<Text>()))
+  for id in everyone {
+    table_id = db.seats.get((class_id, id)) else continue
+    name = db.tables.get((class_id, table_id)) else return false
+    sitters.get_or_insert(name, []).push(id)
+  }
+
+  sitters.retain((_, ids) => ids.size >= 2)
+  var own_table = Map<Text, Text>()
+  for name, ids in sitters {
+    for id in ids { own_table[id] = name }
+  }
+
+  fewest = sitters.values().map(ids => ids.size).min()
+  smallest = sitters.keys().first_where(name => sitters.get(name)?.size == fewest)
+  host: Text? = if everyone.size - own_table.size == 1 { smallest } else { none }
+  groups.all(group => {
+    visitor = group.members.first_where(id => host is not none and not own_table.has(id))
+    group.visitor_id == visitor and group.members.all(id => {
+      if own_table.has(id) { group.table_name == own_table.get(id) } else { group.table_name == host }
+    })
+  })
+}
+
+// `first_choice` gives a student's answer in this question's first round. The groups that have the
+// same table, or none, are a pool.
 pub fn groups_mix(groups: [Group], first_choice: fn(Str) -> Choice?) -> Bool {
-  var seated = List<List<Answer>>()
+  var pools = Map<Text?, List<List<Answer>>>()
   for group in groups {
     answers = group.members.filter_map(id => Answer { student_id: id, choice: try first_choice(id) })
     if answers.size < group.members.size { return false }
-    seated.push(answers)
+    pools.get_or_insert(group.table_name, []).push(answers)
   }
 
-  mixing.is_best(seated)
+  pools.all((_, pool) => mixing.is_best(pool))
 }
 
 pub fn members_write_messages(before: State, after: State, user_id: Str) -> Bool {

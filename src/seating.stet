@@ -2,6 +2,9 @@
 import calls
 import server/backend { User }
 import ./access
+import ./grouping { Answer }
+import ./pools { Seated }
+import ./question { Response }
 import ./state { State }
 import ./student_names
 import ./tables { Table }
@@ -56,4 +59,13 @@ fn move(edit db: State, class_id: Str, student_id: Str, table_id: Text?) {
     }
     none => db.seats.remove((class_id, student_id))
   }
+}
+
+// Those who answered in the first round, and which of these tables each of them sits at.
+pub fn first_answers(db: State, class_id: Str, in_use: [Table], responses: [Response]) -> List<Seated> {
+  responses.filter_map(response => {
+    answer = Answer { student_id: response.student_id, choice: try response.first }
+    table_id = db.seats.get((class_id, response.student_id))
+    Seated { table: in_use.find_where(table => table.id == table_id), answer }
+  })
 }

@@ -228,6 +228,11 @@ pub State is saved_state.Stored {
       rules.groups_cover_the_answers(before, after),
     )
 
+    tx.guard_rule(
+      "at tables, everyone is grouped in their own pool",
+      rules.groups_keep_to_their_pools(before, after),
+    )
+
     are_mixed = groups.all_changes(before.groups, (id, _, new_row) => {
       rules.groups_mix(new_row else [], student_id => {
         stored = try answers.get((id, Round.first.number, student_id))

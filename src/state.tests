@@ -240,6 +240,64 @@ test "groups mix different answers wherever they can" {
   expect verdict_on_groups(worse) == "groups mix different answers wherever they can"
 }
 
+// Returns the verdict on saving these groups. Each letter is a student, and a capital is a visitor.
+// `seats` has those at Window, Door and Back. Only a, b and c chose A, and the others chose B.
+fn verdict_at_tables(seats: [Str], listed: [(Text, Text)]) -> Text {
+  var before = school_at(:first_round)
+  for position, name in ["Window", "Door", "Back"] {
+    before.tables.put(("physics", "t{position}"), TableName(name))
+    for letter in seats[position].chars { before.seats.put(("physics", "{letter}"), "t{position}") }
+  }
+
+  var groups = List<Group>()
+  for (name, letters) in listed {
+    ids = List.filled_by(letters.size, i => "{Char(letters[i])}")
+    members = Members(ids.map(id => id.lower_ascii()))
+    for id in members {
+      before.answers.put(("q", 1, id), Private<Choice>(id, if id < "d" { 0 } else { 1 }))
+    }
+
+    groups.push(Group {
+      table_name: if name.is_empty() { none } else { some(copy name) },
+      visitor_id: members.first_where(id => not ids.has(id)),
+      members,
+    })
+  }
+
+  verdict(before, "tess", db => {
+    move_to(edit db, :second_round)
+    db.groups.put("q", groups)
+  })
+}
+
+test "at tables, everyone is grouped in their own pool" {
+  (rule, seats) = ("at tables, everyone is grouped in their own pool", ["ab", "de", "h"])
+  expect verdict_at_tables(seats, [("Window", "abH"), ("Door", "de")]) == "allowed"
+  expect verdict_at_tables(seats, [("Window", "ab"), ("Door", "de"), ("", "hi")]) == "allowed"
+  expect verdict_at_tables(seats, [("", "adh"), ("", "be")]) == "allowed"
+  expect verdict_at_tables(["abc", "de", ""], [("Window", "abc"), ("Door", "deI")]) == "allowed"
+  wrong: List<(Text, Text)> = each(
+    [("Window", "ad"), ("Door", "be")],
+    [("Door", "ab"), ("Window", "de")],
+    [("Window", "ab"), ("", "de")],
+    [("Window", "ab"), ("Door", "deH")],
+    [("Window", "abh"), ("Door", "de")],
+    [("Window", "aB"), ("Door", "de")],
+    [("Window", "abH"), ("Door", "deI")],
+    [("Window", "ab"), ("Door", "de"), ("Back", "hi")],
+    [("", "aD"), ("", "be")],
+  )
+
+  expect verdict_at_tables(seats, wrong) == rule
+}
+
+test "at tables, each pool is mixed as well as it can be" {
+  seats = ["fg", "abde", ""]
+  expect verdict_at_tables(seats, [("Window", "fg"), ("Door", "ad"), ("Door", "be")]) == "allowed"
+  expect verdict_at_tables(seats, [("Window", "fg"), ("Door", "ab"), ("Door", "de")])
+    == "groups mix different answers wherever they can"
+}
+
 test "groups never change" {
   var before = school_at(each(:second_round, :closed))
   group = Group { members: ["ann", "bo"], table_name: "Window" }

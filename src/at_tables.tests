@@ -1,0 +1,174 @@
+// Lessons in a class that has tables.
+import calls
+import tasks
+import server/scenarios { TestClient, kill, start }
+import ../share/terms { Choice, Way }
+import ./deleting
+import ./drafts
+import ./lesson { Lesson, a, answer_all, b, c, falling }
+import ./main { play }
+import ./progress
+import ./rounds
+import ./seating
+import ./tables
+
+with scenarios
+
+// Adds each table, and has the students who are named after it join and sit there.
+fn seat_class(lesson: Lesson, plan: [(Str, Str)]) -> List<TestClient> {
+  plan.flat_map(((table, listed)) => {
+    names = listed.words().list()
+    students = lesson.enroll_all(names)
+    lesson.add_tables([table])
+    lesson.seat(names, table)
+    students
+  })
+}
+
+// Asks a question, and closes its first round at tables.
+fn argue(lesson: Lesson, students: [TestClient], choices: [Choice?]) -> Text {
+  id = lesson.ask(falling())
+  answer_all(students, id, :first, choices)
+  lesson.close_first(id, :at_tables)
+  id
+}
+
+fn groups_of(lesson: Lesson, id: Text) -> List<progress.Group> {
+  lesson.teacher.send(Server.progress.one(id)).groups
+}
+
+// Gives each group as "Door: Ed Flo", or as "-: Ed Flo" if it has no table.
+fn described(lesson: Lesson, id: Text) -> List<Text> {
+  groups_of(lesson, id).map(group => {
+    table = group.table_name else "-"
+    names = group.members.map(it => copy it.name).join(" ")
+    "{table}: {names}"
+  })
+}
+
+fn shapes(lesson: Lesson, id: Text) -> List<(Text, Int)> {
+  groups_of(lesson, id).map(group => (Text(group.table_name else "-"), Int(group.members.size)))
+}
+
+// How many of each group have someone to disagree with.
+fn challenged(lesson: Lesson, id: Text) -> List<Int> {
+  groups_of(lesson, id).map(group => {
+    group.members.count(it => group.members.any(other => other.first != it.first))
+  })
+}
+
+fn window_and_door(lesson: Lesson) -> List<TestClient> {
+  seat_class(lesson, [("Window", "Ann Bo Cy Di"), ("Door", "Ed Flo Gus")])
+}
+
+const split_window: List<Choice?> = [a, a, b, b, a, a, a]
+
+test "students argue at their tables, or after a question is taken back, across the room" {
+  play(() => {
+    lesson = Lesson()
+    students = window_and_door(lesson)
+    (seats, id) = (lesson.seats(), argue(lesson, students, split_window))
+    expect shapes(lesson, id) == [("Window", 2), ("Window", 2), ("Door", 3)]
+    expect challenged(lesson, id) == [2, 2, 0] and described(lesson, id)[2] == "Door: Ed Flo Gus"
+
+    lesson.teacher.send(Server.deleting.take_back(id))
+    again = copy lesson.teacher.send(Server.drafts.list(lesson.class_id))[0].id
+    lesson.teacher.send(Server.rounds.ask(again))
+    expect lesson.seats() == seats
+    answer_all(students, again, :first, split_window)
+    lesson.close_first(again, :whole_room)
+    expect shapes(lesson, again).sorted() == [("-", 2), ("-", 2), ("-", 3)]
+    expect challenged(lesson, again).sum() == 5
+  })
+}
+
+fn three_tables(lesson: Lesson) -> List<TestClient> {
+  seat_class(lesson, [("Window", "Ann Bo Cy"), ("Door", "Di Ed"), ("Back", "Hal Jo")])
+}
+
+test "someone who is alone at their table joins the smallest pool, and keeps their seat" {
+  play(() => {
+    lesson = Lesson()
+    students = three_tables(lesson)
+    id = argue(lesson, students, [a, b, a, a, b, c, none])
+    expect described(lesson, id) == ["Window: Ann Bo Cy", "Door: Di Ed Hal"]
+    expect lesson.seats().has("Hal: Back")
+    lesson.close_second(id)
+
+    next = argue(lesson, students, [a, b, none, a, b, c, none])
+    expect described(lesson, next) == ["Window: Ann Bo Hal", "Door: Di Ed"]
+  })
+}
+
+test "the rest are grouped last, with no table, by where they sit as the round closes" {
+  play(() => {
+    lesson = Lesson()
+    students = three_tables(lesson) + [lesson.enroll("Ivy")]
+    first = argue(lesson, students, [a, b, a, a, b, c, none, a])
+    expect described(lesson, first) == ["Window: Ann Bo Cy", "Door: Di Ed", "-: Hal Ivy"]
+    lesson.close_second(first)
+
+    second = argue(lesson, students[5..6], [a])
+    expect described(lesson, second).is_empty()
+    lesson.close_second(second)
+
+    third = lesson.ask(falling())
+    answer_all(students[5..7], third, :first, [a, b])
+    lesson.seat(["Jo"], "Door")
+    lesson.close_first(third, :at_tables)
+    expect described(lesson, third) == ["-: Hal Jo"]
+  })
+}
+
+test "each table has groups of the same sizes, whatever its students chose" {
+  set_time_limit(2m)
+  play(() => {
+    lesson = Lesson()
+    students = seat_class(lesson, [
+      ("Window", "Ann Bo Cy Di Ed Flo"),
+      ("Door", "Gus Hal Ivy Jo Kit"),
+      ("Back", "Lu Mo Ned Oz"),
+    ])
+
+    agreed = argue(lesson, students, List.filled(15, a))
+    lesson.close_second(agreed)
+    split = argue(lesson, students, [a, a, a, a, b, c, a, a, a, a, b, a, a, a, b])
+    for id in [copy agreed, copy split] {
+      expect shapes(lesson, id)
+        == [("Window", 3), ("Window", 3), ("Door", 3), ("Door", 2), ("Back", 2), ("Back", 2)]
+    }
+
+    expect challenged(lesson, split) is [3, 3, 3, 0, 2, 0] | [3, 3, 3, 0, 0, 2]
+  })
+}
+
+test "a class whose last table has just been deleted is grouped as a whole" {
+  play(() => {
+    lesson = Lesson()
+    students = seat_class(lesson, [("Window", "Ann Bo Cy")])
+    lesson.delete_table("Window")
+    expect described(lesson, argue(lesson, students, [a, b, c])) == ["-: Ann Bo Cy"]
+  })
+}
+
+test "when a move and a rename race with the round's closing, the groups follow one order" {
+  set_time_limit(2m)
+  play(() => {
+    lesson = Lesson()
+    students = seat_class(lesson, [("Window", "Ann Bo Cy"), ("Door", "Di Ed")])
+    (id, door) = (lesson.ask(falling()), lesson.table("Door"))
+    answer_all(students, id, :first, [a, b, a, a, b])
+    renaming = Server.tables.rename(lesson.class_id, door.id, calls.Edit.of(door.name, "Exit"))
+    simulate(only: [], () => {
+      replies = tasks.map_index(3, i => match i {
+        0 => students[2].post_call(Server.seating.sit(lesson.class_id, door.id))
+        1 => lesson.teacher.post_call(renaming)
+        else => lesson.teacher.post_call(Server.rounds.close_first(id, :at_tables))
+      })
+
+      expect replies.all(it => it.status() == 200) and lesson.seats().has("Cy: Exit")
+      expect described(lesson, id) is ["Window: Ann Bo Cy", "Door: Di Ed" | "Exit: Di Ed"]
+        | ["Window: Ann Bo", "Door: Cy Di Ed" | "Exit: Cy Di Ed"]
+    })
+  })
+}
