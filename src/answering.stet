@@ -9,8 +9,9 @@ import ./saved_rows { is_outcome_of, saved_answer }
 import ./state { State }
 import ./student_names
 
-// `partners` leaves out the student themselves.
-pub data Seat { group_number: Int, partners: List<Text> }
+// `partners` leaves out the student themselves. `is_visitor` is true if they weren't sitting at the
+// group's table when it was made.
+pub data Seat { group_number: Int, partners: List<Text>, table_name: Text?, is_visitor: Bool }
 
 // `first` and `second` are the student's own answers. There's no `outcome` until the question has
 // closed.
@@ -56,6 +57,8 @@ spec fn is_seat_of(shown: Seat?, db: State, id: Str, student_id: Str) -> Bool {
   match shown {
     some(it) => groups.get(it.group_number - 1) is some(group)
       and group.members.has(student_id)
+      and it.table_name == group.table_name
+      and it.is_visitor == (group.visitor_id == student_id)
       and db.questions.row(id) is some(question)
       and are_names_of(
         it.partners,
@@ -127,7 +130,12 @@ fn seat(db: State, user: User, class_id: Str, id: Str) -> Seat? {
 
   (group_number, group) = try access.own_group(db, user, id)
   partners = group.members.filter(member => member != user.id)
-  Seat { group_number, partners: partners.map(it => student_names.name_in(db, class_id, it)) }
+  Seat {
+    group_number,
+    partners: partners.map(it => student_names.name_in(db, class_id, it)),
+    table_name: group.table_name,
+    is_visitor: group.visitor_id == user.id,
+  }
 }
 
 // A student may change their answer until its round closes. The page says which round it showed, so

@@ -1,9 +1,11 @@
 // Lessons in a class that has tables.
 import calls
 import tasks
-import server/scenarios { TestClient, kill, start }
+import test_tabs { css }
+import server/scenarios { TestClient, becomes_true, kill, start }
 import ../share/terms { Choice, Way }
 import ./deleting
+import ./discussion
 import ./drafts
 import ./lesson { Lesson, a, answer_all, b, c, falling }
 import ./main { play }
@@ -11,6 +13,7 @@ import ./progress
 import ./rounds
 import ./seating
 import ./tables
+import ./wording { Option, Wording }
 
 with scenarios
 
@@ -86,26 +89,39 @@ fn three_tables(lesson: Lesson) -> List<TestClient> {
   seat_class(lesson, [("Window", "Ann Bo Cy"), ("Door", "Di Ed"), ("Back", "Hal Jo")])
 }
 
-test "someone who is alone at their table joins the smallest pool, and keeps their seat" {
+test "someone who is alone at their table joins the smallest pool, and keeps their seat"
+    with test_tabs {
   play(() => {
     lesson = Lesson()
     students = three_tables(lesson)
     id = argue(lesson, students, [a, b, a, a, b, c, none])
     expect described(lesson, id) == ["Window: Ann Bo Cy", "Door: Di Ed Hal"]
-    expect lesson.seats().has("Hal: Back")
+    (hal, di) = (lesson.student_tab(students[5]), lesson.student_tab(students[3]))
+    expect hal.texts(css(".group-table")) == ["Go to Door for this question"]
+    expect di.texts(css(".group-table")) == ["At Door"]
+    expect hal.value("Your table") == lesson.table("Back").id
     lesson.close_second(id)
 
     next = argue(lesson, students, [a, b, none, a, b, c, none])
     expect described(lesson, next) == ["Window: Ann Bo Hal", "Door: Di Ed"]
+    expect becomes_true(2s, () => hal.is_visible("Go to Window for this question"))
   })
 }
 
-test "the rest are grouped last, with no table, by where they sit as the round closes" {
+test "the rest are grouped last, with no table, by where they sit as the round closes"
+    with test_tabs {
   play(() => {
     lesson = Lesson()
     students = three_tables(lesson) + [lesson.enroll("Ivy")]
     first = argue(lesson, students, [a, b, a, a, b, c, none, a])
     expect described(lesson, first) == ["Window: Ann Bo Cy", "Door: Di Ed", "-: Hal Ivy"]
+    hal = lesson.student_tab(students[5])
+    expect hal.is_visible("Talk it over with Ivy") and hal.count(css(".group-table")) == 0
+    expect lesson.teacher.open_tab("/projector/{lesson.class_id}")
+        .texts(css(".pools h2, .pools li"))
+      == ["Window", "1 Ann, Bo, Cy", "Door", "2 Di, Ed", "No table", "3 Hal, Ivy"]
+    expect lesson.teacher_tab("/asked/{first}").texts(css("section h3"))
+      == ["Window", "Group 1", "Door", "Group 2", "No table", "Group 3"]
     lesson.close_second(first)
 
     second = argue(lesson, students[5..6], [a])
@@ -139,6 +155,74 @@ test "each table has groups of the same sizes, whatever its students chose" {
     }
 
     expect challenged(lesson, split) is [3, 3, 3, 0, 2, 0] | [3, 3, 3, 0, 0, 2]
+  })
+}
+
+test "groups and their tables' names stay as they were made" with test_tabs {
+  play(() => {
+    lesson = Lesson()
+    students = window_and_door(lesson)
+    id = argue(lesson, students, split_window)
+    (made, told) = (described(lesson, id), students.map(it => lesson.seen_by(it).seat))
+    expect told.map(it => it?.table_name else "-")
+      == ["Window", "Window", "Window", "Window", "Door", "Door", "Door"]
+
+    students[0].send(Server.seating.sit(lesson.class_id, lesson.table("Door").id))
+    window = lesson.table("Window")
+    _ = lesson.teacher.send(
+      Server.tables.rename(lesson.class_id, window.id, calls.Edit.of(window.name, "Front"))
+    )
+    lesson.delete_table("Door")
+    students[4].send(Server.discussion.send(id, "Still here?"))
+    expect students[5].send(Server.discussion.messages(id, 3))[0].text == "Still here?"
+    expect lesson.student_tab(students[0]).texts(css(".group-table")) == ["At Window"]
+    expect lesson.teacher.open_tab("/projector/{lesson.class_id}").texts(css(".pools h2"))
+      == ["Window", "Door"]
+
+    for step in 0..3 {
+      if step == 1 { lesson.close_second(id) }
+      if step == 2 {
+        kill()
+        start([])
+      }
+
+      expect described(lesson, id) == made and students.map(it => lesson.seen_by(it).seat) == told
+      expect lesson.seats() == ["Ann", "Bo: Front", "Cy: Front", "Di: Front", "Ed", "Flo", "Gus"]
+    }
+
+    expect lesson.teacher_tab("/asked/{id}").texts(css(".table-name")) == ["Window", "Door"]
+  })
+}
+
+test "five tables of six fit on a projector of 1280 by 800" with test_tabs {
+  set_time_limit(5m)
+  play(() => {
+    lesson = Lesson()
+    names = List.filled_by(30, i => "Alexandria Montgomery {i.zero_pad(2)}")
+    students = lesson.enroll_namesakes(names.map(name => name[..]))
+    for number, sitters in names.chunks(6) {
+      table = "The table by the window, in the corner {number}"
+      lesson.add_tables([table])
+      lesson.seat(sitters.map(name => name[..]), table)
+    }
+
+    id = lesson.ask(Wording {
+      prompt: "A brick and a marble are dropped from a roof at the same moment. ".repeat(3),
+      options: List.filled_by(6, i => Option {
+        text: "Option {i} is long enough that it takes a second line",
+        is_correct: i == 0,
+        misunderstanding: "Heavy is faster",
+      }),
+    })
+
+    answer_all(students, id, :first, List.filled(30, a))
+    lesson.close_first(id, :at_tables)
+    wall = lesson.teacher.open_tab("/projector/{lesson.class_id}")
+    wall.resize(1280, 800)
+    wall.screenshot("projector")
+    expect wall.count(css(".pools h2")) == 5 and wall.count(css(".pools li")) == 10
+    expect wall.bounding_box(css(".projector")).height <= 800.0
+    expect not wall.overflows_horizontally(css(".projector"))
   })
 }
 

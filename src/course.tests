@@ -251,7 +251,7 @@ fn Course.compare_names(self) {
     groups = shown.groups.map(group => group.members.map(it => copy it.name))
   }
 
-  expect (projector.slide(user, @db, class_id).question?.groups else []) == groups
+  expect (projector.slide(user, @db, class_id).question?.groups else []).map(it => copy it.names) == groups
 }
 
 fn Course.compare_group(self, id: Text, group: progress.Group) {

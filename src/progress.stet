@@ -79,7 +79,9 @@ export query one(user: User, db: State, id: Text) -> Progress {
     groups: List.filled_by(groups.size, i => Group {
       number: i + 1,
       table_name: groups[i].table_name,
-      members: groups[i].members.map(it => members.get(it) else panic("everyone in a group has answered")),
+      members: groups[i].members.map(
+        it => members.get(it) else panic("everyone in a group has answered")
+      ),
       message_count: db.messages.count_under((copy id, i + 1)),
     }),
     ungrouped: members.values().filter(it => not grouped.has(it.id)),

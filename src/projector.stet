@@ -9,7 +9,9 @@ import ./saved_rows { is_outcome_of }
 import ./state { State }
 import ./student_names
 
-// `answered` and `awaited` count students in the round that's open. `groups` has their names.
+pub data Group { key number: Int, table_name: Text?, names: List<Text> }
+
+// `answered` and `awaited` count students in the round that's open.
 pub data OnScreen {
   key id: Text,
   number: Int,
@@ -18,7 +20,7 @@ pub data OnScreen {
   stage: Stage,
   answered: Int,
   awaited: Int,
-  groups: List<List<Text>>,
+  groups: List<Group>,
   outcome: Outcome?,
 }
 
@@ -36,6 +38,7 @@ export query slide(user: User, db: State, class_id: Text) -> Slide {
 
 fn on_screen(db: State, user: User, id: Str, question: Question) -> OnScreen {
   round = if question.stage is :first_round { Round.first } else { Round.second }
+  groups = access.groups(db, user, id)
   OnScreen {
     id,
     number: question.number,
@@ -44,8 +47,10 @@ fn on_screen(db: State, user: User, id: Str, question: Question) -> OnScreen {
     stage: question.stage,
     answered: db.answers.count_under((Text(id), round.number)),
     awaited: db.awaited(id, question).size,
-    groups: access.groups(db, user, id).map(group => {
-      group.members.map(it => student_names.name_in(db, question.class_id, it))
+    groups: List.filled_by(groups.size, i => Group {
+      number: i + 1,
+      table_name: groups[i].table_name,
+      names: groups[i].members.map(it => student_names.name_in(db, question.class_id, it)),
     }),
     outcome: access.revealed(db, user, id),
   }

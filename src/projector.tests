@@ -83,7 +83,7 @@ test "the room can't tell a tie from a majority by counting the groups" {
       lesson.close_first(id)
       slide = lesson.teacher.send(Server.projector.slide(lesson.class_id))
       lesson.close_second(id)
-      (slide.question?.groups else []).map(group => group.size)
+      (slide.question?.groups else []).map(group => group.names.size)
     })
 
     expect sizes[0].sum() == 6 and sizes[0] == sizes[1]

@@ -78,6 +78,11 @@ view GroupCard(asked: Asked) {
     if asked.seat is some(seat) {
       <p class="group-number"><small>"Group"</small> " {seat.group_number}"</p>
       <div>
+        if seat.table_name is some(table) {
+          <p class="group-table" class.go={seat.is_visitor}>
+            if seat.is_visitor { "Go to {table} for this question" } else { "At {table}" }
+          </p>
+        }
         <h3>"Talk it over with {seat.partners.join(" and ")}"</h3>
         <p>
           "Say what you chose, and why. If you agree, work out what's wrong with the other options."

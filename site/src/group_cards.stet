@@ -1,23 +1,27 @@
 // A question's groups as the teacher sees them, with what each student answered.
 import widgets/dialog
 import ../../src/progress { Group, Member, Progress }
+import ./by_table
 import ./chat { Messages }
 import ./parts { Letter }
 
 pub view Groups(progress: Progress) {
   <section>
     <h2>"Groups"</h2>
-    <ul class="groups">
-      for group in progress.groups {
-        <GroupCard question_id={progress.question.id} group={group}/>
-      }
-      if not progress.ungrouped.is_empty() {
+    for i, section in by_table.sections(progress.groups, it => it.table_name) key i {
+      if section.heading is some(heading) { <h3 class="table-name">{heading}</h3> }
+      <ul class="groups">
+        for group in section.groups { <GroupCard question_id={progress.question.id} group={group}/> }
+      </ul>
+    }
+    if not progress.ungrouped.is_empty() {
+      <ul class="groups">
         <li class="card">
           <h3>"No group"</h3>
           for member in progress.ungrouped { <MemberRow member={member}/> }
         </li>
-      }
-    </ul>
+      </ul>
+    }
   </section>
 }
 

@@ -22,6 +22,14 @@ li { margin: 0 }
 .groups { display: grid; grid-template-columns: repeat(auto-fill, minmax(13em, 1fr)); gap: .4em; font-size: .85em }
 .groups li { display: flex; align-items: center; gap: .6em; padding: .4em .7em; border-radius: var(--radius); background: color-mix(in srgb, var(--primary) 11%, var(--card)); overflow-wrap: anywhere }
 .groups b { flex: none; min-width: 1.2em; color: var(--primary-text); font-size: 1.2em }
+.pools h2 { margin: .5em 0 .15em; color: var(--primary-text); font-size: 1em; line-height: 1.15; overflow-wrap: anywhere }
+.pools h2:first-child { margin-top: 0 }
+.pools ul { margin: 0 }
+h1.compact { margin: 0; font-size: 1.15em }
+.at-tables { font-size: .9em; line-height: 1.2 }
+.at-tables .options { margin: 0 }
+.at-tables .groups { grid-template-columns: repeat(auto-fill, minmax(min(15em, 100%), 1fr)) }
+.at-tables .groups li { padding-block: .3em }
 
 .results { font-size: .8em }
 .results :global(li) { padding-block: .4em }
@@ -29,4 +37,5 @@ li { margin: 0 }
 
 @media (min-width: 60rem) {
   .results { grid-template-columns: 3fr 2fr }
+  .at-tables { grid-template-columns: 2fr 3fr }
 }

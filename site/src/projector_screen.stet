@@ -2,8 +2,9 @@
 import icons { Icon }
 import ../../src/classes
 import ../../src/outcome { Outcome }
-import ../../src/projector { OnScreen }
+import ../../src/projector { Group, OnScreen }
 import ../../src/rounds
+import ./by_table
 import ./layout { Layout }
 import ./moves { Flow }
 import ./parts { Letter, Steps }
@@ -66,23 +67,33 @@ view ProjectorScreen(class_id: Text) at "/projector/{class_id}" in Layout {
 }
 
 view Question(question: OnScreen) {
-  <h1 class="prompt"><span class="muted">"{question.number}. "</span> {question.prompt}</h1>
+  // Tables' names need room, so the question then takes less.
+  live is_at_tables = question.outcome is none and question.groups.any(it => it.table_name is not none)
+
+  <h1 class="prompt" class.compact={@is_at_tables}><span class="muted">"{question.number}. "</span> {question.prompt}</h1>
   if question.outcome is some(outcome) {
     <Results outcome={outcome}/>
   } else {
-    <div class="halves">
+    <div class="halves" class.at-tables={@is_at_tables}>
       <ul class="options">
         for i, text in question.options key i { <li><Letter option={i}/><span>{text}</span></li> }
       </ul>
-      if not question.groups.is_empty() {
-        <ul class="groups" aria-label="Groups">
-          for i, names in question.groups key i {
-            <li><b>"{i + 1}"</b> " " <span>{names.join(", ")}</span></li>
-          }
-        </ul>
-      }
+      if not question.groups.is_empty() { <Groups groups={question.groups}/> }
     </div>
   }
+}
+
+view Groups(groups: List<Group>) {
+  <div class="pools">
+    for i, section in by_table.sections(groups, it => it.table_name) key i {
+      if section.heading is some(heading) { <h2>{heading}</h2> }
+      <ul class="groups" aria-label={section.heading else "Groups"}>
+        for group in section.groups {
+          <li><b>"{group.number}"</b> " " <span>{group.names.join(", ")}</span></li>
+        }
+      </ul>
+    }
+  </div>
 }
 
 view Results(outcome: Outcome) {
