@@ -1,15 +1,15 @@
 // Lessons in a class that has tables.
 import calls
 import tasks
-import test_tabs { css }
-import server/scenarios { TestClient, becomes_true, kill, start }
+import test_tabs { BrowserTab, css }
+import server/scenarios { TestClient, becomes_true, kill, start, wait }
 import ../share/terms { Choice, Way }
 import ./deleting
 import ./discussion
 import ./drafts
 import ./lesson { Lesson, a, answer_all, b, c, falling }
 import ./main { play }
-import ./progress
+import ./progress { Forecast }
 import ./rounds
 import ./seating
 import ./tables
@@ -85,6 +85,62 @@ test "students argue at their tables, or after a question is taken back, across 
   })
 }
 
+test "the teacher's screen follows what each way would give, and closes the round" with test_tabs {
+  play(() => {
+    lesson = Lesson()
+    students = window_and_door(lesson)
+    id = lesson.ask(falling())
+    desk = lesson.teacher_tab("/asked/{id}")
+    expect shows_forecast(desk, "0 of 0", "0 of 0")
+      and desk.is_disabled("Close and group at tables")
+    answer_all(students, id, :first, split_window)
+    expect shows_forecast(desk, "4 of 7", "5 of 7")
+    lesson.seat(["Di"], "Door")
+    expect shows_forecast(desk, "5 of 7", "5 of 7")
+    lesson.seat(["Di"], "Window")
+    expect shows_forecast(desk, "4 of 7", "5 of 7")
+
+    wait(1s)
+    (button, expected): (Str, Int) =
+      each(("Close and group at tables", 4), ("Close and group the whole room", 5))
+    desk.click(button)
+    expect challenged(lesson, id).sum() == expected and desk.count(css(".forecast")) == 0
+    expect desk.count(css(".table-name")) == if expected == 4 { 2 } else { 0 }
+  })
+}
+
+fn shows_forecast(desk: BrowserTab, at_tables: Str, whole_room: Str) -> Bool {
+  expected = ["{at_tables} at tables", "{whole_room} across the whole room"]
+  becomes_true(2s, () => desk.texts(css(".forecast p")) == expected)
+}
+
+test "the projector closes a round either way, and like a student is sent no figures"
+    with test_tabs {
+  play(() => {
+    lesson = Lesson()
+    students = window_and_door(lesson)
+    (wall, phone) =
+      (lesson.teacher.open_tab("/projector/{lesson.class_id}"), lesson.student_tab(students[0]))
+    id = lesson.ask(falling())
+    answer_all(students, id, :first, split_window)
+    expect becomes_true(2s, () => wall.is_visible("7 of 7 have answered"))
+    for tab in [wall, phone] {
+      received = tab.received_text()
+      expect received.contains("The marble")
+      expect not [`"forecast":`, `"at_tables":`, `"whole_room":`].any(it => received.contains(it))
+    }
+
+    expect lesson.teacher_tab("/asked/{id}").received_text().contains(`"at_tables":4`)
+    wait(1s)
+    (button, headings): (Str, List<Text>) = each(
+      ("Close and group at tables", ["Window", "Door"]),
+      ("Close and group the whole room", []),
+    )
+    wall.click(button)
+    expect wall.count(css(".groups li")) == 3 and wall.texts(css(".pools h2")) == headings
+  })
+}
+
 fn three_tables(lesson: Lesson) -> List<TestClient> {
   seat_class(lesson, [("Window", "Ann Bo Cy"), ("Door", "Di Ed"), ("Back", "Hal Jo")])
 }
@@ -148,7 +204,11 @@ test "each table has groups of the same sizes, whatever its students chose" {
 
     agreed = argue(lesson, students, List.filled(15, a))
     lesson.close_second(agreed)
-    split = argue(lesson, students, [a, a, a, a, b, c, a, a, a, a, b, a, a, a, b])
+    split = lesson.ask(falling())
+    answer_all(students, split, :first, [a, a, a, a, b, c, a, a, a, a, b, a, a, a, b])
+    expect lesson.teacher.send(Server.progress.one(split)).forecast
+      == Forecast { answered: 15, at_tables: 11, whole_room: 12 }
+    lesson.close_first(split, :at_tables)
     for id in [copy agreed, copy split] {
       expect shapes(lesson, id)
         == [("Window", 3), ("Window", 3), ("Door", 3), ("Door", 2), ("Back", 2), ("Back", 2)]

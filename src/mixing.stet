@@ -16,8 +16,7 @@ pub fn is_best(groups: [List<Answer>]) -> Bool {
   claim if meets_a_ceiling(groups, members) { result }
 
   everyone = groups.flat_map(group => copy group)
-  reached =
-    groups.sum(group => if group.any(it => it.choice != group[0].choice) { group.size } else { 0 })
+  reached = count_challenged(groups)
   for choice in 0..most_options {
     dissenters = everyone.count(it => it.choice != choice)
     most = if everyone.size == 3 * dissenters + 1 {
@@ -38,6 +37,12 @@ pub fn is_best(groups: [List<Answer>]) -> Bool {
   }
 
   false
+}
+
+pub fn count_challenged(groups: [List<Answer>]) -> Int {
+  claim result == challenged(groups)
+
+  groups.sum(group => if group.any(it => it.choice != group[0].choice) { group.size } else { 0 })
 }
 
 // Everyone is in exactly one group of two or three, and nobody else is in any.

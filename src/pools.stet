@@ -1,6 +1,7 @@
 // Divides those who answered into pools by where they sit, and groups each pool by itself. The
 // whole room is the case in which there are no tables.
 import ./grouping { Answer }
+import ./mixing
 
 // A table is known here by its position in the class's list.
 pub data Seated { table: Int?, answer: Answer }
@@ -21,6 +22,11 @@ pub fn group(seated: [Seated], table_count: Size) -> List<Pool> {
       groups: grouping.form_groups(members.map(it => copy it.answer)),
     }
   })
+}
+
+// How many students have someone to disagree with once they're grouped.
+pub fn most_challenged(seated: [Seated], table_count: Size) -> Int {
+  group(seated, table_count).sum(pool => mixing.count_challenged(pool.groups))
 }
 
 // It's made from the seats alone, so the pools can't depend on what anyone chose. `headcounts` is

@@ -4,10 +4,13 @@ import server/backend { User }
 import ../share/terms { Choice, Stage }
 import ./access
 import ./outcome { Outcome }
+import ./pools
 import ./question { Question, Response }
 import ./saved_rows { are_the_responses, is_outcome_of }
+import ./seating
 import ./state { State }
 import ./student_names
+import ./tables
 
 pub data Summary { key id: Text, number: Int, prompt: Text, stage: Stage, outcome: Outcome }
 
@@ -15,13 +18,19 @@ pub data Member { key id: Text, name: Text, first: Choice?, second: Choice? }
 
 pub data Group { key number: Int, table_name: Text?, members: List<Member>, message_count: Int }
 
+// How many of those who have answered would have someone to disagree with, each way. It gives away
+// something of the totals, so it's for the teacher's own screen alone.
+pub data Forecast { answered: Int, at_tables: Int, whole_room: Int }
+
 // `awaited` names the students who haven't answered in the round that's open. `ungrouped` are those
-// who answered alone, or only in the second round.
+// who answered alone, or only in the second round. There's a `forecast` during the first round, in
+// a class that has tables.
 pub data Progress {
   question: Summary,
   awaited: List<Text>,
   groups: List<Group>,
   ungrouped: List<Member>,
+  forecast: Forecast?,
 }
 
 fn Summary.new(
@@ -85,6 +94,20 @@ export query one(user: User, db: State, id: Text) -> Progress {
       message_count: db.messages.count_under((copy id, i + 1)),
     }),
     ungrouped: members.values().filter(it => not grouped.has(it.id)),
+    forecast: forecast(db, question, responses),
+  }
+}
+
+fn forecast(db: State, question: Question, responses: [Response]) -> Forecast? {
+  if question.stage is not :first_round { return none }
+  in_use = tables.of_class(db, question.class_id)
+  if in_use.is_empty() { return none }
+  seated = seating.first_answers(db, question.class_id, in_use, responses)
+  unseated = seating.first_answers(db, question.class_id, [], responses)
+  Forecast {
+    answered: seated.size,
+    at_tables: pools.most_challenged(seated, in_use.size),
+    whole_room: pools.most_challenged(unseated, 0),
   }
 }
 

@@ -24,7 +24,7 @@ pub data OnScreen {
   outcome: Outcome?,
 }
 
-pub data Slide { question: OnScreen?, next_draft_id: Text? }
+pub data Slide { question: OnScreen?, next_draft_id: Text?, has_tables: Bool }
 
 export query slide(user: User, db: State, class_id: Text) -> Slide {
   claim if succeeds and result.question is some(shown) and shown.outcome is some(outcome) {
@@ -32,8 +32,10 @@ export query slide(user: User, db: State, class_id: Text) -> Slide {
   }
 
   next_draft_id = access.drafts(db, user, class_id).keys().first()
-  (id, question) = db.latest_question(class_id) else return Slide { question: none, next_draft_id }
-  Slide { question: on_screen(db, user, id, question), next_draft_id }
+  has_tables = db.tables.count_under(class_id) > 0
+  (id, question) = db.latest_question(class_id)
+    else return Slide { question: none, next_draft_id, has_tables }
+  Slide { question: on_screen(db, user, id, question), next_draft_id, has_tables }
 }
 
 fn on_screen(db: State, user: User, id: Str, question: Question) -> OnScreen {

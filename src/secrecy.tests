@@ -1,6 +1,6 @@
 // Each of these plays a scene twice, changing only a secret, and fails if any route then sends a
 // student something different, or if the projector shows the room anything different.
-import calls { Edit }
+import calls { Edit, Seen }
 import codec
 import sha256
 import server/scenarios { TestClient }
@@ -13,9 +13,11 @@ import ./drafts
 import ./lesson { Lesson, a, answer_all, b, falling }
 import ./main { play }
 import ./misunderstandings
+import ./planning
 import ./projector
 import ./roster
 import ./rounds
+import ./tables { Table }
 import ./wording { Wording }
 
 with scenarios
@@ -24,6 +26,10 @@ with scenarios
 fn try_other_calls(lesson: Lesson, student: TestClient, id: Str) {
   _ = student.post_call(Server.roster.join(lesson.code))
   _ = student.post_call(Server.discussion.send(id, "Why?"))
+  table = lesson.tables().first() else Table { id: "none", name: "Window" }
+  _ = student.post_call(Server.tables.delete(lesson.class_id, Seen.of(table)))
+  _ = student.post_call(Server.tables.add(lesson.class_id, "Window"))
+  _ = student.post_call(Server.planning.copy_class(lesson.class_id, lesson.class_id))
   _ = student.post_call(Server.misunderstandings.rename(lesson.class_id, "Heavy is faster", "Mass"))
 }
 
@@ -86,6 +92,31 @@ test "a student can't tell what a classmate answered, or so the totals, in eithe
     )
 
     if looked_in != answered_in { lesson.close_first(id) }
+    watch_the_projector(lesson, students[0])
+    try_other_calls(lesson, students[0], id)
+  }, except: unrelated)
+}
+
+// In one world nobody at Window would have someone to disagree with, and in the other both would.
+test "at tables, a student can't tell what staying seated costs, or what a classmate answered" {
+  set_time_limit(5m)
+  looked_in = each(Round.first, Round.second)
+  two_worlds.run(play, worlds => {
+    lesson = Lesson()
+    students = lesson.enroll_all(["Ann", "Bo", "Cy", "Di"])
+    lesson.add_tables(["Window", "Door"])
+    lesson.seat(["Ann", "Bo"], "Window")
+    lesson.seat(["Cy", "Di"], "Door")
+    id = lesson.ask(falling())
+    answer_all(students, id, :first, [a, a, b, b])
+    _ = worlds.secretly_either(
+      owner: students[1],
+      outsiders: [copy students[0]],
+      () => students[1].post_call(Server.answering.answer(id, :first, 0)),
+      () => students[1].post_call(Server.answering.answer(id, :first, 2)),
+    )
+
+    if looked_in is :second { lesson.close_first(id, :at_tables) }
     watch_the_projector(lesson, students[0])
     try_other_calls(lesson, students[0], id)
   }, except: unrelated)

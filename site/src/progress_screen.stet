@@ -1,7 +1,7 @@
 // A teacher's screen for one question that she has asked.
 import icons { Icon }
 import ../../src/deleting { QuestionHeading }
-import ../../src/progress { Progress }
+import ../../src/progress { Forecast, Progress }
 import ./class_layout { ClassLayout }
 import ./group_cards { Groups }
 import ./moves { Moves }
@@ -32,9 +32,24 @@ view ProgressScreen(class_id: Text, id: Text) at "/teach/{class_id}/asked/{id}" 
       "Students mustn't see what's below yet. To show the room, use the projector view."
     </p>
   }
+  if @progress.forecast is some(forecast) { <Cost forecast={forecast}/> }
   <Totals outcome={@question.outcome} has_second={@question.stage is not :first_round}/>
   if @question.stage is :closed { <Moves outcome={@question.outcome}/> }
   if @question.stage is not :first_round { <Groups progress={@progress}/> }
+}
+
+// What staying seated would cost.
+view Cost(forecast: Forecast) {
+  <div class="card stack forecast">
+    <h3>"Who would have someone to disagree with"</h3>
+    <div class="row">
+      <p class="count"><strong>"{forecast.at_tables} of {forecast.answered}"</strong> " at tables"</p>
+      <p class="count">
+        <strong>"{forecast.whole_room} of {forecast.answered}"</strong>
+        " across the whole room"
+      </p>
+    </div>
+  </div>
 }
 
 view Turnout(progress: Progress) {
@@ -65,6 +80,7 @@ view Turnout(progress: Progress) {
       stage={@question.stage}
       answered={@answered}
       awaited={progress.awaited.size}
+      has_tables={progress.forecast is not none}
     />
   </div>
 }

@@ -54,6 +54,7 @@ view ProjectorScreen(class_id: Text) at "/projector/{class_id}" in Layout {
           stage={question.stage}
           answered={question.answered}
           awaited={question.awaited}
+          has_tables={@slide.has_tables}
         />
       } else if @slide.next_draft_id is some(id) {
         <button class="primary" on.click={await Server.rounds.ask(id)}>

@@ -1,20 +1,27 @@
-// The button that takes an open question to its next step.
+// The button that takes an open question to its next step, or one for each way of grouping.
 import widgets/dialog
-import ../../share/terms { Stage }
+import ../../share/terms { Stage, Way }
 import ../../src/rounds
 
 // `awaited` is how many students haven't answered in this round.
-pub view RoundButton(id: Text, stage: Stage, answered: Int, awaited: Int) {
-  if stage is :first_round {
-    <button
-      class="primary"
-      disabled={answered == 0}
-      on.click={
-        if await may_close("first", awaited, "They won't be put in a group.") {
-          await Server.rounds.close_first(id)
-        }
-      }
-    >
+pub view RoundButton(id: Text, stage: Stage, answered: Int, awaited: Int, has_tables: Bool) {
+  fn close_first(way: Way) {
+    if await may_close("first", awaited, "They won't be put in a group.") {
+      await Server.rounds.close_first(id, way)
+    }
+  }
+
+  if stage is :first_round and has_tables {
+    <div class="row">
+      <button class="primary" disabled={answered == 0} on.click={await close_first(:at_tables)}>
+        "Close and group at tables"
+      </button>
+      <button disabled={answered == 0} on.click={await close_first(:whole_room)}>
+        "Close and group the whole room"
+      </button>
+    </div>
+  } else if stage is :first_round {
+    <button class="primary" disabled={answered == 0} on.click={await close_first(:whole_room)}>
       "Close round and make groups"
     </button>
   }
