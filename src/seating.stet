@@ -62,7 +62,12 @@ fn move(edit db: State, class_id: Str, student_id: Str, table_id: Text?) {
 }
 
 // Those who answered in the first round, and which of these tables each of them sits at.
-pub fn first_answers(db: State, class_id: Str, in_use: [Table], responses: [Response]) -> List<Seated> {
+pub fn first_answers(
+  db: State,
+  class_id: Str,
+  in_use: [Table],
+  responses: [Response],
+) -> List<Seated> {
   responses.filter_map(response => {
     answer = Answer { student_id: response.student_id, choice: try response.first }
     table_id = db.seats.get((class_id, response.student_id))

@@ -15,4 +15,5 @@ h2 { font-size: 1.5rem; line-height: 1.3; text-wrap: pretty }
 .group-number { flex: none; width: 4.25rem; padding-block: .5rem; border-radius: var(--radius); background: var(--primary); color: var(--primary-foreground); font-size: 2rem; font-weight: 700; line-height: 1.1; text-align: center }
 .group-number small { display: block; color: inherit; font-size: .75rem; font-weight: 500 }
 .group-table { color: var(--primary-text); font-weight: 600; overflow-wrap: anywhere }
+.group-table + h3 { margin-top: .2rem }
 .group-table.go { font-size: 1.35rem; font-weight: 700; line-height: 1.25 }

@@ -4,5 +4,5 @@
 .sections a[aria-current] { border-color: var(--primary); color: var(--foreground) }
 
 @media (max-width: 30rem) {
-  .sections { font-size: .85rem }
+  .sections { gap: .6rem; font-size: .8rem }
 }

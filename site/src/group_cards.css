@@ -5,4 +5,5 @@
 .member > :first-child { flex: 1; font-size: .95rem; overflow-wrap: anywhere }
 .unanswered { background: var(--muted); color: var(--muted-foreground) }
 .groups .link { justify-self: start }
-.table-name { margin-bottom: -.4rem; color: var(--primary-text); overflow-wrap: anywhere }
+.groups + .groups { margin-top: 1.75rem }
+.table-name { margin-bottom: .4rem; color: var(--primary-text); overflow-wrap: anywhere }

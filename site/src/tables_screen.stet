@@ -45,7 +45,7 @@ view TablesScreen(class_id: Text) at "/teach/{class_id}/tables" in ClassLayout {
         <Sitters class_id={class_id} listed={@listed} students={@students} table_id={table.id}/>
       </li>
     }
-    if not @listed.is_empty() {
+    if not @students.is_empty() {
       <li class="card unseated">
         <header><h3>"No table"</h3></header>
         <Sitters class_id={class_id} listed={@listed} students={@students} table_id={none}/>
