@@ -1,11 +1,12 @@
 // Takes a class through drawn courses, with namesakes, missed rounds, removed or renamed students,
-// questions that are deleted or taken back, and misunderstandings that are merged. After each step,
-// every report has to agree with the plain model, and the store's rules have to hold.
+// questions that are deleted or taken back, misunderstandings that are merged, and tables and seats
+// that change. After each step, every report has to agree with the plain model, and the store's
+// rules have to hold.
 import calls { Edit, Seen }
 import sim
 import server/backend { Tx, User, fake_user }
 import server/saved_state
-import ../share/terms { Choice, Round }
+import ../share/terms { Choice, Round, Way }
 import ./answering
 import ./course_model { Entry, Model, are_alike, students }
 import ./deleting { QuestionHeading }
@@ -18,7 +19,9 @@ import ./projector
 import ./question { MessageText, Misunderstanding, OptionText }
 import ./roster
 import ./rounds
-import ./state { Class, State, UserName }
+import ./seating
+import ./state { Class, State, TableName, UserName }
+import ./tables
 import ./wording { Option, Wording }
 
 const class_id = "physics"
@@ -31,6 +34,8 @@ const spellings: List<Text> = ["Heavy", " heavy", "HEAVY ", "Small", "small", "S
 const student_names: List<UserName> = [
   "Sam", "SAM", " sam ", "Sam (2)", "sam  (3)", "Sam (2) (2)", "Sam K", "Sam  k", "SamK", "Ann",
 ]
+
+const table_names: List<TableName> = ["Window", " window", "Door", "Back row", "BACK  ROW", "Front"]
 
 fn plain(name: Str) -> Text { name.trim().lower_ascii() }
 
@@ -46,6 +51,8 @@ fn Course.new() -> Course {
     course.model.join(account_name)
   }
 
+  for _ in 0..Sim.below(4) { course.add_table() }
+  for student in 0..students.size { course.move(student) }
   course
 }
 
@@ -119,12 +126,13 @@ fn Course.close(edit self, open: Int) {
     @change(teacher, (user, db, _) => rounds.close_second(user, edit db, entry.id))
     @model.entries[open].stage = :closed
   } else if entry.first.any(it => it is not none) {
-    seed = Sim.below(1000)
+    (seed, way) = (Sim.below(1000), if Sim.below(4) == 3 { Way.whole_room } else { Way.at_tables })
     @change(
       teacher,
-      (user, db, tx) => rounds.close_first_now(user, edit db, edit tx, entry.id, :whole_room, seed),
+      (user, db, tx) => rounds.close_first_now(user, edit db, edit tx, entry.id, way, seed),
     )
     @model.entries[open].stage = :second_round
+    @model.entries[open].pools = @model.pools(entry, way)
   }
 }
 
@@ -164,6 +172,7 @@ fn Course.toggle_student(edit self) {
     (user, db, _) => roster.set_removed(user, edit db, class_id, students[student], is_removed),
   )
   if not is_removed { @enter_code(students[student]) }
+  if is_removed { @model.seat(student, none) }
   @model.removed = if is_removed { Set.of([student]) } else { Set() }
   for edit entry in @model.entries {
     if is_removed and entry.stage is :first_round { entry.first[student] = none }
@@ -181,6 +190,68 @@ fn Course.rename_student(edit self) {
   })
 
   expect is_accepted == @model.rename(student, name)
+}
+
+fn Course.add_table(edit self) {
+  name = sim.one_of(table_names)
+  var added: Text? = none
+  @change(teacher, (user, db, tx) => {
+    added = some(tables.add(user, edit db, edit tx, class_id, name)) catch _ { none }
+  })
+
+  expect (added is none) == @model.tables.any(it => are_alike(it.name, name))
+  if added is some(id) { @model.tables.push(course_model.Table { id, name }) }
+}
+
+fn Course.rename_table(edit self, at: Int) {
+  (table, name) = (copy @model.tables[at], sim.one_of(table_names))
+  var is_accepted = true
+  @change(teacher, (user, db, _) => {
+    _ = tables.rename(
+      user,
+      edit db,
+      class_id,
+      table.id,
+      Edit.of(TableName(table.name), name),
+    ) catch _ {
+      is_accepted = false
+    }
+  })
+
+  expect is_accepted == @model.tables.all(it => it.id == table.id or not are_alike(it.name, name))
+  if is_accepted { @model.tables[at].name = name }
+}
+
+fn Course.delete_table(edit self, at: Int) {
+  table = @model.tables.remove(at)
+  seen = Seen.of(tables.Table { id: table.id, name: TableName(table.name) })
+  @change(teacher, (user, db, _) => tables.delete(user, edit db, class_id, seen))
+}
+
+// The student or the teacher chooses, and usually chooses a table.
+fn Course.move(edit self, student: Int) {
+  if @model.removed.has(student) { return }
+  table_id = sim.one_of((@model.tables + @model.tables).map(it => some(copy it.id)) + [none])
+  if Sim.below(2) == 0 {
+    @change(students[student], (user, db, _) => seating.sit(user, edit db, class_id, table_id))
+  } else {
+    @change(
+      teacher,
+      (user, db, _) => seating.seat(user, edit db, class_id, students[student], table_id),
+    )
+  }
+
+  @model.seat(student, table_id)
+}
+
+fn Course.rearrange(edit self) {
+  count = @model.tables.size
+  match Sim.below(10) {
+    9 if count > 0 => @delete_table(Sim.below(count))
+    8 if count > 0 => @rename_table(Sim.below(count))
+    7 => @add_table()
+    else => @move(Sim.below(students.size))
+  }
 }
 
 fn Course.step(edit self) {
@@ -251,7 +322,8 @@ fn Course.compare_names(self) {
     groups = shown.groups.map(group => group.members.map(it => copy it.name))
   }
 
-  expect (projector.slide(user, @db, class_id).question?.groups else []).map(it => copy it.names) == groups
+  expect (projector.slide(user, @db, class_id).question?.groups else []).map(it => copy it.names)
+    == groups
 }
 
 fn Course.compare_group(self, id: Text, group: progress.Group) {
@@ -262,6 +334,49 @@ fn Course.compare_group(self, id: Text, group: progress.Group) {
     if @model.removed.has(student) or not group.members.any(it => it.id == student_id) { continue }
     expect answering.one(fake_user(student_id), @db, id).seat?.partners
       == group.members.filter(it => it.id != student_id).map(it => copy it.name)
+  }
+}
+
+fn Course.compare_seats(self) {
+  listed = tables.list(fake_user(teacher), @db, class_id)
+  expect listed.map(it => (copy it.id, Text(it.name)))
+    == @model.tables.map(it => (copy it.id, copy it.name))
+  sitters = seating.list(fake_user(teacher), @db, class_id)
+  expect sitters.size == students.size - @model.removed.size
+  for student, id in students {
+    if @model.removed.has(student) { continue }
+    table_id = @model.table_of(student)
+    expect sitters.has(seating.Sitter { id, name: @model.name_of(id), table_id })
+    expect seating.own(fake_user(id), @db, class_id) == seating.OwnSeat { tables: listed, table_id }
+  }
+}
+
+// The model's pools are as they were when the round closed, whatever has happened since.
+fn Course.compare_pools(self, entry: Entry) {
+  shown = progress.one(fake_user(teacher), @db, entry.id)
+  expect (shown.forecast is not none)
+    == (entry.stage is :first_round and not @model.tables.is_empty())
+  if shown.forecast is some(forecast) {
+    expect forecast.answered == entry.first.count(it => it is not none)
+    expect forecast.at_tables == entry.most_challenged(@model.pools(entry, :at_tables))
+    expect forecast.whole_room == entry.most_challenged(@model.pools(entry, :whole_room))
+  }
+
+  expect shown.groups.map(it => copy it.table_name)
+    == entry.pools.flat_map(pool => List.filled(pool.members.size.ceil_div(3), pool.table))
+  expect shown.groups.sum(group => {
+    group.members.count(it => group.members.any(other => other.first != it.first))
+  }) == entry.most_challenged(entry.pools)
+
+  for pool in entry.pools {
+    groups = shown.groups.filter(it => it.table_name == pool.table)
+    expect groups.flat_map(group => group.members.map(it => copy it.id)).sorted()
+      == pool.members.map(student => copy students[student])
+    for student in pool.members {
+      if @model.removed.has(student) { continue }
+      seat = answering.one(fake_user(students[student]), @db, entry.id).seat
+      expect seat?.table_name == pool.table and seat?.is_visitor == (pool.visitor == student)
+    }
   }
 }
 
@@ -306,9 +421,12 @@ test "every report agrees with a plain model, on drawn courses" (length: Length)
   for _ in 0..length {
     course.step()
     if Sim.below(5) == 4 { course.rename_student() }
+    if Sim.below(2) == 1 { course.rearrange() }
     course.compare_report()
     course.compare_students()
     course.compare_names()
     course.compare_questions()
+    course.compare_seats()
+    for entry in course.model.asked() { course.compare_pools(entry) }
   }
 }

@@ -1,9 +1,15 @@
 // A slow, plain account of one class's course, written from SPEC.md and NOTES.md. It calls none of
 // the server's reckoning, so that one slip can't be in both. course.tests compares the two.
-import ../share/terms { Choice, Stage }
+import ../share/terms { Choice, Stage, Way }
+import ./grouping { best_possible }
 
 // A student is known by their position here.
 pub const students: List<Text> = ["ann", "bo", "cy", "di", "ed"]
+
+// Students who are grouped among themselves. `visitor` came to the table from elsewhere.
+pub data Pool { table: Text?, members: List<Int>, visitor: Int? = none }
+
+pub data Table { id: Text, name: Text, sitters: List<Int> = [] }
 
 // `names` is by option, in lower case, and is none for the correct one. `first` and `second` are by
 // student.
@@ -14,10 +20,11 @@ pub data Entry {
   number: Int = 0,
   first: List<Choice?> = List.filled(students.size, none),
   second: List<Choice?> = List.filled(students.size, none),
+  pools: List<Pool> = [],
 }
 
 // `goes_by` is by student.
-pub data Model { entries: List<Entry> = [], removed: Set<Int> = Set(), goes_by: List<Text> = [] }
+pub data Model { entries: List<Entry> = [], removed: Set<Int> = Set(), goes_by: List<Text> = [], tables: List<Table> = [] }
 
 pub fn are_alike(one: Str, other: Str) -> Bool {
   one.lower_ascii().words().list() == other.lower_ascii().words().list()
@@ -42,6 +49,44 @@ pub fn Model.rename(edit self, student: Int, name: Str) -> Bool {
 
 pub fn Model.name_of(self, id: Str) -> Text {
   @goes_by[students.find(id) else panic("no such student")]
+}
+
+pub fn Model.seat(edit self, student: Int, table_id: Text?) {
+  for edit table in @tables {
+    table.sitters.retain(it => it != student)
+    if table.id == table_id { table.sitters.push(student) }
+  }
+}
+
+pub fn Model.table_of(self, student: Int) -> Text? {
+  @tables.first_where(table => table.sitters.has(student))?.id
+}
+
+// The pools that there would be if the first round closed now, in order.
+pub fn Model.pools(self, entry: Entry, way: Way) -> List<Pool> {
+  answered = List.filled_by(students.size, it => Int(it)).filter(it => entry.first[it] is not none)
+  var pools = List<Pool>()
+  for table in @tables {
+    members = answered.filter(it => table.sitters.has(it))
+    if way is :at_tables and members.size >= 2 { pools.push(Pool { table: table.name, members }) }
+  }
+
+  rest = answered.filter(it => not pools.any(pool => pool.members.has(it)))
+  if rest.size >= 2 { pools.push(Pool { table: none, members: rest }) }
+  if rest.size == 1 and not pools.is_empty() {
+    at = pools.find_where(pool => pools.all(other => pool.members.size <= other.members.size))
+    edit smallest = pools[at else panic("one is smallest")]
+    (smallest.members, smallest.visitor) = ((smallest.members + rest).sorted(), rest[0])
+  }
+
+  pools
+}
+
+// The most students that any grouping of these pools gives someone to disagree with.
+pub fn Entry.most_challenged(self, pools: [Pool]) -> Int {
+  pools.sum(pool => {
+    best_possible(pool.members.filter_map(it => @first[it])) else panic("a pool has two or more")
+  })
 }
 
 pub fn Model.asked(self) -> List<Entry> {

@@ -28,7 +28,7 @@ fn with_a_challenger(group: [Choice]) -> Int {
 }
 
 // Tries every way to group the students, and gives the most that any of them challenges.
-fn best_possible(choices: [Choice]) -> Int? {
+pub fn best_possible(choices: [Choice]) -> Int? {
   first = choices.first() else return 0
   var scores = List<Int>()
   for second in 1..choices.size {
