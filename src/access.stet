@@ -12,7 +12,7 @@ import ./state { Class, Enrollment, State, TableName }
 
 // ## Classes
 
-spec fn teaches(db: State, user_id: Str, class_id: Str) -> Bool {
+pub spec fn teaches(db: State, user_id: Str, class_id: Str) -> Bool {
   db.classes.row(class_id) is some(class) and class.teacher_id == user_id
 }
 

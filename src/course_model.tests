@@ -24,7 +24,12 @@ pub data Entry {
 }
 
 // `goes_by` is by student.
-pub data Model { entries: List<Entry> = [], removed: Set<Int> = Set(), goes_by: List<Text> = [], tables: List<Table> = [] }
+pub data Model {
+  entries: List<Entry> = [],
+  removed: Set<Int> = Set(),
+  goes_by: List<Text> = [],
+  tables: List<Table> = [],
+}
 
 pub fn are_alike(one: Str, other: Str) -> Bool {
   one.lower_ascii().words().list() == other.lower_ascii().words().list()

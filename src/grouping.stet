@@ -228,6 +228,6 @@ proof fn seats_are_copies(groups: [List<Answer>], answer: Answer) {
   claim seats(groups, answer) == groups.flat_map(group => group).count(it => it == answer)
 }
 
-proof fn copies_are_equal(answers: [Answer], answer: Answer) {
+pub proof fn copies_are_equal(answers: [Answer], answer: Answer) {
   claim answers.count_of(answer) == answers.count(it => it == answer)
 }

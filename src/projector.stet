@@ -8,8 +8,9 @@ import ./question { Question }
 import ./saved_rows { is_outcome_of }
 import ./state { State }
 import ./student_names
+import ./tables
 
-pub data Group { key number: Int, table_name: Text?, names: List<Text> }
+pub data Group { table_name: Text?, names: List<Text> }
 
 // `answered` and `awaited` count students in the round that's open.
 pub data OnScreen {
@@ -32,7 +33,7 @@ export query slide(user: User, db: State, class_id: Text) -> Slide {
   }
 
   next_draft_id = access.drafts(db, user, class_id).keys().first()
-  has_tables = db.tables.count_under(class_id) > 0
+  has_tables = not tables.of_class(db, class_id).is_empty()
   (id, question) = db.latest_question(class_id)
     else return Slide { question: none, next_draft_id, has_tables }
   Slide { question: on_screen(db, user, id, question), next_draft_id, has_tables }
@@ -40,7 +41,6 @@ export query slide(user: User, db: State, class_id: Text) -> Slide {
 
 fn on_screen(db: State, user: User, id: Str, question: Question) -> OnScreen {
   round = if question.stage is :first_round { Round.first } else { Round.second }
-  groups = access.groups(db, user, id)
   OnScreen {
     id,
     number: question.number,
@@ -49,10 +49,9 @@ fn on_screen(db: State, user: User, id: Str, question: Question) -> OnScreen {
     stage: question.stage,
     answered: db.answers.count_under((Text(id), round.number)),
     awaited: db.awaited(id, question).size,
-    groups: List.filled_by(groups.size, i => Group {
-      number: i + 1,
-      table_name: groups[i].table_name,
-      names: groups[i].members.map(it => student_names.name_in(db, question.class_id, it)),
+    groups: access.groups(db, user, id).map(group => Group {
+      table_name: group.table_name,
+      names: group.members.map(it => student_names.name_in(db, question.class_id, it)),
     }),
     outcome: access.revealed(db, user, id),
   }

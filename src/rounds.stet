@@ -5,6 +5,7 @@ import random
 import server/backend { After, Tx, User }
 import ../share/terms { Stage, Way }
 import ./access
+import ./pooling { are_listed, seats_of }
 import ./pools { Seated }
 import ./question { Group, Members, Question }
 import ./seating
@@ -41,6 +42,8 @@ Grouping is backend.Change {
 // The first shuffle gives students new partners each time. The second keeps a group's number from
 // saying anything about its answers, and sorting does the same for the order of its names.
 fn random_groups(take seated: List<Seated>, in_use: [Table], seed: Int) -> List<Group> {
+  proved require are_listed(seats_of(seated), in_use.size)
+
   var rng = random.new(seed), numbered = List<Group>()
   rng.shuffle(edit seated)
   for pool in pools.group(seated, in_use.size) {

@@ -178,7 +178,11 @@ fn are_at_tables(db: State, class_id: Str, groups: [Group]) -> Bool {
   groups.all(group => {
     visitor = group.members.first_where(id => host is not none and not own_table.has(id))
     group.visitor_id == visitor and group.members.all(id => {
-      if own_table.has(id) { group.table_name == own_table.get(id) } else { group.table_name == host }
+      if own_table.has(id) {
+        group.table_name == own_table.get(id)
+      } else {
+        group.table_name == host
+      }
     })
   })
 }
@@ -188,7 +192,8 @@ fn are_at_tables(db: State, class_id: Str, groups: [Group]) -> Bool {
 pub fn groups_mix(groups: [Group], first_choice: fn(Str) -> Choice?) -> Bool {
   var pools = Map<Text?, List<List<Answer>>>()
   for group in groups {
-    answers = group.members.filter_map(id => Answer { student_id: id, choice: try first_choice(id) })
+    answers =
+      group.members.filter_map(id => Answer { student_id: id, choice: try first_choice(id) })
     if answers.size < group.members.size { return false }
     pools.get_or_insert(group.table_name, []).push(answers)
   }

@@ -3,6 +3,7 @@ import calls
 import server/backend { User }
 import ./access
 import ./grouping { Answer }
+import ./pooling { are_listed, seats_of }
 import ./pools { Seated }
 import ./question { Response }
 import ./state { State }
@@ -32,6 +33,10 @@ export query own(user: User, db: State, class_id: Text) -> OwnSeat {
 }
 
 export mutation sit(user: User, edit db: State, class_id: Text, table_id: Text?) {
+  claim succeeds
+    == (access.studies_in(old db, user.id, class_id) and is_offered(old db, class_id, table_id))
+  claim if succeeds { has_only_moved(old db, db, (class_id, user.id), table_id) }
+
   _ = access.attended_class(db, user, class_id)
   move(edit db, class_id, user.id, table_id)
 }
@@ -43,12 +48,28 @@ export mutation seat(
   student_id: Text,
   table_id: Text?,
 ) {
+  claim succeeds
+    == (access.teaches(old db, user.id, class_id)
+      and access.studies_in(old db, student_id, class_id)
+      and is_offered(old db, class_id, table_id))
+  claim if succeeds { has_only_moved(old db, db, (class_id, student_id), table_id) }
+
   access.check_own_student(db, user, class_id, student_id)
   if db.students.get((class_id, student_id)) is some(:removed) {
     fail calls.invalid("That student has been removed. Let them back in first.")
   }
 
   move(edit db, class_id, student_id, table_id)
+}
+
+spec fn is_offered(db: State, class_id: Str, table_id: Text?) -> Bool {
+  table_id is not some(id) or db.tables.row((class_id, id)) is not none
+}
+
+spec fn has_only_moved(earlier: State, db: State, key: (Text, Text), table_id: Text?) -> Bool {
+  db.seats.row(key) == table_id
+    and db.seats.differs_only_at(earlier.seats, key)
+    and identical(db, State { ..earlier, seats: db.seats })
 }
 
 fn move(edit db: State, class_id: Str, student_id: Str, table_id: Text?) {
@@ -68,6 +89,8 @@ pub fn first_answers(
   in_use: [Table],
   responses: [Response],
 ) -> List<Seated> {
+  claim are_listed(seats_of(result), in_use.size)
+
   responses.filter_map(response => {
     answer = Answer { student_id: response.student_id, choice: try response.first }
     table_id = db.seats.get((class_id, response.student_id))

@@ -55,10 +55,30 @@ fn save(edit db: State, class_id: Str, id: Str, name: TableName) {
 }
 
 export mutation delete(user: User, edit db: State, class_id: Text, seen: Seen<Table>) {
+  // Just those who sat there lose their seats.
+  claim if succeeds {
+    every key: (Text, Text) {
+      db.seats.row(key)
+        == if key.0 == class_id and (old db).seats.row(key) == seen.value.id {
+          none
+        } else {
+          (old db).seats.row(key)
+        }
+    }
+  }
+
   id = seen.value.id
   seen.check_unchanged(Table { id, name: access.own_table(db, user, class_id, id) })
-  for (key, table_id) in db.seats.all().under(class_id).to_list() {
-    if table_id == id { db.seats.remove(key) }
+  sitters = db.seats.all().under(class_id).keys().filter(key => db.seats.get(key) == id)
+  spec earlier = db
+  for done, key in sitters {
+    invariant identical(db, State { ..earlier, seats: db.seats })
+    invariant every other: (Text, Text) {
+      db.seats.row(other)
+        == if sitters[..done].has(other) { none } else { earlier.seats.row(other) }
+    }
+
+    db.seats.remove(key)
   }
 
   db.tables.remove((class_id, id))

@@ -11,7 +11,9 @@ pub view Groups(progress: Progress) {
     for i, section in by_table.sections(progress.groups, it => it.table_name) key i {
       if section.heading is some(heading) { <h3 class="table-name">{heading}</h3> }
       <ul class="groups">
-        for group in section.groups { <GroupCard question_id={progress.question.id} group={group}/> }
+        for group in section.groups {
+          <GroupCard question_id={progress.question.id} group={group}/>
+        }
       </ul>
     }
     if not progress.ungrouped.is_empty() {

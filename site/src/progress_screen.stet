@@ -43,7 +43,9 @@ view Cost(forecast: Forecast) {
   <div class="card stack forecast">
     <h3>"Who would have someone to disagree with"</h3>
     <div class="row">
-      <p class="count"><strong>"{forecast.at_tables} of {forecast.answered}"</strong> " at tables"</p>
+      <p class="count">
+        <strong>"{forecast.at_tables} of {forecast.answered}"</strong> " at tables"
+      </p>
       <p class="count">
         <strong>"{forecast.whole_room} of {forecast.answered}"</strong>
         " across the whole room"

@@ -69,9 +69,12 @@ view ProjectorScreen(class_id: Text) at "/projector/{class_id}" in Layout {
 
 view Question(question: OnScreen) {
   // Tables' names need room, so the question then takes less.
-  live is_at_tables = question.outcome is none and question.groups.any(it => it.table_name is not none)
+  live is_at_tables =
+    question.outcome is none and question.groups.any(it => it.table_name is not none)
 
-  <h1 class="prompt" class.compact={@is_at_tables}><span class="muted">"{question.number}. "</span> {question.prompt}</h1>
+  <h1 class="prompt" class.compact={@is_at_tables}>
+    <span class="muted">"{question.number}. "</span> {question.prompt}
+  </h1>
   if question.outcome is some(outcome) {
     <Results outcome={outcome}/>
   } else {
@@ -85,12 +88,14 @@ view Question(question: OnScreen) {
 }
 
 view Groups(groups: List<Group>) {
+  live numbered = List.filled_by(groups.size, i => (i + 1, groups[i]))
+
   <div class="pools">
-    for i, section in by_table.sections(groups, it => it.table_name) key i {
+    for i, section in by_table.sections(@numbered, it => it.1.table_name) key i {
       if section.heading is some(heading) { <h2>{heading}</h2> }
       <ul class="groups" aria-label={section.heading else "Groups"}>
-        for group in section.groups {
-          <li><b>"{group.number}"</b> " " <span>{group.names.join(", ")}</span></li>
+        for (number, group) in section.groups key number {
+          <li><b>"{number}"</b> " " <span>{group.names.join(", ")}</span></li>
         }
       </ul>
     }
