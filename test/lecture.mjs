@@ -2,12 +2,19 @@
 // Takes a lecture hall through a course on the built server. Everyone signs up from one address, as
 // they do behind a school's router, and everyone answers at once. Every student's page is open
 // throughout, as are the teacher's and the projector, and each step has to reach them all.
+// The class has as many tables as it may, and every other question is argued at them.
 import assert from "node:assert/strict"
 import { LivePage } from "./live_page.mjs"
 import { call, ready, signUp, stop } from "./server.mjs"
 
 const studentCount = 151
 const questionCount = 20
+
+// Six sit at each of the first 25 tables. The last student is alone at the last, so joins the first.
+const tableCount = 100
+const seatOf = i => (i < 150 ? Math.floor(i / 6) : tableCount - 1)
+const poolOf = i => (i < 150 ? seatOf(i) : 0)
+const tableName = position => `${position}`.padStart(3, "0") + "𐐀".repeat(37)
 
 const pages = []
 
@@ -41,8 +48,8 @@ async function playQuestion({ teacher, students, class_id, desk, wall }, number)
   const seenBy = (student, check) => student.page.until("answering/latest", check)
   const onWall = check => wall.until("projector/slide", slide => check(slide.question))
 
-  async function advance(mutation, stage) {
-    await call(teacher, `rounds/${mutation}`, { id })
+  async function advance(mutation, stage, args = {}) {
+    await call(teacher, `rounds/${mutation}`, { id, ...args })
     const check = shown => {
       assert.deepEqual([shown.id, shown.stage], [id, stage])
       assert.deepEqual(shown.outcome?.tally.moves, stage === "closed" ? moves : undefined)
@@ -72,7 +79,17 @@ async function playQuestion({ teacher, students, class_id, desk, wall }, number)
   await step("asking", () => advance("ask", "first_round"))
   desk.follow("progress/one", { id })
   await step("answering", () => answerAll("first", firstChoice, [51, 50, 50]))
-  await step("grouping", () => advance("close_first", "second_round"))
+  const forecast = { answered: studentCount, at_tables: studentCount, whole_room: studentCount }
+  assert.deepEqual(desk.shown["progress/one"].forecast, forecast)
+
+  // A page that was opened before there were tables names no way, and gets the whole room.
+  const isAtTables = number % 2 === 1
+  await step("grouping", () => advance("close_first", "second_round", isAtTables ? { way: "at_tables" } : {}))
+  for (const [i, student] of students.entries()) {
+    const { table_name, is_visitor } = student.page.shown["answering/latest"].seat
+    const expected = isAtTables ? [tableName(poolOf(i)), poolOf(i) !== seatOf(i)] : [undefined, false]
+    assert.deepEqual([table_name, is_visitor], expected)
+  }
   await step("arguing", () => everyone(argue))
   await step("answering again", () => answerAll("second", secondChoice, [101, 50, 0]))
   await step("revealing", async () => {
@@ -105,6 +122,17 @@ try {
   const desk = openPage(teacher, following("classes/taught"))
   const wall = openPage(teacher, following("classes/taught", "projector/slide"))
 
+  const tableIds = []
+  for (let position = 0; position < tableCount; position++) {
+    tableIds.push(await call(teacher, "tables/add", { class_id, name: tableName(position) }))
+  }
+  const sit = async (student, i) => {
+    const table_id = tableIds[seatOf(i)]
+    await call(student, "seating/sit", { class_id, table_id })
+    await student.page.until("seating/own", own => assert.deepEqual([own.tables.length, own.table_id], [tableCount, table_id]))
+  }
+  await step("sitting down", () => Promise.all(students.map(sit)))
+
   // This is the costliest screen, since it reads the whole course again after each save.
   const reportPage = openPage(teacher, following("classes/taught", "misunderstandings/report"))
 
@@ -127,6 +155,10 @@ try {
   )
   await reportPage.until("misunderstandings/report", shown => assert.deepEqual(shown, report))
   assert.equal((await timed(students[0], "answering/earlier", { class_id })).length, questionCount)
+
+  await timed(teacher, "tables/delete", { class_id, seen: { id: tableIds[0], name: tableName(0) } })
+  const sitters = await timed(teacher, "seating/list", { class_id })
+  assert.deepEqual([sitters.length, sitters.filter(it => !it.table_id).length], [studentCount, 6])
 } finally {
   for (const page of pages) page.close()
   stop()
