@@ -47,6 +47,7 @@ What those rest on:
 - Groups are numbered across the class, table by table in the list's order, with the rest's last. A table's threes come before its pairs.
 - A group has its table's name as that was when the group was made. The rest's groups and whole-room groups have no table. The projector and the teacher's list put groups under those names, and the rest's under "No table".
 - A student's page names their group's table. It tells them to go there if they sat elsewhere, or nowhere, when the round closed. Moving afterward doesn't change what it says.
+- Closing at tables in a class whose last table has just been deleted groups the whole room.
 - The first round can't be closed until someone has answered. The teacher is asked before she closes a round that some students haven't answered.
 - The teacher sees the totals as they come in. The projector view shows only how many have answered, and the groups, until the question closes.
 - Once a question has closed, students see the correct answer, the explanation, the totals, the moves and the misunderstanding behind each wrong option.
