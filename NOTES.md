@@ -1,7 +1,7 @@
 # Notes
 
 ## Open questions
-None.
+- **Should students see the earlier question's results while its repeat is open?** The ticket doesn't say. Their page lists each earlier question with "The answer is A", which would give away the repeat's answer and break rule 2. So those results are hidden until the repeat closes or is taken back. A student can still open the earlier question and see what they chose themselves, which is a hint.
 
 ## Rules that always hold
 Who may see and do what:
@@ -13,14 +13,14 @@ Who may see and do what:
 
 The brief's rules:
 1. A question has one correct option, and each wrong option names a misunderstanding.
-2. Students see neither the correct answer nor the class totals until the second round closes. So the pools, and how many groups of each size each has, depend only on who answered and where they sat. What each way of grouping would give is sent to neither a student nor the projector.
+2. Students see neither the correct answer nor the class totals until the second round closes. So the pools, and how many groups of each size each has, depend only on who answered and where they sat. What each way of grouping would give is sent to neither a student nor the projector. While a repeat is open, students aren't sent the answer, explanation, misunderstandings or totals of any closed question of the class that has its wording and options.
 3. Everyone who answered in the first round lands in exactly one group of two or three, from their own pool, unless they answered alone.
 4. Groups mix different answers wherever they can: no other grouping of the same pools would give more students someone to disagree with.
 5. Changes of mind count only students who answered both times.
 
 What those rest on:
 
-6. A question goes from draft to first round to second round to closed, and never skips a step or goes back.
+6. A question goes from draft to first round to second round to closed, and never skips a step or goes back. A repeat is written and asked at once, so it begins in its first round.
 7. Once a question has been asked, its wording, its options and its correct answer don't change.
 8. Only a student of the class answers, only for themselves, and only while that round is open. An answer that arrives late is refused, and is never counted in the next round.
 9. Groups and their tables' names don't change once they're made, whatever happens to tables or seats. A student is told of all their partners, and nobody else.
@@ -35,6 +35,11 @@ What those rest on:
     - All the others, alone at a table or without one, are one more pool: the rest.
     - If the rest is one student, they join the smallest table's pool, the earliest listed on a tie, and their seat doesn't change. If there's no such pool, they answered alone.
 
+Asking again:
+
+17. A **repeat** is a new question with the wording, options, correct answer, explanation and misunderstandings of a closed one in its class, the **earlier question**. Asking again changes no other question, nor any answer, group or total.
+18. A closed repeat's **comparison** counts just those who answered the earlier question both times and ended right, and who answered the repeat's first round, each once. It names just those of them who began wrong. Only the teacher's own screen is sent it.
+
 ## Other things that a user would notice
 - A question has from two to six options.
 - A class holds up to 1,000 questions. A teacher can have 200 classes, and 10,000 questions in all. A copy that wouldn't fit adds nothing.
@@ -45,15 +50,19 @@ What those rest on:
 - In a class with tables, the teacher closes each first round at tables or across the whole room, from her own screen or the projector. Until then her own screen shows how many of those who have answered would have someone to disagree with each way.
 - A pool's groups are threes, with one or two pairs if its size calls for that. Partners are drawn at random each time.
 - Groups are numbered across the class, table by table in the list's order, with the rest's last. A table's threes come before its pairs.
-- A group has its table's name as that was when the group was made. The rest's groups and whole-room groups have no table. The projector and the teacher's list put groups under those names, and the rest's under "No table".
+- A group has its table's name as that was when the group was made. The rest's groups and whole-room groups have no table. The projector and the teacher's list put groups under those names, and the rest's under "No table". Her list sets tables side by side where they fit.
 - A student's page names their group's table. It tells them to go there if they sat elsewhere, or nowhere, when the round closed. Moving afterward doesn't change what it says.
 - Closing at tables in a class whose last table has just been deleted groups the whole room.
 - The first round can't be closed until someone has answered. The teacher is asked before she closes a round that some students haven't answered.
 - The teacher sees the totals as they come in. The projector view shows only how many have answered, and the groups, until the question closes.
-- Once a question has closed, students see the correct answer, the explanation, the totals, the moves and the misunderstanding behind each wrong option.
+- Once a question has closed, students see the correct answer, the explanation, the totals, the moves and the misunderstanding behind each wrong option, except while rule 2 hides them for a repeat.
 - An option's two bars count everyone who answered in that round. Every other figure about a closed question counts only those who answered both times.
 - Taking an open question back makes it the first draft again, and throws away its answers and messages.
-- Deleting a question takes it out of every report. The others keep their numbers.
+- Deleting a question takes it out of every report. The others keep their numbers, and its repeats become ordinary questions.
+- **Ask again** is refused, with the reason, while another question is open or if a new question wouldn't fit the limits. A question can be asked again many times, and so can a repeat.
+- A repeat is numbered, run and counted like any other question. It's labeled "Repeat of question 1" on its own pages, on the projector and in the lists of questions. Taking it back or copying it gives an ordinary draft.
+- A comparison lists its students by name, each with the option that they began on. Removed students count in it, as their answers do elsewhere. If there's nobody to count, it says so.
+- The results that an open repeat hides stay hidden even if its earlier question is deleted meanwhile. A question that was copied and asked by hand hides none.
 - Misunderstandings are matched by name within a class, ignoring case and spaces at the ends. Renaming one changes it in every question, and giving it another's name merges the two.
 - A removed student can't rejoin with the code until the teacher lets them back in. If the first round is open, their answer is dropped. Otherwise their answers still count, and they stay in their group.
 - A student who joins a class goes by their account's name there. If that's taken, it gets " (2)", or the lowest number above that which makes it free, even past 100 characters. Joining twice, or being removed and let back in, changes no name.
