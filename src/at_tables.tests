@@ -254,18 +254,42 @@ test "groups and their tables' names stay as they were made" with test_tabs {
   })
 }
 
+fn five_tables_of_six(lesson: Lesson) -> List<TestClient> {
+  names = List.filled_by(30, i => "Alexandria Montgomery {i.zero_pad(2)}")
+  students = lesson.enroll_namesakes(names.map(name => name[..]))
+  for number, sitters in names.chunks(6) {
+    table = "The table by the window, in the corner {number}"
+    lesson.add_tables([table])
+    lesson.seat(sitters.map(name => name[..]), table)
+  }
+
+  students
+}
+
+test "the teacher's list sets tables side by side where they fit" with test_tabs {
+  set_time_limit(5m)
+  play(() => {
+    lesson = Lesson()
+    id = argue(lesson, five_tables_of_six(lesson), List.filled(30, a))
+    desk = lesson.teacher_tab("/asked/{id}")
+    desk.resize(1280, 800)
+    desk.screenshot("tables-wide", whole_page: true)
+    (tables, cards) = (desk.bounding_boxes(css(".pool")), desk.bounding_boxes(css(".pool li")))
+    expect tables.size == 5 and tables.count(it => it.y == tables[0].y) == 2
+    expect cards.size == 10 and cards.count(it => it.y == cards[0].y) == 4
+
+    desk.resize(390, 800)
+    desk.screenshot("tables-narrow", whole_page: true)
+    expect not desk.overflows_horizontally(css("html"))
+    expect desk.bounding_boxes(css(".pool li")).all(it => it.x + it.width <= 390.0)
+  })
+}
+
 test "five tables of six fit on a projector of 1280 by 800" with test_tabs {
   set_time_limit(5m)
   play(() => {
     lesson = Lesson()
-    names = List.filled_by(30, i => "Alexandria Montgomery {i.zero_pad(2)}")
-    students = lesson.enroll_namesakes(names.map(name => name[..]))
-    for number, sitters in names.chunks(6) {
-      table = "The table by the window, in the corner {number}"
-      lesson.add_tables([table])
-      lesson.seat(sitters.map(name => name[..]), table)
-    }
-
+    students = five_tables_of_six(lesson)
     id = lesson.ask(Wording {
       prompt: "A brick and a marble are dropped from a roof at the same moment. ".repeat(3),
       options: List.filled_by(6, i => Option {

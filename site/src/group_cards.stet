@@ -8,14 +8,18 @@ import ./parts { Letter }
 pub view Groups(progress: Progress) {
   <section>
     <h2>"Groups"</h2>
-    for i, section in by_table.sections(progress.groups, it => it.table_name) key i {
-      if section.heading is some(heading) { <h3 class="table-name">{heading}</h3> }
-      <ul class="groups">
-        for group in section.groups {
-          <GroupCard question_id={progress.question.id} group={group}/>
-        }
-      </ul>
-    }
+    <div class="pools">
+      for i, section in by_table.sections(progress.groups, it => it.table_name) key i {
+        <div class="pool" style.--groups="{section.groups.size}">
+          if section.heading is some(heading) { <h3 class="table-name">{heading}</h3> }
+          <ul class="groups">
+            for group in section.groups {
+              <GroupCard question_id={progress.question.id} group={group}/>
+            }
+          </ul>
+        </div>
+      }
+    </div>
     if not progress.ungrouped.is_empty() {
       <ul class="groups">
         <li class="card">
