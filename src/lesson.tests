@@ -114,6 +114,9 @@ pub fn Lesson.ask(self, wording: Wording) -> Text {
   id
 }
 
+// Opens a repeat's first round, and returns its id.
+pub fn Lesson.ask_again(self, id: Str) -> Text { @teacher.send(Server.rounds.ask_again(id)) }
+
 pub fn Lesson.close_first(self, id: Str, way: Way = :whole_room) {
   @teacher.send(Server.rounds.close_first(id, way))
 }
@@ -140,11 +143,16 @@ pub fn Lesson.play(
   second: [Choice?],
 ) -> Text {
   id = @ask(wording)
+  @run(id, students, first, second)
+  id
+}
+
+// Takes a question that has just been asked through both rounds.
+pub fn Lesson.run(self, id: Str, students: [TestClient], first: [Choice?], second: [Choice?]) {
   answer_all(students, id, :first, first)
   @close_first(id)
   answer_all(students, id, :second, second)
   @close_second(id)
-  id
 }
 
 pub fn Lesson.seen_by(self, student: TestClient) -> Asked {

@@ -103,3 +103,16 @@ test "a class that was saved before tables has none, and the same groups, totals
     expect lesson.seen_by(students[0]).seat?.partners == ["Di"]
   })
 }
+
+test "a question that closed before there were repeats can be asked again" with scenarios {
+  play_saved(files_before_tables, lesson => {
+    asked = lesson.teacher.send(Server.progress.list(lesson.class_id))
+    lesson.close_second(asked[0].id)
+    students = ["ann", "bo", "cy", "di", "ed"].map(name => signed_in_by_reset(name))
+    id = lesson.ask_again(asked[1].id)
+    lesson.run(id, students, [b, b, b, b, b], [b, b, b, b, b])
+    repeat = lesson.teacher.send(Server.progress.one(id))
+    expect repeat.question.number == 3 and repeat.question.prompt == asked[1].prompt
+    expect repeat.question.outcome.options == asked[1].outcome.options
+  })
+}

@@ -17,13 +17,15 @@ pub type Misunderstanding = Text
 pub type Explanation = Text where it.char_count() <= 2_000, "Keep it to 2,000 characters."
 
 // A draft's `number` is its place among the class's drafts. Asking it gives it the class's next
-// question number, which students see.
+// question number, which students see. A repeat has the `earlier_id` of the question that it asks
+// again, which may since have been deleted.
 pub data Question {
   class_id: Text,
   prompt: Prompt,
   options: List<OptionText>,
   stage: Stage = :draft,
   number: Int,
+  earlier_id: Text? = none,
 } where fewest_options <= options.size <= most_options
 
 // `drafts` and `asked` are by class and number, and `open` is by class.

@@ -3,6 +3,7 @@
 import calls
 import random
 import server/backend { After, Tx, User }
+import server/private_rows { Private }
 import ../share/terms { Stage, Way }
 import ./access
 import ./pooling { are_listed, seats_of }
@@ -14,12 +15,26 @@ import ./tables { Table }
 
 export mutation ask(user: User, edit db: State, id: Text) {
   draft = question_at(db, user, id, :draft)
-  if db.open_question(draft.class_id) is some((_, other)) {
+  db.questions.put(id, opened(db, draft))
+}
+
+// Opens the first round of a repeat of a closed question, and returns the repeat's id.
+export mutation ask_again(user: User, edit db: State, edit tx: Tx, id: Text) -> Text {
+  earlier = question_at(db, user, id, :closed)
+  repeat_id = tx.new_id()
+  db.questions.insert(repeat_id, opened(db, Question { ..earlier, earlier_id: id }))
+  db.keys.insert(repeat_id, Private(user.id, access.own_key(db, user, id)))
+  repeat_id
+}
+
+// The question in its first round, with the class's next number.
+fn opened(db: State, question: Question) -> Question {
+  if db.open_question(question.class_id) is some((_, other)) {
     fail calls.invalid("Question {other.number} is still open. Finish that one first.")
   }
 
-  last_number = db.latest_question(draft.class_id)?.1.number else 0
-  db.questions.put(id, Question { ..draft, stage: :first_round, number: last_number + 1 })
+  last_number = db.latest_question(question.class_id)?.1.number else 0
+  Question { ..question, stage: :first_round, number: last_number + 1 }
 }
 
 export mutation close_first(_user: User, id: Text, way: Way = :whole_room) -> After<Grouping, ()> {

@@ -104,9 +104,27 @@ table may_follow(earlier: Stage, later: Stage) -> Bool {
 pub fn questions_move_in_order(before: State, after: State) -> Bool {
   after.questions.all_changes(before.questions, (_, old_row, new_row) => {
     later = new_row else return true
-    earlier = old_row else return later.stage is :draft
+    first_stage = if later.earlier_id is none { Stage.draft } else { Stage.first_round }
+    earlier = old_row else return later.stage == first_stage
     may_follow(earlier.stage, later.stage)
       and (earlier.stage is :draft or later == Question { ..earlier, stage: later.stage })
+  })
+}
+
+// No question that's already there becomes a repeat, or the repeat of another.
+pub fn repeats_copy_closed_questions(before: State, after: State) -> Bool {
+  after.questions.all_changes(before.questions, (_, old_row, new_row) => {
+    repeat = new_row else return true
+    if old_row is some(saved) {
+      return repeat.earlier_id is none or repeat.earlier_id == saved.earlier_id
+    }
+
+    earlier_id = repeat.earlier_id else return true
+    earlier = before.questions.get(earlier_id) else return false
+    earlier.stage is :closed
+      and earlier.class_id == repeat.class_id
+      and earlier.prompt == repeat.prompt
+      and earlier.options == repeat.options
   })
 }
 

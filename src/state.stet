@@ -214,6 +214,12 @@ pub State is saved_state.Stored {
     )
     proved require kept_stages
 
+    kept_repeats = tx.keeps_rule(
+      "a repeat is a new copy of a closed question of its class",
+      rules.repeats_copy_closed_questions(before, after),
+    )
+    proved require kept_repeats
+
     kept_answers = tx.keeps_rule(
       "students answer for themselves, while the round is open",
       rules.students_answer_in_time(before, after, tx.user_id),

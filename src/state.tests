@@ -167,6 +167,38 @@ test "a question moves on a step at a time, and is fixed once it's asked" {
   expect verdict(school_at(:second_round), "tess", db => db.questions.put("q", reworded)) == rule
 }
 
+fn add_repeat(edit db: State, repeat: Question) {
+  db.questions.put("r", repeat)
+  db.keys.put("r", key_of("tess", [:misled_by("Heavy"), :correct]))
+}
+
+test "a repeat is a new copy of a closed question of its class, and begins in its first round" {
+  rule = "a repeat is a new copy of a closed question of its class"
+  repeat = Question { ..falling(:first_round), number: 2, earlier_id: "q" }
+  var before = school_at(:closed)
+  before.classes.put("art", physics("tess", "B"))
+  expect verdict(before, "tess", db => add_repeat(edit db, repeat)) == "allowed"
+  expect verdict(school_at(:draft), "tess", db => add_repeat(edit db, repeat)) == rule
+  wrong: List<Question> = [
+    Question { ..repeat, prompt: "What?" },
+    Question { ..repeat, options: ["Neither", "Brick"] },
+    Question { ..repeat, class_id: "art" },
+    Question { ..repeat, earlier_id: "gone" },
+  ]
+
+  for it in wrong {
+    expect verdict(before, "tess", db => add_repeat(edit db, it)) == rule
+  }
+
+  for stage in [Stage.draft, :second_round, :closed] {
+    expect verdict(before, "tess", db => add_repeat(edit db, Question { ..repeat, stage }))
+      == "a question moves on a step at a time, and is fixed once it's asked"
+  }
+
+  add_repeat(edit before, falling(:draft))
+  expect verdict(before, "tess", db => add_repeat(edit db, repeat)) == rule
+}
+
 fn answer(edit db: State, student_id: Str, round: Int) {
   db.answers.put(("q", round, student_id), Private<Choice>(student_id, 0))
 }

@@ -1,7 +1,9 @@
 // A teacher's screen for one question that she has asked.
 import icons { Icon }
+import router
 import ../../src/deleting { QuestionHeading }
 import ../../src/progress { Forecast, Progress }
+import ../../src/rounds
 import ./class_layout { ClassLayout }
 import ./group_cards { Groups }
 import ./moves { Moves }
@@ -19,6 +21,9 @@ view ProgressScreen(class_id: Text, id: Text) at "/teach/{class_id}/asked/{id}" 
       <p>"Question {@question.number}"</p>
       <h2 class="prompt">{@question.prompt}</h2>
     </hgroup>
+    if @question.stage is :closed {
+      <button on.click={ask_again(class_id, id)}><Icon name={icons.repeat}/>"Ask again"</button>
+    }
     <QuestionMenu
       class_id={class_id}
       question={QuestionHeading { id, prompt: @question.prompt, stage: @question.stage }}
@@ -36,6 +41,13 @@ view ProgressScreen(class_id: Text, id: Text) at "/teach/{class_id}/asked/{id}" 
   <Totals outcome={@question.outcome} has_second={@question.stage is not :first_round}/>
   if @question.stage is :closed { <Moves outcome={@question.outcome}/> }
   if @question.stage is not :first_round { <Groups progress={@progress}/> }
+}
+
+action ask_again(class_id: Text, id: Text) {
+  skip if running
+
+  repeat_id = await Server.rounds.ask_again(id)
+  router.push("/teach/{class_id}/asked/{repeat_id}")
 }
 
 // What staying seated would cost.

@@ -1,0 +1,129 @@
+// Asking a question again.
+import tasks
+import test_tabs { css }
+import server/scenarios { TestClient }
+import ./drafts
+import ./lesson { Lesson, a, answer_all, b, c, falling }
+import ./main { play }
+import ./planning
+import ./progress
+import ./rounds
+import ./wording { Option, Wording }
+
+with scenarios
+
+// A is correct.
+fn dropping() -> Wording {
+  options = falling().options
+  Wording { ..falling(), options: [options[1], options[0], options[2]] }
+}
+
+fn coasting() -> Wording {
+  Wording {
+    prompt: "What keeps a puck moving?",
+    options: [
+      Option { text: "Nothing", is_correct: true },
+      Option { text: "The push", misunderstanding: "Motion needs force" },
+    ],
+  }
+}
+
+// Closes questions 1 and 2, and returns the students and the id of question 1.
+fn last_week(lesson: Lesson) -> (List<TestClient>, Text) {
+  students = lesson.enroll_all(["Ann", "Bo", "Cy", "Di", "Ed", "Flo"])
+  id = lesson.play(dropping(), students, [a, b, b, c, b, none], [a, a, a, a, b, a])
+  _ = lesson.play(coasting(), students[..2], [a, b], [a, b])
+  (students, id)
+}
+
+fn shown(lesson: Lesson, id: Text) -> progress.Progress {
+  lesson.teacher.send(Server.progress.one(id))
+}
+
+fn question_count(lesson: Lesson) -> Int {
+  lesson.teacher.send(Server.progress.list(lesson.class_id)).size
+    + lesson.teacher.send(Server.drafts.list(lesson.class_id)).size
+}
+
+test "one press opens a repeat, and leaves the earlier question and the drafts alone"
+    with test_tabs {
+  play(() => {
+    lesson = Lesson()
+    (students, id) = last_week(lesson)
+    _ = (lesson.write(coasting()), lesson.write(falling()))
+    list_drafts = Server.drafts.list(lesson.class_id)
+    (earlier, waiting) = (shown(lesson, id), lesson.teacher.send(list_drafts))
+    desk = lesson.teacher_tab("/asked/{id}")
+    desk.click("Ask again")
+
+    asked = lesson.seen_by(students[0])
+    expect asked.number == 3 and asked.stage is :first_round and asked.first is none
+    expect asked.prompt == "Which lands first?"
+    expect asked.options == ["Neither", "The brick", "The marble"]
+    expect desk.address() == "/teach/{lesson.class_id}/asked/{asked.id}"
+    expect desk.is_visible("0 of 6 have answered") and not desk.is_visible("Ask again")
+    expect desk.texts(css(".bar b")) == ["0", "0", "0"]
+
+    outcome = shown(lesson, asked.id).question.outcome
+    expect outcome.options == earlier.question.outcome.options and outcome.correct == 0
+    expect outcome.explanation == "Gravity speeds up every mass alike."
+    expect shown(lesson, id) == earlier and lesson.teacher.send(list_drafts) == waiting
+  })
+}
+
+test "asking again is refused while a question is open, on a draft, and for anyone else"
+    with test_tabs {
+  play(() => {
+    (lesson, other) = (Lesson(), Lesson("Tom"))
+    ann = lesson.enroll("Ann")
+    (closed, draft) = (lesson.play(falling(), [ann], [a], [b]), lesson.write(falling()))
+    for caller in [ann, other.teacher] {
+      expect caller.send(Server.rounds.ask_again(closed)) fails e and e.kind is :not_found
+    }
+
+    expect lesson.ask_again(draft) fails e and e.message == "This question hasn't been asked yet."
+
+    open = lesson.ask(coasting())
+    answer_all([ann], open, :first, [a])
+    if each(false, true) { lesson.close_first(open) }
+    expect lesson.ask_again(open) fails e and e.kind is :invalid
+    desk = lesson.teacher_tab("/asked/{closed}")
+    desk.click("Ask again")
+    expect desk.has_text(css("body"), "Question 2 is still open. Finish that one first.")
+    expect question_count(lesson) == 3
+  })
+}
+
+test "a repeat can be a class's 1,000th question, but not its 1,001st" with test_tabs {
+  set_time_limit(2m)
+  play(() => {
+    lesson = Lesson()
+    ann = lesson.enroll("Ann")
+    id = lesson.play(falling(), [ann], [a], [b])
+
+    // Doubling nine times, and adding one after these, takes the class from 1 question to 999.
+    for doubling in 1..=9 {
+      lesson.teacher.send(Server.planning.copy_class(lesson.class_id, lesson.class_id))
+      if doubling is 1..=4 | 7..=9 { _ = lesson.write(falling()) }
+    }
+
+    lesson.run(lesson.ask_again(id), [ann], [b], [b])
+    desk = lesson.teacher_tab("/asked/{id}")
+    desk.click("Ask again")
+    expect desk.has_text(css("body"), "A class can have up to 1,000 questions.")
+    expect question_count(lesson) == 1_000 and lesson.seen_by(ann).stage is :closed
+  })
+}
+
+test "two presses at the same moment open one repeat" {
+  set_time_limit(2m)
+  play(() => {
+    lesson = Lesson()
+    id = lesson.play(falling(), [lesson.enroll("Ann")], [a], [b])
+    simulate(only: [], () => {
+      replies = tasks.map_index(2, _ => lesson.teacher.post_call(Server.rounds.ask_again(id)))
+      expect replies.count(it => it.status() == 200) == 1 and question_count(lesson) == 2
+      expect replies.count(it => it.contains("Question 2 is still open.")) == 1
+    })
+  })
+}
