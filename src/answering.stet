@@ -18,6 +18,7 @@ pub data Seat { group_number: Int, partners: List<Text>, table_name: Text?, is_v
 pub data Asked {
   key id: Text,
   number: Int,
+  repeat_of: Int?,
   prompt: Text,
   options: List<Text>,
   stage: Stage,
@@ -78,6 +79,7 @@ spec fn are_names_of(names: [Text], db: State, class_id: Str, ids: [Text]) -> Bo
 pub data Earlier {
   key id: Text,
   number: Int,
+  repeat_of: Int?,
   prompt: Text,
   first: Choice?,
   second: Choice?,
@@ -100,6 +102,7 @@ export query earlier(user: User, db: State, class_id: Text) -> List<Earlier> {
   closed.reversed().map(((id, question)) => Earlier {
     id,
     number: question.number,
+    repeat_of: db.repeat_of(question),
     prompt: question.prompt,
     first: access.own_answer(db, user, id, :first),
     second: access.own_answer(db, user, id, :second),
@@ -114,6 +117,7 @@ pub fn asked(db: State, user: User, id: Str) -> Asked {
   Asked {
     id,
     number: question.number,
+    repeat_of: db.repeat_of(question),
     prompt: question.prompt,
     options: question.options.map(option => Text(option)),
     stage: question.stage,

@@ -307,6 +307,15 @@ test "five tables of six fit on a projector of 1280 by 800" with test_tabs {
     expect wall.count(css(".pools h2")) == 5 and wall.count(css(".pools li")) == 10
     expect wall.bounding_box(css(".projector")).height <= 800.0
     expect not wall.overflows_horizontally(css(".projector"))
+
+    lesson.close_second(id)
+    repeat = lesson.ask_again(id)
+    answer_all(students, repeat, :first, List.filled(30, a))
+    lesson.close_first(repeat, :at_tables)
+    wall.reload()
+    wall.screenshot("projector-repeat")
+    expect wall.is_visible("Repeat of question 1") and wall.count(css(".pools li")) == 10
+    expect wall.bounding_box(css(".projector")).height <= 800.0
   })
 }
 

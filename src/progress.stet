@@ -12,7 +12,14 @@ import ./state { State }
 import ./student_names
 import ./tables
 
-pub data Summary { key id: Text, number: Int, prompt: Text, stage: Stage, outcome: Outcome }
+pub data Summary {
+  key id: Text,
+  number: Int,
+  repeat_of: Int?,
+  prompt: Text,
+  stage: Stage,
+  outcome: Outcome,
+}
 
 pub data Member { key id: Text, name: Text, first: Choice?, second: Choice? }
 
@@ -44,8 +51,14 @@ fn Summary.new(
     and are_the_responses(responses, db, id)
   claim if succeeds { result.id == id and is_outcome_of(result.outcome, db, id) }
 
-  outcome = Outcome(question, access.own_key(db, user, id), responses)
-  Summary { id, number: question.number, prompt: question.prompt, stage: question.stage, outcome }
+  Summary {
+    id,
+    number: question.number,
+    repeat_of: db.repeat_of(question),
+    prompt: question.prompt,
+    stage: question.stage,
+    outcome: Outcome(question, access.own_key(db, user, id), responses),
+  }
 }
 
 // The newest comes first.

@@ -16,6 +16,7 @@ pub data Group { table_name: Text?, names: List<Text> }
 pub data OnScreen {
   key id: Text,
   number: Int,
+  repeat_of: Int?,
   prompt: Text,
   options: List<Text>,
   stage: Stage,
@@ -44,6 +45,7 @@ fn on_screen(db: State, user: User, id: Str, question: Question) -> OnScreen {
   OnScreen {
     id,
     number: question.number,
+    repeat_of: db.repeat_of(question),
     prompt: question.prompt,
     options: question.options.map(option => Text(option)),
     stage: question.stage,

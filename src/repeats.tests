@@ -1,7 +1,9 @@
 // Asking a question again.
+import calls { Edit, Seen }
 import tasks
-import test_tabs { css }
-import server/scenarios { TestClient }
+import test_tabs { BrowserTab, css }
+import server/scenarios { TestClient, becomes_true }
+import ./deleting { QuestionHeading }
 import ./drafts
 import ./lesson { Lesson, a, answer_all, b, c, falling }
 import ./main { play }
@@ -43,6 +45,11 @@ fn shown(lesson: Lesson, id: Text) -> progress.Progress {
 fn question_count(lesson: Lesson) -> Int {
   lesson.teacher.send(Server.progress.list(lesson.class_id)).size
     + lesson.teacher.send(Server.drafts.list(lesson.class_id)).size
+}
+
+fn delete(lesson: Lesson, id: Text) {
+  seen = Seen.of(QuestionHeading { id, prompt: "Which lands first?", stage: :closed })
+  lesson.teacher.send(Server.deleting.delete_question(seen))
 }
 
 test "one press opens a repeat, and leaves the earlier question and the drafts alone"
@@ -125,5 +132,59 @@ test "two presses at the same moment open one repeat" {
       expect replies.count(it => it.status() == 200) == 1 and question_count(lesson) == 2
       expect replies.count(it => it.contains("Question 2 is still open.")) == 1
     })
+  })
+}
+
+test "every screen labels a repeat, until its earlier question is deleted" with test_tabs {
+  play(() => {
+    lesson = Lesson()
+    (students, first) = last_week(lesson)
+    third = lesson.ask_again(first)
+    tabs = [
+      lesson.teacher_tab(),
+      lesson.student_tab(students[0]),
+      lesson.teacher_tab("/asked/{third}"),
+      students[0].open_tab("/class/{lesson.class_id}/asked/{third}"),
+      lesson.teacher.open_tab("/projector/{lesson.class_id}"),
+    ]
+
+    (of_1, of_3) = (Text("Repeat of question 1"), Text("Repeat of question 3"))
+    labels_become([[of_1], [of_1], [of_1], [of_1], [of_1]], tabs)
+    lesson.run(third, students[..2], [a, b], [a, a])
+    _ = lesson.ask_again(third)
+    labels_become([[of_3, of_1], [of_3, of_1], [of_1], [of_1], [of_3]], tabs)
+    delete(lesson, first)
+    labels_become([[of_3], [of_3], [], [], [of_3]], tabs)
+  })
+}
+
+fn labels_become(expected: List<List<Text>>, tabs: [BrowserTab]) {
+  for i, tab in tabs {
+    expect becomes_true(5s, () => tab.texts(css(".repeat")) == expected[i])
+  }
+}
+
+test "a repeat that's taken back or copied is an ordinary draft" with test_tabs {
+  play(() => {
+    lesson = Lesson()
+    (students, first) = last_week(lesson)
+    (later, repeat) = (lesson.write(coasting()), lesson.ask_again(first))
+    lesson.teacher.send(Server.planning.duplicate(repeat))
+    lesson.teacher.send(Server.deleting.take_back(repeat))
+    [taken_back, second, copied] = lesson.teacher.send(Server.drafts.list(lesson.class_id))
+        .map(it => copy it.id)
+      else panic("three drafts")
+    expect second == later
+
+    reworded = Wording { ..dropping(), prompt: each("Which lands first?", "Which lands last?") }
+    _ = lesson.teacher.send(Server.drafts.update(taken_back, Edit.of(dropping(), reworded)))
+    for id in [taken_back, copied] {
+      lesson.teacher.send(Server.rounds.ask(id))
+      lesson.run(id, students[..2], [a, b], [a, a])
+      desk = lesson.teacher_tab("/asked/{id}")
+      expect desk.is_visible("Changes of mind") and desk.count(css(".repeat")) == 0
+    }
+
+    expect shown(lesson, taken_back).question.prompt == reworded.prompt
   })
 }

@@ -112,6 +112,12 @@ pub fn State.latest_question(self, class_id: Str) -> (Text, Question)? {
   @questions.all_by(it => it.asked).under(class_id).reversed().limit(1).to_list().first()
 }
 
+// The number of the question that this one repeats. A repeat whose earlier question has been deleted
+// is an ordinary question.
+pub fn State.repeat_of(self, question: Question) -> Int? {
+  @questions.read(try question.earlier_id, earlier => earlier.number)
+}
+
 // The ids of the students who haven't answered in the question's open round, if it has one.
 pub fn State.awaited(self, id: Str, question: Question) -> List<Text> {
   round = Round.all.first_where(it => it.stage == question.stage) else return []

@@ -3,7 +3,7 @@ import icons { Icon }
 import ../../share/terms { Choice, Round, letter }
 import ../../src/answering { Asked }
 import ./chat { Chat }
-import ./parts { Letter, Steps }
+import ./parts { Letter, RepeatLabel, Steps }
 import ./student_result { StudentResult }
 
 pub view AnswerCard(asked: Asked) {
@@ -11,7 +11,7 @@ pub view AnswerCard(asked: Asked) {
     <Steps stage={asked.stage}/>
     if asked.stage is :second_round { <GroupCard asked={asked}/> }
     <hgroup>
-      <p>"Question {asked.number}"</p>
+      <p>"Question {asked.number}" <RepeatLabel repeat_of={asked.repeat_of}/></p>
       <h2 class="prompt">{asked.prompt}</h2>
     </hgroup>
     // Each round has buttons of its own, so a press can't carry over from one to the next.

@@ -2,3 +2,5 @@
 .steps li { flex: auto; margin: 0; padding-top: .35rem; border-top: 4px solid var(--border); white-space: nowrap }
 .steps .reached { border-color: var(--primary) }
 .steps [aria-current] { color: var(--primary-text); font-weight: 600 }
+
+.repeat { font-size: .85em }

@@ -6,6 +6,13 @@ pub view Letter(option: Int) {
   <span class="letter option-{option}">{letter(option)}</span>
 }
 
+// Draws nothing for an ordinary question.
+pub view RepeatLabel(repeat_of: Int?) {
+  if repeat_of is some(number) {
+    " " <span class="badge primary repeat">"Repeat of question {number}"</span>
+  }
+}
+
 const steps: List<(Stage, Text)> = [
   (:first_round, "Answer"),
   (:second_round, "Argue and answer again"),

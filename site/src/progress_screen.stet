@@ -7,7 +7,7 @@ import ../../src/rounds
 import ./class_layout { ClassLayout }
 import ./group_cards { Groups }
 import ./moves { Moves }
-import ./parts { Steps }
+import ./parts { RepeatLabel, Steps }
 import ./question_menu { QuestionMenu }
 import ./round_button { RoundButton }
 import ./totals { Totals }
@@ -18,7 +18,7 @@ view ProgressScreen(class_id: Text, id: Text) at "/teach/{class_id}/asked/{id}" 
 
   <div class="row heading">
     <hgroup>
-      <p>"Question {@question.number}"</p>
+      <p>"Question {@question.number}" <RepeatLabel repeat_of={@question.repeat_of}/></p>
       <h2 class="prompt">{@question.prompt}</h2>
     </hgroup>
     if @question.stage is :closed {

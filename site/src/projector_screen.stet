@@ -7,7 +7,7 @@ import ../../src/rounds
 import ./by_table
 import ./layout { Layout }
 import ./moves { Flow }
-import ./parts { Letter, Steps }
+import ./parts { Letter, RepeatLabel, Steps }
 import ./round_button { RoundButton }
 import ./totals { Totals }
 
@@ -25,6 +25,7 @@ view ProjectorScreen(class_id: Text) at "/projector/{class_id}" in Layout {
       </a>
       <strong>{@class.name}</strong>
       if @slide.question is some(question) {
+        <RepeatLabel repeat_of={question.repeat_of}/>
         <div class="progress"><Steps stage={question.stage}/></div>
         <span class="muted">"Join with " <b>{@class.code}</b></span>
       }

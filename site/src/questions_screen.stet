@@ -5,6 +5,7 @@ import ../../src/drafts
 import ../../src/progress { Summary }
 import ./class_layout { ClassLayout }
 import ./draft_list { DraftList }
+import ./parts { RepeatLabel }
 
 view QuestionsScreen(class_id: Text) at "/teach/{class_id}" in ClassLayout {
   live mine = await Server.classes.mine()
@@ -15,7 +16,10 @@ view QuestionsScreen(class_id: Text) at "/teach/{class_id}" in ClassLayout {
 
   if @open is some(question) {
     <a class="card open-question" href="/teach/{class_id}/asked/{question.id}">
-      <span class="status primary">"Question {question.number} · {question.stage.label}"</span>
+      <span class="row">
+        <span class="status primary">"Question {question.number} · {question.stage.label}"</span>
+        <RepeatLabel repeat_of={question.repeat_of}/>
+      </span>
       <span class="prompt">{question.prompt}</span>
     </a>
   }
@@ -43,6 +47,7 @@ view ClosedRow(class_id: Text, question: Summary) {
     <a class="prompt" href="/teach/{class_id}/asked/{question.id}">
       "{question.number}. {question.prompt}"
     </a>
+    <RepeatLabel repeat_of={question.repeat_of}/>
     if @counted == 0 {
       <small class="muted">"Nobody answered twice"</small>
     } else {

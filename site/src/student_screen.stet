@@ -6,6 +6,7 @@ import ../../src/classes
 import ../../src/seating { OwnSeat }
 import ./answer_card { AnswerCard }
 import ./layout { Shell }
+import ./parts { RepeatLabel }
 import ./student_result { own_story }
 
 view StudentScreen(class_id: Text) at "/class/{class_id}" in Shell {
@@ -63,6 +64,7 @@ view EarlierRow(class_id: Text, question: Earlier) {
       <a class="prompt" href="/class/{class_id}/asked/{question.id}">
         "{question.number}. {question.prompt}"
       </a>
+      <RepeatLabel repeat_of={question.repeat_of}/>
       <small>
         "{own_story(question.first, question.second)} The answer is {letter(question.correct)}."
       </small>
