@@ -187,19 +187,42 @@ pub fn own_key(db: State, user: User, id: Str) -> AnswerKey {
   stored.read(private_rows.read_as(user.id)) else fail no_such_question()
 }
 
+// The class has an open repeat with this question's wording and options.
+pub spec fn is_asked_again(db: State, question: Question) -> Bool {
+  any id: Text {
+    db.questions.row(id) is some(repeat)
+      and repeat.class_id == question.class_id
+      and repeat.stage.is_open()
+      and repeat.earlier_id is not none
+      and repeat.prompt == question.prompt
+      and repeat.options == question.options
+  }
+}
+
+// It goes by the wording, so as to cover the earlier question's other repeats and copies too.
+fn would_give_away_a_repeat(db: State, question: Question) -> Bool {
+  (_, open) = db.open_question(question.class_id) else return false
+  open.earlier_id is not none
+    and open.prompt == question.prompt
+    and open.options == question.options
+}
+
 spec fn is_revealed_to(db: State, user_id: Str, id: Str) -> Bool {
   db.questions.row(id) is some(saved)
     and saved.stage is :closed
+    and not is_asked_again(db, saved)
     and (teaches(db, user_id, saved.class_id) or studies_in(db, user_id, saved.class_id))
 }
 
-// This is a student's only way to a key. It's none until the question has closed.
+// This is a student's only way to a key. It's none until the question has closed, and again while
+// it's being asked again.
 pub fn revealed_key(db: State, user: User, id: Str) -> AnswerKey? {
   claim (result is not none) == is_revealed_to(db, user.id, id)
   claim result is none or identical(result, saved_key(db, id))
 
   question = try db.questions.get(id)
   if question.stage is not :closed or not is_in_class(db, user, question.class_id) { return none }
+  if would_give_away_a_repeat(db, question) { return none }
   stored = db.keys.get(id) else panic("every question has a key")
   stored.read(private_rows.read_as(stored.owner)) else panic("that's its owner")
 }

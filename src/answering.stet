@@ -14,7 +14,7 @@ import ./student_names
 pub data Seat { group_number: Int, partners: List<Text>, table_name: Text?, is_visitor: Bool }
 
 // `first` and `second` are the student's own answers. There's no `outcome` until the question has
-// closed.
+// closed, or while it's being asked again.
 pub data Asked {
   key id: Text,
   number: Int,
@@ -43,11 +43,13 @@ export query one(user: User, db: State, id: Text) -> Asked {
   asked(db, user, id)
 }
 
-// It has the totals just when the question has closed, and a seat just when the student has a
-// group.
+// It has the totals just when the question has closed and isn't being asked again, and a seat just
+// when the student has a group.
 spec fn is_true_to_the_rows(shown: Asked, db: State, student_id: Str) -> Bool {
-  db.questions.row(shown.id)?.stage == shown.stage
-    and (shown.outcome is not none) == (shown.stage is :closed)
+  db.questions.row(shown.id) is some(saved)
+    and saved.stage == shown.stage
+    and (shown.outcome is not none)
+      == (shown.stage is :closed and not access.is_asked_again(db, saved))
     and (shown.outcome is not some(outcome) or is_outcome_of(outcome, db, shown.id))
     and is_seat_of(shown.seat, db, shown.id, student_id)
 }
@@ -76,6 +78,7 @@ spec fn are_names_of(names: [Text], db: State, class_id: Str, ids: [Text]) -> Bo
     and every i in 0..ids.size { db.student_names.row((class_id, ids[i])) == names[i] }
 }
 
+// `correct` is none while the question is being asked again.
 pub data Earlier {
   key id: Text,
   number: Int,
@@ -83,7 +86,7 @@ pub data Earlier {
   prompt: Text,
   first: Choice?,
   second: Choice?,
-  correct: Int,
+  correct: Int?,
 }
 
 // The questions that have closed, with the newest first. Every student's page runs this again after
@@ -106,7 +109,7 @@ export query earlier(user: User, db: State, class_id: Text) -> List<Earlier> {
     prompt: question.prompt,
     first: access.own_answer(db, user, id, :first),
     second: access.own_answer(db, user, id, :second),
-    correct: access.revealed_key(db, user, id)?.correct_option() else panic("it has closed"),
+    correct: access.revealed_key(db, user, id)?.correct_option(),
   })
 }
 

@@ -405,7 +405,7 @@ fn Course.compare_questions(self) {
       .map(it => (it.number, it.first, it.second, it.correct))
     == @model.closed()
       .reversed()
-      .map(it => (it.number, it.first[student], it.second[student], it.correct()))
+      .map(it => (it.number, it.first[student], it.second[student], some(it.correct())))
 
   latest = answering.latest(user, @db, class_id)
   expect latest?.id == asked.first()?.id

@@ -3,6 +3,7 @@ import calls { Edit, Seen }
 import tasks
 import test_tabs { BrowserTab, css }
 import server/scenarios { TestClient, becomes_true }
+import ./answering
 import ./deleting { QuestionHeading }
 import ./drafts
 import ./lesson { Lesson, a, answer_all, b, c, falling }
@@ -187,4 +188,48 @@ test "a repeat that's taken back or copied is an ordinary draft" with test_tabs 
 
     expect shown(lesson, taken_back).question.prompt == reworded.prompt
   })
+}
+
+test "a student's pages hide the earlier question's results for as long as a repeat is open"
+    with test_tabs {
+  play(() => {
+    lesson = Lesson()
+    (students, first) = last_week(lesson)
+    (bo, repeat) = (copy students[1], lesson.ask_again(first))
+    (phone, page) = (lesson.student_tab(bo), bo.open_tab("/class/{lesson.class_id}/asked/{first}"))
+    hidden = "The answer is hidden while this question is being asked again."
+    expect phone.texts(css(".earlier small"))
+      == ["You chose B both times. The answer is A.", hidden]
+    expect page.is_visible("You moved from B to A. {hidden}") and page.count(css(".totals")) == 0
+    expect not page.received_text().contains("Gravity")
+
+    if each(false, true) {
+      lesson.teacher.send(Server.deleting.take_back(repeat))
+    } else {
+      lesson.run(repeat, [bo], [b], [b])
+    }
+
+    expect becomes_true(5s, () => phone.is_visible("You moved from B to A. The answer is A."))
+    expect becomes_true(5s, () => page.texts(css(".bar b")) == ["1", "5", "3", "1", "1", "0"])
+  })
+}
+
+test "an open repeat hides the answer to every question that's worded as it is, and no other" {
+  play(() => {
+    lesson = Lesson()
+    (students, first) = last_week(lesson)
+    lesson.run(lesson.ask_again(first), students[..1], [a], [a])
+    _ = lesson.play(dropping(), students[..1], [a], [a])
+    _ = lesson.play(Wording { ..dropping(), prompt: "Which lands last?" }, students[..1], [a], [a])
+    _ = lesson.play(falling(), students[..1], [a], [a])
+    _ = lesson.ask_again(first)
+    expect hidden_numbers(lesson, students[0]) == [4, 3, 1]
+    delete(lesson, first)
+    expect hidden_numbers(lesson, students[0]) == [4, 3]
+  })
+}
+
+fn hidden_numbers(lesson: Lesson, student: TestClient) -> List<Int> {
+  listed = student.send(Server.answering.earlier(lesson.class_id))
+  listed.filter(it => it.correct is none).map(it => it.number)
 }

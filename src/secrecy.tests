@@ -46,6 +46,14 @@ fn watch_the_projector(lesson: Lesson, student: TestClient) {
 // A password has nothing to do with a class.
 const unrelated: [Str] = ["POST /_calls/reset/set_password"]
 
+// It's worded as `falling` is, but has another key.
+fn swapped() -> Wording {
+  var wording = Wording { ..falling(), explanation: "Bricks are special." }
+  (wording.options[0].is_correct, wording.options[1].is_correct) = (true, false)
+  wording.options[1].misunderstanding = "Everything is alike"
+  wording
+}
+
 test "a student can't tell which option is correct until the second round closes" {
   set_time_limit(5m)
   round = each(Round.first, Round.second)
@@ -54,14 +62,11 @@ test "a student can't tell which option is correct until the second round closes
     students = lesson.enroll_all(["Ann", "Bo"])
     _ = lesson.play(falling(), students, [a, b], [b, b])  // so that there's an earlier question
     id = lesson.write(falling())
-    var swapped = Wording { ..falling(), explanation: "Bricks are special." }
-    (swapped.options[0].is_correct, swapped.options[1].is_correct) = (true, false)
-    swapped.options[1].misunderstanding = "Everything is alike"
     _ = worlds.secretly_either(
       owner: lesson.teacher,
       outsiders: [copy students[0]],
       () => lesson.teacher.post_call(Server.drafts.update(id, Edit.of(falling(), falling()))),
-      () => lesson.teacher.post_call(Server.drafts.update(id, Edit.of(falling(), swapped))),
+      () => lesson.teacher.post_call(Server.drafts.update(id, Edit.of(falling(), swapped()))),
     )
 
     lesson.teacher.send(Server.rounds.ask(id))
@@ -119,6 +124,33 @@ test "at tables, a student can't tell what staying seated costs, or what a class
     if looked_in is :second { lesson.close_first(id, :at_tables) }
     watch_the_projector(lesson, students[0])
     try_other_calls(lesson, students[0], id)
+  }, except: unrelated)
+}
+
+// The first question's own results aren't fetched before the repeat opens. A student who had seen
+// them might remember, which is what a repeat is there to find out.
+test "while a repeat is open, no earlier asking of it tells a student which option is correct" {
+  set_time_limit(5m)
+  round = each(Round.first, Round.second)
+  two_worlds.run(play, worlds => {
+    lesson = Lesson()
+    (students, id) = (lesson.enroll_all(["Ann", "Bo"]), lesson.write(falling()))
+    _ = worlds.secretly_either(
+      owner: lesson.teacher,
+      outsiders: [copy students[0]],
+      () => lesson.teacher.post_call(Server.drafts.update(id, Edit.of(falling(), falling()))),
+      () => lesson.teacher.post_call(Server.drafts.update(id, Edit.of(falling(), swapped()))),
+    )
+
+    lesson.teacher.send(Server.rounds.ask(id))
+    lesson.run(id, students, [a, b], [b, b])
+    repeat = lesson.ask_again(id)
+    lesson.run(repeat, students, [a, b], [b, b])
+    open = lesson.ask_again(repeat)
+    answer_all(students, open, :first, [a, b])
+    if round is :second { lesson.close_first(open) }
+    watch_the_projector(lesson, students[0])
+    try_other_calls(lesson, students[0], open)
   }, except: unrelated)
 }
 

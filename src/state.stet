@@ -112,8 +112,8 @@ pub fn State.latest_question(self, class_id: Str) -> (Text, Question)? {
   @questions.all_by(it => it.asked).under(class_id).reversed().limit(1).to_list().first()
 }
 
-// The number of the question that this one repeats. A repeat whose earlier question has been deleted
-// is an ordinary question.
+// The number of the question that this one repeats. A repeat whose earlier question has been
+// deleted is an ordinary question.
 pub fn State.repeat_of(self, question: Question) -> Int? {
   @questions.read(try question.earlier_id, earlier => earlier.number)
 }

@@ -4,7 +4,7 @@ import ../../share/terms { Choice, Round, letter }
 import ../../src/answering { Asked }
 import ./chat { Chat }
 import ./parts { Letter, RepeatLabel, Steps }
-import ./student_result { StudentResult }
+import ./student_result { StudentResult, hidden_for_repeat, own_story }
 
 pub view AnswerCard(asked: Asked) {
   <article class="stack">
@@ -23,7 +23,11 @@ pub view AnswerCard(asked: Asked) {
     if asked.stage is :second_round and asked.seat is some(seat) {
       <Chat question_id={asked.id} group_number={seat.group_number}/>
     }
-    if asked.outcome is some(outcome) { <StudentResult asked={asked} outcome={outcome}/> }
+    if asked.outcome is some(outcome) {
+      <StudentResult asked={asked} outcome={outcome}/>
+    } else if asked.stage is :closed {
+      <p role="status">"{own_story(asked.first, asked.second)} {hidden_for_repeat}"</p>
+    }
   </article>
 }
 

@@ -7,7 +7,7 @@ import ../../src/seating { OwnSeat }
 import ./answer_card { AnswerCard }
 import ./layout { Shell }
 import ./parts { RepeatLabel }
-import ./student_result { own_story }
+import ./student_result { hidden_for_repeat, own_story }
 
 view StudentScreen(class_id: Text) at "/class/{class_id}" in Shell {
   live class = await Server.classes.attended(class_id)
@@ -66,7 +66,11 @@ view EarlierRow(class_id: Text, question: Earlier) {
       </a>
       <RepeatLabel repeat_of={question.repeat_of}/>
       <small>
-        "{own_story(question.first, question.second)} The answer is {letter(question.correct)}."
+        if question.correct is some(correct) {
+          "{own_story(question.first, question.second)} The answer is {letter(correct)}."
+        } else {
+          {hidden_for_repeat}
+        }
       </small>
     </div>
   </li>
