@@ -110,9 +110,10 @@ test "a question that closed before there were repeats can be asked again" with 
     lesson.close_second(asked[0].id)
     students = ["ann", "bo", "cy", "di", "ed"].map(name => signed_in_by_reset(name))
     id = lesson.ask_again(asked[1].id)
-    lesson.run(id, students, [b, b, b, b, b], [b, b, b, b, b])
+    lesson.run(id, students, [a, a, a, a, a], [b, b, b, b, b])
     repeat = lesson.teacher.send(Server.progress.one(id))
     expect repeat.question.number == 3 and repeat.question.prompt == asked[1].prompt
     expect repeat.question.outcome.options == asked[1].outcome.options
+    expect repeat.comparison?.counted == 3 and repeat.comparison?.lapses.size == 3
   })
 }

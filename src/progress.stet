@@ -3,6 +3,7 @@ import calls
 import server/backend { User }
 import ../share/terms { Choice, Stage }
 import ./access
+import ./comparison { Comparison }
 import ./outcome { Outcome }
 import ./pools
 import ./question { Question, Response }
@@ -31,13 +32,14 @@ pub data Forecast { answered: Int, at_tables: Int, whole_room: Int }
 
 // `awaited` names the students who haven't answered in the round that's open. `ungrouped` are those
 // who answered alone, or only in the second round. There's a `forecast` during the first round, in
-// a class that has tables.
+// a class that has tables. There's a `comparison` once a repeat has closed.
 pub data Progress {
   question: Summary,
   awaited: List<Text>,
   groups: List<Group>,
   ungrouped: List<Member>,
   forecast: Forecast?,
+  comparison: Comparison?,
 }
 
 fn Summary.new(
@@ -108,6 +110,7 @@ export query one(user: User, db: State, id: Text) -> Progress {
     }),
     ungrouped: members.values().filter(it => not grouped.has(it.id)),
     forecast: forecast(db, question, responses),
+    comparison: comparison.of(db, user, id, question, responses),
   }
 }
 

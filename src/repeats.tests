@@ -2,12 +2,13 @@
 import calls { Edit, Seen }
 import tasks
 import test_tabs { BrowserTab, css }
-import server/scenarios { TestClient, becomes_true }
+import server/scenarios { TestClient, becomes_true, kill, start }
 import ./answering
 import ./deleting { QuestionHeading }
 import ./drafts
 import ./lesson { Lesson, a, answer_all, b, c, falling }
 import ./main { play }
+import ./misunderstandings
 import ./planning
 import ./progress
 import ./rounds
@@ -183,7 +184,7 @@ test "a repeat that's taken back or copied is an ordinary draft" with test_tabs 
       lesson.teacher.send(Server.rounds.ask(id))
       lesson.run(id, students[..2], [a, b], [a, a])
       desk = lesson.teacher_tab("/asked/{id}")
-      expect desk.is_visible("Changes of mind") and desk.count(css(".repeat")) == 0
+      expect desk.is_visible("Changes of mind") and desk.count(css(".repeat, .stuck")) == 0
     }
 
     expect shown(lesson, taken_back).question.prompt == reworded.prompt
@@ -232,4 +233,117 @@ test "an open repeat hides the answer to every question that's worded as it is, 
 fn hidden_numbers(lesson: Lesson, student: TestClient) -> List<Int> {
   listed = student.send(Server.answering.earlier(lesson.class_id))
   listed.filter(it => it.correct is none).map(it => it.number)
+}
+
+// Plays the repeat of question 1, while Di is away, and returns its id.
+fn this_week(lesson: Lesson, students: [TestClient], first: Text) -> Text {
+  id = lesson.ask_again(first)
+  lesson.run(id, students, [a, b, a, none, a, b], [a, a, b, none, b, a])
+  id
+}
+
+// The figure on the teacher's page, and then each student that it names.
+fn stuck(lesson: Lesson, id: Text) -> List<Text> {
+  desk = lesson.teacher_tab("/asked/{id}")
+  expect desk.is_visible("Changes of mind")
+  lines = desk.texts(css(".stuck .figure, .stuck li"))
+  desk.close()
+  lines
+}
+
+const bo_lost_it: List<Text> = ["2 of 3 began right this time", "Bo began on B The brick"]
+const flo_lost_it: List<Text> = ["2 of 3 began right this time", "Flo began on C The marble"]
+
+test "a closed repeat shows the teacher whether it stuck, and counts in the report" with test_tabs {
+  play(() => {
+    lesson = Lesson()
+    (students, first) = last_week(lesson)
+    (earlier, third) = (shown(lesson, first), this_week(lesson, students, first))
+    expect stuck(lesson, third) == bo_lost_it and stuck(lesson, first).is_empty()
+    expect shown(lesson, first) == earlier
+    tally = earlier.question.outcome.tally
+    expect tally.first == [1, 3, 1] and tally.second == [5, 1, 0]
+
+    heavy = copy lesson.teacher.send(Server.misunderstandings.report(lesson.class_id))[0]
+    expect heavy.name == "Heavy is faster" and heavy.status is :persists
+    expect heavy.holders is [holder] and holder.name == "Ed" and holder.question_numbers == [1, 3]
+  })
+}
+
+test "neither a student nor the projector is sent the comparison" with test_tabs {
+  play(() => {
+    lesson = Lesson()
+    (students, first) = last_week(lesson)
+    third = this_week(lesson, students, first)
+    expect students[0].send(Server.progress.one(third)) fails e and e.kind is :not_found
+    tabs = [
+      lesson.student_tab(students[0]),
+      students[0].open_tab("/class/{lesson.class_id}/asked/{third}"),
+      lesson.teacher.open_tab("/projector/{lesson.class_id}"),
+    ]
+
+    for tab in tabs {
+      received = tab.received_text()
+      expect received.contains(`"repeat_of":1`) and received.contains("Gravity")
+      expect not [`"comparison"`, `"began_right"`, `"lapses"`].any(it => received.contains(it))
+    }
+
+    // This comes last, since her own screen shares a browser with the projector.
+    expect lesson.teacher_tab("/asked/{third}").received_text().contains(`"began_right":2`)
+  })
+}
+
+test "a repeat's repeat is compared with it, after a restart and without the first question"
+    with test_tabs {
+  play(() => {
+    lesson = Lesson()
+    (students, first) = last_week(lesson)
+    third = this_week(lesson, students, first)
+    fourth = lesson.ask_again(third)
+    answer_all(students, fourth, :first, [a, a, a, a, a, c])
+    expect shown(lesson, fourth).comparison is none
+    lesson.close_first(fourth)
+    expect shown(lesson, fourth).comparison is none
+    lesson.close_second(fourth)
+    expect stuck(lesson, fourth) == flo_lost_it and stuck(lesson, third) == bo_lost_it
+
+    before = shown(lesson, third)
+    kill()
+    start([])
+    expect stuck(lesson, fourth) == flo_lost_it and stuck(lesson, third) == bo_lost_it
+
+    delete(lesson, first)
+    after = shown(lesson, third)
+    expect after.question.repeat_of is none and stuck(lesson, third).is_empty()
+    expect after.question.outcome == before.question.outcome and after.groups == before.groups
+    expect shown(lesson, fourth).question.repeat_of == 3 and stuck(lesson, fourth) == flo_lost_it
+  })
+}
+
+test "if nobody ended right before, there's nobody to compare" with test_tabs {
+  play(() => {
+    lesson = Lesson()
+    students = lesson.enroll_all(["Ann", "Bo"])
+    repeat = lesson.ask_again(lesson.play(dropping(), students, [a, b], [c, b]))
+    lesson.run(repeat, students, [a, a], [a, a])
+    expect stuck(lesson, repeat) == ["There's nobody to compare."]
+    expect not lesson.teacher_tab("/asked/{repeat}").screen().contains("0 of 0")
+  })
+}
+
+test "a comparison lists students by name, and keeps one who has since been removed"
+    with test_tabs {
+  play(() => {
+    lesson = Lesson()
+    students = lesson.enroll_namesakes(["Sam", "Sam", "Ann", "Cy"])
+    repeat = lesson.ask_again(lesson.play(dropping(), students, [b, b, b, b], [a, a, a, a]))
+    lesson.run(repeat, students, [b, c, c, none], [a, a, a, b])
+    lesson.remove("Ann")
+    expect stuck(lesson, repeat) == [
+      "0 of 3 began right this time",
+      "Ann began on C The marble",
+      "Sam began on B The brick",
+      "Sam (2) began on C The marble",
+    ]
+  })
 }

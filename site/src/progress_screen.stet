@@ -10,6 +10,7 @@ import ./moves { Moves }
 import ./parts { RepeatLabel, Steps }
 import ./question_menu { QuestionMenu }
 import ./round_button { RoundButton }
+import ./stuck { Stuck }
 import ./totals { Totals }
 
 view ProgressScreen(class_id: Text, id: Text) at "/teach/{class_id}/asked/{id}" in ClassLayout {
@@ -39,6 +40,9 @@ view ProgressScreen(class_id: Text, id: Text) at "/teach/{class_id}/asked/{id}" 
   }
   if @progress.forecast is some(forecast) { <Cost forecast={forecast}/> }
   <Totals outcome={@question.outcome} has_second={@question.stage is not :first_round}/>
+  if @progress.comparison is some(comparison) and @question.repeat_of is some(number) {
+    <Stuck comparison={comparison} earlier_number={number} outcome={@question.outcome}/>
+  }
   if @question.stage is :closed { <Moves outcome={@question.outcome}/> }
   if @question.stage is not :first_round { <Groups progress={@progress}/> }
 }
