@@ -198,7 +198,7 @@ test "a student's pages hide the earlier question's results for as long as a rep
     (students, first) = last_week(lesson)
     (bo, repeat) = (copy students[1], lesson.ask_again(first))
     (phone, page) = (lesson.student_tab(bo), bo.open_tab("/class/{lesson.class_id}/asked/{first}"))
-    hidden = "The answer is hidden while this question is being asked again."
+    hidden = "The answer is hidden while it's asked again."
     expect phone.texts(css(".earlier small"))
       == ["You chose B both times. The answer is A.", hidden]
     expect page.is_visible("You moved from B to A. {hidden}") and page.count(css(".totals")) == 0

@@ -1,5 +1,5 @@
-.heading { flex-wrap: nowrap; align-items: start }
-.heading hgroup { flex: 1 }
+.heading { align-items: start }
+.heading hgroup { flex: 1 1 14rem }
 h2.prompt { text-wrap: pretty; font-size: 1.6rem; line-height: 1.3 }
 .private { display: flex; align-items: center; gap: .5rem; font-size: .9rem }
 

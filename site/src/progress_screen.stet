@@ -22,13 +22,15 @@ view ProgressScreen(class_id: Text, id: Text) at "/teach/{class_id}/asked/{id}" 
       <p>"Question {@question.number}" <RepeatLabel repeat_of={@question.repeat_of}/></p>
       <h2 class="prompt">{@question.prompt}</h2>
     </hgroup>
-    if @question.stage is :closed {
-      <button on.click={ask_again(class_id, id)}><Icon name={icons.repeat}/>"Ask again"</button>
-    }
-    <QuestionMenu
-      class_id={class_id}
-      question={QuestionHeading { id, prompt: @question.prompt, stage: @question.stage }}
-    />
+    <div class="row">
+      if @question.stage is :closed {
+        <button on.click={ask_again(class_id, id)}><Icon name={icons.repeat}/>"Ask again"</button>
+      }
+      <QuestionMenu
+        class_id={class_id}
+        question={QuestionHeading { id, prompt: @question.prompt, stage: @question.stage }}
+      />
+    </div>
   </div>
   if @question.stage.is_open() { <Steps stage={@question.stage}/> }
   if @question.stage.is_open() {
