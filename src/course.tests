@@ -1,7 +1,7 @@
 // Takes a class through drawn courses, with namesakes, missed rounds, removed or renamed students,
-// questions that are deleted or taken back, misunderstandings that are merged, and tables and seats
-// that change. After each step, every report has to agree with the plain model, and the store's
-// rules have to hold.
+// questions that are asked again, deleted or taken back, misunderstandings that are merged, and
+// tables and seats that change. After each step, every report has to agree with the plain model,
+// and the store's rules have to hold.
 import calls { Edit, Seen }
 import sim
 import server/backend { Tx, User, fake_user }
@@ -98,6 +98,27 @@ fn Course.ask(edit self) {
   for edit entry in @model.entries {
     if entry.id == id { (entry.stage, entry.number) = (:first_round, number) }
   }
+}
+
+// Any question may be tried, and it works for one that has closed if none is open.
+fn Course.ask_again(edit self) {
+  earlier = sim.one_of(@model.closed() + @model.closed() + @model.entries)
+  var added: Text? = none
+  @change(teacher, (user, db, tx) => {
+    added = some(rounds.ask_again(user, edit db, edit tx, earlier.id)) catch _ { none }
+  })
+
+  expect (added is not none)
+    == (earlier.stage is :closed and not @model.entries.any(it => it.stage.is_open()))
+  id = added else return
+  number = (@model.asked().last()?.number else 0) + 1
+  @model.entries.push(Entry {
+    id,
+    names: earlier.names,
+    stage: :first_round,
+    number,
+    repeats: earlier.id,
+  })
 }
 
 // Most of the class answers, and some of them may have done so already. Those who have a group also
@@ -268,6 +289,7 @@ fn Course.step(edit self) {
       @answer(at)
       @close(at)
     }
+    (12, some(_)) | (8..=13, none) if not @model.closed().is_empty() => @ask_again()
     (0..=11, none) if has_draft => @ask()
     else => @write()
   }
@@ -380,6 +402,14 @@ fn Course.compare_pools(self, entry: Entry) {
   }
 }
 
+fn Course.compare_repeat(self, entry: Entry) {
+  shown = progress.one(fake_user(teacher), @db, entry.id)
+  expect shown.question.repeat_of == @model.earlier_of(entry)?.number
+  expect shown.comparison.map(
+    it => (it.began_right, it.counted, it.lapses.map(lapse => (copy lapse.name, Int(lapse.first))))
+  ) == @model.comparison(entry)
+}
+
 fn compare_outcome(outcome: Outcome, entry: Entry) {
   (tally, moves) = (outcome.tally, entry.moves())
   expect outcome.correct == entry.correct()
@@ -405,7 +435,7 @@ fn Course.compare_questions(self) {
       .map(it => (it.number, it.first, it.second, it.correct))
     == @model.closed()
       .reversed()
-      .map(it => (it.number, it.first[student], it.second[student], some(it.correct())))
+      .map(it => (it.number, it.first[student], it.second[student], @model.told_correct(it)))
 
   latest = answering.latest(user, @db, class_id)
   expect latest?.id == asked.first()?.id
@@ -427,6 +457,9 @@ test "every report agrees with a plain model, on drawn courses" (length: Length)
     course.compare_names()
     course.compare_questions()
     course.compare_seats()
-    for entry in course.model.asked() { course.compare_pools(entry) }
+    for entry in course.model.asked() {
+      course.compare_pools(entry)
+      course.compare_repeat(entry)
+    }
   }
 }

@@ -12,7 +12,7 @@ pub data Pool { table: Text?, members: List<Int>, visitor: Int? = none }
 pub data Table { id: Text, name: Text, sitters: List<Int> = [] }
 
 // `names` is by option, in lower case, and is none for the correct one. `first` and `second` are by
-// student.
+// student. `repeats` is the id of the question that was asked again to make this one.
 pub data Entry {
   id: Text,
   names: List<Text?>,
@@ -21,6 +21,7 @@ pub data Entry {
   first: List<Choice?> = List.filled(students.size, none),
   second: List<Choice?> = List.filled(students.size, none),
   pools: List<Pool> = [],
+  repeats: Text? = none,
 }
 
 // `goes_by` is by student.
@@ -123,6 +124,32 @@ pub fn Entry.both(self, student: Int) -> (Int, Int)? { (try @first[student], try
 
 pub fn Entry.moves(self) -> List<(Int, Int)> {
   List.filled_by(students.size, student => @both(student)).filter_map(it => it)
+}
+
+pub fn Model.earlier_of(self, entry: Entry) -> Entry? {
+  @entries.first_where(it => it.id == entry.repeats)
+}
+
+// How many began right and how many are counted, and the others' names and options.
+pub fn Model.comparison(self, repeat: Entry) -> (Int, Int, List<(Text, Int)>)? {
+  earlier = try @earlier_of(repeat)
+  if repeat.stage is not :closed { return none }
+  var right = 0, wrong = List<(Text, Int)>()
+  for student, name in @goes_by {
+    (_, ended_on) = earlier.both(student) else continue
+    began_on = repeat.first[student] else continue
+    if ended_on != earlier.correct() { continue }
+    if began_on == repeat.correct() { right += 1 } else { wrong.push((name, began_on)) }
+  }
+
+  (right, right + wrong.size, wrong.sorted())
+}
+
+// The correct option of a closed question, as a student is told it. In a course, questions that have
+// as many options are worded alike.
+pub fn Model.told_correct(self, entry: Entry) -> Int? {
+  open_repeat = @entries.first_where(it => it.stage.is_open() and it.repeats is not none)
+  if open_repeat?.names.size == entry.names.size { none } else { entry.correct() }
 }
 
 // For each question that tested anyone: its number, how many it tested, and how many of them held
