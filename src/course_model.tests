@@ -145,8 +145,8 @@ pub fn Model.comparison(self, repeat: Entry) -> (Int, Int, List<(Text, Int)>)? {
   (right, right + wrong.size, wrong.sorted())
 }
 
-// The correct option of a closed question, as a student is told it. In a course, questions that have
-// as many options are worded alike.
+// The correct option of a closed question, as a student is told it. In a course, questions that
+// have as many options are worded alike.
 pub fn Model.told_correct(self, entry: Entry) -> Int? {
   open_repeat = @entries.first_where(it => it.stage.is_open() and it.repeats is not none)
   if open_repeat?.names.size == entry.names.size { none } else { entry.correct() }

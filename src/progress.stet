@@ -88,6 +88,10 @@ export query list(user: User, db: State, class_id: Text) -> List<Summary> {
 
 export query one(user: User, db: State, id: Text) -> Progress {
   claim if succeeds { is_outcome_of(result.question.outcome, db, id) }
+  claim if succeeds { comparison.is_comparison_of(result.comparison, db, id) }
+  claim if succeeds {
+    db.questions.row(id) is some(saved) and access.teaches(db, user.id, saved.class_id)
+  }
 
   question = access.own_question(db, user, id)
   if question.stage is :draft { fail calls.not_found("This question hasn't been asked yet.") }

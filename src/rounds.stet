@@ -9,6 +9,7 @@ import ./access
 import ./pooling { are_listed, seats_of }
 import ./pools { Seated }
 import ./question { Group, Members, Question }
+import ./saved_rows { saved_key }
 import ./seating
 import ./state { State }
 import ./tables { Table }
@@ -20,11 +21,38 @@ export mutation ask(user: User, edit db: State, id: Text) {
 
 // Opens the first round of a repeat of a closed question, and returns the repeat's id.
 export mutation ask_again(user: User, edit db: State, edit tx: Tx, id: Text) -> Text {
+  claim if succeeds {
+    (old db).questions.row(id) is some(saved)
+      and saved.stage is :closed
+      and access.teaches(old db, user.id, saved.class_id)
+  }
+
+  claim if succeeds { is_new_repeat(old db, db, result, id) }
+  claim if succeeds {
+    db.questions.differs_only_at(old db.questions, result)
+      and db.keys.differs_only_at(old db.keys, result)
+  }
+
+  // No answer, group or message changes, and so no total does.
+  claim identical(db, State { ..old db, questions: db.questions, keys: db.keys })
+
   earlier = question_at(db, user, id, :closed)
   repeat_id = tx.new_id()
   db.questions.insert(repeat_id, opened(db, Question { ..earlier, earlier_id: id }))
   db.keys.insert(repeat_id, Private(user.id, access.own_key(db, user, id)))
   repeat_id
+}
+
+spec fn is_new_repeat(before: State, after: State, id: Str, earlier_id: Str) -> Bool {
+  before.questions.row(id) is none
+    and before.questions.row(earlier_id) is some(earlier)
+    and after.questions.row(id) is some(repeat)
+    and repeat.earlier_id == earlier_id
+    and repeat.stage is :first_round
+    and repeat.class_id == earlier.class_id
+    and repeat.prompt == earlier.prompt
+    and repeat.options == earlier.options
+    and identical(saved_key(after, id), saved_key(before, earlier_id))
 }
 
 // The question in its first round, with the class's next number.
