@@ -74,6 +74,21 @@ try {
     await accepted(query, full)
   }
 
+  // A repeat fits once a draft has made room for it, and a second doesn't.
+  const [first, spare] = await call(greedy, "drafts/list", full)
+  const pupil = await signUp("pupil")
+  await call(pupil, "roster/join", { code: (await call(greedy, "classes/taught", full)).code })
+  async function finish(id) {
+    await call(pupil, "answering/answer", { id, round: "first", choice: 0 })
+    await call(greedy, "rounds/close_first", { id })
+    await call(greedy, "rounds/close_second", { id })
+  }
+  await call(greedy, "rounds/ask", { id: first.id })
+  await finish(first.id)
+  await accepted("deleting/delete_question", { seen: { id: spare.id, prompt: spare.prompt, stage: "draft" } })
+  await finish(await accepted("rounds/ask_again", { id: first.id }))
+  assert.equal((await besideLesson("rounds/ask_again", { id: first.id })).status, 409)
+
   // Each copy takes about 19 MB. A teacher needs a few, and mustn't be able to go on for ever.
   let copies = 0
   for (; copies < 12; copies++) {

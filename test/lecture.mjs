@@ -3,6 +3,7 @@
 // they do behind a school's router, and everyone answers at once. Every student's page is open
 // throughout, as are the teacher's and the projector, and each step has to reach them all.
 // The class has as many tables as it may, and every other question is argued at them.
+// The last question is a repeat of the one before.
 import assert from "node:assert/strict"
 import { LivePage } from "./live_page.mjs"
 import { call, ready, signUp, stop } from "./server.mjs"
@@ -36,22 +37,28 @@ const firstChoice = i => i % 3
 const secondChoice = i => (i % 3 === 1 ? 1 : 0)
 const moves = [[51, 0, 0], [0, 50, 0], [50, 0, 0]]
 
-async function playQuestion({ teacher, students, class_id, desk, wall }, number) {
+async function playQuestion({ teacher, students, class_id, desk, wall }, number, earlierId) {
   const options = [
     { text: "Right", is_correct: true, misunderstanding: "" },
     { text: "Wrong", is_correct: false, misunderstanding: "Stubborn" },
     { text: "Also wrong", is_correct: false, misunderstanding: "Fleeting" },
   ]
   const wording = { prompt: "Which?", options, explanation: "" }
-  const id = await call(teacher, "drafts/add", { class_id, wording })
+  const id = earlierId
+    ? await timed(teacher, "rounds/ask_again", { id: earlierId })
+    : await call(teacher, "drafts/add", { class_id, wording })
   const everyone = act => Promise.all(students.map(act))
   const seenBy = (student, check) => student.page.until("answering/latest", check)
   const onWall = check => wall.until("projector/slide", slide => check(slide.question))
 
   async function advance(mutation, stage, args = {}) {
     await call(teacher, `rounds/${mutation}`, { id, ...args })
+    await reachEveryone(stage)
+  }
+
+  async function reachEveryone(stage) {
     const check = shown => {
-      assert.deepEqual([shown.id, shown.stage], [id, stage])
+      assert.deepEqual([shown.id, shown.stage, shown.repeat_of], [id, stage, earlierId && number - 1])
       assert.deepEqual(shown.outcome?.tally.moves, stage === "closed" ? moves : undefined)
     }
     await Promise.all([onWall(check), everyone(student => seenBy(student, check))])
@@ -76,7 +83,7 @@ async function playQuestion({ teacher, students, class_id, desk, wall }, number)
     )
   }
 
-  await step("asking", () => advance("ask", "first_round"))
+  await step("asking", () => (earlierId ? reachEveryone("first_round") : advance("ask", "first_round")))
   desk.follow("progress/one", { id })
   await step("answering", () => answerAll("first", firstChoice, [51, 50, 50]))
   const forecast = { answered: studentCount, at_tables: studentCount, whole_room: studentCount }
@@ -138,15 +145,19 @@ try {
 
   let id
   for (let number = 1; number <= questionCount; number++) {
-    id = await playQuestion({ teacher, students, class_id, desk, wall }, number)
+    id = await playQuestion({ teacher, students, class_id, desk, wall }, number, number === questionCount ? id : undefined)
   }
   for (const [name, time] of Object.entries(slowest)) console.log(`${name} took up to ${time} ms`)
 
-  const { question, groups } = await timed(teacher, "progress/one", { id })
+  const { question, groups, comparison } = await timed(teacher, "progress/one", { id })
   assert.deepEqual(question.outcome.tally.moves, moves)
   const grouped = groups.flatMap(group => group.members.map(member => member.name))
   assert.deepEqual(grouped.sort(), students.map(student => student.name).sort())
   assert.ok(groups.every(({ members }) => members.some(it => it.first !== members[0].first)))
+
+  const lapsed = students.filter((_, i) => firstChoice(i) === 2).map(student => student.name)
+  assert.deepEqual([comparison.began_right, comparison.counted], [51, 101])
+  assert.deepEqual(comparison.lapses.map(it => [it.name, it.first]), lapsed.sort().map(name => [name, 2]))
 
   const report = await timed(teacher, "misunderstandings/report", { class_id })
   assert.deepEqual(
