@@ -10,6 +10,8 @@ Create an account, with the code that `stet run` prints in place of a mail. Star
 
 To have students argue where they sit, add the room's tables under **Tables**. Students choose theirs on their own page, or the teacher seats them. She then closes each first round at tables or across the whole room, and her own screen shows how many would have someone to disagree with each way.
 
+To see whether a question stuck, the teacher opens it once it has closed and presses **Ask again**. When that repeat closes, her page for it says how many of those who had ended right began right this time, and names the others. While it's open, students can't look up the earlier answer.
+
 Each student goes by a name in each class that no other student there has. A second Sam becomes "Sam (2)", and the teacher can rename anyone under **Students**. Case and extra spaces don't make names different. Letters that merely look the same, such as a Latin and a Cyrillic "a", do count as different, and so does a name with an invisible character in it. Case follows Unicode's default rules, which don't pair Turkish İ with i, or I with ı.
 
 NOTES.md has the rules, and the decisions that the brief left open.
@@ -23,9 +25,11 @@ NOTES.md has the rules, and the decisions that the brief left open.
 - **Answering.** The route takes an answer just when it's from a student of the class, in the open round, for one of the options. It saves that choice, and changes no other answer.
 - **Totals and moves.** Those that are sent to the teacher, a student or the projector count each saved answer to that question once, and nothing else, and come with the question's own correct option. The figures that are worked out from the moves, such as how many changed their mind or went from wrong to right, count just the students who did so and answered both times. Percentages are rounded to the nearest whole number. That the page puts each figure beside the right label is only tested.
 - **What persists.** The report has every misunderstanding that the class's questions name. It's drawn from all of the class's closed questions and no others, in the order that they were asked. It lists a student just when NOTES.md says that the misunderstanding persists in them, and its counts and its status follow from the saved answers. That no question or misunderstanding comes twice is only tested, as are the report's order and the matching and merging of misunderstandings' names.
-- **Secrets.** Until a question closes, its correct answer, explanation and misunderstandings make no difference to any reply or refusal about a class on a student's screens or the projector. That includes the list of earlier questions. Nor do a classmate's answers, other than through the groups, though the projector counts who has answered. So neither is sent what each way of grouping would give. A reply that shows a closed question's totals is left out of that second proof, and covered by "Totals and moves". The proofs cover the nine queries that src/secrecy.stet lists, and say nothing of timing. Who is grouped with whom does give hints, as NOTES.md explains.
+- **Asking again.** The route succeeds only for the class's teacher, on a closed question. It adds one question, in its first round, with the same wording, options, correct answer, explanation and misunderstandings. It changes nothing else, so no answer, group or total. That it does succeed when it should, the repeat's number and its label are only tested.
+- **Whether it stuck.** The route that has the comparison answers only the class's teacher, and has one just for a closed repeat whose earlier question is still there. By the saved answers, it counts just those who answered the earlier question both times, ended right and answered the repeat's first round, each once, and how many of them began right. It names just the others, each once, by their name in the class and with the option that they began on. Their order is only tested, as is that no other route sends it.
+- **Secrets.** Until a question closes, its correct answer, explanation and misunderstandings make no difference to any reply or refusal about a class on a student's screens or the projector. That includes the list of earlier questions. The same goes for a closed question while an open repeat has its wording and options, and a student isn't sent its totals then. Nor do a classmate's answers, other than through the groups, though the projector counts who has answered. So neither is sent what each way of grouping would give. A reply that shows a closed question's totals is left out of that second proof, and covered by "Totals and moves". The proofs cover the nine queries that src/secrecy.stet lists, and say nothing of timing. Who is grouped with whom does give hints, as NOTES.md explains.
 - **Private rows.** Answers and answer keys can be opened only by the store's rules and five functions in src/access.stet. Those give nothing unless the person owns the row, teaches the class, or is in the class and the question has closed.
-- **Changes.** Whatever is called, only a class's teacher changes the class, its tables or its questions, or renames its students. Only a student and their teacher change their seat. A question moves on a step at a time, and its wording is fixed once it's asked. Students answer only for themselves, while that round is open. Groups and their tables' names never change, and only their members write to them.
+- **Changes.** Whatever is called, only a class's teacher changes the class, its tables or its questions, or renames its students. Only a student and their teacher change their seat. A question moves on a step at a time, and its wording is fixed once it's asked. Only a repeat begins in its first round, and it's a copy of a closed question of its class. Students answer only for themselves, while that round is open. Groups and their tables' names never change, and only their members write to them.
 
 **Checked on every change,** which is refused if it fails
 - The groups that are saved hold exactly the students who answered in the first round.
@@ -38,20 +42,20 @@ NOTES.md has the rules, and the decisions that the brief left open.
 - A teacher's classes, tables and questions don't grow past the limits in NOTES.md.
 
 **Only tested**
-- The counts in the list of students. They're compared with a plain model, along with the report and each question's totals, after every step of drawn courses. Those have namesakes, missed rounds, removed and renamed students, merged misunderstandings, tables and seats that change, and questions that are deleted or taken back.
+- The counts in the list of students. They're compared with a plain model, along with the report and each question's totals, after every step of drawn courses. Those have namesakes, missed rounds, removed and renamed students, merged misunderstandings, tables and seats that change, and questions that are asked again, deleted or taken back.
 - The teacher's two figures for who would have someone to disagree with, that a round is grouped the way she chose, and the order of the groups' numbers. The same courses compare those, and find the figures by trying every grouping.
 - That the list of students, who is awaited, the groups, the messages, the report and the projector give each student the right name, which the same courses compare. The compiler also keeps them from calling the function that gives an account's name.
 - That classes which were saved before students had names get them at the next start. src/old_store/ is a data folder that such a build wrote. Likewise src/store_before_tables/ shows that classes from before tables keep their groups, totals and report.
 - That no other route gives a student the answer or the totals, that neither a student nor the projector is sent a draft's wording, that the projector's page asks for nothing that it shouldn't, and that classes are kept apart.
-- That five tables of six fit on a projector of 1280 by 800. The test has names of 24 characters, six two-line options and a question of 195 characters. Much longer ones still scroll.
+- That five tables of six fit on a projector of 1280 by 800. The test has names of 24 characters, six two-line options and a question of 195 characters. Much longer ones still scroll. The teacher's list of those tables has two to a row at 1280 wide, and doesn't scroll sideways at 390.
 - Everything that the page shows, and what happens with a stale screen, a race, a lost reply or a crash.
 - That no single request of one teacher's holds up another's lesson. test/greedy_teacher.mjs tries that with a full class of the largest drafts. Nothing limits how many requests one account sends at once.
 - Live updates. One test runs a lesson on 12 students' real pages and the projector. test/lecture.mjs takes 151 students, in a class with 100 tables, through 20 questions on the built server, with all of their pages open. There a script stands in for each page by sending its polls, so it needs mending if a new Stet changes those. Neither has a real school's network.
 
 ## Reading the code
-- src/ is the server. Start with state.stet and question.stet for what's saved, rules.stet and quota.stet for how it may change, and access.stet for who may see it. pools.stet, grouping.stet, outcome.stet and persistence.stet do the reckoning, and student_names.stet has what students go by. pooling.stet, mixing.stet, figures.stet, saved_rows.stet and secrecy.stet say what the claims about those mean.
+- src/ is the server. Start with state.stet and question.stet for what's saved, rules.stet and quota.stet for how it may change, and access.stet for who may see it. pools.stet, grouping.stet, outcome.stet, comparison.stet and persistence.stet do the reckoning, and student_names.stet has what students go by. pooling.stet, mixing.stet, figures.stet, saved_rows.stet and secrecy.stet say what the claims about those mean.
 - site/ is the page, which starts in site/src/app.stet. Both sides use share/.
-- It uses Stet's tables, sortable list, combobox, menus, dialogs and toasts. A class's sections are links and not widgets/tabs, since each is a screen with its own address. Students are seated by a menu and not on extra/sortable's board, since a table's students have no order, and there may be 100 tables to drag across. The charts are drawn by hand, since there's no part for them.
+- It uses Stet's tables, sortable list, combobox, menus, dialogs and toasts. A class's sections are links and not widgets/tabs, since each is a screen with its own address. Students are seated by a menu and not on extra/sortable's board, since a table's students have no order, and there may be 100 tables to drag across. A comparison's students are a plain list and not a data table, since each is one short sentence with nothing to sort or filter by. The charts are drawn by hand, since there's no part for them.
 
 ## Accounts
 Anyone can create an account, with a code that's mailed to them. A built server starts with no settings, but nobody can sign up until it has the mail settings below, or SMTP=log to print the mail.
@@ -61,7 +65,7 @@ An admin is optional. Admins give roles at /people, and can demote or disable ea
 ## Putting it online
 Stet's pages are experimental, and `stet doc KNOWN.pages` lists their known bugs.
 
-Take a backup before the first start on data from a build that had no tables, since an earlier build refuses it afterward.
+Take a backup before the first start on data from a build that had no tables or no repeats, since an earlier build refuses it afterward.
 
 After changing a saved type, run `stet accept`. For a hosting service, run `stet release --verify --target x86_64-linux-gnu` and then `stet deploy docker`, which adds a Dockerfile and out/backup. Ship everything in out/, and give it these settings. `stet doc DEPLOY BACKUPS` has the rest.
 - HOST=0.0.0.0 serves other machines, and PORT is 8080 by default. HOSTS lists the names that people call it by, separated by commas, such as notes.example.com or a router's nas.lan or nas.fritz.box. The server refuses any other, apart from an address or a local name such as localhost.
