@@ -17,23 +17,39 @@ Each student goes by a name in each class that no other student there has. A sec
 NOTES.md has the rules, and the decisions that the brief left open.
 
 ## What's proved, and what's tested
-**Proved,** for calls that don't panic, and taking Stet's store at its word
-- **Groups.** The function that forms them is given each student's answer and table. It makes the pools that NOTES.md describes, and puts each student in exactly one group of two or three from their own pool, unless they answered alone. No other grouping of a pool gives more students someone to disagree with, whatever its size. Who is in each pool, and how many groups of each size it has, don't depend on what anyone chose. The proof starts once the seats have been looked up, and stops before the groups are shuffled, named and saved. The checks below cover those steps. A student is sent a group's number just when they're in a saved group, and it's that group's. With it come the class's names for all of that group's other members, and for nobody else. So do the table's name and whether to go there, as they were saved with the group.
-- **Seats.** The routes that change a seat succeed just when the caller is that student or their teacher, the student is in the class, and the table, if any, is one of the class's. They save that seat and change nothing else. Deleting a table unseats those who sat there, and nobody else.
-- **Joining.** The route that joins a class succeeds only with that class's present code, and adds nobody but the caller. Codes are compared without case, spaces or hyphens. That comparison is only tested, as is that the right code does let someone in.
-- **Names.** A student who joins or is renamed gets a name that's alike to no other in the class, and nobody else's changes. Joining again changes nothing, and a rename changes nothing but that one name. Which names count as alike is only tested, as are the choice of number and which renames are accepted.
-- **Answering.** The route takes an answer just when it's from a student of the class, in the open round, for one of the options. It saves that choice, and changes no other answer.
-- **Totals and moves.** Those that are sent to the teacher, a student or the projector count each saved answer to that question once, and nothing else, and come with the question's own correct option. The figures that are worked out from the moves, such as how many changed their mind or went from wrong to right, count just the students who did so and answered both times. Percentages are rounded to the nearest whole number. That the page puts each figure beside the right label is only tested.
-- **What persists.** The report has every misunderstanding that the class's questions name. It's drawn from all of the class's closed questions and no others, in the order that they were asked. It lists a student just when NOTES.md says that the misunderstanding persists in them, and its counts and its status follow from the saved answers. That no question or misunderstanding comes twice is only tested, as are the report's order and the matching and merging of misunderstandings' names.
-- **Asking again.** The route succeeds only for the class's teacher, on a closed question. It adds one question, in its first round, with the same wording, options, correct answer, explanation and misunderstandings. It changes nothing else, so no answer, group or total. That it does succeed when it should, the repeat's number and its label are only tested.
-- **Whether it stuck.** The route that has the comparison answers only the class's teacher, and has one just for a closed repeat whose earlier question is still there. By the saved answers, it counts just those who answered the earlier question both times, ended right and answered the repeat's first round, each once, and how many of them began right. It names just the others, each once, by their name in the class and with the option that they began on. Their order is only tested, as is that no other route sends it.
-- **Secrets.** Until a question closes, its correct answer, explanation and misunderstandings make no difference to any reply or refusal about a class on a student's screens or the projector. That includes the list of earlier questions. The same goes for a closed question while an open repeat has its wording and options, and a student isn't sent its totals then. Nor do a classmate's answers, other than through the groups, though the projector counts who has answered. So neither is sent what each way of grouping would give. A reply that shows a closed question's totals is left out of that second proof, and covered by "Totals and moves". The proofs cover the nine queries that src/secrecy.stet lists, and say nothing of timing. Who is grouped with whom does give hints, as NOTES.md explains.
-- **Private rows.** Answers and answer keys can be opened only by the store's rules and five functions in src/access.stet. Those give nothing unless the person owns the row, teaches the class, or is in the class and the question has closed.
-- **Changes.** Whatever is called, only a class's teacher changes the class, its tables or its questions, or renames its students. Only a student and their teacher change their seat. A question moves on a step at a time, and its wording is fixed once it's asked. Only a repeat begins in its first round, and it's a copy of a closed question of its class. Students answer only for themselves, while that round is open. Groups and their tables' names never change, and only their members write to them.
+The proofs are about what the server saves and sends. They leave out calls that panic, and take Stet's store at its word. These are only tested throughout:
+- What the pages show, including results that a browser has kept from earlier.
+- That a request which should succeed does, except for answering and changing a seat.
+- That questions are numbered in the order that they're asked.
+- That a screen is sent the right question, with its wording, its options and the student's own answers.
+
+**Proved**
+- **Groups.** Students are divided into pools by where they sit, as rule 16 in NOTES.md says. Each is put in exactly one group of two or three from their own pool, unless they answered alone. No other grouping of a pool gives more students someone to disagree with. Who is in each pool, and how many groups of each size it has, don't depend on what anyone chose. Looking up the seats beforehand, and shuffling, naming and saving the groups afterward, are only checked or tested, as below.
+- **A student's group.** A student is sent a group's number just when they're in a saved group, and it's that group's. With it come the names of all their partners, and of nobody else. So do the table's name and whether to go there, as those were saved with the group.
+- **Seats.** A change of seat is accepted just when it's from that student or their teacher, the student is in the class, and the table, if any, is one of the class's. It saves that seat and changes nothing else. Deleting a table unseats those who sat there, and nobody else.
+- **Joining.** Joining a class takes its present code, and adds nobody but the person who asked. That codes are compared without case, spaces or hyphens is only tested.
+- **Names.** A student who joins or is renamed gets a name that's alike to no other in the class, and nobody else's changes. Joining again changes nothing, and a rename changes nothing but that one name. Which name they get, and which names count as alike, are only tested.
+- **Answering.** An answer is accepted just when it's from a student of the class, in the open round, for one of the options. That choice is saved, and no other answer changes.
+- **Totals and moves.** Those that are sent to the teacher, a student or the projector count each saved answer to that question once, and nothing else. They come with the question's own correct option. Figures such as how many changed their mind, or went from wrong to right, count just the students who did so and answered both times. Percentages are rounded to the nearest whole number.
+- **What persists.** The report has every misunderstanding that the class's questions name. It's drawn from all of the class's closed questions and no others, in the order of their numbers. It lists a student just when NOTES.md says that the misunderstanding persists in them, and its counts and its status follow from the saved answers. That no question or misunderstanding comes twice is only tested, as are the report's order and the matching and merging of misunderstandings' names.
+- **Asking again.** Only the class's teacher can ask a question again, and only a closed one. That adds one question, in its first round, with the same wording, options, correct answer, explanation and misunderstandings. It changes nothing else, so no answer, group or total. The repeat's label is only tested.
+- **Whether it stuck.** The teacher is sent a comparison just for a closed repeat whose earlier question is still there. It counts just those who answered the earlier question both times, ended right and answered the repeat's first round, each once. It says how many of them began right, and names just the others, each once, with the option that they began on. Nobody else can load that screen. The names' order is only tested, as is that the comparison is sent nowhere else.
+- **Secrets.** These are proved of all that a student's screens and the projector load about a class, which src/secrecy.stet lists. The replies to a press, such as answering or sending a message, are only tested, and nothing is proved about how long a reply takes.
+  - Until a question closes, its correct answer, explanation and misunderstandings make no difference to what's loaded, or to a refusal.
+  - The same goes for a closed question while a repeat with its wording and options is open, and a student isn't sent its totals then. Only a repeat hides them. If the teacher asks a copy, or a repeat that she took back, students can look up its answer in the earlier question.
+  - What a classmate chose makes no difference either, except to the groups, which give hints that NOTES.md explains. The projector does count how many have answered. Once a question has closed, it's only tested that its page and its results don't say who chose what.
+- **Who can read answers.** Only the store's rules and five functions in src/access.stet can open a saved answer or an answer key. Those five give a person nothing unless it's their own, they teach the class, or they're in the class and the question has closed.
+- **Changes.** These hold for every request:
+  - Only a class's teacher changes the class, its tables, or its questions' wording, options and rounds, or renames its students. That only she changes a question's correct answer, explanation or misunderstandings is checked on every change.
+  - Only a student and their teacher change their seat.
+  - A question moves on a step at a time, and its wording and options are fixed once it's asked. Taking one back deletes it and adds a new draft.
+  - Only a repeat begins in its first round, and it has the wording and options of a closed question of its class.
+  - Students answer only for themselves, while that round is open.
+  - Groups and their tables' names never change, and only a group's members write to it.
 
 **Checked on every change,** which is refused if it fails
 - The groups that are saved hold exactly the students who answered in the first round.
-- If any of them has a table, each student is in their own pool by the saved seats, under its table's name, and just a student who sat elsewhere is marked to go there.
+- If any group has a table, each student is grouped in their own pool, under its table's name. Just a student who sat elsewhere is told to go there.
 - No other grouping of any pool would mix its saved answers better. The function that judges this is proved to refuse any worse grouping, and to accept the one that's formed. Looking up the answers for it is only tested.
 - A question has one correct option, which is fixed once it's asked, and each wrong one names a misunderstanding.
 - Each student of a class has a name there, and no two of those are alike.
@@ -46,7 +62,7 @@ NOTES.md has the rules, and the decisions that the brief left open.
 - The teacher's two figures for who would have someone to disagree with, that a round is grouped the way she chose, and the order of the groups' numbers. The same courses compare those, and find the figures by trying every grouping.
 - That the list of students, who is awaited, the groups, the messages, the report and the projector give each student the right name, which the same courses compare. The compiler also keeps them from calling the function that gives an account's name.
 - That classes which were saved before students had names get them at the next start. src/old_store/ is a data folder that such a build wrote. Likewise src/store_before_tables/ shows that classes from before tables keep their groups, totals and report.
-- That no other route gives a student the answer or the totals, that neither a student nor the projector is sent a draft's wording, that the projector's page asks for nothing that it shouldn't, and that classes are kept apart.
+- That no other request gives a student the answer or the totals, that neither a student nor the projector is sent a draft's wording, that the projector's page asks for nothing that it shouldn't, and that classes are kept apart.
 - That five tables of six fit on a projector of 1280 by 800. The test has names of 24 characters, six two-line options and a question of 195 characters. Much longer ones still scroll. The teacher's list of those tables has two to a row at 1280 wide, and doesn't scroll sideways at 390.
 - Everything that the page shows, and what happens with a stale screen, a race, a lost reply or a crash.
 - That no single request of one teacher's holds up another's lesson. test/greedy_teacher.mjs tries that with a full class of the largest drafts. Nothing limits how many requests one account sends at once.
