@@ -1,0 +1,98 @@
+// An open question hides the results of its class's closed questions that have its wording.
+import calls { Edit }
+import test_tabs { css }
+import server/scenarios { TestClient, becomes_true }
+import ../share/terms { Round }
+import ./answering
+import ./classes
+import ./deleting
+import ./drafts
+import ./lesson { Lesson, a, answer_all, b, falling }
+import ./main { play }
+import ./planning
+import ./roster
+import ./rounds
+import ./wording { Wording }
+
+with scenarios, test_tabs
+
+const hidden = "The answer is hidden while it's asked again."
+
+fn weighing() -> Wording {
+  Wording { ..falling(), prompt: "Which is heavier?", explanation: "Weigh them." }
+}
+
+fn first_draft(lesson: Lesson) -> Text {
+  copy lesson.teacher.send(Server.drafts.list(lesson.class_id))[0].id
+}
+
+// Whether the student is sent its results, which their list and its page have to agree on.
+fn is_sent_results(lesson: Lesson, student: TestClient, id: Text) -> Bool {
+  listed = student.send(Server.answering.earlier(lesson.class_id)).first_where(it => it.id == id)
+    else panic("it has closed")
+  outcome = student.send(Server.answering.one(id)).outcome
+  expect listed.correct == outcome?.correct
+  outcome is not none
+}
+
+test "a repeat that's taken back and then asked hides the earlier results until it closes" {
+  play(() => {
+    lesson = Lesson()
+    students = lesson.enroll_all(["Ann", "Bo"])
+    (ann, first) = (copy students[0], lesson.play(falling(), students, [a, b], [a, b]))
+    lesson.teacher.send(Server.deleting.take_back(lesson.ask_again(first)))
+    second = first_draft(lesson)
+    lesson.teacher.send(Server.rounds.ask(second))
+    (phone, page) =
+      (lesson.student_tab(ann), ann.open_tab("/class/{lesson.class_id}/asked/{first}"))
+
+    for round in Round.all {
+      answer_all(students, second, round, [a, b])
+      expect not is_sent_results(lesson, ann, first)
+      expect phone.texts(css(".earlier small")) == [hidden]
+      expect page.is_visible("You chose A both times. {hidden}")
+      for secret in ["Gravity", "Heavy is faster", `"tally"`] {
+        expect not phone.received_text().contains(secret)
+          and not page.received_text().contains(secret)
+      }
+
+      desk = lesson.teacher_tab("/asked/{first}")
+      expect desk.has_text(css(".correct"), "Neither")
+      expect desk.texts(css(".bar b")) == ["1", "1", "1", "1", "0", "0"]
+      if round is :first { lesson.close_first(second) } else { lesson.close_second(second) }
+    }
+
+    expect becomes_true(5s, () => page.is_visible("The answer is B."))
+    expect becomes_true(5s, () => phone.is_visible("The answer is B."))
+    expect phone.texts(css(".earlier small")) == ["You chose A both times. The answer is B."]
+    for tab in [phone, lesson.teacher_tab("/asked/{second}")] {
+      expect tab.count(css(".totals")) == 1 and tab.count(css(".repeat, .stuck")) == 0
+    }
+  })
+}
+
+test "a copy with its options in another order hides that wording's results, in that class alone" {
+  play(() => {
+    lesson = Lesson()
+    ann = lesson.enroll("Ann")
+    other_id = lesson.teacher.send(Server.classes.start("Mechanics"))
+    other = Lesson { ..lesson, class_id: other_id }
+    _ = ann.send(Server.roster.join(lesson.teacher.send(Server.classes.taught(other_id)).code))
+    (first, second, elsewhere) = (
+      lesson.play(falling(), [ann], [a], [b]),
+      lesson.play(weighing(), [ann], [a], [b]),
+      other.play(falling(), [ann], [a], [b]),
+    )
+
+    lesson.teacher.send(Server.planning.duplicate(first))
+    (copied, saved) = (first_draft(lesson), falling())
+    reordered = Wording { ..saved, options: [saved.options[1], saved.options[2], saved.options[0]] }
+    _ = lesson.teacher.send(Server.drafts.update(copied, Edit.of(saved, reordered)))
+    lesson.teacher.send(Server.rounds.ask(copied))
+    expect not is_sent_results(lesson, ann, first)
+    expect is_sent_results(lesson, ann, second) and is_sent_results(other, ann, elsewhere)
+
+    lesson.teacher.send(Server.deleting.take_back(copied))
+    expect is_sent_results(lesson, ann, first)
+  })
+}
