@@ -187,15 +187,13 @@ pub fn own_key(db: State, user: User, id: Str) -> AnswerKey {
   stored.read(private_rows.read_as(user.id)) else fail no_such_question()
 }
 
-// The class has an open repeat with this question's wording and options.
+// The class has an open question with this one's wording, however that was made.
 pub spec fn is_asked_again(db: State, question: Question) -> Bool {
   any id: Text {
-    db.questions.row(id) is some(repeat)
-      and repeat.class_id == question.class_id
-      and repeat.stage.is_open()
-      and repeat.earlier_id is not none
-      and repeat.prompt == question.prompt
-      and repeat.options == question.options
+    db.questions.row(id) is some(open)
+      and open.class_id == question.class_id
+      and open.stage.is_open()
+      and open.prompt == question.prompt
   }
 }
 

@@ -16,7 +16,7 @@ import ./misunderstandings
 import ./outcome { Outcome }
 import ./progress
 import ./projector
-import ./question { MessageText, Misunderstanding, OptionText }
+import ./question { MessageText, Misunderstanding, OptionText, Prompt }
 import ./roster
 import ./rounds
 import ./seating
@@ -26,6 +26,9 @@ import ./wording { Option, Wording }
 
 const class_id = "physics"
 const teacher = "tess"
+
+// Questions often share a wording, whatever their options. One that's nearly the same is another.
+const prompts: List<Prompt> = ["Which?", "Which?", "Which?", "which?", "Which? "]
 
 // With so few, questions often share a name, and a rename often merges two.
 const spellings: List<Text> = ["Heavy", " heavy", "HEAVY ", "Small", "small", "Spin", "Drag"]
@@ -81,13 +84,14 @@ fn Course.write(edit self) {
     misunderstanding: sim.one_of(spellings),
   })
 
+  prompt = sim.one_of(prompts)
   var id = ""
   @change(teacher, (user, db, tx) => {
-    id = drafts.add(user, edit db, edit tx, class_id, Wording { prompt: "Which?", options })
+    id = drafts.add(user, edit db, edit tx, class_id, Wording { prompt, options })
   })
 
   names = options.map(it => if it.is_correct { none } else { some(plain(it.misunderstanding)) })
-  @model.entries.push(Entry { id, names })
+  @model.entries.push(Entry { id, prompt, names })
 }
 
 // Any draft may be asked, so questions aren't asked in the order of their ids.
@@ -114,6 +118,7 @@ fn Course.ask_again(edit self) {
   number = (@model.asked().last()?.number else 0) + 1
   @model.entries.push(Entry {
     id,
+    prompt: earlier.prompt,
     names: earlier.names,
     stage: :first_round,
     number,
@@ -161,12 +166,12 @@ fn Course.take_back(edit self, open: Int) {
   entry = @model.entries.remove(open)
   @change(teacher, (user, db, tx) => deleting.take_back(user, edit db, edit tx, entry.id))
   first_draft = drafts.list(fake_user(teacher), @db, class_id)[0]
-  @model.entries.push(Entry { id: first_draft.id, names: entry.names })
+  @model.entries.push(Entry { id: first_draft.id, prompt: entry.prompt, names: entry.names })
 }
 
 fn Course.delete(edit self) {
   entry = @model.entries.remove(Sim.below(@model.entries.size))
-  seen = Seen.of(QuestionHeading { id: entry.id, prompt: "Which?", stage: entry.stage })
+  seen = Seen.of(QuestionHeading { id: entry.id, prompt: entry.prompt, stage: entry.stage })
   @change(teacher, (user, db, _) => deleting.delete_question(user, edit db, seen))
 }
 
@@ -436,6 +441,9 @@ fn Course.compare_questions(self) {
     == @model.closed()
       .reversed()
       .map(it => (it.number, it.first[student], it.second[student], @model.told_correct(it)))
+  for entry in @model.closed() {
+    expect answering.one(user, @db, entry.id).outcome?.correct == @model.told_correct(entry)
+  }
 
   latest = answering.latest(user, @db, class_id)
   expect latest?.id == asked.first()?.id

@@ -15,6 +15,7 @@ pub data Table { id: Text, name: Text, sitters: List<Int> = [] }
 // student. `repeats` is the id of the question that was asked again to make this one.
 pub data Entry {
   id: Text,
+  prompt: Text,
   names: List<Text?>,
   stage: Stage = :draft,
   number: Int = 0,
@@ -145,11 +146,10 @@ pub fn Model.comparison(self, repeat: Entry) -> (Int, Int, List<(Text, Int)>)? {
   (right, right + wrong.size, wrong.sorted())
 }
 
-// The correct option of a closed question, as a student is told it. In a course, questions that
-// have as many options are worded alike.
+// The correct option of a closed question, as a student is told it.
 pub fn Model.told_correct(self, entry: Entry) -> Int? {
-  open_repeat = @entries.first_where(it => it.stage.is_open() and it.repeats is not none)
-  if open_repeat?.names.size == entry.names.size { none } else { entry.correct() }
+  is_hidden = @entries.any(it => it.stage.is_open() and it.prompt == entry.prompt)
+  if is_hidden { none } else { entry.correct() }
 }
 
 // For each question that tested anyone: its number, how many it tested, and how many of them held

@@ -36,7 +36,7 @@ pub fn key_is_hidden(
 ) -> ProofOnly<Bool> fails nothing {
   claim result
 
-  if has_closed(db, id) and not is_being_repeated(db, id) { return proof_only(true) }
+  if has_closed(db, id) and not is_asked_again(db, id) { return proof_only(true) }
   before = reply(() => run(db, user, query))
   db.keys.put(id, other_key)
   after = reply(() => run(db, user, query))
@@ -85,10 +85,10 @@ pub fn projector_hides_answers(
 
 fn has_closed(db: State, id: Str) -> Bool { db.questions.get(id)?.stage == :closed }
 
-fn is_being_repeated(db: State, id: Str) -> Bool {
+fn is_asked_again(db: State, id: Str) -> Bool {
   closed = db.questions.get(id) else return false
   (_, open) = db.open_question(closed.class_id) else return false
-  open.earlier_id is not none and (open.prompt, open.options) == (closed.prompt, closed.options)
+  open.prompt == closed.prompt
 }
 
 fn shows_totals(db: State, query: Query) -> Bool {
