@@ -1,7 +1,7 @@
 # Notes
 
 ## Open questions
-- **Should students see the earlier question's results while its repeat is open?** The ticket doesn't say. Their page lists each earlier question with "The answer is A", which would give away the repeat's answer and break rule 2. So those results are hidden until the repeat closes or is taken back. A student can still open the earlier question and see what they chose themselves, which is a hint.
+None.
 
 ## Rules that always hold
 Who may see and do what:
@@ -13,7 +13,7 @@ Who may see and do what:
 
 The brief's rules:
 1. A question has one correct option, and each wrong option names a misunderstanding.
-2. Students see neither the correct answer nor the class totals until the second round closes. So the pools, and how many groups of each size each has, depend only on who answered and where they sat. What each way of grouping would give is sent to neither a student nor the projector. While a repeat is open, students aren't sent the answer, explanation, misunderstandings or totals of any closed question of the class that has its wording and options.
+2. Students see neither the correct answer nor the class totals until the second round closes. So the pools, and how many groups of each size each has, depend only on who answered and where they sat. What each way of grouping would give is sent to neither a student nor the projector. While any question is open, students aren't sent the answer, explanation, misunderstandings or totals of a closed question of the class that has exactly its wording. The wording is the question's own text, so it doesn't matter what its options are, or how it was made.
 3. Everyone who answered in the first round lands in exactly one group of two or three, from their own pool, unless they answered alone.
 4. Groups mix different answers wherever they can: no other grouping of the same pools would give more students someone to disagree with.
 5. Changes of mind count only students who answered both times.
@@ -55,14 +55,14 @@ Asking again:
 - Closing at tables in a class whose last table has just been deleted groups the whole room.
 - The first round can't be closed until someone has answered. The teacher is asked before she closes a round that some students haven't answered.
 - The teacher sees the totals as they come in. The projector view shows only how many have answered, and the groups, until the question closes.
-- Once a question has closed, students see the correct answer, the explanation, the totals, the moves and the misunderstanding behind each wrong option, except while rule 2 hides them for a repeat.
+- Once a question has closed, students see the correct answer, the explanation, the totals, the moves and the misunderstanding behind each wrong option, except while rule 2 hides them.
 - An option's two bars count everyone who answered in that round. Every other figure about a closed question counts only those who answered both times.
 - Taking an open question back makes it the first draft again, and throws away its answers and messages.
 - Deleting a question takes it out of every report. The others keep their numbers, and its repeats become ordinary questions.
 - **Ask again** is refused, with the reason, while another question is open or if a new question wouldn't fit the limits. A question can be asked again many times, and so can a repeat.
 - A repeat is numbered, run and counted like any other question. It's labeled "Repeat of question 1" on its own pages, on the projector and in the lists of questions. Taking it back or copying it gives an ordinary draft.
 - A comparison lists its students by name, each with the option that they began on. Removed students count in it, as their answers do elsewhere. If there's nobody to count, it says so.
-- The results that an open repeat hides stay hidden even if its earlier question is deleted meanwhile. A question that was copied and asked by hand hides none.
+- The results that an open repeat hides stay hidden even if its earlier question is deleted meanwhile.
 - Misunderstandings are matched by name within a class, ignoring case and spaces at the ends. Renaming one changes it in every question, and giving it another's name merges the two.
 - A removed student can't rejoin with the code until the teacher lets them back in. If the first round is open, their answer is dropped. Otherwise their answers still count, and they stay in their group.
 - A student who joins a class goes by their account's name there. If that's taken, it gets " (2)", or the lowest number above that which makes it free, even past 100 characters. Joining twice, or being removed and let back in, changes no name.
@@ -78,4 +78,5 @@ Asking again:
 - **A disabled account stays in its classes,** and is waited for in each round, until the teacher removes it.
 - **Someone who missed the first round may answer in the second.** They get no group, and count in the second round's totals but not as a change of mind.
 - **Partners aren't shown each other's answers.** In a small class, that would give away the totals. Some hints can't be avoided: a partner probably disagrees, a group that finds it agrees knows that its option is the most popular in its pool, and once a tiny class's totals are shown, its students can work out who chose what.
+- **Earlier results stay hidden while their question is asked again,** by rule 2. A student may still see their own earlier answers, though those are a hint.
 - **A misunderstanding persists per student:** when the same one ends on it in two or more questions, one of which is the latest that tested them on it. Only questions that they answered both times count.

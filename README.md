@@ -10,7 +10,9 @@ Create an account, with the code that `stet run` prints in place of a mail. Star
 
 To have students argue where they sit, add the room's tables under **Tables**. Students choose theirs on their own page, or the teacher seats them. She then closes each first round at tables or across the whole room, and her own screen shows how many would have someone to disagree with each way.
 
-To see whether a question stuck, the teacher opens it once it has closed and presses **Ask again**. When that repeat closes, her page for it says how many of those who had ended right began right this time, and names the others. While it's open, students can't look up the earlier answer.
+To see whether a question stuck, the teacher opens it once it has closed and presses **Ask again**. When that repeat closes, her page for it says how many of those who had ended right began right this time, and names the others.
+
+While a question is open, students can't look up the results of any closed question of that class with exactly its wording. That covers a repeat, a copy and one that's typed again, whatever their options. A reworded question hides nothing, even if only a capital or a space has changed.
 
 Each student goes by a name in each class that no other student there has. A second Sam becomes "Sam (2)", and the teacher can rename anyone under **Students**. Case and extra spaces don't make names different. Letters that merely look the same, such as a Latin and a Cyrillic "a", do count as different, and so does a name with an invisible character in it. Case follows Unicode's default rules, which don't pair Turkish İ with i, or I with ı.
 
@@ -36,7 +38,7 @@ The proofs are about what the server saves and sends. They leave out calls that 
 - **Whether it stuck.** The teacher is sent a comparison just for a closed repeat whose earlier question is still there. It counts just those who answered the earlier question both times, ended right and answered the repeat's first round, each once. It says how many of them began right, and names just the others, each once, with the option that they began on. Nobody else can load that screen. The names' order is only tested, as is that the comparison is sent nowhere else.
 - **Secrets.** These are proved of all that a student's screens and the projector load about a class, which src/secrecy.stet lists. The replies to a press, such as answering or sending a message, are only tested, and nothing is proved about how long a reply takes.
   - Until a question closes, its correct answer, explanation and misunderstandings make no difference to what's loaded, or to a refusal.
-  - The same goes for a closed question while a repeat with its wording and options is open, and a student isn't sent its totals then. Only a repeat hides them. If the teacher asks a copy, or a repeat that she took back, students can look up its answer in the earlier question.
+  - The same goes for a closed question while any question of its class with exactly its wording is open, and a student isn't sent its totals then.
   - What a classmate chose makes no difference either, except to the groups, which give hints that NOTES.md explains. The projector does count how many have answered. Once a question has closed, it's only tested that its page and its results don't say who chose what.
 - **Who can read answers.** Only the store's rules and five functions in src/access.stet can open a saved answer or an answer key. Those five give a person nothing unless it's their own, they teach the class, or they're in the class and the question has closed.
 - **Changes.** These hold for every request:

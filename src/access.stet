@@ -197,12 +197,11 @@ pub spec fn is_asked_again(db: State, question: Question) -> Bool {
   }
 }
 
-// It goes by the wording, so as to cover the earlier question's other repeats and copies too.
-fn would_give_away_a_repeat(db: State, question: Question) -> Bool {
-  (_, open) = db.open_question(question.class_id) else return false
-  open.earlier_id is not none
-    and open.prompt == question.prompt
-    and open.options == question.options
+// The id of the class's open question, if that has this one's wording. The options don't matter,
+// since reordering or mending them leaves the answer much as it was.
+fn open_with_same_wording(db: State, question: Question) -> Text? {
+  (id, open) = try db.open_question(question.class_id)
+  if open.prompt == question.prompt { id } else { none }
 }
 
 spec fn is_revealed_to(db: State, user_id: Str, id: Str) -> Bool {
@@ -220,7 +219,7 @@ pub fn revealed_key(db: State, user: User, id: Str) -> AnswerKey? {
 
   question = try db.questions.get(id)
   if question.stage is not :closed or not is_in_class(db, user, question.class_id) { return none }
-  if would_give_away_a_repeat(db, question) { return none }
+  if open_with_same_wording(db, question) is not none { return none }
   stored = db.keys.get(id) else panic("every question has a key")
   stored.read(private_rows.read_as(stored.owner)) else panic("that's its owner")
 }

@@ -224,9 +224,9 @@ test "an open repeat hides the answer to every question that's worded as it is, 
     _ = lesson.play(Wording { ..dropping(), prompt: "Which lands last?" }, students[..1], [a], [a])
     _ = lesson.play(falling(), students[..1], [a], [a])
     _ = lesson.ask_again(first)
-    expect hidden_numbers(lesson, students[0]) == [4, 3, 1]
+    expect hidden_numbers(lesson, students[0]) == [6, 4, 3, 1]
     delete(lesson, first)
-    expect hidden_numbers(lesson, students[0]) == [4, 3]
+    expect hidden_numbers(lesson, students[0]) == [6, 4, 3]
   })
 }
 

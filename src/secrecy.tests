@@ -46,6 +46,9 @@ fn watch_the_projector(lesson: Lesson, student: TestClient) {
 // A password has nothing to do with a class.
 const unrelated: [Str] = ["POST /_calls/reset/set_password"]
 
+// It's worded unlike `falling`, so its results stay on show while that's open.
+fn earlier() -> Wording { Wording { ..falling(), prompt: "Which landed first?" } }
+
 // It's worded as `falling` is, but has another key.
 fn swapped() -> Wording {
   var wording = Wording { ..falling(), explanation: "Bricks are special." }
@@ -60,7 +63,7 @@ test "a student can't tell which option is correct until the second round closes
   two_worlds.run(play, worlds => {
     lesson = Lesson()
     students = lesson.enroll_all(["Ann", "Bo"])
-    _ = lesson.play(falling(), students, [a, b], [b, b])  // so that there's an earlier question
+    _ = lesson.play(earlier(), students, [a, b], [b, b])
     id = lesson.write(falling())
     _ = worlds.secretly_either(
       owner: lesson.teacher,
@@ -85,7 +88,7 @@ test "a student can't tell what a classmate answered, or so the totals, in eithe
   two_worlds.run(play, worlds => {
     lesson = Lesson()
     students = lesson.enroll_all(["Ann", "Bo", "Cy"])
-    _ = lesson.play(falling(), students, [a, b, b], [b, b, b])
+    _ = lesson.play(earlier(), students, [a, b, b], [b, b, b])
     id = lesson.ask(falling())
     answer_all(students, id, :first, [a, b, b])
     if answered_in is :second { lesson.close_first(id) }
