@@ -1,7 +1,7 @@
 // An open question hides the results of its class's closed questions that have its wording.
 import calls { Edit }
-import test_tabs { css }
-import server/scenarios { TestClient, becomes_true }
+import test_tabs { BrowserTab, css }
+import server/scenarios { TestClient, becomes_true, wait }
 import ../share/terms { Round }
 import ./answering
 import ./classes
@@ -94,5 +94,51 @@ test "a copy with its options in another order hides that wording's results, in 
 
     lesson.teacher.send(Server.deleting.take_back(copied))
     expect is_sent_results(lesson, ann, first)
+  })
+}
+
+// Whether it shows anything of the results of `falling`.
+fn shows_results(tab: BrowserTab) -> Bool {
+  shown = tab.screen()
+  ["The answer is B", "Gravity", "Heavy is faster"].any(it => shown.contains(it))
+}
+
+test "Back doesn't show the results that an open question hides, whatever the network does" {
+  set_time_limit(2m)
+  play(() => {
+    lesson = Lesson()
+    ann = lesson.enroll("Ann")
+    first = lesson.play(falling(), [ann], [a], [b])
+    _ = lesson.play(weighing(), [ann], [a], [b])
+    phone = lesson.student_tab(ann)
+    phone.click("1. Which lands first?")
+    expect shows_results(phone)
+    phone.click("← Back to the class")
+    open = if each(false, true) { lesson.ask(falling()) } else { lesson.ask_again(first) }
+    expect becomes_true(5s, () => phone.is_visible("A: The brick"))
+
+    if each(false, true) {
+      phone.set_network(:late_reply(3s), only: "answering/one")
+    } else {
+      phone.set_network(:offline)
+    }
+
+    phone.back()
+    for pause in [0s, 1s, 1m] {
+      wait(pause)
+      expect phone.is_visible("← Back to the class")
+      expect not shows_results(phone) and phone.count(css(".totals, figure")) == 0
+    }
+
+    expect phone.is_visible("You moved from A to B. {hidden}")
+    if each(false, true) {
+      lesson.teacher.send(Server.deleting.take_back(open))
+    } else {
+      lesson.run(open, [ann], [b], [b])
+    }
+
+    phone.set_network(:ok)
+    expect becomes_true(10s, () => phone.is_visible("The answer is B."))
+    expect phone.texts(css(".bar b")) == ["1", "0", "0", "1", "0", "0"]
   })
 }
