@@ -1,8 +1,9 @@
 // An open question hides the results of its class's closed questions that have its wording.
 import calls { Edit }
+import random
 import test_tabs { BrowserTab, css }
 import server/scenarios { TestClient, becomes_true, wait }
-import ../share/terms { Round }
+import ../share/terms { Round, letter }
 import ./answering
 import ./classes
 import ./deleting
@@ -12,14 +13,22 @@ import ./main { play }
 import ./planning
 import ./roster
 import ./rounds
-import ./wording { Wording }
+import ./wording { Option, Wording }
 
 with scenarios, test_tabs
 
 const hidden = "The answer is hidden while it's asked again."
 
+// A is correct.
 fn weighing() -> Wording {
-  Wording { ..falling(), prompt: "Which is heavier?", explanation: "Weigh them." }
+  Wording {
+    prompt: "Which is heavier?",
+    options: [
+      Option { text: "The lead", is_correct: true },
+      Option { text: "The balloon", misunderstanding: "Big is heavy" },
+    ],
+    explanation: "Weigh them.",
+  }
 }
 
 fn first_draft(lesson: Lesson) -> Text {
@@ -97,10 +106,15 @@ test "a copy with its options in another order hides that wording's results, in 
   })
 }
 
-// Whether it shows anything of the results of `falling`.
-fn shows_results(tab: BrowserTab) -> Bool {
+// Whether it shows anything of the results of a question with this wording.
+fn shows_results(tab: BrowserTab, wording: Wording) -> Bool {
   shown = tab.screen()
-  ["The answer is B", "Gravity", "Heavy is faster"].any(it => shown.contains(it))
+  for i, option in wording.options {
+    secret = if option.is_correct { "The answer is {letter(i)}" } else { option.misunderstanding }
+    if shown.contains(secret) { return true }
+  }
+
+  shown.contains(wording.explanation)
 }
 
 test "Back doesn't show the results that an open question hides, whatever the network does" {
@@ -112,7 +126,7 @@ test "Back doesn't show the results that an open question hides, whatever the ne
     _ = lesson.play(weighing(), [ann], [a], [b])
     phone = lesson.student_tab(ann)
     phone.click("1. Which lands first?")
-    expect shows_results(phone)
+    expect shows_results(phone, falling())
     phone.click("← Back to the class")
     open = if each(false, true) { lesson.ask(falling()) } else { lesson.ask_again(first) }
     expect becomes_true(5s, () => phone.is_visible("A: The brick"))
@@ -127,7 +141,7 @@ test "Back doesn't show the results that an open question hides, whatever the ne
     for pause in [0s, 1s, 1m] {
       wait(pause)
       expect phone.is_visible("← Back to the class")
-      expect not shows_results(phone) and phone.count(css(".totals, figure")) == 0
+      expect not shows_results(phone, falling()) and phone.count(css(".totals, figure")) == 0
     }
 
     expect phone.is_visible("You moved from A to B. {hidden}")
@@ -140,5 +154,102 @@ test "Back doesn't show the results that an open question hides, whatever the ne
     phone.set_network(:ok)
     expect becomes_true(10s, () => phone.is_visible("The answer is B."))
     expect phone.texts(css(".bar b")) == ["1", "0", "0", "1", "0", "0"]
+  })
+}
+
+// A tab, with how many screens are before and after the present one in its history.
+data Visit { tab: BrowserTab, behind: Int = 0, ahead: Int = 0 }
+
+// Follows a link, or presses Back or Forward.
+fn Visit.wander(edit self, edit rng: random.Rng) {
+  links = @tab.texts(css("main a:not(.class-card), .class-card h2, a.brand"))
+  match rng.below(6) {
+    0 if @behind > 0 => {
+      @tab.back()
+      (@behind, @ahead) = (@behind - 1, @ahead + 1)
+    }
+    1 if @ahead > 0 => {
+      @tab.forward()
+      (@behind, @ahead) = (@behind + 1, @ahead - 1)
+    }
+    else => {
+      address = @tab.address()
+      @tab.click(links[rng.below(links.size)])
+      if @tab.address() != address { (@behind, @ahead) = (@behind + 1, 0) }
+    }
+  }
+}
+
+// Looks at every screen in the history with no network, and comes back.
+fn Visit.retrace_offline(self, look: fn()) {
+  @tab.set_network(:offline)
+  for step in 0..2 * (@behind + @ahead) {
+    if @behind <= step < 2 * @behind + @ahead { @tab.forward() } else { @tab.back() }
+    look()
+    wait(500ms)
+    look()
+  }
+
+  @tab.set_network(:ok)
+}
+
+test "wherever a student has been, a tab that has heard of an open question hides its results" {
+  set_time_limit(5m)
+  var rng = random.new(each(0..6))
+  play(() => {
+    lesson = Lesson()
+    (ann, wordings) = (lesson.enroll("Ann"), [falling(), weighing()])
+    for wording in wordings { _ = lesson.play(wording, [ann], [a], [b]) }
+    var visit = Visit { tab: lesson.student_tab(ann) }
+    tab = visit.tab
+
+    for _ in 0..4 {
+      for _ in 0..3 { visit.wander(edit rng) }
+      wording = wordings[rng.below(2)]
+      id = lesson.ask(wording)
+      loop {
+        wait(2s)
+        if tab.screen().contains(hidden) or tab.count(css(".options")) > 0 { break }
+        visit.wander(edit rng)
+      }
+
+      visit.retrace_offline(() => { expect not shows_results(tab, wording) })
+      expect_up_to_date(ann, tab)
+      if rng.below(2) == 0 {
+        lesson.teacher.send(Server.deleting.take_back(id))
+      } else {
+        lesson.run(id, [ann], [a], [b])
+      }
+
+      expect_up_to_date(ann, tab)
+    }
+  })
+}
+
+// Online, a tab comes to show what a new one does, and so hides no more than that.
+fn expect_up_to_date(person: TestClient, tab: BrowserTab) {
+  fresh = person.open_tab(tab.address())
+  expect becomes_true(10s, () => tab.screen() == fresh.screen())
+  fresh.close()
+  wait(1s)
+}
+
+test "Back doesn't put an open question's results on the projector" {
+  play(() => {
+    lesson = Lesson()
+    first = lesson.play(falling(), [lesson.enroll("Ann")], [a], [b])
+    wall = lesson.teacher.open_tab("/projector/{lesson.class_id}")
+    expect shows_results(wall, falling())
+    wall.click("Leave the projector view")
+    open = lesson.ask_again(first)
+    expect becomes_true(5s, () => wall.count(css(".open-question")) == 1)
+    wall.set_network(:offline)
+    wall.back()
+    expect becomes_true(10s, () => wall.count(css(".projector")) == 1)
+    expect not shows_results(wall, falling())
+
+    lesson.teacher.send(Server.deleting.take_back(open))
+    wall.set_network(:ok)
+    expect becomes_true(10s, () => shows_results(wall, falling()))
   })
 }
