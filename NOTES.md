@@ -13,7 +13,7 @@ Who may see and do what:
 
 The brief's rules:
 1. A question has one correct option, and each wrong option names a misunderstanding.
-2. Students see neither the correct answer nor the class totals until the second round closes. So the pools, and how many groups of each size each has, depend only on who answered and where they sat. What each way of grouping would give is sent to neither a student nor the projector. While any question is open, students aren't sent the answer, explanation, misunderstandings or totals of a closed question of the class that has exactly its wording. The wording is the question's own text, so it doesn't matter what its options are, or how it was made.
+2. Students see neither the correct answer nor the class totals until the second round closes. So the pools, and how many groups of each size each has, depend only on who answered and where they sat. What each way of grouping would give is sent to neither a student nor the projector. While any question is open, students aren't sent the answer, explanation, misunderstandings or totals of a closed question of the class that has exactly its wording. The wording is the question's own text, so it doesn't matter what its options are, or how it was made. Nor does a tab that has shown the open question show those results to a student or on the projector, even briefly, whatever the network does.
 3. Everyone who answered in the first round lands in exactly one group of two or three, from their own pool, unless they answered alone.
 4. Groups mix different answers wherever they can: no other grouping of the same pools would give more students someone to disagree with.
 5. Changes of mind count only students who answered both times.
@@ -62,6 +62,7 @@ Asking again:
 - **Ask again** is refused, with the reason, while another question is open or if a new question wouldn't fit the limits. A question can be asked again many times, and so can a repeat.
 - A repeat is numbered, run and counted like any other question. It's labeled "Repeat of question 1" on its own pages, on the projector and in the lists of questions. Taking it back or copying it gives an ordinary draft.
 - A comparison lists its students by name, each with the option that they began on. Removed students count in it, as their answers do elsewhere. If there's nobody to count, it says so.
+- A tab that's offline goes on hiding results after the open question has closed, until it's online again.
 - The results that an open repeat hides stay hidden even if its earlier question is deleted meanwhile.
 - Misunderstandings are matched by name within a class, ignoring case and spaces at the ends. Renaming one changes it in every question, and giving it another's name merges the two.
 - A removed student can't rejoin with the code until the teacher lets them back in. If the first round is open, their answer is dropped. Otherwise their answers still count, and they stay in their group.

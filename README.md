@@ -14,6 +14,8 @@ To see whether a question stuck, the teacher opens it once it has closed and pre
 
 While a question is open, students can't look up the results of any closed question of that class with exactly its wording. That covers a repeat, a copy and one that's typed again, whatever their options. A reworded question hides nothing, even if only a capital or a space has changed.
 
+Once a tab has shown the open question, or said that an answer is hidden, Back and Forward don't bring those results up again, even offline. A tab that hasn't yet heard of the open question can't hide anything, so one that went offline before it was asked keeps what it had.
+
 Each student goes by a name in each class that no other student there has. A second Sam becomes "Sam (2)", and the teacher can rename anyone under **Students**. Case and extra spaces don't make names different. Letters that merely look the same, such as a Latin and a Cyrillic "a", do count as different, and so does a name with an invisible character in it. Case follows Unicode's default rules, which don't pair Turkish İ with i, or I with ı.
 
 NOTES.md has the rules, and the decisions that the brief left open.
@@ -66,6 +68,7 @@ The proofs are about what the server saves and sends. They leave out calls that 
 - That classes which were saved before students had names get them at the next start. src/old_store/ is a data folder that such a build wrote. Likewise src/store_before_tables/ shows that classes from before tables keep their groups, totals and report.
 - That no other request gives a student the answer or the totals, that neither a student nor the projector is sent a draft's wording, that the projector's page asks for nothing that it shouldn't, and that classes are kept apart.
 - That five tables of six fit on a projector of 1280 by 800. The test has names of 24 characters, six two-line options and a question of 195 characters. Much longer ones still scroll. The teacher's list of those tables has two to a row at 1280 wide, and doesn't scroll sideways at 390.
+- That a tab hides the results that it has kept. Drawn visits go through a tab's whole history offline, in Chromium. It's proved that a tab is told a question is over just when it's no longer open, if its person is in the class.
 - Everything that the page shows, and what happens with a stale screen, a race, a lost reply or a crash.
 - That no single request of one teacher's holds up another's lesson. test/greedy_teacher.mjs tries that with a full class of the largest drafts. Nothing limits how many requests one account sends at once.
 - Live updates. One test runs a lesson on 12 students' real pages and the projector. test/lecture.mjs takes 151 students, in a class with 100 tables, through 20 questions on the built server, with all of their pages open. There a script stands in for each page by sending its polls, so it needs mending if a new Stet changes those. Neither has a real school's network.

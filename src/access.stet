@@ -143,6 +143,11 @@ pub fn question_to_answer(db: State, user: User, id: Str) -> Question {
   question
 }
 
+// Whether a question that was open in this class has closed or gone. An outsider never hears so.
+pub fn is_over(db: State, user: User, class_id: Str, id: Str) -> Bool {
+  is_in_class(db, user, class_id) and db.open_question(class_id)?.0 != id
+}
+
 // By id, in order.
 pub fn drafts(db: State, user: User, class_id: Str) -> Map<Text, Question> {
   _ = taught_class(db, user, class_id)
@@ -199,7 +204,7 @@ pub spec fn is_asked_again(db: State, question: Question) -> Bool {
 
 // The id of the class's open question, if that has this one's wording. The options don't matter,
 // since reordering or mending them leaves the answer much as it was.
-fn open_with_same_wording(db: State, question: Question) -> Text? {
+pub fn open_with_same_wording(db: State, question: Question) -> Text? {
   (id, open) = try db.open_question(question.class_id)
   if open.prompt == question.prompt { id } else { none }
 }

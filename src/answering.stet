@@ -14,9 +14,11 @@ import ./student_names
 pub data Seat { group_number: Int, partners: List<Text>, table_name: Text?, is_visitor: Bool }
 
 // `first` and `second` are the student's own answers. There's no `outcome` until the question has
-// closed, or while it's being asked again.
+// closed, or while it's being asked again. `open_id` is the class's open question that has this
+// wording, which may be this one.
 pub data Asked {
   key id: Text,
+  class_id: Text,
   number: Int,
   repeat_of: Int?,
   prompt: Text,
@@ -26,6 +28,7 @@ pub data Asked {
   second: Choice?,
   seat: Seat?,
   outcome: Outcome?,
+  open_id: Text?,
 }
 
 // The question that was asked last, whether or not it's still open.
@@ -41,6 +44,16 @@ export query one(user: User, db: State, id: Text) -> Asked {
   claim if succeeds { result.id == id and is_true_to_the_rows(result, db, user.id) }
 
   asked(db, user, id)
+}
+
+// A tab that has heard of an open question hides the results that it has kept, until this is true.
+// It isn't refused, since the tab goes on asking after its student is removed or the class deleted.
+export query is_over(user: User, db: State, class_id: Text, id: Text) -> Bool {
+  spec is_open = db.questions.row(id) is some(it) and it.class_id == class_id and it.stage.is_open()
+  spec is_in_class = access.teaches(db, user.id, class_id) or access.studies_in(db, user.id, class_id)
+  claim succeeds and result == (is_in_class and not is_open)
+
+  access.is_over(db, user, class_id, id)
 }
 
 // It has the totals just when the question has closed and isn't being asked again, and a seat just
@@ -119,6 +132,7 @@ pub fn asked(db: State, user: User, id: Str) -> Asked {
   question = access.question_to_answer(db, user, id)
   Asked {
     id,
+    class_id: question.class_id,
     number: question.number,
     repeat_of: db.repeat_of(question),
     prompt: question.prompt,
@@ -128,6 +142,7 @@ pub fn asked(db: State, user: User, id: Str) -> Asked {
     second: access.own_answer(db, user, id, :second),
     seat: seat(db, user, question.class_id, id),
     outcome: access.revealed(db, user, id),
+    open_id: access.open_with_same_wording(db, question),
   }
 }
 

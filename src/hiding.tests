@@ -253,3 +253,44 @@ test "Back doesn't put an open question's results on the projector" {
     expect becomes_true(10s, () => shows_results(wall, falling()))
   })
 }
+
+test "a student who is removed and let back in is no nearer to an open question's answer" {
+  play(() => {
+    lesson = Lesson()
+    ann = lesson.enroll("Ann")
+    first = lesson.play(falling(), [ann], [a], [b])
+    phone = ann.open_tab("/class/{lesson.class_id}/asked/{first}")
+    phone.click("← Back to the class")
+    _ = lesson.ask_again(first)
+    expect becomes_true(5s, () => phone.is_visible("A: The brick"))
+    lesson.remove("Ann")
+    expect becomes_true(5s, () => phone.is_visible("Go to your classes"))
+    wait(5s)
+    expect not phone.is_visible("Dismiss")
+
+    lesson.teacher.send(Server.roster.set_removed(lesson.class_id, lesson.id_of("Ann"), false))
+    wait(5s)
+    phone.set_network(:offline)
+    phone.back()
+    expect phone.is_visible("You moved from A to B. {hidden}")
+  })
+}
+
+test "offline, a tab still shows the results of another wording, and of another class" {
+  play(() => {
+    (lesson, other) = (Lesson(), Lesson("Tom"))
+    ann = lesson.enroll("Ann")
+    _ = ann.send(Server.roster.join(other.code))
+    _ = (lesson.play(weighing(), [ann], [a], [b]), other.play(falling(), [ann], [a], [b]))
+    phone = other.student_tab(ann)
+    phone.click("Answer, Argue, Answer Again")
+    phone.click(css(".class-card[href$='{lesson.class_id}']"))
+    _ = lesson.ask(falling())
+    expect becomes_true(5s, () => phone.is_visible("A: The brick"))
+    phone.set_network(:offline)
+    expect shows_results(phone, weighing())
+    phone.back()
+    phone.back()
+    expect becomes_true(5s, () => shows_results(phone, falling()))
+  })
+}

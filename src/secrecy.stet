@@ -22,6 +22,7 @@ pub type Query =
   | latest(class_id: Text)
   | earlier(class_id: Text)
   | one(id: Text)
+  | is_over(class_id: Text, id: Text)
   | messages(id: Text, group_number: Int)
   | taught_class(class_id: Text)
   | slide(class_id: Text)
@@ -106,6 +107,7 @@ type Shown =
   | own_seat(OwnSeat)
   | asked(Asked?)
   | earlier(List<Earlier>)
+  | is_over(Bool)
   | messages(List<Message>)
   | taught_class(TaughtClass)
   | slide(Slide)
@@ -118,6 +120,7 @@ fn run(db: State, user: User, query: Query) -> Shown {
     :latest(class_id) => :asked(answering.latest(user, db, class_id))
     :earlier(class_id) => :earlier(answering.earlier(user, db, class_id))
     :one(id) => :asked(answering.one(user, db, id))
+    :is_over(class_id, id) => :is_over(answering.is_over(user, db, class_id, id))
     :messages(id, group_number) => :messages(discussion.messages(user, db, id, group_number))
     :taught_class(class_id) => :taught_class(classes.taught(user, db, class_id))
     :slide(class_id) => :slide(projector.slide(user, db, class_id))

@@ -85,6 +85,7 @@ async function playQuestion({ teacher, students, class_id, desk, wall }, number,
 
   await step("asking", () => (earlierId ? reachEveryone("first_round") : advance("ask", "first_round")))
   desk.follow("progress/one", { id })
+  for (const { page } of students) page.follow("answering/is_over", { class_id, id })
   await step("answering", () => answerAll("first", firstChoice, [51, 50, 50]))
   const forecast = { answered: studentCount, at_tables: studentCount, whole_room: studentCount }
   assert.deepEqual(desk.shown["progress/one"].forecast, forecast)
@@ -101,6 +102,7 @@ async function playQuestion({ teacher, students, class_id, desk, wall }, number,
   await step("answering again", () => answerAll("second", secondChoice, [101, 50, 0]))
   await step("revealing", async () => {
     await advance("close_second", "closed")
+    await everyone(it => it.page.until("answering/is_over", assert.ok))
     await everyone(it => it.page.until("answering/earlier", listed => assert.equal(listed.length, number)))
   })
   return id

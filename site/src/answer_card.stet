@@ -3,10 +3,16 @@ import icons { Icon }
 import ../../share/terms { Choice, Round, letter }
 import ../../src/answering { Asked }
 import ./chat { Chat }
+import ./open_questions { OpenQuestion, Remember }
 import ./parts { Letter, RepeatLabel, Steps }
 import ./student_result { StudentResult, hidden_for_repeat, own_story }
 
 pub view AnswerCard(asked: Asked) {
+  live is_hidden = open_questions.hide(asked.class_id, asked.id, asked.prompt)
+
+  if asked.open_id is some(id) {
+    <Remember open={OpenQuestion { id, class_id: asked.class_id, prompt: asked.prompt }}/>
+  }
   <article class="stack">
     <Steps stage={asked.stage}/>
     if asked.stage is :second_round { <GroupCard asked={asked}/> }
@@ -23,7 +29,7 @@ pub view AnswerCard(asked: Asked) {
     if asked.stage is :second_round and asked.seat is some(seat) {
       <Chat question_id={asked.id} group_number={seat.group_number}/>
     }
-    if asked.outcome is some(outcome) {
+    if asked.outcome is some(outcome) and not @is_hidden {
       <StudentResult asked={asked} outcome={outcome}/>
     } else if asked.stage is :closed {
       <p role="status">"{own_story(asked.first, asked.second)} {hidden_for_repeat}"</p>

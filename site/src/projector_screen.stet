@@ -7,6 +7,7 @@ import ../../src/rounds
 import ./by_table
 import ./layout { Layout }
 import ./moves { Flow }
+import ./open_questions { OpenQuestion, Remember }
 import ./parts { Letter, RepeatLabel, Steps }
 import ./round_button { RoundButton }
 import ./totals { Totals }
@@ -32,7 +33,7 @@ view ProjectorScreen(class_id: Text) at "/projector/{class_id}" in Layout {
     </header>
     <main>
       if @slide.question is some(question) {
-        <Question question={question}/>
+        <Question class_id={class_id} question={question}/>
       } else {
         <div class="lobby">
           <p>"Sign in, and join with the code"</p>
@@ -68,15 +69,20 @@ view ProjectorScreen(class_id: Text) at "/projector/{class_id}" in Layout {
   </div>
 }
 
-view Question(question: OnScreen) {
+view Question(class_id: Text, question: OnScreen) {
+  live is_hidden = open_questions.hide(class_id, question.id, question.prompt)
+
   // Tables' names need room, so the question then takes less.
   live is_at_tables =
     question.outcome is none and question.groups.any(it => it.table_name is not none)
 
+  if question.stage.is_open() {
+    <Remember open={OpenQuestion { id: question.id, class_id, prompt: question.prompt }}/>
+  }
   <h1 class="prompt" class.compact={@is_at_tables}>
     <span class="muted">"{question.number}. "</span> {question.prompt}
   </h1>
-  if question.outcome is some(outcome) {
+  if question.outcome is some(outcome) and not @is_hidden {
     <Results outcome={outcome}/>
   } else {
     <div class="halves" class.at-tables={@is_at_tables}>

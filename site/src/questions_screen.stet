@@ -5,6 +5,7 @@ import ../../src/drafts
 import ../../src/progress { Summary }
 import ./class_layout { ClassLayout }
 import ./draft_list { DraftList }
+import ./open_questions { OpenQuestion, Remember }
 import ./parts { RepeatLabel }
 
 view QuestionsScreen(class_id: Text) at "/teach/{class_id}" in ClassLayout {
@@ -15,6 +16,7 @@ view QuestionsScreen(class_id: Text) at "/teach/{class_id}" in ClassLayout {
   live closed = @asked.filter(question => question.stage is :closed)
 
   if @open is some(question) {
+    <Remember open={OpenQuestion { id: question.id, class_id, prompt: question.prompt }}/>
     <a class="card open-question" href="/teach/{class_id}/asked/{question.id}">
       <span class="row">
         <span class="status primary">"Question {question.number} · {question.stage.label}"</span>

@@ -6,6 +6,7 @@ import ../../src/classes
 import ../../src/seating { OwnSeat }
 import ./answer_card { AnswerCard }
 import ./layout { Shell }
+import ./open_questions
 import ./parts { RepeatLabel }
 import ./student_result { hidden_for_repeat, own_story }
 
@@ -59,6 +60,8 @@ view TablePicker(class_id: Text, seat: OwnSeat) {
 }
 
 view EarlierRow(class_id: Text, question: Earlier) {
+  live is_hidden = open_questions.hide(class_id, question.id, question.prompt)
+
   <li class="earlier">
     <div>
       <a class="prompt" href="/class/{class_id}/asked/{question.id}">
@@ -66,7 +69,7 @@ view EarlierRow(class_id: Text, question: Earlier) {
       </a>
       <RepeatLabel repeat_of={question.repeat_of}/>
       <small>
-        if question.correct is some(correct) {
+        if question.correct is some(correct) and not @is_hidden {
           "{own_story(question.first, question.second)} The answer is {letter(correct)}."
         } else {
           {hidden_for_repeat}
