@@ -2,9 +2,9 @@
 // A tab's text has its spaces run together, so these tests measure what's drawn.
 import test_tabs { BrowserTab, css }
 import server/scenarios { TestClient }
-import ./lesson { Lesson, a, b }
+import ./lesson { Lesson, a, answer_all, b }
 import ./main { play }
-import ./question { Prompt }
+import ./question { Explanation, OptionText, Prompt }
 import ./wording { Option, Wording }
 
 with scenarios, test_tabs
@@ -43,5 +43,75 @@ test "options that differ only in spaces differ in width, and a long line still 
       tab.resize(390, 800)
       expect not tab.overflows_horizontally(css("html"))
     }
+  })
+}
+
+// Each text is its name, then `gap`, and then a period.
+fn gapped(name: Str, gap: Str) -> Wording {
+  Wording {
+    prompt: Prompt("{name}{gap}."),
+    options: [
+      Option { text: OptionText("Right{gap}."), is_correct: true },
+      Option { text: OptionText("Wrong{gap}."), misunderstanding: "Spaces add up" },
+    ],
+    explanation: Explanation("Because{gap}."),
+  }
+}
+
+// The height of the shortest element that holds each text, by the screen and the text's name.
+data Heights { by_place: Map<Text, F64> = Map() }
+
+fn Heights.measure(edit self, screen: Str, tab: BrowserTab, within: Str = "main") {
+  tab.resize(390, 800)
+  for name in ["Asked", "Waiting", "Right", "Wrong", "Because"] {
+    holders = css("{within} *", showing: "{name} .")
+    if not tab.is_visible(holders) { continue }
+    @by_place["{screen}: {name}"] =
+      tab.bounding_boxes(holders).map(it => it.height).min() else panic("one is visible")
+  }
+
+  expect not tab.overflows_horizontally(css("html"))
+  tab.close()
+}
+
+// Looks at every screen that shows a question, at each stage of a repeat.
+fn heights_with(gap: Str, teacher_name: Str) -> Map<Text, F64> {
+  lesson = Lesson(teacher_name)
+  ann = lesson.enroll("pupil-of-{teacher_name}")
+  first = lesson.play(gapped("Asked", gap), [ann], [a], [a])
+  _ = lesson.write(gapped("Waiting", gap))
+  id = lesson.ask_again(first)
+  var heights = Heights {}
+  for stage in ["first round", "second round", "closed"] {
+    [wall, phone, desk] = open_screens(lesson, ann, id) else panic("three screens")
+    heights.measure("{stage}, projector", wall)
+    heights.measure("{stage}, student", phone)
+    heights.measure("{stage}, teacher", desk)
+    heights.measure("{stage}, list", lesson.teacher_tab())
+    match stage {
+      "first round" => {
+        answer_all([ann], id, :first, [b])
+        lesson.close_first(id)
+      }
+      "second round" => lesson.close_second(id)
+      else => {}
+    }
+  }
+
+  heights.measure("earlier", ann.open_tab("/class/{lesson.class_id}/asked/{first}"))
+  desk = lesson.teacher_tab()
+  desk.click(css(".draft [aria-haspopup]"))
+  desk.click("Delete")
+  heights.measure("deleting", desk, within: "dialog")
+  heights.by_place
+}
+
+test "wherever a question, an option or an explanation is shown, its spaces take up room" {
+  set_time_limit(2m)
+  play(() => {
+    // That many spaces don't fit on a phone's line, so the period has to go on a later one.
+    (close, spaced) = (heights_with(" ", "Tess"), heights_with(" ".repeat(190), "Tom"))
+    expect close.keys() == spaced.keys() and close.size == 40
+    expect close.keys().filter(place => spaced[place] < 1.5 * close[place]) == []
   })
 }
