@@ -42,6 +42,7 @@ Asking again:
 
 ## Other things that a user would notice
 - A question has from two to six options.
+- Wherever a question, an option or an explanation is shown in full, its spaces and line breaks are as the teacher typed them. Long lines wrap.
 - A class holds up to 1,000 questions. A teacher can have 200 classes, and 10,000 questions in all. A copy that wouldn't fit adds nothing.
 - A question that's being written or edited stays on the teacher's device until she saves it or cancels, even if she signs out. Only her account is shown it.
 - A student can change their answer until its round closes, and their last press counts. The first answer isn't carried over, so they have to answer again to be counted.

@@ -30,7 +30,14 @@ fieldset[name=code] { display: contents }
 .option-4 { --option: #bd3f83 }
 .option-5 { --option: #667085 }
 .letter { display: inline-grid; flex: none; place-items: center; width: 2em; height: 2em; border-radius: 30%; background: var(--option); color: white; font-weight: 700; line-height: 1 }
-.prompt { font-family: var(--font-heading); white-space: pre-line; overflow-wrap: anywhere }
+
+/* What the teacher wrote keeps its spaces, since in a program they matter. The dialog quotes a draft that's to be deleted. */
+.prompt, .option-text, .explanation, dialog.confirm > p { white-space: pre-wrap; overflow-wrap: anywhere }
+.prompt { font-family: var(--font-heading) }
+
+/* A question's number stands beside its lines, since it would hide their indentation if it pushed the first along. */
+.numbered { display: inline-flex }
+.numbered > :first-child { flex: none; white-space: pre }
 
 /* Inside these, a paragraph is a line of a compact layout, which has its own gaps. */
 :is(li, article, .stack) p { margin-block: 0 }

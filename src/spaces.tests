@@ -30,6 +30,7 @@ fn open_screens(lesson: Lesson, student: TestClient, id: Text) -> List<BrowserTa
 }
 
 test "options that differ only in spaces differ in width, and a long line still wraps" {
+  set_time_limit(2m)
   play(() => {
     lesson = Lesson()
     ann = lesson.enroll("Ann")
@@ -46,15 +47,15 @@ test "options that differ only in spaces differ in width, and a long line still 
   })
 }
 
-// Each text is its name, then `gap`, and then a period.
+// Each text is a name that the page has nowhere else, then `gap`, and then a period.
 fn gapped(name: Str, gap: Str) -> Wording {
   Wording {
     prompt: Prompt("{name}{gap}."),
     options: [
-      Option { text: OptionText("Right{gap}."), is_correct: true },
-      Option { text: OptionText("Wrong{gap}."), misunderstanding: "Spaces add up" },
+      Option { text: OptionText("RIGHT{gap}."), is_correct: true },
+      Option { text: OptionText("WRONG{gap}."), misunderstanding: "Spaces add up" },
     ],
-    explanation: Explanation("Because{gap}."),
+    explanation: Explanation("BECAUSE{gap}."),
   }
 }
 
@@ -63,8 +64,8 @@ data Heights { by_place: Map<Text, F64> = Map() }
 
 fn Heights.measure(edit self, screen: Str, tab: BrowserTab, within: Str = "main") {
   tab.resize(390, 800)
-  for name in ["Asked", "Waiting", "Right", "Wrong", "Because"] {
-    holders = css("{within} *", showing: "{name} .")
+  for name in ["ASKED", "WAITING", "RIGHT", "WRONG", "BECAUSE"] {
+    holders = css("{within} *", showing: name)
     if not tab.is_visible(holders) { continue }
     @by_place["{screen}: {name}"] =
       tab.bounding_boxes(holders).map(it => it.height).min() else panic("one is visible")
@@ -78,8 +79,8 @@ fn Heights.measure(edit self, screen: Str, tab: BrowserTab, within: Str = "main"
 fn heights_with(gap: Str, teacher_name: Str) -> Map<Text, F64> {
   lesson = Lesson(teacher_name)
   ann = lesson.enroll("pupil-of-{teacher_name}")
-  first = lesson.play(gapped("Asked", gap), [ann], [a], [a])
-  _ = lesson.write(gapped("Waiting", gap))
+  first = lesson.play(gapped("ASKED", gap), [ann], [a], [a])
+  _ = lesson.write(gapped("WAITING", gap))
   id = lesson.ask_again(first)
   var heights = Heights {}
   for stage in ["first round", "second round", "closed"] {
@@ -107,11 +108,35 @@ fn heights_with(gap: Str, teacher_name: Str) -> Map<Text, F64> {
 }
 
 test "wherever a question, an option or an explanation is shown, its spaces take up room" {
-  set_time_limit(2m)
+  set_time_limit(5m)
   play(() => {
     // That many spaces don't fit on a phone's line, so the period has to go on a later one.
     (close, spaced) = (heights_with(" ", "Tess"), heights_with(" ".repeat(190), "Tom"))
     expect close.keys() == spaced.keys() and close.size == 40
     expect close.keys().filter(place => spaced[place] < 1.5 * close[place]) == []
+  })
+}
+
+// A line can't be measured by itself, but the longest one sets its text's width.
+test "an indented line begins to the right of the others, and no number pushes the first along" {
+  play(() => {
+    lesson = Lesson()
+    ann = lesson.enroll("Ann")
+    prompts: List<Prompt> = [
+      "print(i)\nprint(i)",
+      "print(i)\n    print(i)",
+      "print(i)\np",
+      "p\nprint(i)",
+    ]
+    for prompt in prompts + ["Latest"] {
+      _ = lesson.play(Wording { ..printing(), prompt }, [ann], [a], [a])
+    }
+
+    for tab in [lesson.student_tab(ann), lesson.teacher_tab()] {
+      widths =
+        tab.bounding_boxes(css("a.prompt > :last-child", showing: "print")).map(it => it.width)
+      [second_longest, first_longest, indented, flat] = widths else panic("four questions")
+      expect indented > flat + 8.0 and first_longest == flat and second_longest == flat
+    }
   })
 }

@@ -51,7 +51,7 @@ view Options(asked: Asked, round: Round, chosen: Choice?) {
       >
         <Letter option={i}/>
         <span>
-          {text}
+          <span class="option-text">{text}</span>
           if round is :second and asked.first == i { <small>"Your first answer"</small> }
         </span>
         if chosen == i { <Icon name={icons.circle_dot}/> }

@@ -33,7 +33,6 @@ h1.compact { margin: 0; font-size: 1.15em }
 
 .results { font-size: .8em }
 .results :global(li) { padding-block: .4em }
-.explanation { white-space: pre-line; overflow-wrap: anywhere }
 
 @media (min-width: 60rem) {
   .results { grid-template-columns: 3fr 2fr }

@@ -79,15 +79,15 @@ view Question(class_id: Text, question: OnScreen) {
   if question.stage.is_open() {
     <Remember open={OpenQuestion { id: question.id, class_id, prompt: question.prompt }}/>
   }
-  <h1 class="prompt" class.compact={@is_at_tables}>
-    <span class="muted">"{question.number}. "</span> {question.prompt}
+  <h1 class="prompt numbered" class.compact={@is_at_tables}>
+    <span class="muted">"{question.number}. "</span> <span>{question.prompt}</span>
   </h1>
   if question.outcome is some(outcome) and not @is_hidden {
     <Results outcome={outcome}/>
   } else {
     <div class="halves" class.at-tables={@is_at_tables}>
       <ul class="options">
-        for i, text in question.options key i { <li><Letter option={i}/><span>{text}</span></li> }
+        for i, text in question.options key i { <li><Letter option={i}/><span class="option-text">{text}</span></li> }
       </ul>
       if not question.groups.is_empty() { <Groups groups={question.groups}/> }
     </div>

@@ -46,8 +46,8 @@ view ClosedRow(class_id: Text, question: Summary) {
   live counted = @tally.answered_twice()
 
   <li class="closed">
-    <a class="prompt" href="/teach/{class_id}/asked/{question.id}">
-      "{question.number}. {question.prompt}"
+    <a class="prompt numbered" href="/teach/{class_id}/asked/{question.id}">
+      <span>"{question.number}. "</span> <span>{question.prompt}</span>
     </a>
     <RepeatLabel repeat_of={question.repeat_of}/>
     if @counted == 0 {

@@ -27,7 +27,7 @@ pub view Stuck(comparison: Comparison, earlier_number: Int, outcome: Outcome) {
             <span class="began">
               <span class="muted">"began on"</span> " "
               <Letter option={lapse.first}/> " "
-              <span>{outcome.options[lapse.first].text}</span>
+              <span class="option-text">{outcome.options[lapse.first].text}</span>
             </span>
           </li>
         }

@@ -64,8 +64,8 @@ view EarlierRow(class_id: Text, question: Earlier) {
 
   <li class="earlier">
     <div>
-      <a class="prompt" href="/class/{class_id}/asked/{question.id}">
-        "{question.number}. {question.prompt}"
+      <a class="prompt numbered" href="/class/{class_id}/asked/{question.id}">
+        <span>"{question.number}. "</span> <span>{question.prompt}</span>
       </a>
       <RepeatLabel repeat_of={question.repeat_of}/>
       <small>

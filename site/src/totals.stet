@@ -10,7 +10,7 @@ pub view Totals(outcome: Outcome, has_second: Bool = true) {
       <li class="option-{i}" class.correct={i == outcome.correct}>
         <Letter option={i}/>
         <div class="words">
-          <p>{option.text}</p>
+          <p><span class="option-text">{option.text}</span></p>
           if option.misunderstanding is some(name) {
             <small class="muted">"Misunderstanding: {name}"</small>
           } else {
