@@ -40,10 +40,15 @@ Asking again:
 17. A **repeat** is a new question with the wording, options, correct answer, explanation and misunderstandings of a closed one in its class, the **earlier question**. Asking again changes no other question, nor any answer, group or total.
 18. A closed repeat's **comparison** counts just those who answered the earlier question both times and ended right, and who answered the repeat's first round, each once. It names just those of them who began wrong. Only the teacher's own screen is sent it.
 
+Presses:
+
+19. A press that the teacher has confirmed is carried out once, or she's told that it wasn't. That goes for any two presses on different things, however slow the connection.
+
 ## Other things that a user would notice
 - A question has from two to six options.
 - Wherever a question, an option or an explanation is shown in full, its spaces and line breaks are as the teacher typed them. Long lines wrap.
 - A class holds up to 1,000 questions. A teacher can have 200 classes, and 10,000 questions in all. A copy that wouldn't fit adds nothing.
+- Each press of **Copy as a new draft** makes a copy, even if the last is still on its way. Pressing **Ask**, **Ask again** or **Take back** twice on one question counts once.
 - A question that's being written or edited stays on the teacher's device until she saves it or cancels, even if she signs out. Only her account is shown it.
 - A student can change their answer until its round closes, and their last press counts. The first answer isn't carried over, so they have to answer again to be counted.
 - A class has up to 100 tables, listed in the order added. A table's name isn't blank, and has up to 40 characters. Classes that were saved before tables have none.

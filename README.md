@@ -69,6 +69,7 @@ The proofs are about what the server saves and sends. They leave out calls that 
 - That no other request gives a student the answer or the totals, that neither a student nor the projector is sent a draft's wording, that the projector's page asks for nothing that it shouldn't, and that classes are kept apart.
 - That five tables of six fit on a projector of 1280 by 800. The test has names of 24 characters, six two-line options and a question of 195 characters. Much longer ones still scroll. The teacher's list of those tables has two to a row at 1280 wide, and doesn't scroll sideways at 390.
 - That a question, its options and its explanation keep their spaces, which is measured on each screen that shows them.
+- That a second press isn't dropped while the first is on its way. The test tries every pair of deleting, copying and asking drafts, of deleting tables and seating students, and of removing students and letting them back in.
 - That a tab hides the results that it has kept. Drawn visits go through a tab's whole history offline, in Chromium. It's proved that a tab is told a question is over just when it's no longer open, if its person is in the class.
 - Everything that the page shows, and what happens with a stale screen, a race, a lost reply or a crash.
 - That no single request of one teacher's holds up another's lesson. test/greedy_teacher.mjs tries that with a full class of the largest drafts. Nothing limits how many requests one account sends at once.

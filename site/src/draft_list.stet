@@ -98,7 +98,7 @@ view DraftRow(class_id: Text, draft: Draft, may_ask: Bool) {
 
 // This isn't in the row, since that has gone by the time the question is open.
 action ask(class_id: Text, id: Text) {
-  skip if running
+  skip if running for id
 
   await Server.rounds.ask(id)
   router.push("/teach/{class_id}/asked/{id}")

@@ -52,7 +52,7 @@ view ProgressScreen(class_id: Text, id: Text) at "/teach/{class_id}/asked/{id}" 
 }
 
 action ask_again(class_id: Text, id: Text) {
-  skip if running
+  skip if running for id
 
   repeat_id = await Server.rounds.ask_again(id)
   router.push("/teach/{class_id}/asked/{repeat_id}")

@@ -57,21 +57,21 @@ pub view QuestionMenu(class_id: Text, question: QuestionHeading) {
 // These aren't in the view, since that may have gone by the time they've finished.
 
 action duplicate(id: Text) {
-  skip if running
+  overlap if running
 
   await Server.planning.duplicate(id)
   toasts.show("A copy has been added to Up next.", kind: :success)
 }
 
 action take_back(class_id: Text, id: Text) {
-  skip if running
+  skip if running for id
 
   await Server.deleting.take_back(id)
   router.replace("/teach/{class_id}")
 }
 
 action delete(class_id: Text, seen: calls.Seen<QuestionHeading>) {
-  skip if running
+  overlap if running
 
   await Server.deleting.delete_question(seen)
   router.replace("/teach/{class_id}")
