@@ -1,7 +1,8 @@
 import test_tabs { css }
-import server/scenarios { TestClient }
+import server/scenarios { TestClient, kill, start }
 import ./lesson { Lesson, a, answer_all, b, c, falling }
 import ./main { play }
+import ./roster
 import ./wording { Option, Wording }
 
 with scenarios, test_tabs
@@ -76,5 +77,49 @@ test "renaming a misunderstanding to another's name merges them" {
 
     renaming_again = Server.misunderstandings.rename(lesson.class_id, "Small is faster", "Tiny")
     expect lesson.teacher.send(renaming_again) fails e and e.kind is :invalid
+  })
+}
+
+// What the report says of "Heavy is faster": its status, its summary and whom it names.
+fn on_heavy(lesson: Lesson) -> List<Text> {
+  desk = lesson.teacher_tab("/misunderstandings")
+  card = ".report:has([aria-label='Rename Heavy is faster'])"
+  desk.texts(css("{card} :is(.badge, .summary, .holders li)"))
+}
+
+test "it doesn't persist in a student who has been removed, until they're let back in" {
+  play(() => {
+    lesson = Lesson()
+    students = lesson.enroll_all(["Ann", "Bo", "Cy"])
+    for _ in 0..2 { _ = lesson.play(falling(), students, [a, a, b], [a, b, b]) }
+    (in_second, in_ann) =
+      ("After arguing about question 2, 1 of 3 held it.", "1 student keeps ending on it:")
+    expect on_heavy(lesson) == ["Persists", "{in_second} {in_ann}", "Ann Q1, Q2"]
+
+    lesson.remove("Ann")
+    expect on_heavy(lesson) == ["Survived last time", in_second]
+    heavy = copy lesson.teacher.send(Server.misunderstandings.report(lesson.class_id))[0]
+    expect heavy.readings.map(it => (it.number, it.after, it.tested)) == [(1, 1, 3), (2, 1, 3)]
+
+    _ = lesson.play(falling(), students[1..], [b, b], [b, b])
+    in_third = "After arguing about question 3, 0 of 2 held it."
+    expect on_heavy(lesson) == ["Gone last time", in_third]
+
+    lesson.teacher.send(Server.roster.set_removed(lesson.class_id, lesson.id_of("Ann"), false))
+    expect on_heavy(lesson) == ["Persists", "{in_third} {in_ann}", "Ann Q1, Q2"]
+  })
+}
+
+test "it goes on persisting in a classmate of a removed student, even after a restart" {
+  play(() => {
+    lesson = Lesson()
+    students = lesson.enroll_all(["Ann", "Bo"])
+    for _ in 0..2 { _ = lesson.play(falling(), students, [a, a], [a, a]) }
+    lesson.remove("Ann")
+    summary = "After arguing about question 2, 2 of 2 held it. 1 student keeps ending on it:"
+    expect on_heavy(lesson) == ["Persists", summary, "Bo Q1, Q2"]
+    kill()
+    start([])
+    expect on_heavy(lesson) == ["Persists", summary, "Bo Q1, Q2"]
   })
 }
