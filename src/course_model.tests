@@ -171,6 +171,7 @@ pub fn Model.readings(self, name: Str) -> List<(Int, Int, Int, Int)> {
 pub fn Model.holders(self, name: Str) -> List<(Text, List<Int>)> {
   var found = List<(Text, List<Int>)>()
   for student, id in students {
+    if @removed.has(student) { continue }
     var tested = List<Int>(), ended_on = List<Int>()
     for entry in @closed() {
       (_, second) = entry.both(student) else continue

@@ -17,11 +17,19 @@ pub data Report { key name: Text, status: Status, readings: List<Reading>, holde
 export query report(user: User, db: State, class_id: Text) -> List<Report> {
   claim if succeeds {
     any questions: List<Closed> {
-      are_the_closed(questions, db, class_id) and every it in result { is_report_on(it, questions) }
+      are_the_closed(questions, db, class_id) and every it in result { is_report_on(it, questions, db, class_id) }
     }
   }
 
   claim if succeeds { leaves_none_out(result, db, class_id) }
+
+  // The teacher isn't sent to help someone who has left.
+  claim if succeeds {
+    every it in result {
+      (every holder in it.holders { db.students.row((class_id, holder.id)) is some(:enrolled) })
+        and (it.status is :persists) == not it.holders.is_empty()
+    }
+  }
 
   reports(db, user, class_id, closed_questions(db, user, class_id))
 }
@@ -49,7 +57,7 @@ pub fn reports(db: State, user: User, class_id: Str, questions: [Closed]) -> Lis
   }
 
   claim if succeeds {
-    every report in result { is_report_on(report, questions) }
+    every report in result { is_report_on(report, questions, db, class_id) }
   }
 
   claim if succeeds { leaves_none_out(result, db, class_id) }
@@ -127,14 +135,14 @@ spec fn are_the_closed(questions: [Closed], db: State, class_id: Str) -> Bool {
     and every i in 1..questions.size { questions[i - 1].number <= questions[i].number }
 }
 
-spec fn is_report_on(report: Report, questions: [Closed]) -> Bool {
+spec fn is_report_on(report: Report, questions: [Closed], db: State, class_id: Str) -> Bool {
   persistence.are_readings_of(report.readings, report.name, questions)
     and persistence.is_status_of(report.status, report.readings, report.holders.size)
     and (every it in report.holders {
       it.question_numbers == persistence.numbers_ended_on(report.name, questions, it.id)
     })
     and every student_id: Text {
-      persistence.persists_in(report.name, questions, student_id)
+      (persistence.persists_in(report.name, questions, student_id) and access.studies_in(db, student_id, class_id))
         == any it in report.holders { it.id == student_id }
     }
 }

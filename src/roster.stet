@@ -82,6 +82,14 @@ export mutation set_removed(
   student_id: Text,
   is_removed: Bool,
 ) {
+  // No closed question's figures change, since nothing that they're drawn from does.
+  claim identical(db, State { ..old db, students: db.students, seats: db.seats, answers: db.answers })
+  claim every key: (Text, Int, Text) {
+    if db.questions.row(key.0)?.stage == :closed {
+      identical(db.answers.row(key), (old db).answers.row(key))
+    }
+  }
+
   access.check_own_student(db, user, class_id, student_id)
   db.students.put((class_id, student_id), if is_removed { :removed } else { :enrolled })
   if is_removed { db.seats.remove((class_id, student_id)) }
