@@ -40,9 +40,10 @@ Asking again:
 17. A **repeat** is a new question with the wording, options, correct answer, explanation and misunderstandings of a closed one in its class, the **earlier question**. Asking again changes no other question, nor any answer, group or total.
 18. A closed repeat's **comparison** counts just those who answered the earlier question both times and ended right, and who answered the repeat's first round, each once. It names just those of them who began wrong. Only the teacher's own screen is sent it.
 
-Presses:
+Presses and the report:
 
 19. A press that the teacher has confirmed is carried out once, or she's told that it wasn't. That goes for any two presses on different things, however slow the connection.
+20. A misunderstanding persists only in students who are still in the class, and removing one changes no closed question's figures. Letting them back in puts them back in the report.
 
 ## Other things that a user would notice
 - A question has from two to six options.
@@ -86,4 +87,4 @@ Presses:
 - **Someone who missed the first round may answer in the second.** They get no group, and count in the second round's totals but not as a change of mind.
 - **Partners aren't shown each other's answers.** In a small class, that would give away the totals. Some hints can't be avoided: a partner probably disagrees, a group that finds it agrees knows that its option is the most popular in its pool, and once a tiny class's totals are shown, its students can work out who chose what.
 - **Earlier results stay hidden while their question is asked again,** by rule 2. A student may still see their own earlier answers, though those are a hint.
-- **A misunderstanding persists per student:** when the same one ends on it in two or more questions, one of which is the latest that tested them on it. Only questions that they answered both times count.
+- **A misunderstanding persists per student:** when one who is still in the class ends on it in two or more questions, one of which is the latest that tested them on it. Only questions that they answered both times count.

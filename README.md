@@ -35,7 +35,7 @@ The proofs are about what the server saves and sends. They leave out calls that 
 - **Names.** A student who joins or is renamed gets a name that's alike to no other in the class, and nobody else's changes. Joining again changes nothing, and a rename changes nothing but that one name. Which name they get, and which names count as alike, are only tested.
 - **Answering.** An answer is accepted just when it's from a student of the class, in the open round, for one of the options. That choice is saved, and no other answer changes.
 - **Totals and moves.** Those that are sent to the teacher, a student or the projector count each saved answer to that question once, and nothing else. They come with the question's own correct option. Figures such as how many changed their mind, or went from wrong to right, count just the students who did so and answered both times. Percentages are rounded to the nearest whole number.
-- **What persists.** The report has every misunderstanding that the class's questions name. It's drawn from all of the class's closed questions and no others, in the order of their numbers. It lists a student just when NOTES.md says that the misunderstanding persists in them, and its counts and its status follow from the saved answers. That no question or misunderstanding comes twice is only tested, as are the report's order and the matching and merging of misunderstandings' names.
+- **What persists.** The report has every misunderstanding that the class's questions name. It's drawn from all of the class's closed questions and no others, in the order of their numbers. It lists a student just when NOTES.md says that the misunderstanding persists in them, so never one who has been removed. Its counts follow from the saved answers, and its status from those and the students that it lists. Removing a student, or letting one back in, changes no closed question or its answers. That no question or misunderstanding comes twice is only tested, as are the report's order and the matching and merging of misunderstandings' names.
 - **Asking again.** Only the class's teacher can ask a question again, and only a closed one. That adds one question, in its first round, with the same wording, options, correct answer, explanation and misunderstandings. It changes nothing else, so no answer, group or total. The repeat's label is only tested.
 - **Whether it stuck.** The teacher is sent a comparison just for a closed repeat whose earlier question is still there. It counts just those who answered the earlier question both times, ended right and answered the repeat's first round, each once. It says how many of them began right, and names just the others, each once, with the option that they began on. Nobody else can load that screen. The names' order is only tested, as is that the comparison is sent nowhere else.
 - **Secrets.** These are proved of all that a student's screens and the projector load about a class, which src/secrecy.stet lists. The replies to a press, such as answering or sending a message, are only tested, and nothing is proved about how long a reply takes.

@@ -17,7 +17,8 @@ pub data Report { key name: Text, status: Status, readings: List<Reading>, holde
 export query report(user: User, db: State, class_id: Text) -> List<Report> {
   claim if succeeds {
     any questions: List<Closed> {
-      are_the_closed(questions, db, class_id) and every it in result { is_report_on(it, questions, db, class_id) }
+      are_the_closed(questions, db, class_id)
+        and every it in result { is_report_on(it, questions, db, class_id) }
     }
   }
 
@@ -62,8 +63,9 @@ pub fn reports(db: State, user: User, class_id: Str, questions: [Closed]) -> Lis
 
   claim if succeeds { leaves_none_out(result, db, class_id) }
 
+  in_class = db.enrolled(class_id)
   found = access.known_misunderstandings(db, user, class_id).map(name => {
-    trend = persistence.follow(name, questions)
+    trend = persistence.follow(name, questions, in_class)
     holders = trend.holders.map(it => Holder {
       id: it.student_id,
       name: student_names.name_in(db, class_id, it.student_id),
@@ -142,7 +144,8 @@ spec fn is_report_on(report: Report, questions: [Closed], db: State, class_id: S
       it.question_numbers == persistence.numbers_ended_on(report.name, questions, it.id)
     })
     and every student_id: Text {
-      (persistence.persists_in(report.name, questions, student_id) and access.studies_in(db, student_id, class_id))
+      (persistence.persists_in(report.name, questions, student_id)
+          and access.studies_in(db, student_id, class_id))
         == any it in report.holders { it.id == student_id }
     }
 }

@@ -16,13 +16,15 @@ pub type Status =
 // Of the students whom one question tested, how many held it before and after they argued.
 pub data Reading { key question_id: Text, number: Int, tested: Int, before: Int, after: Int }
 
-// A student who ended on it in two or more questions, including the latest that tested them.
+// A student who is still in the class, and ended on it in two or more questions, including the
+// latest that tested them.
 pub data Holder { student_id: Text, question_numbers: List<Int> }
 
 pub data Trend { status: Status, readings: List<Reading>, holders: List<Holder> }
 
-// `questions` is in the order that they were asked.
-pub fn follow(name: Str, questions: [Closed]) -> Trend {
+// `questions` is in the order that they were asked. Students who aren't `in_class` any more count
+// in the readings, but aren't holders.
+pub fn follow(name: Str, questions: [Closed], in_class: Set<Text>) -> Trend {
   proved require every question in questions {
     question.responses.all_distinct(it => it.student_id)
   }
@@ -30,7 +32,7 @@ pub fn follow(name: Str, questions: [Closed]) -> Trend {
   // It lists just the students in whom it persists, once each, with the questions that show it.
   claim result.holders.all_distinct(it => it.student_id)
   claim every student_id: Text {
-    persists_in(name, questions, student_id)
+    (in_class.has(student_id) and persists_in(name, questions, student_id))
       == any it in result.holders { it.student_id == student_id }
   }
 
@@ -79,9 +81,10 @@ pub fn follow(name: Str, questions: [Closed]) -> Trend {
       == (trails.get(student_id) is some(trail) and trail.still_holds and trail.ended_on.size >= 2)
   }
 
-  trails.retain((_, trail) => trail.still_holds and trail.ended_on.size >= 2)
+  trails.retain((id, trail) => in_class.has(id) and trail.still_holds and trail.ended_on.size >= 2)
   prove every student_id: Text {
-    persists_in(name, questions, student_id) == trails.has(student_id)
+    (in_class.has(student_id) and persists_in(name, questions, student_id))
+      == trails.has(student_id)
   }
 
   holders =

@@ -17,8 +17,13 @@ fn closed(number: Int, answers: [Str]) -> Closed {
   Closed { id: "q{number}", number, key, responses }
 }
 
+// The first two students are still in the class.
+fn trend_of(name: Str, questions: [Closed]) -> Trend {
+  follow(name, questions, Set.of([Text("s0"), Text("s1")]))
+}
+
 test "a reading counts every option that reflects it, among those who answered twice" {
-  trend = follow("heavy", [closed(1, ["AB", "DA", "DC", "BB", "A-", "-A"])])
+  trend = trend_of("heavy", [closed(1, ["AB", "DA", "DC", "BB", "A-", "-A"])])
   expect trend.readings
     == [Reading { question_id: "q1", number: 1, tested: 4, before: 3, after: 1 }]
   expect trend.status is :survived
@@ -26,24 +31,30 @@ test "a reading counts every option that reflects it, among those who answered t
 
 test "it persists in a student who ends on it twice, even if they miss a later question" {
   trend =
-    follow("heavy", [closed(1, ["AA", "AA"]), closed(2, ["BD", "AB"]), closed(3, ["B-", "BB"])])
+    trend_of("heavy", [closed(1, ["AA", "AA"]), closed(2, ["BD", "AB"]), closed(3, ["B-", "BB"])])
   expect trend.holders == [Holder { student_id: "s0", question_numbers: [1, 2] }]
   expect trend.status is :persists
 }
 
 test "it persists in a student who gave it up and went back to it" {
-  trend = follow("heavy", [closed(1, ["AA"]), closed(2, ["AB"]), closed(3, ["AA"])])
+  trend = trend_of("heavy", [closed(1, ["AA"]), closed(2, ["AB"]), closed(3, ["AA"])])
   expect trend.holders == [Holder { student_id: "s0", question_numbers: [1, 3] }]
 }
 
 test "it doesn't persist if different students end on it, or if they have since given it up" {
-  expect follow("heavy", [closed(1, ["AA", "BB"]), closed(2, ["AB", "AA"])]).status is :survived
-  expect follow("heavy", [closed(1, ["AA"]), closed(2, ["AA"]), closed(3, ["AB"])]).status
+  expect trend_of("heavy", [closed(1, ["AA", "BB"]), closed(2, ["AB", "AA"])]).status is :survived
+  expect trend_of("heavy", [closed(1, ["AA"]), closed(2, ["AA"]), closed(3, ["AB"])]).status
     is :cleared
 }
 
 test "a question tests nobody if it doesn't offer it, or if nobody answered twice" {
-  expect follow("spin", [closed(1, ["AA"])]).status is :untested
-  expect follow("heavy", [closed(1, ["A-", "-A"])]).status is :untested
-  expect follow("heavy", []).status is :untested
+  expect trend_of("spin", [closed(1, ["AA"])]).status is :untested
+  expect trend_of("heavy", [closed(1, ["A-", "-A"])]).status is :untested
+  expect trend_of("heavy", []).status is :untested
+}
+
+test "a student who has left counts in the readings, but it doesn't persist in them" {
+  trend = trend_of("heavy", [closed(1, ["BB", "BB", "AA"]), closed(2, ["BB", "BB", "AA"])])
+  expect trend.holders.is_empty() and trend.status is :survived
+  expect trend.readings.map(it => (it.after, it.tested)) == [(1, 3), (1, 3)]
 }

@@ -92,6 +92,13 @@ pub State is store.Tables
 
 pub fn State.class_size(self, class_id: Str) -> Int { @students.count_by(it => it.class, class_id) }
 
+// The ids of a class's students, leaving out those who have been removed.
+pub fn State.enrolled(self, class_id: Str) -> Set<Text> {
+  claim every id: Text { result.has(id) == (@students.row((class_id, id)) is some(:enrolled)) }
+
+  Set.of(@students.all_with_key(it => it.class, class_id).keys().map(key => copy key.1))
+}
+
 // Those that have been asked come first, and then the drafts.
 pub fn State.question_ids(self, class_id: Str) -> List<Text> {
   claim every id: Text {
