@@ -55,7 +55,7 @@ Presses and the report:
 - A class has up to 100 tables, listed in the order added. A table's name isn't blank, and has up to 40 characters. Classes that were saved before tables have none.
 - A student chooses a table on their own page, and the teacher can seat anyone who hasn't been removed. Either may do so at any time, and the last change counts. A seat lasts from question to question, even one that's taken back. A student who is let back in has none.
 - In a class with tables, the teacher closes each first round at tables or across the whole room, from her own screen or the projector. Until then her own screen shows how many of those who have answered would have someone to disagree with each way.
-- A pool's groups are threes, with one or two pairs if its size calls for that. Partners are drawn at random each time.
+- A pool's groups are threes, with one or two pairs if its size calls for that. Students who chose the same option are shuffled each time, but which options meet in a group follows from the pool's totals. So four who all chose differently always get the same pairs for the same answers, and two rare options may never meet.
 - Groups are numbered across the class, table by table in the list's order, with the rest's last. A table's threes come before its pairs.
 - A group has its table's name as that was when the group was made. The rest's groups and whole-room groups have no table. The projector and the teacher's list put groups under those names, and the rest's under "No table". Her list sets tables side by side where they fit.
 - A student's page names their group's table. It tells them to go there if they sat elsewhere, or nowhere, when the round closed. Moving afterward doesn't change what it says.
@@ -74,6 +74,8 @@ Presses and the report:
 - Misunderstandings are matched by name within a class, ignoring case and spaces at the ends. Renaming one changes it in every question, and giving it another's name merges the two.
 - A removed student can't rejoin with the code until the teacher lets them back in. If the first round is open, their answer is dropped. Otherwise their answers still count, and they stay in their group.
 - A student who joins a class goes by their account's name there. If that's taken, it gets " (2)", or the lowest number above that which makes it free, even past 100 characters. Joining twice, or being removed and let back in, changes no name.
+- Only the table under **Students** is in a dictionary's order. A comparison, the report and "Waiting for" sort names by their characters' codes, as in Bo, Zoe, ann, Émile. **Tables** ignores case, but also puts Émile after Zoe.
+- Invisible characters in a name are kept, and don't count as blank. So a student's or a table's name can look empty, or just like another. One with a right-to-left override turns the names after it on that line backward, on partners' pages and the projector. The teacher can rename that student.
 - A class shows a student by that name everywhere, for past questions too. Their own page for the class tells them what it is.
 - The teacher can rename a student from the list of students, even a removed one, and even while a question is open. The new name isn't blank, and has up to 100 characters. One that's alike to another student's is refused, with the reason. The student's account and their other classes don't change.
 - Classes that were saved without these names get them when the server starts. Of those with alike names, the oldest account keeps its own, and the rest get numbers, which then stay.

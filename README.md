@@ -16,9 +16,9 @@ While a question is open, students can't look up the results of any closed quest
 
 Once a tab has shown the open question, or said that an answer is hidden, Back and Forward don't bring those results up again, even offline. A tab that hasn't yet heard of the open question can't hide anything, so one that went offline before it was asked keeps what it had.
 
-Each student goes by a name in each class that no other student there has. A second Sam becomes "Sam (2)", and the teacher can rename anyone under **Students**. Case and extra spaces don't make names different. Letters that merely look the same, such as a Latin and a Cyrillic "a", do count as different, and so does a name with an invisible character in it. Case follows Unicode's default rules, which don't pair Turkish İ with i, or I with ı.
+Each student goes by a name in each class that no other student there has. A second Sam becomes "Sam (2)", and the teacher can rename anyone under **Students**. Case and extra spaces don't make names different. Letters that merely look the same, such as a Latin and a Cyrillic "a", do count as different, and so does a name with an invisible character in it. Such a name can look blank, or turn the names after it backward, until the teacher changes it. Case follows Unicode's default rules, which don't pair Turkish İ with i, or I with ı.
 
-NOTES.md has the rules, and the decisions that the brief left open.
+Partners are random only among those who chose the same option, and most lists of names aren't in a dictionary's order. NOTES.md has those limits, the rules, and the decisions that the brief left open.
 
 ## What's proved, and what's tested
 The proofs are about what the server saves and sends. They leave out calls that panic, and take Stet's store at its word. These are only tested throughout:
