@@ -50,7 +50,8 @@ export query one(user: User, db: State, id: Text) -> Asked {
 // It isn't refused, since the tab goes on asking after its student is removed or the class deleted.
 export query is_over(user: User, db: State, class_id: Text, id: Text) -> Bool {
   spec is_open = db.questions.row(id) is some(it) and it.class_id == class_id and it.stage.is_open()
-  spec is_in_class = access.teaches(db, user.id, class_id) or access.studies_in(db, user.id, class_id)
+  spec is_in_class =
+    access.teaches(db, user.id, class_id) or access.studies_in(db, user.id, class_id)
   claim succeeds and result == (is_in_class and not is_open)
 
   access.is_over(db, user, class_id, id)

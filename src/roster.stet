@@ -83,7 +83,13 @@ export mutation set_removed(
   is_removed: Bool,
 ) {
   // No closed question's figures change, since nothing that they're drawn from does.
-  claim identical(db, State { ..old db, students: db.students, seats: db.seats, answers: db.answers })
+  claim identical(db, State {
+    ..old db,
+    students: db.students,
+    seats: db.seats,
+    answers: db.answers,
+  })
+
   claim every key: (Text, Int, Text) {
     if db.questions.row(key.0)?.stage == :closed {
       identical(db.answers.row(key), (old db).answers.row(key))

@@ -94,7 +94,9 @@ pub fn State.class_size(self, class_id: Str) -> Int { @students.count_by(it => i
 
 // The ids of a class's students, leaving out those who have been removed.
 pub fn State.enrolled(self, class_id: Str) -> Set<Text> {
-  claim every id: Text { result.has(id) == (@students.row((class_id, id)) is some(:enrolled)) }
+  claim every id: Text {
+    result.has(id) == (@students.row((class_id, id)) is some(:enrolled))
+  }
 
   Set.of(@students.all_with_key(it => it.class, class_id).keys().map(key => copy key.1))
 }

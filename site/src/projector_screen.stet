@@ -87,7 +87,9 @@ view Question(class_id: Text, question: OnScreen) {
   } else {
     <div class="halves" class.at-tables={@is_at_tables}>
       <ul class="options">
-        for i, text in question.options key i { <li><Letter option={i}/><span class="option-text">{text}</span></li> }
+        for i, text in question.options key i {
+          <li><Letter option={i}/><span class="option-text">{text}</span></li>
+        }
       </ul>
       if not question.groups.is_empty() { <Groups groups={question.groups}/> }
     </div>
