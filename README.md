@@ -40,7 +40,7 @@ The proofs are about what the server saves and sends. They leave out calls that 
 - **Whether it stuck.** The teacher is sent a comparison just for a closed repeat whose earlier question is still there. It counts just those who answered the earlier question both times, ended right and answered the repeat's first round, each once. It says how many of them began right, and names just the others, each once, with the option that they began on. Nobody else can load that screen. The names' order is only tested, as is that the comparison is sent nowhere else.
 - **Secrets.** These are proved of all that a student's screens and the projector load about a class, which src/secrecy.stet lists. The replies to a press, such as answering or sending a message, are only tested, and nothing is proved about how long a reply takes.
   - Until a question closes, its correct answer, explanation and misunderstandings make no difference to what's loaded, or to a refusal.
-  - The same goes for a closed question while any question of its class with exactly its wording is open, and a student isn't sent its totals then.
+  - The same goes for a closed question while any question of its class with exactly its wording is open, and a student isn't sent its totals then. A tab that asks whether that question is over is told so just when it's no longer open, and only for someone in the class. What the tab then shows is only tested.
   - What a classmate chose makes no difference either, except to the groups, which give hints that NOTES.md explains. The projector does count how many have answered. Once a question has closed, it's only tested that its page and its results don't say who chose what.
 - **Who can read answers.** Only the store's rules and five functions in src/access.stet can open a saved answer or an answer key. Those five give a person nothing unless it's their own, they teach the class, or they're in the class and the question has closed.
 - **Changes.** These hold for every request:
@@ -70,7 +70,7 @@ The proofs are about what the server saves and sends. They leave out calls that 
 - That five tables of six fit on a projector of 1280 by 800. The test has names of 24 characters, six two-line options and a question of 195 characters. Much longer ones still scroll. The teacher's list of those tables has two to a row at 1280 wide, and doesn't scroll sideways at 390.
 - That a question, its options and its explanation keep their spaces, which is measured on each screen that shows them.
 - That a second press isn't dropped while the first is on its way. The test tries every pair of deleting, copying and asking drafts, of deleting tables and seating students, and of removing students and letting them back in.
-- That a tab hides the results that it has kept. Drawn visits go through a tab's whole history offline, in Chromium. It's proved that a tab is told a question is over just when it's no longer open, if its person is in the class.
+- That a tab hides the results that it has kept. Drawn visits go through a tab's whole history offline, in Chromium. Other browsers aren't tried.
 - Everything that the page shows, and what happens with a stale screen, a race, a lost reply or a crash.
 - That no single request of one teacher's holds up another's lesson. test/greedy_teacher.mjs tries that with a full class of the largest drafts. Nothing limits how many requests one account sends at once.
 - Live updates. One test runs a lesson on 12 students' real pages and the projector. test/lecture.mjs takes 151 students, in a class with 100 tables, through 20 questions on the built server, with all of their pages open. There a script stands in for each page by sending its polls, so it needs mending if a new Stet changes those. Neither has a real school's network.
