@@ -62,3 +62,12 @@ test "partners who write at once lose nothing, and one can't use up the other's 
     students[1].send(Server.discussion.send(id, "Yes"))
   })
 }
+
+test "a message during the first round is refused" {
+  play(() => {
+    lesson = Lesson()
+    (ann, id) = (lesson.enroll("Ann"), lesson.ask(falling()))
+    expect ann.send(Server.discussion.send(id, "Hi")) fails e
+      and e.message == "The groups haven't been made yet."
+  })
+}

@@ -114,3 +114,16 @@ test "a new question starts blank once the last was saved or canceled" with test
     expect desk.value("Question") == "" and desk.value("Option C") == ""
   })
 }
+
+test "the editor begins with three options, and allows from two to six" with test_tabs {
+  play(() => {
+    desk = Lesson().teacher_tab("/questions/new")
+    letters = css(".option-fields .letter")
+    expect desk.texts(letters) == ["A", "B", "C"]
+    for _ in 0..3 { desk.click("Add an option") }
+    expect desk.texts(letters) == ["A", "B", "C", "D", "E", "F"]
+    expect not desk.is_visible("Add an option")
+    for letter in ["F", "E", "D", "C"] { desk.click("Remove option {letter}") }
+    expect desk.is_disabled("Remove option A") and desk.is_disabled("Remove option B")
+  })
+}

@@ -157,6 +157,25 @@ test "Back doesn't show the results that an open question hides, whatever the ne
   })
 }
 
+test "a tab that has only been told that an answer is hidden goes on hiding it offline" {
+  play(() => {
+    lesson = Lesson()
+    ann = lesson.enroll("Ann")
+    first = lesson.play(falling(), [ann], [a], [b])
+    _ = lesson.play(Wording { ..falling(), prompt: "And on the Moon?" }, [ann], [a], [b])
+    phone = lesson.student_tab(ann)
+    phone.click("1. Which lands first?")
+    _ = lesson.ask_again(first)
+    expect becomes_true(5s, () => phone.is_visible("You moved from A to B. {hidden}"))
+
+    phone.set_network(:offline)
+    phone.back()
+    expect becomes_true(10s, () => phone.texts(css(".earlier small")) == [hidden])
+    expect phone.is_visible("And on the Moon?") and phone.is_visible("The answer is B.")
+    expect phone.texts(css(".bar b")) == ["1", "0", "0", "1", "0", "0"]
+  })
+}
+
 // A tab, with how many screens are before and after the present one in its history.
 data Visit { tab: BrowserTab, behind: Int = 0, ahead: Int = 0 }
 

@@ -66,3 +66,15 @@ test "a copy that would overfill a class adds nothing, and the teacher is told w
     expect lesson.teacher.send(Server.drafts.list(lesson.class_id)).size == 512
   })
 }
+
+test "copying a class that has no questions adds nothing, and the teacher is told why" {
+  play(() => {
+    lesson = Lesson()
+    _ = lesson.teacher.send(Server.classes.start("Art"))
+    desk = lesson.teacher_tab()
+    desk.click("Copy from")
+    desk.click("Art")
+    expect desk.has_text(css("body"), "That class has no questions to copy.")
+    expect lesson.teacher.send(Server.drafts.list(lesson.class_id)).is_empty()
+  })
+}

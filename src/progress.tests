@@ -50,3 +50,24 @@ test "a press on a screen that's behind doesn't close the next round too" {
     expect lesson.seen_by(students[0]).stage is :second_round
   })
 }
+
+test "a student who is removed in the second round stays in their group, but isn't waited for" {
+  play(() => {
+    lesson = Lesson()
+    (students, id) = (lesson.enroll_all(["Ann", "Bo", "Cy"]), lesson.ask(falling()))
+    answer_all(students, id, :first, [a, b, c])
+    lesson.close_first(id)
+    answer_all(students, id, :second, [b, none, none])
+    lesson.remove("Cy")
+    expect lesson.student_tab(students[0]).is_visible("Talk it over with Bo and Cy")
+
+    wall = lesson.teacher.open_tab("/projector/{lesson.class_id}")
+    desk = lesson.teacher_tab("/asked/{id}")
+    expect [wall, desk].all(tab => tab.is_visible("1 of 2 have answered again"))
+    expect desk.is_visible("Waiting for Bo")
+    desk.click("Close round and show results")
+    expect desk.is_visible("1 student hasn't answered. They won't count among the changes of mind.")
+    desk.click("Wait")
+    expect lesson.seen_by(students[0]).stage is :second_round
+  })
+}

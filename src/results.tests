@@ -68,3 +68,24 @@ test "a question that nobody answered twice has no changes of mind" {
     expect desk.count(css("figure")) == 0
   })
 }
+
+test "those who answered once or never are told so, and a group that agreed is marked" {
+  play(() => {
+    lesson = Lesson()
+    students = lesson.enroll_all(["Ann", "Bo", "Cy", "Di"])
+    id = lesson.play(falling(), students, [a, a, none, none], [none, none, c, none])
+    expect lesson.student_tab(students[2]).texts(css(".verdict > *")) == [
+      "The answer is B.",
+      "You chose C in the second round.",
+      "C comes from a common misunderstanding: Small is faster",
+      "Gravity speeds up every mass alike.",
+    ]
+    expect lesson.student_tab(students[3]).texts(css(".verdict > *"))
+      == ["The answer is B.", "You didn't answer.", "Gravity speeds up every mass alike."]
+
+    expect lesson.teacher_tab().texts(css(".closed small")) == ["Nobody answered twice"]
+    desk = lesson.teacher_tab("/asked/{id}")
+    expect desk.texts(css(".groups .badge")) == ["Agreed at first"]
+    expect desk.texts(css(".groups li:has(.badge) .member")) == ["Ann A → –", "Bo A → –"]
+  })
+}

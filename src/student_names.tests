@@ -107,6 +107,19 @@ test "in a saved class, only namesakes are numbered, and removed students are na
   expect db.student_names.all().values() == ["Sam", "sam (3)", "Sam (2)", "Ann"]
 }
 
+test "each list has its own order of names" with test_tabs {
+  play(() => {
+    lesson = Lesson()
+    _ = lesson.enroll_namesakes(["Zoe", "ann", "Émile", "Bo"])
+    lesson.add_tables(["Window"])
+    id = lesson.ask(falling())
+    expect lesson.teacher_tab("/asked/{id}").is_visible("Waiting for Bo, Zoe, ann, Émile")
+    expect lesson.teacher_tab("/tables").texts(css(".sitter")) == ["ann", "Bo", "Zoe", "Émile"]
+    expect lesson.teacher_tab("/students").texts(css(".student-name"))
+      == ["ann", "Bo", "Émile", "Zoe"]
+  })
+}
+
 // ## Renaming
 
 fn submit_name(desk: BrowserTab, name: Str) {
