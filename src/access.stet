@@ -4,6 +4,7 @@ import calls { CallError }
 import server/backend { User }
 import server/private_rows
 import ../share/terms { Choice, Round }
+import ./hiding
 import ./join_code
 import ./outcome { Outcome }
 import ./question { AnswerKey, Group, Message, Question, Response }
@@ -192,39 +193,22 @@ pub fn own_key(db: State, user: User, id: Str) -> AnswerKey {
   stored.read(private_rows.read_as(user.id)) else fail no_such_question()
 }
 
-// The class has an open question with this one's wording, however that was made.
-pub spec fn is_asked_again(db: State, question: Question) -> Bool {
-  any id: Text {
-    db.questions.row(id) is some(open)
-      and open.class_id == question.class_id
-      and open.stage.is_open()
-      and open.prompt == question.prompt
-  }
-}
-
-// The id of the class's open question, if that has this one's wording. The options don't matter,
-// since reordering or mending them leaves the answer much as it was.
-pub fn open_with_same_wording(db: State, question: Question) -> Text? {
-  (id, open) = try db.open_question(question.class_id)
-  if open.prompt == question.prompt { id } else { none }
-}
-
 spec fn is_revealed_to(db: State, user_id: Str, id: Str) -> Bool {
   db.questions.row(id) is some(saved)
     and saved.stage is :closed
-    and not is_asked_again(db, saved)
+    and not hiding.is_hidden(db, saved)
     and (teaches(db, user_id, saved.class_id) or studies_in(db, user_id, saved.class_id))
 }
 
 // This is a student's only way to a key. It's none until the question has closed, and again while
-// it's being asked again.
+// an open question hides it.
 pub fn revealed_key(db: State, user: User, id: Str) -> AnswerKey? {
   claim (result is not none) == is_revealed_to(db, user.id, id)
   claim result is none or identical(result, saved_key(db, id))
 
   question = try db.questions.get(id)
   if question.stage is not :closed or not is_in_class(db, user, question.class_id) { return none }
-  if open_with_same_wording(db, question) is not none { return none }
+  if hiding.hidden_by(db, question) is not none { return none }
   stored = db.keys.get(id) else panic("every question has a key")
   stored.read(private_rows.read_as(stored.owner)) else panic("that's its owner")
 }

@@ -4,6 +4,7 @@ import server/backend { User }
 import server/private_rows { Private }
 import ../share/terms { Choice, Round, Stage }
 import ./access
+import ./hiding
 import ./outcome { Outcome }
 import ./saved_rows { is_outcome_of, saved_answer }
 import ./state { State }
@@ -14,8 +15,8 @@ import ./student_names
 pub data Seat { group_number: Int, partners: List<Text>, table_name: Text?, is_visitor: Bool }
 
 // `first` and `second` are the student's own answers. There's no `outcome` until the question has
-// closed, or while it's being asked again. `open_id` is the class's open question that has this
-// wording, which may be this one.
+// closed, or while it's hidden. `open_id` is the open question that hides it, which may be this
+// one.
 pub data Asked {
   key id: Text,
   class_id: Text,
@@ -57,13 +58,12 @@ export query is_over(user: User, db: State, class_id: Text, id: Text) -> Bool {
   access.is_over(db, user, class_id, id)
 }
 
-// It has the totals just when the question has closed and isn't being asked again, and a seat just
+// It has the totals just when the question has closed and isn't hidden, and a seat just
 // when the student has a group.
 spec fn is_true_to_the_rows(shown: Asked, db: State, student_id: Str) -> Bool {
   db.questions.row(shown.id) is some(saved)
     and saved.stage == shown.stage
-    and (shown.outcome is not none)
-      == (shown.stage is :closed and not access.is_asked_again(db, saved))
+    and (shown.outcome is not none) == (shown.stage is :closed and not hiding.is_hidden(db, saved))
     and (shown.outcome is not some(outcome) or is_outcome_of(outcome, db, shown.id))
     and is_seat_of(shown.seat, db, shown.id, student_id)
 }
@@ -92,7 +92,7 @@ spec fn are_names_of(names: [Text], db: State, class_id: Str, ids: [Text]) -> Bo
     and every i in 0..ids.size { db.student_names.row((class_id, ids[i])) == names[i] }
 }
 
-// `correct` is none while the question is being asked again.
+// `correct` is none while an open question hides it.
 pub data Earlier {
   key id: Text,
   number: Int,
@@ -143,7 +143,7 @@ pub fn asked(db: State, user: User, id: Str) -> Asked {
     second: access.own_answer(db, user, id, :second),
     seat: seat(db, user, question.class_id, id),
     outcome: access.revealed(db, user, id),
-    open_id: access.open_with_same_wording(db, question),
+    open_id: hiding.hidden_by(db, question),
   }
 }
 

@@ -1,4 +1,5 @@
 // An open question hides the results of its class's closed questions that have its wording.
+// secrecy.tests looks for any other route that would give them away.
 import calls { Edit }
 import random
 import test_tabs { BrowserTab, css }
@@ -11,6 +12,7 @@ import ./drafts
 import ./lesson { Lesson, a, answer_all, b, falling }
 import ./main { play }
 import ./planning
+import ./repeats { dropping, last_week }
 import ./roster
 import ./rounds
 import ./wording { Option, Wording }
@@ -31,6 +33,8 @@ fn weighing() -> Wording {
   }
 }
 
+// ## What the server sends
+
 fn first_draft(lesson: Lesson) -> Text {
   copy lesson.teacher.send(Server.drafts.list(lesson.class_id))[0].id
 }
@@ -42,6 +46,48 @@ fn is_sent_results(lesson: Lesson, student: TestClient, id: Text) -> Bool {
   outcome = student.send(Server.answering.one(id)).outcome
   expect listed.correct == outcome?.correct
   outcome is not none
+}
+
+test "a student's pages hide the earlier question's results for as long as a repeat is open" {
+  play(() => {
+    lesson = Lesson()
+    (students, first) = last_week(lesson)
+    (bo, repeat) = (copy students[1], lesson.ask_again(first))
+    (phone, page) = (lesson.student_tab(bo), bo.open_tab("/class/{lesson.class_id}/asked/{first}"))
+    expect phone.texts(css(".earlier small"))
+      == ["You chose B both times. The answer is A.", hidden]
+    expect page.is_visible("You moved from B to A. {hidden}") and page.count(css(".totals")) == 0
+    expect not page.received_text().contains("Gravity")
+
+    if each(false, true) {
+      lesson.teacher.send(Server.deleting.take_back(repeat))
+    } else {
+      lesson.run(repeat, [bo], [b], [b])
+    }
+
+    expect becomes_true(5s, () => phone.is_visible("You moved from B to A. The answer is A."))
+    expect becomes_true(5s, () => page.texts(css(".bar b")) == ["1", "5", "3", "1", "1", "0"])
+  })
+}
+
+test "an open repeat hides the answer to every question that's worded as it is, and no other" {
+  play(() => {
+    lesson = Lesson()
+    (students, first) = last_week(lesson)
+    lesson.run(lesson.ask_again(first), students[..1], [a], [a])
+    _ = lesson.play(dropping(), students[..1], [a], [a])
+    _ = lesson.play(Wording { ..dropping(), prompt: "Which lands last?" }, students[..1], [a], [a])
+    _ = lesson.play(falling(), students[..1], [a], [a])
+    _ = lesson.ask_again(first)
+    expect hidden_numbers(lesson, students[0]) == [6, 4, 3, 1]
+    lesson.delete_question(first)
+    expect hidden_numbers(lesson, students[0]) == [6, 4, 3]
+  })
+}
+
+fn hidden_numbers(lesson: Lesson, student: TestClient) -> List<Int> {
+  listed = student.send(Server.answering.earlier(lesson.class_id))
+  listed.filter(it => it.correct is none).map(it => it.number)
 }
 
 test "a repeat that's taken back and then asked hides the earlier results until it closes" {
@@ -105,6 +151,8 @@ test "a copy with its options in another order hides that wording's results, in 
     expect is_sent_results(lesson, ann, first)
   })
 }
+
+// ## What a tab has kept
 
 // Whether it shows anything of the results of a question with this wording.
 fn shows_results(tab: BrowserTab, wording: Wording) -> Bool {

@@ -6,7 +6,9 @@ import ../share/terms { Choice, Round, Way }
 import ./account { joined }
 import ./answering { Asked }
 import ./classes
+import ./deleting { QuestionHeading }
 import ./drafts
+import ./progress
 import ./roster
 import ./rounds
 import ./seating
@@ -122,6 +124,13 @@ pub fn Lesson.close_first(self, id: Str, way: Way = :whole_room) {
 }
 
 pub fn Lesson.close_second(self, id: Str) { @teacher.send(Server.rounds.close_second(id)) }
+
+// Deletes a question that has been asked.
+pub fn Lesson.delete_question(self, id: Text) {
+  question = @teacher.send(Server.progress.one(id)).question
+  seen = Seen.of(QuestionHeading { id, prompt: question.prompt, stage: question.stage })
+  @teacher.send(Server.deleting.delete_question(seen))
+}
 
 pub const a: Choice? = 0
 pub const b: Choice? = 1

@@ -1,10 +1,9 @@
-// Asking a question again.
-import calls { Edit, Seen }
+// Asking a question again. hiding.tests has what an open repeat hides.
+import calls { Edit }
 import tasks
 import test_tabs { BrowserTab, css }
 import server/scenarios { TestClient, becomes_true, kill, start }
-import ./answering
-import ./deleting { QuestionHeading }
+import ./deleting
 import ./drafts
 import ./lesson { Lesson, a, answer_all, b, c, falling }
 import ./main { play }
@@ -17,7 +16,7 @@ import ./wording { Option, Wording }
 with scenarios
 
 // A is correct.
-fn dropping() -> Wording {
+pub fn dropping() -> Wording {
   options = falling().options
   Wording { ..falling(), options: [options[1], options[0], options[2]] }
 }
@@ -33,7 +32,7 @@ fn coasting() -> Wording {
 }
 
 // Closes questions 1 and 2, and returns the students and the id of question 1.
-fn last_week(lesson: Lesson) -> (List<TestClient>, Text) {
+pub fn last_week(lesson: Lesson) -> (List<TestClient>, Text) {
   students = lesson.enroll_all(["Ann", "Bo", "Cy", "Di", "Ed", "Flo"])
   id = lesson.play(dropping(), students, [a, b, b, c, b, none], [a, a, a, a, b, a])
   _ = lesson.play(coasting(), students[..2], [a, b], [a, b])
@@ -47,11 +46,6 @@ fn shown(lesson: Lesson, id: Text) -> progress.Progress {
 fn question_count(lesson: Lesson) -> Int {
   lesson.teacher.send(Server.progress.list(lesson.class_id)).size
     + lesson.teacher.send(Server.drafts.list(lesson.class_id)).size
-}
-
-fn delete(lesson: Lesson, id: Text) {
-  seen = Seen.of(QuestionHeading { id, prompt: "Which lands first?", stage: :closed })
-  lesson.teacher.send(Server.deleting.delete_question(seen))
 }
 
 test "one press opens a repeat, and leaves the earlier question and the drafts alone"
@@ -155,7 +149,7 @@ test "every screen labels a repeat, until its earlier question is deleted" with 
     lesson.run(third, students[..2], [a, b], [a, a])
     _ = lesson.ask_again(third)
     labels_become([[of_3, of_1], [of_3, of_1], [of_1], [of_1], [of_3]], tabs)
-    delete(lesson, first)
+    lesson.delete_question(first)
     labels_become([[of_3], [of_3], [], [], [of_3]], tabs)
   })
 }
@@ -189,50 +183,6 @@ test "a repeat that's taken back or copied is an ordinary draft" with test_tabs 
 
     expect shown(lesson, taken_back).question.prompt == reworded.prompt
   })
-}
-
-test "a student's pages hide the earlier question's results for as long as a repeat is open"
-    with test_tabs {
-  play(() => {
-    lesson = Lesson()
-    (students, first) = last_week(lesson)
-    (bo, repeat) = (copy students[1], lesson.ask_again(first))
-    (phone, page) = (lesson.student_tab(bo), bo.open_tab("/class/{lesson.class_id}/asked/{first}"))
-    hidden = "The answer is hidden while it's asked again."
-    expect phone.texts(css(".earlier small"))
-      == ["You chose B both times. The answer is A.", hidden]
-    expect page.is_visible("You moved from B to A. {hidden}") and page.count(css(".totals")) == 0
-    expect not page.received_text().contains("Gravity")
-
-    if each(false, true) {
-      lesson.teacher.send(Server.deleting.take_back(repeat))
-    } else {
-      lesson.run(repeat, [bo], [b], [b])
-    }
-
-    expect becomes_true(5s, () => phone.is_visible("You moved from B to A. The answer is A."))
-    expect becomes_true(5s, () => page.texts(css(".bar b")) == ["1", "5", "3", "1", "1", "0"])
-  })
-}
-
-test "an open repeat hides the answer to every question that's worded as it is, and no other" {
-  play(() => {
-    lesson = Lesson()
-    (students, first) = last_week(lesson)
-    lesson.run(lesson.ask_again(first), students[..1], [a], [a])
-    _ = lesson.play(dropping(), students[..1], [a], [a])
-    _ = lesson.play(Wording { ..dropping(), prompt: "Which lands last?" }, students[..1], [a], [a])
-    _ = lesson.play(falling(), students[..1], [a], [a])
-    _ = lesson.ask_again(first)
-    expect hidden_numbers(lesson, students[0]) == [6, 4, 3, 1]
-    delete(lesson, first)
-    expect hidden_numbers(lesson, students[0]) == [6, 4, 3]
-  })
-}
-
-fn hidden_numbers(lesson: Lesson, student: TestClient) -> List<Int> {
-  listed = student.send(Server.answering.earlier(lesson.class_id))
-  listed.filter(it => it.correct is none).map(it => it.number)
 }
 
 // Plays the repeat of question 1, while Di is away, and returns its id.
@@ -312,7 +262,7 @@ test "a repeat's repeat is compared with it, after a restart and without the fir
     start([])
     expect stuck(lesson, fourth) == flo_lost_it and stuck(lesson, third) == bo_lost_it
 
-    delete(lesson, first)
+    lesson.delete_question(first)
     after = shown(lesson, third)
     expect after.question.repeat_of is none and stuck(lesson, third).is_empty()
     expect after.question.outcome == before.question.outcome and after.groups == before.groups

@@ -37,7 +37,7 @@ pub fn key_is_hidden(
 ) -> ProofOnly<Bool> fails nothing {
   claim result
 
-  if has_closed(db, id) and not is_asked_again(db, id) { return proof_only(true) }
+  if has_closed(db, id) and not has_the_open_wording(db, id) { return proof_only(true) }
   before = reply(() => run(db, user, query))
   db.keys.put(id, other_key)
   after = reply(() => run(db, user, query))
@@ -86,7 +86,8 @@ pub fn projector_hides_answers(
 
 fn has_closed(db: State, id: Str) -> Bool { db.questions.get(id)?.stage == :closed }
 
-fn is_asked_again(db: State, id: Str) -> Bool {
+// This doesn't call hiding.stet, so that one slip can't be in both the code and its proof.
+fn has_the_open_wording(db: State, id: Str) -> Bool {
   closed = db.questions.get(id) else return false
   (_, open) = db.open_question(closed.class_id) else return false
   open.prompt == closed.prompt

@@ -3,15 +3,15 @@ import icons { Icon }
 import ../../share/terms { Choice, Round, letter }
 import ../../src/answering { Asked }
 import ./chat { Chat }
-import ./open_questions { OpenQuestion, Remember }
+import ./hiding
 import ./parts { Letter, RepeatLabel, Steps }
-import ./student_result { StudentResult, hidden_for_repeat, own_story }
+import ./student_result { StudentResult, own_story }
 
 pub view AnswerCard(asked: Asked) {
-  live is_hidden = open_questions.hide(asked.class_id, asked.id, asked.prompt)
+  live outcome = hiding.unless_hidden(asked.outcome, asked.class_id, asked.id, asked.prompt)
 
   if asked.open_id is some(id) {
-    <Remember open={OpenQuestion { id, class_id: asked.class_id, prompt: asked.prompt }}/>
+    <hiding.Remember class_id={asked.class_id} id={id} prompt={asked.prompt}/>
   }
   <article class="stack">
     <Steps stage={asked.stage}/>
@@ -29,10 +29,10 @@ pub view AnswerCard(asked: Asked) {
     if asked.stage is :second_round and asked.seat is some(seat) {
       <Chat question_id={asked.id} group_number={seat.group_number}/>
     }
-    if asked.outcome is some(outcome) and not @is_hidden {
+    if @outcome is some(outcome) {
       <StudentResult asked={asked} outcome={outcome}/>
     } else if asked.stage is :closed {
-      <p role="status">"{own_story(asked.first, asked.second)} {hidden_for_repeat}"</p>
+      <p role="status">"{own_story(asked.first, asked.second)} {hiding.notice}"</p>
     }
   </article>
 }

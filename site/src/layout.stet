@@ -5,7 +5,7 @@ import icons { Icon }
 import widgets/dialog
 import widgets/toasts
 import ../../src/account
-import ./open_questions
+import ./hiding
 import ./sign_in { SignInAgain }
 
 // Goes around every screen.
@@ -17,7 +17,7 @@ pub view Layout(children: view()) {
   <div class.signed-out={Server.session_ended}>children()</div>
   <dialog.ConfirmDialog/>
   <toasts.ToastList/>
-  <open_questions.ForgetWhenOver/>
+  <hiding.ForgetWhenOver/>
 
   // The last title wins, and the screen's may be private.
   if Server.session_ended { <title>"Sign in again"</title> }

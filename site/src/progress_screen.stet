@@ -6,8 +6,8 @@ import ../../src/progress { Forecast, Progress }
 import ../../src/rounds
 import ./class_layout { ClassLayout }
 import ./group_cards { Groups }
+import ./hiding
 import ./moves { Moves }
-import ./open_questions { OpenQuestion, Remember }
 import ./parts { RepeatLabel, Steps }
 import ./question_menu { QuestionMenu }
 import ./round_button { RoundButton }
@@ -35,7 +35,7 @@ view ProgressScreen(class_id: Text, id: Text) at "/teach/{class_id}/asked/{id}" 
   </div>
   if @question.stage.is_open() { <Steps stage={@question.stage}/> }
   if @question.stage.is_open() {
-    <Remember open={OpenQuestion { id, class_id, prompt: @question.prompt }}/>
+    <hiding.Remember class_id={class_id} id={id} prompt={@question.prompt}/>
     <Turnout progress={@progress}/>
     <p class="muted private">
       <Icon name={icons.eye_off}/>

@@ -5,9 +5,9 @@ import ../../src/outcome { Outcome }
 import ../../src/projector { Group, OnScreen }
 import ../../src/rounds
 import ./by_table
+import ./hiding
 import ./layout { Layout }
 import ./moves { Flow }
-import ./open_questions { OpenQuestion, Remember }
 import ./parts { Letter, RepeatLabel, Steps }
 import ./round_button { RoundButton }
 import ./totals { Totals }
@@ -70,19 +70,19 @@ view ProjectorScreen(class_id: Text) at "/projector/{class_id}" in Layout {
 }
 
 view Question(class_id: Text, question: OnScreen) {
-  live is_hidden = open_questions.hide(class_id, question.id, question.prompt)
+  live outcome = hiding.unless_hidden(question.outcome, class_id, question.id, question.prompt)
 
   // Tables' names need room, so the question then takes less.
   live is_at_tables =
     question.outcome is none and question.groups.any(it => it.table_name is not none)
 
   if question.stage.is_open() {
-    <Remember open={OpenQuestion { id: question.id, class_id, prompt: question.prompt }}/>
+    <hiding.Remember class_id={class_id} id={question.id} prompt={question.prompt}/>
   }
   <h1 class="prompt numbered" class.compact={@is_at_tables}>
     <span class="muted">"{question.number}. "</span> <span>{question.prompt}</span>
   </h1>
-  if question.outcome is some(outcome) and not @is_hidden {
+  if @outcome is some(outcome) {
     <Results outcome={outcome}/>
   } else {
     <div class="halves" class.at-tables={@is_at_tables}>

@@ -5,7 +5,7 @@ import ../../src/drafts
 import ../../src/progress { Summary }
 import ./class_layout { ClassLayout }
 import ./draft_list { DraftList }
-import ./open_questions { OpenQuestion, Remember }
+import ./hiding
 import ./parts { RepeatLabel }
 
 view QuestionsScreen(class_id: Text) at "/teach/{class_id}" in ClassLayout {
@@ -16,7 +16,7 @@ view QuestionsScreen(class_id: Text) at "/teach/{class_id}" in ClassLayout {
   live closed = @asked.filter(question => question.stage is :closed)
 
   if @open is some(question) {
-    <Remember open={OpenQuestion { id: question.id, class_id, prompt: question.prompt }}/>
+    <hiding.Remember class_id={class_id} id={question.id} prompt={question.prompt}/>
     <a class="card open-question" href="/teach/{class_id}/asked/{question.id}">
       <span class="row">
         <span class="status primary">"Question {question.number} · {question.stage.label}"</span>

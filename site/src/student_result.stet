@@ -5,8 +5,6 @@ import ../../src/outcome { Outcome }
 import ./moves { Flow }
 import ./totals { Totals }
 
-pub const hidden_for_repeat = "The answer is hidden while it's asked again."
-
 pub view StudentResult(asked: Asked, outcome: Outcome) {
   live final_answer = if asked.second is none { asked.first } else { asked.second }
 

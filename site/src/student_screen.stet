@@ -5,10 +5,10 @@ import ../../src/answering { Earlier }
 import ../../src/classes
 import ../../src/seating { OwnSeat }
 import ./answer_card { AnswerCard }
+import ./hiding
 import ./layout { Shell }
-import ./open_questions
 import ./parts { RepeatLabel }
-import ./student_result { hidden_for_repeat, own_story }
+import ./student_result { own_story }
 
 view StudentScreen(class_id: Text) at "/class/{class_id}" in Shell {
   live class = await Server.classes.attended(class_id)
@@ -60,7 +60,7 @@ view TablePicker(class_id: Text, seat: OwnSeat) {
 }
 
 view EarlierRow(class_id: Text, question: Earlier) {
-  live is_hidden = open_questions.hide(class_id, question.id, question.prompt)
+  live correct = hiding.unless_hidden(question.correct, class_id, question.id, question.prompt)
 
   <li class="earlier">
     <div>
@@ -69,10 +69,10 @@ view EarlierRow(class_id: Text, question: Earlier) {
       </a>
       <RepeatLabel repeat_of={question.repeat_of}/>
       <small>
-        if question.correct is some(correct) and not @is_hidden {
+        if @correct is some(correct) {
           "{own_story(question.first, question.second)} The answer is {letter(correct)}."
         } else {
-          {hidden_for_repeat}
+          {hiding.notice}
         }
       </small>
     </div>
