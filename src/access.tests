@@ -5,14 +5,13 @@ import ./account { joined, signed_in }
 import ./classes
 import ./deleting { ClassHeading, QuestionHeading }
 import ./discussion
-import ./lesson { Lesson, a, answer_all, b, falling }
+import ./lesson { Lesson, a, answer_all, b, falling, titled }
 import ./main { play }
 import ./misunderstandings
 import ./people { invited }
 import ./roster
 import ./progress
 import ./seating
-import ./wording { Wording }
 
 // This fails if a user can see or change what's another's, or use what's only for staff. It finds
 // each export by itself.
@@ -90,18 +89,13 @@ fn fill_class(lesson: Lesson, students: [TestClient], name: Str) {
   lesson.delete_table("Spare")
   students[0].send(Server.seating.sit(lesson.class_id, lesson.table("Table of {name}").id))
 
-  _ = lesson.write(Wording { ..falling(), prompt: "Will {name} land first?" })
-  _ = lesson.play(
-    Wording { ..falling(), prompt: "Did {name} land first?" },
-    students,
-    [a, b],
-    [b, b],
-  )
+  _ = lesson.write(titled("Will {name} land first?"))
+  _ = lesson.play(titled("Did {name} land first?"), students, [a, b], [b, b])
   lesson.teacher.send(
     Server.misunderstandings.rename(lesson.class_id, "Small is faster", "Small is faster")
   )
 
-  id = lesson.ask(Wording { ..falling(), prompt: "Does {name} land first?" })
+  id = lesson.ask(titled("Does {name} land first?"))
   answer_all(students, id, :first, [a, b])
   lesson.close_first(id)
   students[0].send(Server.discussion.send(id, "Ask {name}"))

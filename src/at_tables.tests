@@ -119,8 +119,7 @@ test "the projector closes a round either way, and like a student is sent no fig
   play(() => {
     lesson = Lesson()
     students = window_and_door(lesson)
-    (wall, phone) =
-      (lesson.teacher.open_tab("/projector/{lesson.class_id}"), lesson.student_tab(students[0]))
+    (wall, phone) = (lesson.projector_tab(), lesson.student_tab(students[0]))
     id = lesson.ask(falling())
     answer_all(students, id, :first, split_window)
     expect becomes_true(2s, () => wall.is_visible("7 of 7 have answered"))
@@ -173,8 +172,7 @@ test "the rest are grouped last, with no table, by where they sit as the round c
     expect described(lesson, first) == ["Window: Ann Bo Cy", "Door: Di Ed", "-: Hal Ivy"]
     hal = lesson.student_tab(students[5])
     expect hal.is_visible("Talk it over with Ivy") and hal.count(css(".group-table")) == 0
-    expect lesson.teacher.open_tab("/projector/{lesson.class_id}")
-        .texts(css(".pools h2, .pools li"))
+    expect lesson.projector_tab().texts(css(".pools h2, .pools li"))
       == ["Window", "1 Ann, Bo, Cy", "Door", "2 Di, Ed", "No table", "3 Hal, Ivy"]
     expect lesson.teacher_tab("/asked/{first}").texts(css("section h3"))
       == ["Window", "Group 1", "Door", "Group 2", "No table", "Group 3"]
@@ -236,8 +234,7 @@ test "groups and their tables' names stay as they were made" with test_tabs {
     students[4].send(Server.discussion.send(id, "Still here?"))
     expect students[5].send(Server.discussion.messages(id, 3))[0].text == "Still here?"
     expect lesson.student_tab(students[0]).texts(css(".group-table")) == ["At Window"]
-    expect lesson.teacher.open_tab("/projector/{lesson.class_id}").texts(css(".pools h2"))
-      == ["Window", "Door"]
+    expect lesson.projector_tab().texts(css(".pools h2")) == ["Window", "Door"]
 
     for step in 0..3 {
       if step == 1 { lesson.close_second(id) }
@@ -301,7 +298,7 @@ test "five tables of six fit on a projector of 1280 by 800" with test_tabs {
 
     answer_all(students, id, :first, List.filled(30, a))
     lesson.close_first(id, :at_tables)
-    wall = lesson.teacher.open_tab("/projector/{lesson.class_id}")
+    wall = lesson.projector_tab()
     wall.resize(1280, 800)
     wall.screenshot("projector")
     expect wall.count(css(".pools h2")) == 5 and wall.count(css(".pools li")) == 10

@@ -20,7 +20,7 @@ test "a class answers on its own pages, which follow the lesson with no reload" 
     lesson = Lesson()
     names = List.filled_by(class_size, i => "Pupil{i.zero_pad(2)}")
     phones = names.map(name => lesson.student_tab(lesson.enroll(name)))
-    wall = lesson.teacher.open_tab("/projector/{lesson.class_id}")
+    wall = lesson.projector_tab()
 
     id = lesson.ask(falling())
     expect all_show(phones, "Which lands first?")

@@ -3,17 +3,16 @@ import server/scenarios { becomes_true }
 import ./answering
 import ./classes
 import ./discussion
-import ./lesson { Lesson, a, answer_all, b, falling }
+import ./lesson { Lesson, a, answer_all, b, falling, titled }
 import ./main { play }
 import ./misunderstandings
-import ./wording { Wording }
 
 with scenarios
 
 test "a question that's taken back is the next draft, and starts afresh" with test_tabs {
   play(() => {
     lesson = Lesson()
-    _ = lesson.write(Wording { ..falling(), prompt: "Later" })
+    _ = lesson.write(titled("Later"))
     (ann, id) = (lesson.enroll("Ann"), lesson.ask(falling()))
     ann.send(Server.answering.answer(id, :first, 0))
     desk = lesson.teacher_tab("/asked/{id}")

@@ -1,7 +1,7 @@
 import calls { Edit }
 import test_tabs { css }
 import server/scenarios
-import ./lesson { Lesson, falling }
+import ./lesson { Lesson, falling, titled }
 import ./main { play }
 
 with scenarios
@@ -65,8 +65,7 @@ test "an edit doesn't overwrite one from another device" {
   play(() => {
     lesson = Lesson()
     id = lesson.write(falling())
-    (first, second) =
-      (Wording { ..falling(), prompt: "One?" }, Wording { ..falling(), prompt: "Two?" })
+    (first, second) = (titled("One?"), titled("Two?"))
     _ = lesson.teacher.send(Server.drafts.update(id, Edit.of(falling(), first)))
     expect lesson.teacher.send(Server.drafts.update(id, Edit.of(falling(), second))) fails e
       and e.code == "changed_elsewhere"

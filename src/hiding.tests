@@ -9,7 +9,7 @@ import ./answering
 import ./classes
 import ./deleting
 import ./drafts
-import ./lesson { Lesson, a, answer_all, b, falling }
+import ./lesson { Lesson, a, answer_all, b, falling, titled }
 import ./main { play }
 import ./planning
 import ./repeats { dropping, last_week }
@@ -53,7 +53,7 @@ test "a student's pages hide the earlier question's results for as long as a rep
     lesson = Lesson()
     (students, first) = last_week(lesson)
     (bo, repeat) = (copy students[1], lesson.ask_again(first))
-    (phone, page) = (lesson.student_tab(bo), bo.open_tab("/class/{lesson.class_id}/asked/{first}"))
+    (phone, page) = (lesson.student_tab(bo), lesson.student_tab(bo, "/asked/{first}"))
     expect phone.texts(css(".earlier small"))
       == ["You chose B both times. The answer is A.", hidden]
     expect page.is_visible("You moved from B to A. {hidden}") and page.count(css(".totals")) == 0
@@ -98,8 +98,7 @@ test "a repeat that's taken back and then asked hides the earlier results until 
     lesson.teacher.send(Server.deleting.take_back(lesson.ask_again(first)))
     second = first_draft(lesson)
     lesson.teacher.send(Server.rounds.ask(second))
-    (phone, page) =
-      (lesson.student_tab(ann), ann.open_tab("/class/{lesson.class_id}/asked/{first}"))
+    (phone, page) = (lesson.student_tab(ann), lesson.student_tab(ann, "/asked/{first}"))
 
     for round in Round.all {
       answer_all(students, second, round, [a, b])
@@ -210,7 +209,7 @@ test "a tab that has only been told that an answer is hidden goes on hiding it o
     lesson = Lesson()
     ann = lesson.enroll("Ann")
     first = lesson.play(falling(), [ann], [a], [b])
-    _ = lesson.play(Wording { ..falling(), prompt: "And on the Moon?" }, [ann], [a], [b])
+    _ = lesson.play(titled("And on the Moon?"), [ann], [a], [b])
     phone = lesson.student_tab(ann)
     phone.click("1. Which lands first?")
     _ = lesson.ask_again(first)
@@ -305,7 +304,7 @@ test "Back doesn't put an open question's results on the projector" {
   play(() => {
     lesson = Lesson()
     first = lesson.play(falling(), [lesson.enroll("Ann")], [a], [b])
-    wall = lesson.teacher.open_tab("/projector/{lesson.class_id}")
+    wall = lesson.projector_tab()
     expect shows_results(wall, falling())
     wall.click("Leave the projector view")
     open = lesson.ask_again(first)
@@ -326,7 +325,7 @@ test "a student who is removed and let back in is no nearer to an open question'
     lesson = Lesson()
     ann = lesson.enroll("Ann")
     first = lesson.play(falling(), [ann], [a], [b])
-    phone = ann.open_tab("/class/{lesson.class_id}/asked/{first}")
+    phone = lesson.student_tab(ann, "/asked/{first}")
     phone.click("← Back to the class")
     _ = lesson.ask_again(first)
     expect becomes_true(5s, () => phone.is_visible("A: The brick"))
@@ -335,7 +334,7 @@ test "a student who is removed and let back in is no nearer to an open question'
     wait(5s)
     expect not phone.is_visible("Dismiss")
 
-    lesson.teacher.send(Server.roster.set_removed(lesson.class_id, lesson.id_of("Ann"), false))
+    lesson.let_back_in("Ann")
     wait(5s)
     phone.set_network(:offline)
     phone.back()

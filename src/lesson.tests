@@ -9,6 +9,7 @@ import ./classes
 import ./deleting { QuestionHeading }
 import ./drafts
 import ./progress
+import ./question { Prompt }
 import ./roster
 import ./rounds
 import ./seating
@@ -58,6 +59,10 @@ pub fn Lesson.remove(self, name: Str) {
   @teacher.send(Server.roster.set_removed(@class_id, @id_of(name), true))
 }
 
+pub fn Lesson.let_back_in(self, name: Str) {
+  @teacher.send(Server.roster.set_removed(@class_id, @id_of(name), false))
+}
+
 pub fn Lesson.add_tables(self, names: [Str]) {
   for name in names {
     _ = @teacher.send(Server.tables.add(@class_id, TableName(name)))
@@ -102,6 +107,17 @@ pub fn falling() -> Wording {
     ],
     explanation: "Gravity speeds up every mass alike.",
   }
+}
+
+// It has the options and the key of `falling`.
+pub fn titled(prompt: Str) -> Wording { Wording { ..falling(), prompt: Prompt(prompt) } }
+
+// Students are asked just what `falling` asks, but A is correct, and the explanation differs.
+pub fn with_swapped_key() -> Wording {
+  var wording = Wording { ..falling(), explanation: "Bricks are special." }
+  (wording.options[0].is_correct, wording.options[1].is_correct) = (true, false)
+  wording.options[1].misunderstanding = "Everything is alike"
+  wording
 }
 
 // Saves a draft, and returns its id.
@@ -173,6 +189,9 @@ pub fn Lesson.teacher_tab(self, path: Str = "") -> BrowserTab {
   @teacher.open_tab("/teach/{@class_id}" + path)
 }
 
-pub fn Lesson.student_tab(self, student: TestClient) -> BrowserTab {
-  student.open_tab("/class/{@class_id}")
+// Opens one of a student's screens, such as "/asked/{id}".
+pub fn Lesson.student_tab(self, student: TestClient, path: Str = "") -> BrowserTab {
+  student.open_tab("/class/{@class_id}" + path)
 }
+
+pub fn Lesson.projector_tab(self) -> BrowserTab { @teacher.open_tab("/projector/{@class_id}") }

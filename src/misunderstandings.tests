@@ -2,7 +2,7 @@ import test_tabs { css }
 import server/scenarios { TestClient, kill, start }
 import ./lesson { Lesson, a, answer_all, b, c, falling }
 import ./main { play }
-import ./roster
+import ./rename_dialog { submit_name }
 import ./wording { Option, Wording }
 
 with scenarios, test_tabs
@@ -70,8 +70,7 @@ test "renaming a misunderstanding to another's name merges them" {
     (lesson, _) = two_questions()
     desk = lesson.teacher_tab("/misunderstandings")
     desk.click("Rename Small is faster")
-    desk.type("Name", "heavy is faster")
-    desk.click(css("dialog button", text: "Rename"))
+    submit_name(desk, "heavy is faster")
     expect desk.texts(css(".report h2")) == ["Heavy is faster", "Force is used up"]
     expect desk.texts(css(".persists .reading b")) == ["4", "2", "1", "2"]
 
@@ -105,7 +104,7 @@ test "it doesn't persist in a student who has been removed, until they're let ba
     in_third = "After arguing about question 3, 0 of 2 held it."
     expect on_heavy(lesson) == ["Gone last time", in_third]
 
-    lesson.teacher.send(Server.roster.set_removed(lesson.class_id, lesson.id_of("Ann"), false))
+    lesson.let_back_in("Ann")
     expect on_heavy(lesson) == ["Persists", "{in_third} {in_ann}", "Ann Q1, Q2"]
   })
 }

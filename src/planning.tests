@@ -1,13 +1,10 @@
 import test_tabs { css }
 import server/scenarios
 import ./classes
-import ./lesson { Lesson, a, b, falling }
+import ./lesson { Lesson, a, b, falling, titled }
 import ./main { play }
-import ./question { Prompt }
 
 with scenarios, test_tabs
-
-fn titled(prompt: Prompt) -> Wording { Wording { ..falling(), prompt } }
 
 test "a teacher copies the samples" {
   play(() => {

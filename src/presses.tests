@@ -4,16 +4,12 @@ import test_tabs { BrowserTab, css, role }
 import server/scenarios { wait }
 import ./classes { ClassName }
 import ./drafts
-import ./lesson { Lesson, falling }
+import ./lesson { Lesson, falling, titled }
 import ./main { play }
-import ./question { Prompt }
 import ./progress
 import ./roster
-import ./wording { Wording }
 
 with scenarios, test_tabs
-
-fn titled(prompt: Str) -> Wording { Wording { ..falling(), prompt: Prompt(prompt) } }
 
 fn with_two_drafts() -> Lesson {
   lesson = Lesson()
@@ -23,48 +19,6 @@ fn with_two_drafts() -> Lesson {
 
 fn waiting(lesson: Lesson) -> List<Text> {
   lesson.teacher.send(Server.drafts.list(lesson.class_id)).map(it => copy it.prompt)
-}
-
-fn delete(desk: BrowserTab, name: Str) {
-  desk.click("More for {name}")
-  desk.click("Delete")
-  desk.click("Delete it")
-}
-
-fn duplicate(desk: BrowserTab, name: Str) {
-  desk.click("More for {name}")
-  desk.click("Copy as a new draft")
-}
-
-test "two drafts that are deleted a second apart on a slow connection both go" {
-  play(() => {
-    lesson = with_two_drafts()
-    desk = lesson.teacher_tab()
-    for name in ["One", "Two"] {
-      desk.set_network(:late_request(3s))
-      delete(desk, name)
-      wait(1s)
-    }
-
-    wait(10s)
-    expect waiting(lesson) == [] and desk.count(css(".draft")) == 0
-  })
-}
-
-test "two copies that are made a second apart on a slow connection are both added" {
-  play(() => {
-    lesson = with_two_drafts()
-    (desk, second) = (lesson.teacher_tab(), each("Two", "One"))
-    for name in ["One", second] {
-      desk.set_network(:late_request(3s))
-      duplicate(desk, name)
-      wait(1s)
-    }
-
-    wait(10s)
-    expect waiting(lesson) == ["One", "Two", "One", second]
-    expect desk.texts(css(".draft .prompt")) == waiting(lesson)
-  })
 }
 
 // What a teacher can press on one of a list's things, and the screen that it's on.
@@ -129,6 +83,37 @@ fn Press.was_done_once(self, lesson: Lesson, name: Str) -> Bool {
   }
 }
 
+test "two drafts that are deleted a second apart on a slow connection both go" {
+  play(() => {
+    lesson = with_two_drafts()
+    desk = lesson.teacher_tab()
+    for name in ["One", "Two"] {
+      desk.set_network(:late_request(3s))
+      Press.delete.make(desk, name)
+      wait(1s)
+    }
+
+    wait(10s)
+    expect waiting(lesson) == [] and desk.count(css(".draft")) == 0
+  })
+}
+
+test "two copies that are made a second apart on a slow connection are both added" {
+  play(() => {
+    lesson = with_two_drafts()
+    (desk, second) = (lesson.teacher_tab(), each("Two", "One"))
+    for name in ["One", second] {
+      desk.set_network(:late_request(3s))
+      Press.duplicate.make(desk, name)
+      wait(1s)
+    }
+
+    wait(10s)
+    expect waiting(lesson) == ["One", "Two", "One", second]
+    expect desk.texts(css(".draft .prompt")) == waiting(lesson)
+  })
+}
+
 test "any two presses on different things are each carried out, or the teacher is told why not" {
   set_time_limit(5m)
   (first, second) = (each(Press.all), each(Press.all))
@@ -160,9 +145,9 @@ test "when one of two deletions is refused, the other's success doesn't hide tha
     (desk, changed) = (lesson.teacher_tab(), each(0, 1))
     draft = copy lesson.teacher.send(Server.drafts.list(lesson.class_id))[changed]
     desk.set_network(:offline)
-    delete(desk, "One")
+    Press.delete.make(desk, "One")
     wait(1s)
-    delete(desk, "Two")
+    Press.delete.make(desk, "Two")
     rewording = Edit.of(titled(draft.prompt), titled("Reworded"))
     _ = lesson.teacher.send(Server.drafts.update(draft.id, rewording))
     desk.set_network(:ok)

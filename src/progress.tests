@@ -61,7 +61,7 @@ test "a student who is removed in the second round stays in their group, but isn
     lesson.remove("Cy")
     expect lesson.student_tab(students[0]).is_visible("Talk it over with Bo and Cy")
 
-    wall = lesson.teacher.open_tab("/projector/{lesson.class_id}")
+    wall = lesson.projector_tab()
     desk = lesson.teacher_tab("/asked/{id}")
     expect [wall, desk].all(tab => tab.is_visible("1 of 2 have answered again"))
     expect desk.is_visible("Waiting for Bo")

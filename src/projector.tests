@@ -2,7 +2,7 @@ import test_tabs { BrowserTab, css }
 import server/scenarios { TestClient, becomes_true, wait }
 import ../share/terms { Choice }
 import ./deleting
-import ./lesson { Lesson, a, answer_all, b, c, falling }
+import ./lesson { Lesson, a, answer_all, b, c, falling, with_swapped_key }
 import ./main { play }
 import ./wording { Wording }
 
@@ -60,16 +60,14 @@ test "the projector's page looks the same whatever the answers are, and never fe
   play(() => {
     lesson = Lesson()
     students = lesson.enroll_all(["Ann", "Bo", "Cy"])
-    wall = lesson.teacher.open_tab("/projector/{lesson.class_id}")
-    var swapped = falling()
-    (swapped.options[0].is_correct, swapped.options[1].is_correct) = (true, false)
-    swapped.options[1].misunderstanding = "Everything is alike"
+    wall = lesson.projector_tab()
     expect shown_while_open(lesson, wall, falling(), students, [a, a, a])
-      == shown_while_open(lesson, wall, swapped, students, [b, c, b])
+      == shown_while_open(lesson, wall, with_swapped_key(), students, [b, c, b])
 
     received = wall.received_text()
     expect received.contains("The marble")
-    expect not ["is faster", "Gravity", `"tally"`, `"correct"`].any(it => received.contains(it))
+    secrets = ["is faster", "is alike", "Gravity", "are special", `"tally"`, `"correct"`]
+    expect not secrets.any(it => received.contains(it))
   })
 }
 

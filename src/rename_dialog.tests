@@ -1,11 +1,17 @@
 // The dialog that renames a student, a table or a misunderstanding.
-import test_tabs { css }
+import test_tabs { BrowserTab, css }
 import server/scenarios
 import ./drafts
 import ./lesson { Lesson, falling }
 import ./main { play }
 
 with scenarios, test_tabs
+
+// Types a name in the open dialog, and presses its button.
+pub fn submit_name(desk: BrowserTab, name: Str) {
+  desk.type("Name", name)
+  desk.click(css("dialog button", text: "Rename"))
+}
 
 test "Cancel and Escape rename nothing, and the dialog next opens with the saved name" {
   (screen, name, presses): (Str, Str, List<Str>) = each(

@@ -140,8 +140,8 @@ test "every screen labels a repeat, until its earlier question is deleted" with 
       lesson.teacher_tab(),
       lesson.student_tab(students[0]),
       lesson.teacher_tab("/asked/{third}"),
-      students[0].open_tab("/class/{lesson.class_id}/asked/{third}"),
-      lesson.teacher.open_tab("/projector/{lesson.class_id}"),
+      lesson.student_tab(students[0], "/asked/{third}"),
+      lesson.projector_tab(),
     ]
 
     (of_1, of_3) = (Text("Repeat of question 1"), Text("Repeat of question 3"))
@@ -228,8 +228,8 @@ test "neither a student nor the projector is sent the comparison" with test_tabs
     expect students[0].send(Server.progress.one(third)) fails e and e.kind is :not_found
     tabs = [
       lesson.student_tab(students[0]),
-      students[0].open_tab("/class/{lesson.class_id}/asked/{third}"),
-      lesson.teacher.open_tab("/projector/{lesson.class_id}"),
+      lesson.student_tab(students[0], "/asked/{third}"),
+      lesson.projector_tab(),
     ]
 
     for tab in tabs {

@@ -1,9 +1,8 @@
 // What a closed question shows. Every figure here was worked out by hand.
 import test_tabs { css }
 import server/scenarios { TestClient }
-import ./lesson { Lesson, a, b, c, falling }
+import ./lesson { Lesson, a, b, c, falling, titled }
 import ./main { play }
-import ./wording { Wording }
 
 with scenarios, test_tabs
 
@@ -50,7 +49,7 @@ test "a student sees the answer, their own story and the totals, and can come ba
     ]
     expect phone.texts(css(".bar b")) == ["4", "2", "2", "4", "1", "1"]
 
-    _ = lesson.ask(Wording { ..falling(), prompt: "And on the Moon?" })
+    _ = lesson.ask(titled("And on the Moon?"))
     later = lesson.student_tab(students[6])
     expect later.texts(css(".earlier small"))
       == ["You chose A, and didn't answer again. The answer is B."]

@@ -105,12 +105,11 @@ test "a removed student can't take a seat, and has none when they're let back in
     lesson = Lesson()
     ann = lesson.enroll("Ann")
     lesson.add_tables(["Window"])
-    (ann_id, window) = (lesson.id_of("Ann"), lesson.table("Window"))
+    window = lesson.table("Window")
     ann.send(Server.seating.sit(lesson.class_id, window.id))
 
     // A second press of "Let back in" mustn't cost them their seat.
-    let_back_in = Server.roster.set_removed(lesson.class_id, ann_id, false)
-    lesson.teacher.send(let_back_in)
+    lesson.let_back_in("Ann")
     expect lesson.seats() == ["Ann: Window"]
 
     lesson.remove("Ann")
@@ -118,7 +117,7 @@ test "a removed student can't take a seat, and has none when they're let back in
     expect ann.send(Server.seating.sit(lesson.class_id, window.id)) fails e and e.kind is :not_found
     expect lesson.seat(["Ann"], "Window") fails e
       and e.message == "That student has been removed. Let them back in first."
-    lesson.teacher.send(let_back_in)
+    lesson.let_back_in("Ann")
     expect lesson.seats() == ["Ann"]
   })
 }
@@ -138,7 +137,7 @@ test "when students race with a table's deletion and their own removal, no seat 
       })
 
       expect replies.map(it => it.status()) is [200 | 404, 200 | 404, 200, 200]
-      lesson.teacher.send(Server.roster.set_removed(class_id, bo_id, false))
+      lesson.let_back_in("Bo")
       expect lesson.seats() == ["Ann", "Bo"]
     })
   })

@@ -10,7 +10,7 @@ import ./answering
 import ./classes { ClassName }
 import ./discussion
 import ./drafts
-import ./lesson { Lesson, a, answer_all, b, falling }
+import ./lesson { Lesson, a, answer_all, b, falling, titled, with_swapped_key }
 import ./main { play }
 import ./misunderstandings
 import ./planning
@@ -47,15 +47,7 @@ fn watch_the_projector(lesson: Lesson, student: TestClient) {
 const unrelated: [Str] = ["POST /_calls/reset/set_password"]
 
 // It's worded unlike `falling`, so its results stay on show while that's open.
-fn earlier() -> Wording { Wording { ..falling(), prompt: "Which landed first?" } }
-
-// It's worded as `falling` is, but has another key.
-fn swapped() -> Wording {
-  var wording = Wording { ..falling(), explanation: "Bricks are special." }
-  (wording.options[0].is_correct, wording.options[1].is_correct) = (true, false)
-  wording.options[1].misunderstanding = "Everything is alike"
-  wording
-}
+fn warm_up() -> Wording { titled("Which landed first?") }
 
 test "a student can't tell which option is correct until the second round closes" {
   set_time_limit(5m)
@@ -63,13 +55,15 @@ test "a student can't tell which option is correct until the second round closes
   two_worlds.run(play, worlds => {
     lesson = Lesson()
     students = lesson.enroll_all(["Ann", "Bo"])
-    _ = lesson.play(earlier(), students, [a, b], [b, b])
+    _ = lesson.play(warm_up(), students, [a, b], [b, b])
     id = lesson.write(falling())
     _ = worlds.secretly_either(
       owner: lesson.teacher,
       outsiders: [copy students[0]],
       () => lesson.teacher.post_call(Server.drafts.update(id, Edit.of(falling(), falling()))),
-      () => lesson.teacher.post_call(Server.drafts.update(id, Edit.of(falling(), swapped()))),
+      () => lesson.teacher.post_call(
+        Server.drafts.update(id, Edit.of(falling(), with_swapped_key()))
+      ),
     )
 
     lesson.teacher.send(Server.rounds.ask(id))
@@ -88,7 +82,7 @@ test "a student can't tell what a classmate answered, or so the totals, in eithe
   two_worlds.run(play, worlds => {
     lesson = Lesson()
     students = lesson.enroll_all(["Ann", "Bo", "Cy"])
-    _ = lesson.play(earlier(), students, [a, b, b], [b, b, b])
+    _ = lesson.play(warm_up(), students, [a, b, b], [b, b, b])
     id = lesson.ask(falling())
     answer_all(students, id, :first, [a, b, b])
     if answered_in is :second { lesson.close_first(id) }
@@ -142,7 +136,9 @@ test "while a repeat is open, no earlier asking of it tells a student which opti
       owner: lesson.teacher,
       outsiders: [copy students[0]],
       () => lesson.teacher.post_call(Server.drafts.update(id, Edit.of(falling(), falling()))),
-      () => lesson.teacher.post_call(Server.drafts.update(id, Edit.of(falling(), swapped()))),
+      () => lesson.teacher.post_call(
+        Server.drafts.update(id, Edit.of(falling(), with_swapped_key()))
+      ),
     )
 
     lesson.teacher.send(Server.rounds.ask(id))
@@ -162,7 +158,7 @@ test "a student can't tell what a draft says" {
   two_worlds.run(play, worlds => {
     lesson = Lesson()
     (ann, id) = (lesson.enroll("Ann"), lesson.write(falling()))
-    reworded = Wording { ..falling(), prompt: "Why?" }
+    reworded = titled("Why?")
     _ = worlds.secretly_either(
       owner: lesson.teacher,
       outsiders: [copy ann],

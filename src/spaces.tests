@@ -22,11 +22,7 @@ fn printing() -> Wording {
 
 // The projector, the student's page and the teacher's page for the latest question.
 fn open_screens(lesson: Lesson, student: TestClient, id: Text) -> List<BrowserTab> {
-  [
-    lesson.teacher.open_tab("/projector/{lesson.class_id}"),
-    lesson.student_tab(student),
-    lesson.teacher_tab("/asked/{id}"),
-  ]
+  [lesson.projector_tab(), lesson.student_tab(student), lesson.teacher_tab("/asked/{id}")]
 }
 
 test "options that differ only in spaces differ in width, and a long line still wraps" {
@@ -99,7 +95,7 @@ fn heights_with(gap: Str, teacher_name: Str) -> Map<Text, F64> {
     }
   }
 
-  heights.measure("earlier", ann.open_tab("/class/{lesson.class_id}/asked/{first}"))
+  heights.measure("earlier", lesson.student_tab(ann, "/asked/{first}"))
   desk = lesson.teacher_tab()
   desk.click(css(".draft [aria-haspopup]"))
   desk.click("Delete")

@@ -105,7 +105,7 @@ test "a seat is a student's, at one of their class's tables" {
   expect verdict(before, "tess", db => db.tables.remove(("physics", "window"))) == rule
 }
 
-fn falling(stage: Stage) -> Question {
+fn question_at(stage: Stage) -> Question {
   Question {
     class_id: "physics",
     prompt: "Which?",
@@ -122,14 +122,14 @@ fn key_of(owner: Str, meanings: List<Meaning>) -> Private<AnswerKey> {
 // The school, with the question "q" at this stage.
 fn school_at(stage: Stage) -> State {
   var db = school()
-  db.questions.insert("q", falling(stage))
+  db.questions.insert("q", question_at(stage))
   db.keys.insert("q", key_of("tess", [:misled_by("Heavy"), :correct]))
   db
 }
 
 test "only a class's teacher changes its questions" {
   (rule, before) = ("only a class's teacher changes its questions", school_at(:draft))
-  reworded = Question { ..falling(:draft), prompt: "What?" }
+  reworded = Question { ..question_at(:draft), prompt: "What?" }
   expect verdict(before, "tess", db => db.questions.put("q", reworded)) == "allowed"
   expect verdict(before, "ann", db => db.questions.put(each("q", "r"), reworded)) == rule
   expect verdict(before, "ann", db => db.questions.remove("q")) == rule
@@ -145,14 +145,14 @@ test "the teacher's key fits the question, and its answer is fixed once it's ask
   expect verdict(asked, "tess", db => db.keys.put("q", swapped)) == rule
   expect verdict(draft, "tess", db => db.keys.put("q", key_of("tess", [:correct]))) == rule
   expect verdict(draft, "tess", db => db.keys.remove("q")) == rule
-  longer = Question { ..falling(:draft), options: ["Brick", "Neither", "Marble"] }
+  longer = Question { ..question_at(:draft), options: ["Brick", "Neither", "Marble"] }
   expect verdict(draft, "tess", db => db.questions.put(each("q", "r"), longer)) == rule
   expect verdict(draft, "ann", db => db.keys.put("q", key_of("ann", [
     :correct, :misled_by("Heavy"),
   ]))) == rule
 }
 
-fn move_to(edit db: State, stage: Stage) { db.questions.put("q", falling(stage)) }
+fn move_to(edit db: State, stage: Stage) { db.questions.put("q", question_at(stage)) }
 
 test "a question moves on a step at a time, and is fixed once it's asked" {
   rule = "a question moves on a step at a time, and is fixed once it's asked"
@@ -163,7 +163,7 @@ test "a question moves on a step at a time, and is fixed once it's asked" {
     == rule
   expect verdict(school_at(:closed), "tess", db => move_to(edit db, :second_round)) == rule
 
-  reworded = Question { ..falling(each(:second_round, :closed)), prompt: "What?" }
+  reworded = Question { ..question_at(each(:second_round, :closed)), prompt: "What?" }
   expect verdict(school_at(:second_round), "tess", db => db.questions.put("q", reworded)) == rule
 }
 
@@ -174,7 +174,7 @@ fn add_repeat(edit db: State, repeat: Question) {
 
 test "a repeat is a new copy of a closed question of its class, and begins in its first round" {
   rule = "a repeat is a new copy of a closed question of its class"
-  repeat = Question { ..falling(:first_round), number: 2, earlier_id: "q" }
+  repeat = Question { ..question_at(:first_round), number: 2, earlier_id: "q" }
   var before = school_at(:closed)
   before.classes.put("art", physics("tess", "B"))
   expect verdict(before, "tess", db => add_repeat(edit db, repeat)) == "allowed"
@@ -195,7 +195,7 @@ test "a repeat is a new copy of a closed question of its class, and begins in it
       == "a question moves on a step at a time, and is fixed once it's asked"
   }
 
-  add_repeat(edit before, falling(:draft))
+  add_repeat(edit before, question_at(:draft))
   expect verdict(before, "tess", db => add_repeat(edit db, repeat)) == rule
 }
 
@@ -381,7 +381,7 @@ test "what's deleted leaves nothing behind" {
 fn add_drafts(edit db: State, class_id: Str, count: Int) {
   for _ in 0..count {
     id = "q{db.questions.size()}"
-    db.questions.insert(id, Question { ..falling(:draft), class_id })
+    db.questions.insert(id, Question { ..question_at(:draft), class_id })
     db.keys.insert(id, key_of("tess", [:misled_by("Heavy"), :correct]))
   }
 }
@@ -407,12 +407,13 @@ test "a class's questions are limited, but one that's already over can still be 
   var before = school()
   add_classes(edit before, "tess", 1)
   add_drafts(edit before, "physics", 999)
-  before.questions.put("q0", falling(:closed))
+  before.questions.put("q0", question_at(:closed))
   expect verdict(before, "tess", db => add_drafts(edit db, "physics", 1)) == "allowed"
   expect verdict(before, "tess", db => add_drafts(edit db, "physics", 2)) == rule
 
   add_drafts(edit before, "physics", 5)
-  expect verdict(before, "tess", db => db.questions.put("q1", falling(:first_round))) == "allowed"
+  expect verdict(before, "tess", db => db.questions.put("q1", question_at(:first_round)))
+    == "allowed"
   expect verdict(before, "tess", db => add_drafts(edit db, "c1", 1)) == "allowed"
   expect verdict(before, "tess", db => add_drafts(edit db, "physics", 1)) == rule
 }

@@ -8,6 +8,7 @@ import ./lesson { Lesson, a, answer_all, b, falling }
 import ./main { play }
 import ./misunderstandings
 import ./progress
+import ./rename_dialog { submit_name }
 import ./roster
 import ./state { UserName }
 
@@ -48,7 +49,7 @@ test "namesakes are told apart on every screen of a lesson" with test_tabs {
       expect phone.texts(css(".messages small")) == ["Sam (2)"]
     }
 
-    wall = lesson.teacher.open_tab("/projector/{lesson.class_id}")
+    wall = lesson.projector_tab()
     expect wall.texts(css(".groups span")) == ["Sam, Sam (2), Ann"]
     desk = lesson.teacher_tab("/asked/{id}")
     expect desk.texts(css(".member > :first-child")) == ["Sam", "Sam (2)", "Ann"]
@@ -71,7 +72,7 @@ test "a removed student's name stays taken, and is theirs when they're let back 
     lesson.remove("Bo")
     _ = lesson.enroll_namesakes(["Bo"])
     expect lesson.names() == ["Bo (2)", "Bo", "Bo (3)"]
-    lesson.teacher.send(Server.roster.set_removed(lesson.class_id, lesson.id_of("Bo"), false))
+    lesson.let_back_in("Bo")
     expect lesson.names() == ["Bo (2)", "Bo", "Bo (3)"]
   })
 }
@@ -121,11 +122,6 @@ test "each list has its own order of names" with test_tabs {
 }
 
 // ## Renaming
-
-fn submit_name(desk: BrowserTab, name: Str) {
-  desk.type("Name", name)
-  desk.click(css("dialog button", text: "Rename"))
-}
 
 test "a new name shows in past questions, changes nothing else, and outlasts a restart"
     with test_tabs {

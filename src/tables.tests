@@ -4,6 +4,7 @@ import server/scenarios
 import ./account { signed_in }
 import ./lesson { Lesson }
 import ./main { play }
+import ./rename_dialog { submit_name }
 
 with scenarios
 
@@ -12,11 +13,6 @@ fn names(lesson: Lesson) -> List<Text> { lesson.tables().map(it => Text(it.name)
 fn add_on(desk: BrowserTab, name: Str) {
   desk.type("New table's name", name)
   desk.click("Add table")
-}
-
-fn rename_on(desk: BrowserTab, name: Str) {
-  desk.type("Name", name)
-  desk.click(css("dialog button", text: "Rename"))
 }
 
 test "a teacher adds, renames and deletes tables, which stay in the order added" with test_tabs {
@@ -30,7 +26,7 @@ test "a teacher adds, renames and deletes tables, which stay in the order added"
 
     desk.click("More for Window")
     desk.click("Rename")
-    rename_on(desk, "Front")
+    submit_name(desk, "Front")
     desk.click("More for Door")
     desk.click("Delete")
     desk.click("Delete it")
@@ -58,9 +54,9 @@ test "a table's name that's taken, blank or too long is refused, with the reason
     add_on(desk, "é".repeat(40))
     desk.click("More for Window")
     desk.click("Rename")
-    rename_on(desk, "back row")
+    submit_name(desk, "back row")
     expect desk.has_text(css("dialog"), "There's already a table named “Back")
-    rename_on(desk, "WINDOW")
+    submit_name(desk, "WINDOW")
     expect names(lesson) == ["WINDOW", "Back  row", "é".repeat(40)]
   })
 }
