@@ -37,75 +37,101 @@ const firstChoice = i => i % 3
 const secondChoice = i => (i % 3 === 1 ? 1 : 0)
 const moves = [[51, 0, 0], [0, 50, 0], [50, 0, 0]]
 
-async function playQuestion({ teacher, students, class_id, desk, wall }, number, earlierId) {
-  const options = [
+const wording = {
+  prompt: "Which?",
+  options: [
     { text: "Right", is_correct: true, misunderstanding: "" },
     { text: "Wrong", is_correct: false, misunderstanding: "Stubborn" },
     { text: "Also wrong", is_correct: false, misunderstanding: "Fleeting" },
-  ]
-  const wording = { prompt: "Which?", options, explanation: "" }
-  const id = earlierId
-    ? await timed(teacher, "rounds/ask_again", { id: earlierId })
-    : await call(teacher, "drafts/add", { class_id, wording })
-  const everyone = act => Promise.all(students.map(act))
-  const seenBy = (student, check) => student.page.until("answering/latest", check)
-  const onWall = check => wall.until("projector/slide", slide => check(slide.question))
+  ],
+  explanation: "",
+}
 
-  async function advance(mutation, stage, args = {}) {
-    await call(teacher, `rounds/${mutation}`, { id, ...args })
-    await reachEveryone(stage)
+// Below, `hall` is the class with its people and their pages. A `question` has its `id`, its
+// `number` and, if it's a repeat, the number that it's a `repeat_of`.
+
+const everyone = (hall, act) => Promise.all(hall.students.map(act))
+const seenBy = (student, check) => student.page.until("answering/latest", check)
+const onWall = (hall, check) => hall.wall.until("projector/slide", slide => check(slide.question))
+
+// Waits until every student's page and the projector show the question at this stage.
+async function reachEveryone(hall, { id, repeat_of }, stage) {
+  const check = shown => {
+    assert.deepEqual([shown.id, shown.stage, shown.repeat_of], [id, stage, repeat_of])
+    assert.deepEqual(shown.outcome?.tally.moves, stage === "closed" ? moves : undefined)
   }
+  await Promise.all([onWall(hall, check), everyone(hall, student => seenBy(student, check))])
+}
 
-  async function reachEveryone(stage) {
-    const check = shown => {
-      assert.deepEqual([shown.id, shown.stage, shown.repeat_of], [id, stage, earlierId && number - 1])
-      assert.deepEqual(shown.outcome?.tally.moves, stage === "closed" ? moves : undefined)
-    }
-    await Promise.all([onWall(check), everyone(student => seenBy(student, check))])
-  }
+async function ask(hall, number) {
+  const id = await call(hall.teacher, "drafts/add", { class_id: hall.class_id, wording })
+  const question = { id, number }
+  await step("asking", async () => {
+    await call(hall.teacher, "rounds/ask", { id })
+    await reachEveryone(hall, question, "first_round")
+  })
+  return question
+}
 
-  async function answerAll(round, choose, totals) {
-    await everyone(async (student, i) => {
-      await call(student, "answering/answer", { id, round, choice: choose(i) })
-      await seenBy(student, shown => assert.deepEqual([shown[round], shown.outcome], [choose(i), undefined]))
-    })
-    await onWall(shown => assert.deepEqual([shown.answered, shown.awaited], [studentCount, 0]))
-    await desk.until("progress/one", it => assert.deepEqual(it.question.outcome.tally[round], totals))
-  }
+async function askAgain(hall, earlier, number) {
+  const id = await timed(hall.teacher, "rounds/ask_again", { id: earlier.id })
+  const repeat = { id, number, repeat_of: earlier.number }
+  await step("asking", () => reachEveryone(hall, repeat, "first_round"))
+  return repeat
+}
 
-  // Each student has to hear from just the partners that their page names.
-  async function argue(student) {
-    const { group_number, partners } = student.page.shown["answering/latest"].seat
-    student.page.follow("discussion/messages", { id, group_number })
-    await call(student, "discussion/send", { id, text: "Why?" })
-    await student.page.until("discussion/messages", messages =>
-      assert.deepEqual(messages.map(it => it.author).sort(), [student.name, ...partners].sort()),
-    )
-  }
+async function answerAll(hall, { id }, round, choose, totals) {
+  await everyone(hall, async (student, i) => {
+    await call(student, "answering/answer", { id, round, choice: choose(i) })
+    await seenBy(student, shown => assert.deepEqual([shown[round], shown.outcome], [choose(i), undefined]))
+  })
+  await onWall(hall, shown => assert.deepEqual([shown.answered, shown.awaited], [studentCount, 0]))
+  await hall.desk.until("progress/one", it => assert.deepEqual(it.question.outcome.tally[round], totals))
+}
 
-  await step("asking", () => (earlierId ? reachEveryone("first_round") : advance("ask", "first_round")))
-  desk.follow("progress/one", { id })
-  for (const { page } of students) page.follow("answering/is_over", { class_id, id })
-  await step("answering", () => answerAll("first", firstChoice, [51, 50, 50]))
+async function makeGroups(hall, question) {
   const forecast = { answered: studentCount, at_tables: studentCount, whole_room: studentCount }
-  assert.deepEqual(desk.shown["progress/one"].forecast, forecast)
+  assert.deepEqual(hall.desk.shown["progress/one"].forecast, forecast)
 
   // A page that was opened before there were tables names no way, and gets the whole room.
-  const isAtTables = number % 2 === 1
-  await step("grouping", () => advance("close_first", "second_round", isAtTables ? { way: "at_tables" } : {}))
-  for (const [i, student] of students.entries()) {
+  const isAtTables = question.number % 2 === 1
+  await call(hall.teacher, "rounds/close_first", { id: question.id, ...(isAtTables && { way: "at_tables" }) })
+  await reachEveryone(hall, question, "second_round")
+  for (const [i, student] of hall.students.entries()) {
     const { table_name, is_visitor } = student.page.shown["answering/latest"].seat
     const expected = isAtTables ? [tableName(poolOf(i)), poolOf(i) !== seatOf(i)] : [undefined, false]
     assert.deepEqual([table_name, is_visitor], expected)
   }
-  await step("arguing", () => everyone(argue))
-  await step("answering again", () => answerAll("second", secondChoice, [101, 50, 0]))
-  await step("revealing", async () => {
-    await advance("close_second", "closed")
-    await everyone(it => it.page.until("answering/is_over", assert.ok))
-    await everyone(it => it.page.until("answering/earlier", listed => assert.equal(listed.length, number)))
-  })
-  return id
+}
+
+// Each student has to hear from just the partners that their page names.
+async function argue(student, { id }) {
+  const { group_number, partners } = student.page.shown["answering/latest"].seat
+  student.page.follow("discussion/messages", { id, group_number })
+  await call(student, "discussion/send", { id, text: "Why?" })
+  await student.page.until("discussion/messages", messages =>
+    assert.deepEqual(messages.map(it => it.author).sort(), [student.name, ...partners].sort()),
+  )
+}
+
+async function reveal(hall, question) {
+  await call(hall.teacher, "rounds/close_second", { id: question.id })
+  await reachEveryone(hall, question, "closed")
+  await everyone(hall, it => it.page.until("answering/is_over", assert.ok))
+  await everyone(hall, it => it.page.until("answering/earlier", listed => assert.equal(listed.length, question.number)))
+}
+
+// Takes a question that has just been asked through both rounds.
+async function playRounds(hall, question) {
+  const { id } = question
+  hall.desk.follow("progress/one", { id })
+  for (const { page } of hall.students) page.follow("answering/is_over", { class_id: hall.class_id, id })
+
+  await step("answering", () => answerAll(hall, question, "first", firstChoice, [51, 50, 50]))
+  await step("grouping", () => makeGroups(hall, question))
+  await step("arguing", () => everyone(hall, student => argue(student, question)))
+  await step("answering again", () => answerAll(hall, question, "second", secondChoice, [101, 50, 0]))
+  await step("revealing", () => reveal(hall, question))
 }
 
 async function timed(person, name, args) {
@@ -145,13 +171,17 @@ try {
   // This is the costliest screen, since it reads the whole course again after each save.
   const reportPage = openPage(teacher, following("classes/taught", "misunderstandings/report"))
 
-  let id
-  for (let number = 1; number <= questionCount; number++) {
-    id = await playQuestion({ teacher, students, class_id, desk, wall }, number, number === questionCount ? id : undefined)
+  const hall = { teacher, students, class_id, desk, wall }
+  let latest
+  for (let number = 1; number < questionCount; number++) {
+    latest = await ask(hall, number)
+    await playRounds(hall, latest)
   }
+  const repeat = await askAgain(hall, latest, questionCount)
+  await playRounds(hall, repeat)
   for (const [name, time] of Object.entries(slowest)) console.log(`${name} took up to ${time} ms`)
 
-  const { question, groups, comparison } = await timed(teacher, "progress/one", { id })
+  const { question, groups, comparison } = await timed(teacher, "progress/one", { id: repeat.id })
   assert.deepEqual(question.outcome.tally.moves, moves)
   const grouped = groups.flatMap(group => group.members.map(member => member.name))
   assert.deepEqual(grouped.sort(), students.map(student => student.name).sort())
