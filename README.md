@@ -65,7 +65,7 @@ The proofs are about what the server saves and sends. They leave out calls that 
 - The counts in the list of students. They're compared with a plain model, along with the report and each question's totals, after every step of drawn courses. Those have namesakes, missed rounds, removed and renamed students, merged misunderstandings, tables and seats that change, and questions that are asked again, deleted or taken back.
 - The teacher's two figures for who would have someone to disagree with, that a round is grouped the way she chose, and the order of the groups' numbers. The same courses compare those, and find the figures by trying every grouping.
 - That the list of students, who is awaited, the groups, the messages, the report and the projector give each student the right name, which the same courses compare. The compiler also keeps them from calling the function that gives an account's name.
-- That classes which were saved before students had names get them at the next start. src/old_store/ is a data folder that such a build wrote. Likewise src/store_before_tables/ shows that classes from before tables keep their groups, totals and report.
+- That classes which were saved before students had names get them at the next start. src/store_before_names/ is a data folder that such a build wrote. Likewise src/store_before_tables/ shows that classes from before tables keep their groups, totals and report.
 - That no other request gives a student the answer or the totals, that neither a student nor the projector is sent a draft's wording, that the projector's page asks for nothing that it shouldn't, and that classes are kept apart.
 - That five tables of six fit on a projector of 1280 by 800. The test has names of 24 characters, six two-line options and a question of 195 characters. Much longer ones still scroll. The teacher's list of those tables has two to a row at 1280 wide, and doesn't scroll sideways at 390.
 - That a question, its options and its explanation keep their spaces, which is measured on each screen that shows them.

@@ -12,7 +12,7 @@ import ./student_names
 
 // `partners` leaves out the student themselves. `is_visitor` is true if they weren't sitting at the
 // group's table when it was made.
-pub data Seat { group_number: Int, partners: List<Text>, table_name: Text?, is_visitor: Bool }
+pub data OwnGroup { group_number: Int, partners: List<Text>, table_name: Text?, is_visitor: Bool }
 
 // `first` and `second` are the student's own answers. There's no `outcome` until the question has
 // closed, or while it's hidden. `open_id` is the open question that hides it, which may be this
@@ -27,7 +27,7 @@ pub data Asked {
   stage: Stage,
   first: Choice?,
   second: Choice?,
-  seat: Seat?,
+  seat: OwnGroup?,  // This is their group. The field keeps the name that pages are sent it by.
   outcome: Outcome?,
   open_id: Text?,
 }
@@ -58,18 +58,18 @@ export query is_over(user: User, db: State, class_id: Text, id: Text) -> Bool {
   access.is_over(db, user, class_id, id)
 }
 
-// It has the totals just when the question has closed and isn't hidden, and a seat just
-// when the student has a group.
+// It has the totals just when the question has closed and isn't hidden, and a group just when the
+// student is in one.
 spec fn is_true_to_the_rows(shown: Asked, db: State, student_id: Str) -> Bool {
   db.questions.row(shown.id) is some(saved)
     and saved.stage == shown.stage
     and (shown.outcome is not none) == (shown.stage is :closed and not hiding.is_hidden(db, saved))
     and (shown.outcome is not some(outcome) or is_outcome_of(outcome, db, shown.id))
-    and is_seat_of(shown.seat, db, shown.id, student_id)
+    and is_group_of(shown.seat, db, shown.id, student_id)
 }
 
 // Its partners are all of the group's other members and nobody else, by their names in the class.
-spec fn is_seat_of(shown: Seat?, db: State, id: Str, student_id: Str) -> Bool {
+spec fn is_group_of(shown: OwnGroup?, db: State, id: Str, student_id: Str) -> Bool {
   groups = db.groups.row(id) else return shown is none
   match shown {
     some(it) => groups.get(it.group_number - 1) is some(group)
@@ -93,7 +93,7 @@ spec fn are_names_of(names: [Text], db: State, class_id: Str, ids: [Text]) -> Bo
 }
 
 // `correct` is none while an open question hides it.
-pub data Earlier {
+pub data ClosedQuestion {
   key id: Text,
   number: Int,
   repeat_of: Int?,
@@ -105,7 +105,7 @@ pub data Earlier {
 
 // The questions that have closed, with the newest first. Every student's page runs this again after
 // each save, so it doesn't count anyone else's answers.
-export query earlier(user: User, db: State, class_id: Text) -> List<Earlier> {
+export query earlier(user: User, db: State, class_id: Text) -> List<ClosedQuestion> {
   claim if succeeds {
     every it in result {
       db.questions.row(it.id) is some(saved)
@@ -116,7 +116,7 @@ export query earlier(user: User, db: State, class_id: Text) -> List<Earlier> {
 
   _ = access.attended_class(db, user, class_id)
   closed = access.asked_questions(db, user, class_id).filter(((_, it)) => it.stage is :closed)
-  closed.reversed().map(((id, question)) => Earlier {
+  closed.reversed().map(((id, question)) => ClosedQuestion {
     id,
     number: question.number,
     repeat_of: db.repeat_of(question),
@@ -141,19 +141,19 @@ pub fn asked(db: State, user: User, id: Str) -> Asked {
     stage: question.stage,
     first: access.own_answer(db, user, id, :first),
     second: access.own_answer(db, user, id, :second),
-    seat: seat(db, user, question.class_id, id),
+    seat: own_group(db, user, question.class_id, id),
     outcome: access.revealed(db, user, id),
     open_id: hiding.hidden_by(db, question),
   }
 }
 
-fn seat(db: State, user: User, class_id: Str, id: Str) -> Seat? {
+fn own_group(db: State, user: User, class_id: Str, id: Str) -> OwnGroup? {
   proved require db.questions.row(id)?.class_id == class_id
-  claim is_seat_of(result, db, id, user.id)
+  claim is_group_of(result, db, id, user.id)
 
   (group_number, group) = try access.own_group(db, user, id)
   partners = group.members.filter(member => member != user.id)
-  Seat {
+  OwnGroup {
     group_number,
     partners: partners.map(it => student_names.name_in(db, class_id, it)),
     table_name: group.table_name,

@@ -36,8 +36,8 @@ test "a class answers on its own pages, which follow the lesson with no reload" 
     lesson.close_first(id)
     expect all_show(phones, css(".group-number"))
     for i, phone in phones {
-      seat = phone.texts(css(".group-card h3"))[0]
-      expect names[..4].count(name => seat.contains(name)) == if i < 4 { 0 } else { 1 }
+      partners = phone.texts(css(".group-card h3"))[0]
+      expect names[..4].count(name => partners.contains(name)) == if i < 4 { 0 } else { 1 }
     }
 
     wait(1s)

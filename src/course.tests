@@ -401,8 +401,8 @@ fn Course.compare_pools(self, entry: Entry) {
       == pool.members.map(student => copy students[student])
     for student in pool.members {
       if @model.removed.has(student) { continue }
-      seat = answering.one(fake_user(students[student]), @db, entry.id).seat
-      expect seat?.table_name == pool.table and seat?.is_visitor == (pool.visitor == student)
+      group = answering.one(fake_user(students[student]), @db, entry.id).seat
+      expect group?.table_name == pool.table and group?.is_visitor == (pool.visitor == student)
     }
   }
 }

@@ -1,7 +1,7 @@
 // Puts students into groups of two or three, mixing different answers wherever it can. It isn't
 // told which answer is correct, so the groups can't give that away.
 import ../share/terms { Choice, most_options }
-import ./mixing { ceiling, challenged, is_grouping, is_mixed, meets_a_ceiling }
+import ./mixing { ceiling, challenged, is_grouping, is_mixed, meets_a_ceiling, places_in }
 
 pub data Answer { student_id: Text, choice: Choice }
 
@@ -18,7 +18,9 @@ pub fn form_groups(answers: [Answer]) -> List<List<Answer>> {
 
   // Everyone is in exactly one group, and nobody else is in any.
   claim if answers.size >= 2 {
-    every answer: Answer { seats(result, answer) == answers.count(it => it == answer) }
+    every answer: Answer {
+      places_in(result, answer) == answers.count(it => it == answer)
+    }
   }
 
   // Nobody is left in a group that agrees while another group could spare them someone who doesn't.
@@ -47,7 +49,7 @@ pub fn form_groups(answers: [Answer]) -> List<List<Answer>> {
   // aren't would tell the room about the totals.
   group_count = answers.size.ceil_div(3)
   groups = deal(line, group_count)
-  proof seats_make_a_permutation(groups, answers)
+  proof places_make_a_permutation(groups, answers)
 
   // With enough dissenters, every group is mixed. With too few, each is in a different group.
   if dissenters >= group_count {
@@ -128,13 +130,13 @@ fn deal(line: [Answer], count: Size) -> List<List<Answer>> {
   proved require 2 * count <= line.size <= 3 * count
   claim result.size == count
   claim every i in 0..count { result[i] == hand(line, count, i) }
-  claim every answer: Answer { seats(result, answer) == line.count(it => it == answer) }
+  claim every answer: Answer { places_in(result, answer) == line.count(it => it == answer) }
 
   var groups = List<List<Answer>>()
   for i in 0..count {
     invariant groups.size == i and every done in 0..i { groups[done] == hand(line, count, done) }
     invariant every answer: Answer {
-      seats(groups, answer)
+      places_in(groups, answer)
         == line[..i].count(it => it == answer)
           + line[count..count + i].count(it => it == answer)
           + line[2 * count..min(2 * count + i, line.size)].count(it => it == answer)
@@ -155,10 +157,6 @@ fn hand(line: [Answer], count: Size, i: Size) -> List<Answer> {
 }
 
 // ## For the proofs
-
-spec fn seats(groups: [List<Answer>], answer: Answer) -> Int {
-  groups.sum(group => group.count(it => it == answer))
-}
 
 spec fn agrees(group: [Answer]) -> Bool {
   every it in group { it.choice == group[0].choice }
@@ -208,8 +206,10 @@ proof fn first_groups_are_mixed(groups: [List<Answer>], threes: Int, mixed: Int)
   }
 }
 
-proof fn seats_make_a_permutation(groups: [List<Answer>], answers: [Answer]) {
-  require every answer: Answer { seats(groups, answer) == answers.count(it => it == answer) }
+proof fn places_make_a_permutation(groups: [List<Answer>], answers: [Answer]) {
+  require every answer: Answer {
+    places_in(groups, answer) == answers.count(it => it == answer)
+  }
 
   spec everyone = groups.flat_map(group => group)
   claim is_permutation(everyone, answers)
@@ -217,15 +217,10 @@ proof fn seats_make_a_permutation(groups: [List<Answer>], answers: [Answer]) {
   prove every answer in everyone + answers {
     everyone.count_of(answer) == answers.count_of(answer)
   } by {
-    prove seats(groups, answer) == answers.count(it => it == answer)
-    seats_are_copies(groups, answer)
+    prove places_in(groups, answer) == answers.count(it => it == answer)
     copies_are_equal(everyone, answer)
     copies_are_equal(answers, answer)
   }
-}
-
-proof fn seats_are_copies(groups: [List<Answer>], answer: Answer) {
-  claim seats(groups, answer) == groups.flat_map(group => group).count(it => it == answer)
 }
 
 pub proof fn copies_are_equal(answers: [Answer], answer: Answer) {

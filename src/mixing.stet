@@ -51,6 +51,11 @@ pub spec fn is_grouping(groups: [List<Answer>], answers: [Answer]) -> Bool {
     and every group in groups { 2 <= group.size <= 3 }
 }
 
+// How many places in the groups this answer takes up.
+pub spec fn places_in(groups: [List<Answer>], answer: Answer) -> Int {
+  groups.flat_map(group => group).count(it => it == answer)
+}
+
 pub spec fn is_mixed(group: [Answer]) -> Bool {
   any it in group { it.choice != group[0].choice }
 }

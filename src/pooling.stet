@@ -53,7 +53,3 @@ pub spec fn is_well_grouped(groups: [List<Answer>], pool: [Answer]) -> Bool {
       if is_grouping(other, pool) { challenged(other) <= challenged(groups) }
     }
 }
-
-pub spec fn places_in(groups: [List<Answer>], answer: Answer) -> Int {
-  groups.flat_map(group => group).count(it => it == answer)
-}

@@ -1,10 +1,8 @@
 // Divides those who answered into pools by where they sit, and groups each pool by itself. The
 // whole room is the case in which there are no tables. pooling.stet says what the claims mean.
 import ./grouping { Answer }
-import ./mixing { challenged, is_grouping }
-import ./pooling {
-  are_listed, belongs, headcount, is_smallest, is_well_grouped, places_in, pool_at, seats_of,
-}
+import ./mixing { challenged, is_grouping, places_in }
+import ./pooling { are_listed, belongs, headcount, is_smallest, is_well_grouped, pool_at, seats_of }
 
 // A table is known here by its position in the class's list.
 pub data Seated { table: Int?, answer: Answer }

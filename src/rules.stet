@@ -94,7 +94,7 @@ pub fn key_fits(
     and (is_draft or old_key?.correct_option() == key.correct_option())
 }
 
-table may_follow(earlier: Stage, later: Stage) -> Bool {
+table may_follow(old_stage: Stage, new_stage: Stage) -> Bool {
   :draft        | :draft or :first_round => true
   :first_round  | :second_round          => true
   :second_round | :closed                => true
@@ -103,11 +103,11 @@ table may_follow(earlier: Stage, later: Stage) -> Bool {
 
 pub fn questions_move_in_order(before: State, after: State) -> Bool {
   after.questions.all_changes(before.questions, (_, old_row, new_row) => {
-    later = new_row else return true
-    first_stage = if later.earlier_id is none { Stage.draft } else { Stage.first_round }
-    earlier = old_row else return later.stage == first_stage
-    may_follow(earlier.stage, later.stage)
-      and (earlier.stage is :draft or later == Question { ..earlier, stage: later.stage })
+    question = new_row else return true
+    first_stage = if question.earlier_id is none { Stage.draft } else { Stage.first_round }
+    saved = old_row else return question.stage == first_stage
+    may_follow(saved.stage, question.stage)
+      and (saved.stage is :draft or question == Question { ..saved, stage: question.stage })
   })
 }
 

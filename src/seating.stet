@@ -2,6 +2,7 @@
 import calls
 import server/backend { User }
 import ./access
+import ./alike
 import ./grouping { Answer }
 import ./pooling { are_listed, seats_of }
 import ./pools { Seated }
@@ -21,7 +22,7 @@ export query list(user: User, db: State, class_id: Text) -> List<Sitter> {
     sitters.push(Sitter { id, name, table_id: db.seats.get((class_id, id)) })
   }
 
-  sitters.sorted_by(it => student_names.key(it.name))
+  sitters.sorted_by(it => alike.key(it.name))
 }
 
 // The tables that a student can choose from, and the one that they sit at.

@@ -6,7 +6,7 @@
 import server/backend { User }
 import server/private_rows { Private }
 import ../share/terms { Choice }
-import ./answering { Asked, Earlier }
+import ./answering { Asked, ClosedQuestion }
 import ./classes { AttendedClass, MyClasses, TaughtClass }
 import ./discussion { Message }
 import ./projector { Slide }
@@ -107,7 +107,7 @@ type Shown =
   | attended_class(AttendedClass)
   | own_seat(OwnSeat)
   | asked(Asked?)
-  | earlier(List<Earlier>)
+  | earlier(List<ClosedQuestion>)
   | is_over(Bool)
   | messages(List<Message>)
   | taught_class(TaughtClass)

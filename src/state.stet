@@ -5,6 +5,7 @@ import server/private_rows { Private }
 import server/saved_state
 import server/store
 import ../share/terms { Choice, Round }
+import ./alike
 import ./join_code
 import ./question { AnswerKey, Group, Message, Question, QuestionIndexes }
 import ./quota
@@ -22,12 +23,12 @@ pub type ClassName = Text
 pub type TableName = Text
   where not it.is_blank() and it.char_count() <= 40, "Enter a name of up to 40 characters."
 
-// By class, and by the key that students' names are compared by.
+// By class, and by the name's `alike.key`.
 pub data TableIndexes { taken: store.Index<(Text, Text)> }
 
 pub TableIndexes is store.Indexes<(Text, Text), TableName> {
   fn add_keys(edit self, ids: (Text, Text), name: TableName) {
-    @taken.add_unique((ids.0, student_names.key(name)))
+    @taken.add_unique((ids.0, alike.key(name)))
   }
 }
 

@@ -246,9 +246,9 @@ test "everyone who answered lands in exactly one group" {
 fn verdict_on_groups(letters: [Str]) -> Text {
   var before = school_at(:first_round), groups = List<Group>()
   for number, choices in letters {
-    members = Members(List.filled_by(choices.size, seat => "s{number}-{seat}"))
-    for seat, id in members {
-      before.answers.put(("q", 1, id), Private(id, Choice(Int(choices[seat]) - 'A')))
+    members = Members(List.filled_by(choices.size, place => "s{number}-{place}"))
+    for place, id in members {
+      before.answers.put(("q", 1, id), Private(id, Choice(Int(choices[place]) - 'A')))
     }
 
     groups.push(Group { members })

@@ -1,22 +1,18 @@
 // The name that a student goes by in a class. No two of a class's are alike.
-import unicode
 import server/rules
 import server/store
 import ./account
+import ./alike
 import ./state { database, State }
 
-// Two names are alike if they have the same key.
-pub fn key(name: Str) -> Text { unicode.name_key(unicode.words(name).join(" ")) }
-
-expect key(" sam  k ") == key("Sam K") and key("ÉVA\u{a0}\tWEISS") == key("Éva Weiß")
-expect key("SamK") != key("Sam K") and key("Eva") != key("Éva")
-
-// By class and key.
+// By class, and by the name's `alike.key`.
 pub data NameIndexes { taken: store.Index<(Text, Text)> }
 
 pub NameIndexes is store.Indexes<(Text, Text), Text> {
   // The store therefore refuses any change that would give a class two alike names.
-  fn add_keys(edit self, ids: (Text, Text), name: Text) { @taken.add_unique((ids.0, key(name))) }
+  fn add_keys(edit self, ids: (Text, Text), name: Text) {
+    @taken.add_unique((ids.0, alike.key(name)))
+  }
 }
 
 pub fn name_in(db: State, class_id: Str, student_id: Str) -> Text {
@@ -27,14 +23,14 @@ pub fn name_in(db: State, class_id: Str, student_id: Str) -> Text {
 pub spec fn is_told_apart(db: State, class_id: Str, student_id: Str) -> Bool {
   db.student_names.row((class_id, student_id)) is some(name) and every other_id: Text {
     if other_id != student_id and db.student_names.row((class_id, other_id)) is some(other) {
-      key(other) != key(name)
+      alike.key(other) != alike.key(name)
     }
   }
 }
 
 // The id of the student, removed or not, whose name is alike to this one.
 pub fn holder_of(db: State, class_id: Str, name: Str) -> Text? {
-  ((_, student_id), _) = try db.student_names.find(it => it.taken, (class_id, key(name)))
+  ((_, student_id), _) = try db.student_names.find(it => it.taken, (class_id, alike.key(name)))
   student_id
 }
 

@@ -2,6 +2,7 @@
 import calls { Edit, Seen }
 import server/backend { Tx, User }
 import ./access
+import ./alike
 import ./state { State }
 import ./student_names
 
@@ -46,7 +47,7 @@ export mutation rename(
 }
 
 fn save(edit db: State, class_id: Str, id: Str, name: TableName) {
-  namesake = db.tables.find(it => it.taken, (class_id, student_names.key(name)))
+  namesake = db.tables.find(it => it.taken, (class_id, alike.key(name)))
   if namesake is some(((_, other_id), taken)) and other_id != id {
     fail calls.invalid("There's already a table named “{taken}”.")
   }

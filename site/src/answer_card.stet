@@ -26,8 +26,8 @@ pub view AnswerCard(asked: Asked) {
       :second_round => <Options asked={asked} round={:second} chosen={asked.second}/>
       else => {}
     }
-    if asked.stage is :second_round and asked.seat is some(seat) {
-      <Chat question_id={asked.id} group_number={seat.group_number}/>
+    if asked.stage is :second_round and asked.seat is some(group) {
+      <Chat question_id={asked.id} group_number={group.group_number}/>
     }
     if @outcome is some(outcome) {
       <StudentResult asked={asked} outcome={outcome}/>
@@ -85,15 +85,15 @@ fn guidance(round: Round, chosen: Choice?, first: Choice?) -> Text {
 
 view GroupCard(asked: Asked) {
   <div class="group-card">
-    if asked.seat is some(seat) {
-      <p class="group-number"><small>"Group"</small> " {seat.group_number}"</p>
+    if asked.seat is some(group) {
+      <p class="group-number"><small>"Group"</small> " {group.group_number}"</p>
       <div>
-        if seat.table_name is some(table) {
-          <p class="group-table" class.go={seat.is_visitor}>
-            if seat.is_visitor { "Go to {table} for this question" } else { "At {table}" }
+        if group.table_name is some(table) {
+          <p class="group-table" class.go={group.is_visitor}>
+            if group.is_visitor { "Go to {table} for this question" } else { "At {table}" }
           </p>
         }
-        <h3>"Talk it over with {seat.partners.join(" and ")}"</h3>
+        <h3>"Talk it over with {group.partners.join(" and ")}"</h3>
         <p>
           "Say what you chose, and why. If you agree, work out what's wrong with the other options."
         </p>

@@ -1,7 +1,7 @@
 // A student's screen for one class. It follows the teacher from round to round.
 import icons { Icon }
 import ../../share/terms { letter }
-import ../../src/answering { Earlier }
+import ../../src/answering { ClosedQuestion }
 import ../../src/classes
 import ../../src/seating { OwnSeat }
 import ./answer_card { AnswerCard }
@@ -15,7 +15,7 @@ view StudentScreen(class_id: Text) at "/class/{class_id}" in Shell {
   live seat = await Server.seating.own(class_id)
   live latest = await Server.answering.latest(class_id)
   live closed = await Server.answering.earlier(class_id)
-  live earlier = @closed.filter(question => question.id != @latest?.id)
+  live listed = @closed.filter(question => question.id != @latest?.id)
 
   <title>{@class.name}</title>
   <main class="flow narrow">
@@ -33,11 +33,11 @@ view StudentScreen(class_id: Text) at "/class/{class_id}" in Shell {
         <p>"You're in. The first question will appear here when {@class.teacher} asks it."</p>
       </div>
     }
-    if not @earlier.is_empty() {
+    if not @listed.is_empty() {
       <section>
         <h2>"Earlier questions"</h2>
         <ul class="list">
-          for question in @earlier { <EarlierRow class_id={class_id} question={question}/> }
+          for question in @listed { <ClosedRow class_id={class_id} question={question}/> }
         </ul>
       </section>
     }
@@ -59,7 +59,7 @@ view TablePicker(class_id: Text, seat: OwnSeat) {
   </label>
 }
 
-view EarlierRow(class_id: Text, question: Earlier) {
+view ClosedRow(class_id: Text, question: ClosedQuestion) {
   live correct = hiding.unless_hidden(question.correct, class_id, question.id, question.prompt)
 
   <li class="earlier">
@@ -79,7 +79,7 @@ view EarlierRow(class_id: Text, question: Earlier) {
   </li>
 }
 
-view EarlierScreen(class_id: Text, id: Text) at "/class/{class_id}/asked/{id}" in Shell {
+view AskedScreen(class_id: Text, id: Text) at "/class/{class_id}/asked/{id}" in Shell {
   live asked = await Server.answering.one(id)
 
   <title>"Question {@asked.number}"</title>

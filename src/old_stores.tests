@@ -10,10 +10,10 @@ import ./misunderstandings
 import ./progress { Progress }
 import ./reset
 
-// old_store/ is a data folder that the built server wrote before students had names in their
-// classes, with the types in saved/0001. Tess teaches two Sams and Ann. On her one question, they
-// went from A to B, from C to A and from B to B, and the second Sam wrote a message.
-const old_files = embed "old_store/"
+// store_before_names/ is from before students had names in their classes, and has the types in
+// saved/0001. Tess teaches two Sams and Ann. On her one question, they went from A to B, from C to
+// A and from B to B, and the second Sam wrote a message.
+const files_before_names = embed "store_before_names/"
 
 // store_before_tables/ has the types in saved/0002. Tess teaches Ann, Bo, Cy, Di and Ed. Her first
 // question has closed, and her second is in its second round.
@@ -40,7 +40,7 @@ fn signed_in_by_reset(name: Str) -> TestClient {
 
 test "a class that was saved without names opens with its answers, and the names stay"
     with scenarios {
-  play_saved(old_files, lesson => {
+  play_saved(files_before_names, lesson => {
     teacher = lesson.teacher
     expect lesson.names() == ["Sam", "Sam (2)", "Ann"]
 
