@@ -7,8 +7,13 @@ pub data Answer { student_id: Text, choice: Choice }
 
 // Students who chose alike are taken in the order given, so shuffle them for new partners.
 pub fn form_groups(answers: [Answer]) -> List<List<Answer>> {
-  claim if answers.size < 2 { result.is_empty() }
-  claim every group in result { 2 <= group.size <= 3 }
+  // Everyone is in exactly one group of two or three, unless they answered alone.
+  claim if answers.size < 2 { result.is_empty() } else { is_grouping(result, answers) }
+
+  // No other grouping gives more students someone to disagree with.
+  claim every other: List<List<Answer>> {
+    if is_grouping(other, answers) { challenged(other) <= challenged(result) }
+  }
 
   // There are as few groups as there can be, and the threes come first.
   claim if answers.size >= 2 { result.size == answers.size.ceil_div(3) }
@@ -16,27 +21,7 @@ pub fn form_groups(answers: [Answer]) -> List<List<Answer>> {
     (result[i].size == 3) == (i < answers.size - 2 * result.size)
   }
 
-  // Everyone is in exactly one group, and nobody else is in any.
-  claim if answers.size >= 2 {
-    every answer: Answer {
-      places_in(result, answer) == answers.count(it => it == answer)
-    }
-  }
-
-  // Nobody is left in a group that agrees while another group could spare them someone who doesn't.
-  claim every group in result {
-    if agrees(group) {
-      every other in result { other.count(it => it.choice != group[0].choice) <= 1 }
-    }
-  }
-
-  // No other grouping gives more students someone to disagree with.
-  claim if answers.size >= 2 { is_grouping(result, answers) }
-  claim every other: List<List<Answer>> {
-    if is_grouping(other, answers) { challenged(other) <= challenged(result) }
-  }
-
-  // So the store's check, `mixing.is_best`, accepts them.
+  // The store's check, `mixing.is_best`, accepts them.
   claim meets_a_ceiling(result, result.flat_map(group => group))
 
   if answers.size < 2 { return [] }
@@ -157,10 +142,6 @@ fn hand(line: [Answer], count: Size, i: Size) -> List<Answer> {
 }
 
 // ## For the proofs
-
-spec fn agrees(group: [Answer]) -> Bool {
-  every it in group { it.choice == group[0].choice }
-}
 
 spec fn is_lined_up(line: [Answer], favorite: Choice, dissenters: Int) -> Bool {
   0 <= dissenters <= line.size

@@ -36,20 +36,19 @@ export query report(user: User, db: State, class_id: Text) -> List<Report> {
 }
 
 pub fn closed_questions(db: State, user: User, class_id: Str) -> List<Closed> {
-  claim if succeeds {
-    every it in result { is_as_saved(it, db, class_id) }
-  }
-
   claim if succeeds { are_the_closed(result, db, class_id) }
 
   _ = access.taught_class(db, user, class_id)
   closed = access.asked_questions(db, user, class_id).filter(((_, it)) => it.stage is :closed)
-  closed.map(((id, it)) => Closed {
+  questions = closed.map(((id, it)) => Closed {
     id,
     number: it.number,
     key: access.own_key(db, user, id),
     responses: access.responses(db, user, id),
   })
+
+  prove every it in questions { is_as_saved(it, db, class_id) }
+  questions
 }
 
 pub fn reports(db: State, user: User, class_id: Str, questions: [Closed]) -> List<Report> {
@@ -64,23 +63,39 @@ pub fn reports(db: State, user: User, class_id: Str, questions: [Closed]) -> Lis
   claim if succeeds { leaves_none_out(result, db, class_id) }
 
   in_class = db.enrolled(class_id)
-  found = access.known_misunderstandings(db, user, class_id).map(name => {
-    trend = persistence.follow(name, questions, in_class)
-    holders = trend.holders.map(it => Holder {
-      id: it.student_id,
-      name: student_names.name_in(db, class_id, it.student_id),
-      question_numbers: it.question_numbers,
-    })
+  names = access.known_misunderstandings(db, user, class_id)
+  found = names.map(name => Report(db, class_id, name, questions, in_class))
+  found.sorted_by(it => (Int(it.status), -it.holders.size, -(it.readings.last()?.after else 0)))
+}
 
-    Report {
-      name,
-      status: trend.status,
-      readings: trend.readings,
-      holders: holders.sorted_by(it => it.name[..]),
-    }
+// `in_class` is `db.enrolled`, which is worked out once for all of a class's reports.
+fn Report.new(
+  db: State,
+  class_id: Str,
+  name: Str,
+  questions: [Closed],
+  in_class: Set<Text>,
+) -> Report {
+  proved require every question in questions {
+    question.responses.all_distinct(it => it.student_id)
+  }
+
+  proved require every id: Text { in_class.has(id) == access.studies_in(db, id, class_id) }
+  claim result.name == name and is_report_on(result, questions, db, class_id)
+
+  trend = persistence.follow(name, questions, in_class)
+  holders = trend.holders.map(it => Holder {
+    id: it.student_id,
+    name: student_names.name_in(db, class_id, it.student_id),
+    question_numbers: it.question_numbers,
   })
 
-  found.sorted_by(it => (Int(it.status), -it.holders.size, -(it.readings.last()?.after else 0)))
+  Report {
+    name,
+    status: trend.status,
+    readings: trend.readings,
+    holders: holders.sorted_by(it => it.name[..]),
+  }
 }
 
 // Renames it in every question of the class. Giving it another's name merges the two.

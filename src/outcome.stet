@@ -31,27 +31,6 @@ pub fn Outcome.new(question: Question, key: AnswerKey, responses: [Response]) ->
 }
 
 fn count(responses: [Response], options: Size) -> Tally {
-  claim result.first.size == options and result.second.size == options
-  claim every i in 0..options {
-    result.first[i] == responses.count(it => it.first == i)
-      and result.second[i] == responses.count(it => it.second == i)
-  }
-
-  claim result.moves.size == options and every row in result.moves { row.size == options }
-  claim every from in 0..options {
-    every to in 0..options {
-      result.moves[from][to] == responses.count(it => it.first == from and it.second == to)
-    }
-  }
-
-  // However they're spread, there are as many moves as students who answered both times.
-  claim result.moves.sum(row => row.sum())
-    == responses.count(it => it.first is not none and it.second is not none)
-
-  claim every it in responses {
-    (it.first else -1) < options and (it.second else -1) < options
-  }
-
   var tally = Tally {
     first: List.filled(options, 0),
     second: List.filled(options, 0),

@@ -43,17 +43,6 @@ pub fn follow(name: Str, questions: [Closed], in_class: Set<Text>) -> Trend {
   claim are_readings_of(result.readings, name, questions)
   claim is_status_of(result.status, result.readings, result.holders.size)
 
-  // Nobody is named for a single slip, or for questions in which they weren't offered it.
-  claim every holder in result.holders {
-    questions.count(question => {
-      question.responses.any(
-        it => it.student_id == holder.student_id and reflects(name, question, it.second)
-      )
-    }) >= 2
-  } by {
-    endings_are_second_answers(name, questions, holder.student_id)
-  }
-
   var readings = List<Reading>(), trails = Map<Text, Trail>()
   for done, question in questions {
     invariant every student_id: Text {
@@ -189,6 +178,7 @@ spec fn ended_on_latest(name: Str, questions: [Closed], student_id: Str) -> Bool
     and ended_on(name, latest, student_id)
 }
 
+// So nobody is named for a single slip, or for questions in which they weren't offered it.
 pub spec fn persists_in(name: Str, questions: [Closed], student_id: Str) -> Bool {
   questions.count(it => ended_on(name, it, student_id)) >= 2
     and ended_on_latest(name, questions, student_id)
@@ -238,12 +228,4 @@ spec fn is_extended(later: Trail?, earlier: Trail?, trial: Trial, number: Int) -
   later is some(trail)
     and trail.still_holds == trial.held_after
     and trail.ended_on == (earlier?.ended_on else []) + if trial.held_after { [number] } else { [] }
-}
-
-proof fn endings_are_second_answers(name: Str, questions: [Closed], student_id: Str) {
-  claim questions.count(it => ended_on(name, it, student_id)) <= questions.count(question => {
-    question.responses.any(
-      it => it.student_id == student_id and reflects(name, question, it.second)
-    )
-  })
 }
