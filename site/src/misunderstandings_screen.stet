@@ -1,11 +1,11 @@
 // Which misunderstandings persist from question to question.
 import icons { Icon }
-import widgets/dialog
 import ../../share/tally { percent }
 import ../../src/misunderstandings { Report }
 import ../../src/persistence { Reading, Status }
 import ./class_layout { ClassLayout }
 import ./layout { Field }
+import ./rename_dialog { RenameDialog }
 
 view MisunderstandingsScreen(
   class_id: Text,
@@ -30,7 +30,7 @@ view MisunderstandingsScreen(
     }
   </ul>
   if @renaming is some(name) {
-    <RenameDialog class_id={class_id} old_name={name} on.close={@renaming = none}/>
+    <RenameMisunderstanding class_id={class_id} old_name={name} on.close={@renaming = none}/>
   }
 }
 
@@ -100,24 +100,20 @@ view ReadingBars(class_id: Text, reading: Reading) {
   </a>
 }
 
-view RenameDialog(class_id: Text, old_name: Text, on.close) {
-  <dialog.Dialog aria-label="Rename a misunderstanding" on.close={on.close()}>
-    // allow(unchecked-edit): The call takes the old name, and is refused if that has changed.
-    <form
-      on.submit={
-        await Server.misunderstandings.rename(class_id, old_name, form)
-        on.close()
-      }
-    >
-      <hgroup>
-        <h2>"Rename it in every question"</h2>
-        <p>"If you give it another misunderstanding's name, the two are merged for good."</p>
-      </hgroup>
+view RenameMisunderstanding(class_id: Text, old_name: Text, on.close) {
+  // allow(unchecked-edit): The call takes the old name, and is refused if that has changed.
+  <RenameDialog
+    label="Rename a misunderstanding"
+    on.submit={
+      await Server.misunderstandings.rename(class_id, old_name, form)
+      on.close()
+    }
+    on.close={on.close()}
+  >
+    <h2>"Rename it in every question"</h2>
+    <p>"If you give it another misunderstanding's name, the two are merged for good."</p>
+    view field() {
       <Field label="Name" name="name" value={old_name} required autofocus autocomplete="off"/>
-      <footer>
-        <button class="primary">"Rename"</button>
-        <button type="button" on.click={on.close()}>"Cancel"</button>
-      </footer>
-    </form>
-  </dialog.Dialog>
+    }
+  </RenameDialog>
 }

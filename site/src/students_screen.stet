@@ -5,6 +5,7 @@ import widgets/dialog
 import ../../src/roster { Student }
 import ./class_layout { ClassLayout }
 import ./layout { Field }
+import ./rename_dialog { RenameDialog }
 
 view StudentsScreen(class_id: Text) at "/teach/{class_id}/students" in ClassLayout {
   live everyone = await Server.roster.list(class_id)
@@ -63,7 +64,7 @@ view StudentsScreen(class_id: Text) at "/teach/{class_id}/students" in ClassLayo
     </section>
   }
   if @everyone.first_where(it => it.id == @renaming_id) is some(student) {
-    <RenameDialog class_id={class_id} student={student} on.close={@renaming_id = none}/>
+    <RenameStudent class_id={class_id} student={student} on.close={@renaming_id = none}/>
   }
 }
 
@@ -73,31 +74,25 @@ view RenameButton(student: Student, on.press) {
   </button>
 }
 
-view RenameDialog(class_id: Text, student: Student, on.close) {
+view RenameStudent(class_id: Text, student: Student, on.close) {
   var draft = Draft.of(student.name)
 
-  <dialog.Dialog aria-label="Rename a student" on.close={on.close()}>
-    <form
-      edits={edit @draft}
-      key={student.id}
-      on.submit={
-        await Server.roster.rename(class_id, student.id, form)
-        await on.close()
-      }
-    >
-      <hgroup>
-        <h2 class="student-name">"Rename {student.name}"</h2>
-        <p>
-          "This class will use the new name, for past questions too. Their account won't change."
-        </p>
-      </hgroup>
+  <RenameDialog
+    label="Rename a student"
+    edits={edit @draft}
+    key={student.id}
+    on.submit={
+      await Server.roster.rename(class_id, student.id, form)
+      await on.close()
+    }
+    on.close={on.close()}
+  >
+    <h2 class="student-name">"Rename {student.name}"</h2>
+    <p>"This class will use the new name, for past questions too. Their account won't change."</p>
+    view field() {
       <Field label="Name" value={edit @draft} required autofocus autocomplete="off"/>
-      <footer>
-        <button class="primary">"Rename"</button>
-        <button type="button" on.click={on.close()}>"Cancel"</button>
-      </footer>
-    </form>
-  </dialog.Dialog>
+    }
+  </RenameDialog>
 }
 
 view RemoveButton(class_id: Text, student: Student) {

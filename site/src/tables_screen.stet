@@ -8,6 +8,7 @@ import ../../src/seating { Sitter }
 import ../../src/tables { Table }
 import ./class_layout { ClassLayout }
 import ./layout { Field }
+import ./rename_dialog { RenameDialog }
 
 view TablesScreen(class_id: Text) at "/teach/{class_id}/tables" in ClassLayout {
   live listed = await Server.tables.list(class_id)
@@ -53,7 +54,7 @@ view TablesScreen(class_id: Text) at "/teach/{class_id}/tables" in ClassLayout {
     }
   </ul>
   if @listed.first_where(it => it.id == @renaming_id) is some(table) {
-    <RenameDialog class_id={class_id} table={table} on.close={@renaming_id = none}/>
+    <RenameTable class_id={class_id} table={table} on.close={@renaming_id = none}/>
   }
 }
 
@@ -116,27 +117,23 @@ action delete(class_id: Text, seen: calls.Seen<Table>) {
   await Server.tables.delete(class_id, seen)
 }
 
-view RenameDialog(class_id: Text, table: Table, on.close) {
+view RenameTable(class_id: Text, table: Table, on.close) {
   var draft = Draft.of(table.name)
 
-  <dialog.Dialog aria-label="Rename a table" on.close={on.close()}>
-    <form
-      edits={edit @draft}
-      key={table.id}
-      on.submit={
-        await Server.tables.rename(class_id, table.id, form)
-        await on.close()
-      }
-    >
-      <hgroup>
-        <h2>"Rename {table.name}"</h2>
-        <p>"Groups that have been made will keep the old name."</p>
-      </hgroup>
+  <RenameDialog
+    label="Rename a table"
+    edits={edit @draft}
+    key={table.id}
+    on.submit={
+      await Server.tables.rename(class_id, table.id, form)
+      await on.close()
+    }
+    on.close={on.close()}
+  >
+    <h2>"Rename {table.name}"</h2>
+    <p>"Groups that have been made will keep the old name."</p>
+    view field() {
       <Field label="Name" value={edit @draft} required autofocus autocomplete="off"/>
-      <footer>
-        <button class="primary">"Rename"</button>
-        <button type="button" on.click={on.close()}>"Cancel"</button>
-      </footer>
-    </form>
-  </dialog.Dialog>
+    }
+  </RenameDialog>
 }
