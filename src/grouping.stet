@@ -45,17 +45,13 @@ pub fn form_groups(answers: [Answer]) -> List<List<Answer>> {
     }
 
     prove every i in 0..group_count { groups[i][0].choice != groups[i][groups[i].size - 1].choice }
-    prove every i in 0..group_count { is_mixed(groups[i]) == (i < group_count) }
     proof first_groups_are_mixed(groups, answers.size - 2 * group_count, group_count)
   } else {
-    prove every i in 0..group_count { groups[i][1].choice == favorite }
-    prove every i in 0..group_count { groups[i].count(it => it.choice != favorite) <= 1 }
-    prove every i in 0..group_count { is_mixed(groups[i]) == (i < dissenters) }
     proof first_groups_are_mixed(groups, answers.size - 2 * group_count, dissenters)
   }
 
+  // Either way they reach the ceiling, which no grouping can beat.
   prove challenged(groups) == ceiling(answers.size, dissenters)
-  prove answers.count(it => it.choice != favorite) == dissenters
   prove groups.flat_map(group => group).count(it => it.choice != favorite) == dissenters
   prove every other: List<List<Answer>> {
     if is_grouping(other, answers) { challenged(other) <= ceiling(answers.size, dissenters) }
@@ -85,9 +81,7 @@ fn dissenters_first(answers: [Answer], favorite: Choice) -> List<Answer> {
   dissenters = answers.filter(it => it.choice != favorite).sorted_by(it => it.choice)
   others = answers.filter(it => it.choice == favorite)
   prove dissenters.size == answers.size - times_chosen(answers, favorite)
-  prove every it in dissenters { it.choice != favorite }
   line = dissenters + others
-  prove is_permutation(line, answers)
   line
 }
 
@@ -98,10 +92,6 @@ fn most_chosen(answers: [Answer]) -> Choice {
 
   var best: Choice = 0
   for choice in 0..most_options {
-    invariant every earlier in 0..choice {
-      times_chosen(answers, earlier) <= times_chosen(answers, best)
-    }
-
     if times_chosen(answers, choice) > times_chosen(answers, best) { best = choice }
   }
 
@@ -195,15 +185,5 @@ proof fn places_make_a_permutation(groups: [List<Answer>], answers: [Answer]) {
   spec everyone = groups.flat_map(group => group)
   claim is_permutation(everyone, answers)
 
-  prove every answer in everyone + answers {
-    everyone.count_of(answer) == answers.count_of(answer)
-  } by {
-    prove places_in(groups, answer) == answers.count(it => it == answer)
-    copies_are_equal(everyone, answer)
-    copies_are_equal(answers, answer)
-  }
-}
-
-pub proof fn copies_are_equal(answers: [Answer], answer: Answer) {
-  claim answers.count_of(answer) == answers.count(it => it == answer)
+  prove every answer in everyone + answers { everyone.count_of(answer) == answers.count_of(answer) }
 }

@@ -169,17 +169,6 @@ proof fn nobody_is_alone(seated: [Seated], table: Int?) {
 
   seats = seats_of(seated)
   prove pool_at(seated, table).size == seats.count(seat => belongs(seats, seat, table))
-  if table is some(at) {
-    if headcount(seats, at) >= 2 {
-      prove seats.count(seat => belongs(seats, seat, table)) >= headcount(seats, at)
-    } else {
-      prove every seat in seats { not belongs(seats, seat, table) }
-    }
-  } else if pooling.rest_size(seats) == 1 {
-    prove every seat in seats { not belongs(seats, seat, table) }
-  } else {
-    prove seats.count(seat => belongs(seats, seat, table)) == pooling.rest_size(seats)
-  }
 }
 
 // This is about the first few pools, so that it can add them one at a time.
@@ -209,8 +198,11 @@ proof fn groups_hold_their_pool(groups: [List<Answer>], pool: [Answer], answer: 
   require is_well_grouped(groups, pool) and pool.size != 1
   claim places_in(groups, answer) == pool.count(it => it == answer)
 
-  grouping.copies_are_equal(groups.flat_map(group => group), answer)
-  grouping.copies_are_equal(pool, answer)
+  copies_are_equal(groups.flat_map(group => group), answer)
+}
+
+proof fn copies_are_equal(answers: [Answer], answer: Answer) {
+  claim answers.count_of(answer) == answers.count(it => it == answer)
 }
 
 proof fn pool_follows_the_plan(seated: [Seated], plan: Plan, table: Int?, answer: Answer) {
