@@ -19,6 +19,12 @@ pub fn Tally.changed_minds(self) -> Int {
 pub fn Tally.moved_to(self, option: Int) -> Int { @ended_on(option) - @stayed_on(option) }
 pub fn Tally.moved_from(self, option: Int) -> Int { @started_on(option) - @stayed_on(option) }
 
+// The share of them who were on the option before they argued, and after.
+pub fn Tally.percent_before_and_after(self, option: Int) -> (Int, Int) {
+  counted = @answered_twice()
+  (percent(@started_on(option), counted), percent(@ended_on(option), counted))
+}
+
 // Rounds to the nearest whole number, and is 0 if there's nobody to count.
 pub fn percent(part: Int, whole: Int) -> Int {
   claim if whole == 0 { result == 0 }

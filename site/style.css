@@ -35,9 +35,5 @@ fieldset[name=code] { display: contents }
 .prompt, .option-text, .explanation, dialog.confirm > p { white-space: pre-wrap; overflow-wrap: anywhere }
 .prompt { font-family: var(--font-heading) }
 
-/* A question's number stands beside its lines, since it would hide their indentation if it pushed the first along. */
-.numbered { display: inline-flex }
-.numbered > :first-child { flex: none; white-space: pre }
-
 /* Inside these, a paragraph is a line of a compact layout, which has its own gaps. */
 :is(li, article, .stack) p { margin-block: 0 }

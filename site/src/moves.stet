@@ -1,7 +1,7 @@
 // How many students moved from each option to each other one, in figures, a drawing and a table.
 import fields
 import extra/data_table
-import ../../share/tally { Tally, percent }
+import ../../share/tally { Tally }
 import ../../share/terms { letter }
 import ../../src/outcome { Outcome }
 import ./parts { Letter }
@@ -33,14 +33,11 @@ pub view Moves(outcome: Outcome) {
 
 view Headlines(outcome: Outcome) {
   live tally = outcome.tally
-  live counted = @tally.answered_twice()
-  live before = @tally.started_on(outcome.correct)
-  live after = @tally.ended_on(outcome.correct)
+
+  (before, after) = @tally.percent_before_and_after(outcome.correct)
 
   <dl class="stats">
-    <div>
-      <dt>"Correct"</dt><dd>"{percent(@before, @counted)}% → {percent(@after, @counted)}%"</dd>
-    </div>
+    <div><dt>"Correct"</dt><dd>"{before}% → {after}%"</dd></div>
     <div><dt>"Changed their mind"</dt><dd>"{@tally.changed_minds()}"</dd></div>
     <div><dt>"Wrong to right"</dt><dd>"{@tally.moved_to(outcome.correct)}"</dd></div>
     <div><dt>"Right to wrong"</dt><dd>"{@tally.moved_from(outcome.correct)}"</dd></div>

@@ -13,6 +13,13 @@ pub view RepeatLabel(repeat_of: Int?) {
   }
 }
 
+// As in "3 of 4 have answered again". `awaited` is how many haven't, in the round that's open.
+pub view AnswerCount(answered: Int, awaited: Int, stage: Stage) {
+  <strong>"{answered} of {answered + awaited}"</strong>
+  " have answered"
+  if stage is :second_round { " again" }
+}
+
 const steps: List<(Stage, Text)> = [
   (:first_round, "Answer"),
   (:second_round, "Argue and answer again"),

@@ -8,7 +8,7 @@ import ./class_layout { ClassLayout }
 import ./group_cards { Groups }
 import ./hiding
 import ./moves { Moves }
-import ./parts { RepeatLabel, Steps }
+import ./parts { AnswerCount, RepeatLabel, Steps }
 import ./question_menu { QuestionMenu }
 import ./round_button { RoundButton }
 import ./stuck { Stuck }
@@ -88,9 +88,7 @@ view Turnout(progress: Progress) {
   <div class="card turnout">
     <div class="stack">
       <p class="count">
-        <strong>"{@answered} of {@expected}"</strong>
-        " have answered"
-        if @question.stage is :second_round { " again" }
+        <AnswerCount answered={@answered} awaited={progress.awaited.size} stage={@question.stage}/>
       </p>
       <progress aria-label="Answers" value={@answered} max={max(@expected, 1)}></progress>
       if not progress.awaited.is_empty() {

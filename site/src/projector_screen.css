@@ -8,7 +8,7 @@ footer p { margin: 0 auto 0 0 }
 footer :global(button) { padding: .5em 1em; height: auto; font-size: .8em }
 
 main { display: grid; gap: 1em; align-content: center; padding: .5em 2em 1em }
-h1 { font-size: 1.45em; line-height: 1.2; text-wrap: pretty }
+.question { font-size: 1.45em; line-height: 1.2; text-wrap: pretty }
 ul { padding: 0; list-style: none }
 li { margin: 0 }
 
@@ -25,7 +25,7 @@ li { margin: 0 }
 .pools h2 { margin: .5em 0 .15em; color: var(--primary-text); font-size: 1em; line-height: 1.15; overflow-wrap: anywhere }
 .pools h2:first-child { margin-top: 0 }
 .pools ul { margin: 0 }
-h1.compact { margin: 0; font-size: 1.15em }
+.question.compact { margin: 0; font-size: 1.15em }
 .at-tables { font-size: .9em; line-height: 1.2 }
 .at-tables .options { margin: 0 }
 .at-tables .groups { grid-template-columns: repeat(auto-fill, minmax(min(15em, 100%), 1fr)) }

@@ -8,7 +8,8 @@ import ./by_table
 import ./hiding
 import ./layout { Layout }
 import ./moves { Flow }
-import ./parts { Letter, RepeatLabel, Steps }
+import ./numbered { NumberedHeading }
+import ./parts { AnswerCount, Letter, RepeatLabel, Steps }
 import ./round_button { RoundButton }
 import ./totals { Totals }
 
@@ -47,9 +48,11 @@ view ProjectorScreen(class_id: Text) at "/projector/{class_id}" in Layout {
     <footer>
       if @slide.question is some(question) and question.stage.is_open() {
         <p role="status">
-          <b>"{question.answered} of {question.answered + question.awaited}"</b>
-          " have answered"
-          if question.stage is :second_round { " again" }
+          <AnswerCount
+            answered={question.answered}
+            awaited={question.awaited}
+            stage={question.stage}
+          />
         </p>
         <RoundButton
           id={question.id}
@@ -79,9 +82,12 @@ view Question(class_id: Text, question: OnScreen) {
   if question.stage.is_open() {
     <hiding.Remember class_id={class_id} id={question.id} prompt={question.prompt}/>
   }
-  <h1 class="prompt numbered" class.compact={@is_at_tables}>
-    <span class="muted">"{question.number}. "</span> <span>{question.prompt}</span>
-  </h1>
+  <NumberedHeading
+    class="question"
+    class.compact={@is_at_tables}
+    number={question.number}
+    prompt={question.prompt}
+  />
   if @outcome is some(outcome) {
     <Results outcome={outcome}/>
   } else {

@@ -1,11 +1,11 @@
 // A teacher's list of a class's questions.
-import ../../share/tally { percent }
 import ../../src/classes
 import ../../src/drafts
 import ../../src/progress { Summary }
 import ./class_layout { ClassLayout }
 import ./draft_list { DraftList }
 import ./hiding
+import ./numbered { NumberedLink }
 import ./parts { RepeatLabel }
 
 view QuestionsScreen(class_id: Text) at "/teach/{class_id}" in ClassLayout {
@@ -43,18 +43,19 @@ view QuestionsScreen(class_id: Text) at "/teach/{class_id}" in ClassLayout {
 
 view ClosedRow(class_id: Text, question: Summary) {
   live tally = question.outcome.tally
-  live counted = @tally.answered_twice()
 
   <li class="closed">
-    <a class="prompt numbered" href="/teach/{class_id}/asked/{question.id}">
-      <span>"{question.number}. "</span> <span>{question.prompt}</span>
-    </a>
+    <NumberedLink
+      class="question"
+      href="/teach/{class_id}/asked/{question.id}"
+      number={question.number}
+      prompt={question.prompt}
+    />
     <RepeatLabel repeat_of={question.repeat_of}/>
-    if @counted == 0 {
+    if @tally.answered_twice() == 0 {
       <small class="muted">"Nobody answered twice"</small>
     } else {
-      before = percent(@tally.started_on(question.outcome.correct), @counted)
-      after = percent(@tally.ended_on(question.outcome.correct), @counted)
+      (before, after) = @tally.percent_before_and_after(question.outcome.correct)
       <small class="muted">"{before}% → " <b>"{after}%"</b> " correct"</small>
     }
   </li>

@@ -3,4 +3,4 @@
 .own-name { margin-inline-start: auto; overflow-wrap: anywhere }
 .own-table { display: flex; align-items: center; gap: .75rem; white-space: nowrap }
 .own-table select { flex: 1; min-width: 0 }
-.earlier a { color: inherit; text-decoration-color: var(--border) }
+.earlier .question { color: inherit; text-decoration-color: var(--border) }

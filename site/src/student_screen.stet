@@ -7,6 +7,7 @@ import ../../src/seating { OwnSeat }
 import ./answer_card { AnswerCard }
 import ./hiding
 import ./layout { Shell }
+import ./numbered { NumberedLink }
 import ./parts { RepeatLabel }
 import ./student_result { own_story }
 
@@ -64,9 +65,12 @@ view ClosedRow(class_id: Text, question: ClosedQuestion) {
 
   <li class="earlier">
     <div>
-      <a class="prompt numbered" href="/class/{class_id}/asked/{question.id}">
-        <span>"{question.number}. "</span> <span>{question.prompt}</span>
-      </a>
+      <NumberedLink
+        class="question"
+        href="/class/{class_id}/asked/{question.id}"
+        number={question.number}
+        prompt={question.prompt}
+      />
       <RepeatLabel repeat_of={question.repeat_of}/>
       <small>
         if @correct is some(correct) {

@@ -1,0 +1,2 @@
+.numbered { display: inline-flex }
+.numbered > :first-child { flex: none; white-space: pre }
