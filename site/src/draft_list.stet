@@ -96,7 +96,9 @@ view DraftRow(class_id: Text, draft: Draft, may_ask: Bool) {
   </div>
 }
 
-// This isn't in the row, since that has gone by the time the question is open.
+// This isn't in the row, since that has gone by the time the question is open. A second press on
+// the same draft is skipped, but one on another is sent, so that the teacher is told why it's
+// refused.
 action ask(class_id: Text, id: Text) {
   skip if running for id
 

@@ -51,6 +51,7 @@ view ProgressScreen(class_id: Text, id: Text) at "/teach/{class_id}/asked/{id}" 
   if @question.stage is not :first_round { <Groups progress={@progress}/> }
 }
 
+// A second press on the same question is skipped, since the repeat that's opening would refuse it.
 action ask_again(class_id: Text, id: Text) {
   skip if running for id
 

@@ -54,8 +54,11 @@ pub view QuestionMenu(class_id: Text, question: QuestionHeading) {
   </Menu>
 }
 
-// These aren't in the view, since that may have gone by the time they've finished.
+// These aren't in the view, since that may have gone by the time they've finished. So every
+// question's menu shares them, and a plain `skip if running` would drop a press on another
+// question.
 
+// Each press makes a copy, even of the same question, and none depends on another.
 action duplicate(id: Text) {
   overlap if running
 
@@ -63,6 +66,8 @@ action duplicate(id: Text) {
   toasts.show("A copy has been added to Up next.", kind: :success)
 }
 
+// A second press on the same question is skipped. It could only be refused, since the first gives
+// the question a new id.
 action take_back(class_id: Text, id: Text) {
   skip if running for id
 
@@ -70,6 +75,7 @@ action take_back(class_id: Text, id: Text) {
   router.replace("/teach/{class_id}")
 }
 
+// Each press has been confirmed, and none depends on another, so each is sent.
 action delete(class_id: Text, seen: calls.Seen<QuestionHeading>) {
   overlap if running
 

@@ -105,12 +105,15 @@ view TableMenu(class_id: Text, table: Table, on.rename) {
 
 // These aren't in the views, since those may have gone by the time they've finished.
 
+// These wait their turn, so that a student who is moved twice ends at the table that was chosen
+// last.
 action seat(class_id: Text, student_id: Text, table_id: Text?) {
   queue if running
 
   await Server.seating.seat(class_id, student_id, table_id)
 }
 
+// Each press has been confirmed, and none depends on another, so each is sent.
 action delete(class_id: Text, seen: calls.Seen<Table>) {
   overlap if running
 
