@@ -205,7 +205,7 @@ test "shuffling keeps everyone in a group, and the groups as mixed as they can b
   groups = whole_room_groups(answers, seed)
   expect groups.flat_map(group => copy group.members).sorted()
     == answers.map(it => copy it.student_id).sorted()
-  expect rules.groups_mix(groups, id => choices[try id.to_int()])
+  expect rules.is_each_pool_best(groups, id => choices[try id.to_int()])
 }
 
 test "the shuffled groups have the sizes that they would if everyone had agreed" (

@@ -1,13 +1,21 @@
 // What each rule in `State.rules` means. Each function compares the State before a change with the
 // State after it. The mutations don't call these, so that one slip can't be in both places.
-import ../share/terms { Choice, Stage }
+import server/private_rows
+import ../share/terms { Choice, Round, Stage }
 import ./grouping { Answer }
 import ./mixing
 import ./question { AnswerKey, Group, Question }
+import ./roles { Role }
 import ./state { State }
 
 fn teaches(db: State, user_id: Str, class_id: Str) -> Bool {
   db.classes.get(class_id)?.teacher_id == user_id
+}
+
+// This is about accounts' names, and not the ones that students go by in a class.
+pub fn only_staff_name_others(before: State, after: State, user_id: Str, rank: Int) -> Bool {
+  after.names.all_changes(before.names, (member_id, _, _) => member_id == user_id)
+    or rank >= Role.staff.rank()
 }
 
 pub fn only_teachers_change_classes(before: State, after: State, user_id: Str) -> Bool {
@@ -77,8 +85,22 @@ pub fn only_teachers_change_questions(before: State, after: State, user_id: Str)
     )
 }
 
+// It can be broken by saving a key, or by saving a question.
+pub fn keys_fit_their_questions(before: State, after: State, user_id: Str) -> Bool {
+  keys_fit = after.keys.all_changes(before.keys, (id, old_row, new_row) => {
+    new_key = new_row?.read(private_rows.read_as(user_id))
+    old_key = old_row?.read(private_rows.read_as(user_id))
+    key_fits(before, after, user_id, id, old_key, new_key)
+  })
+
+  keys_fit and after.questions.all_changes(before.questions, (id, _, new_row) => {
+    stored = after.keys.get(id) else return new_row is none
+    stored.read(private_rows.read_as(user_id))?.meanings.size == new_row?.options.size
+  })
+}
+
 // This is about one key that has changed. A key that isn't the user's own is passed as none.
-pub fn key_fits(
+fn key_fits(
   before: State,
   after: State,
   user_id: Str,
@@ -205,9 +227,18 @@ fn are_at_tables(db: State, class_id: Str, groups: [Group]) -> Bool {
   })
 }
 
+pub fn groups_are_mixed(before: State, after: State) -> Bool {
+  after.groups.all_changes(before.groups, (id, _, new_row) => {
+    is_each_pool_best(new_row else [], student_id => {
+      stored = try after.answers.get((id, Round.first.number, student_id))
+      stored.read(private_rows.read_as(student_id))
+    })
+  })
+}
+
 // `first_choice` gives a student's answer in this question's first round. The groups that have the
 // same table, or none, are a pool.
-pub fn groups_mix(groups: [Group], first_choice: fn(Str) -> Choice?) -> Bool {
+pub fn is_each_pool_best(groups: [Group], first_choice: fn(Str) -> Choice?) -> Bool {
   var pools = Map<Text?, List<List<Answer>>>()
   for group in groups {
     answers =

@@ -2,7 +2,7 @@
 // synced to a log on disk before the reply is sent. rules.stet spells out each rule.
 import server/members
 import server/private_rows { Private }
-import server/saved_state
+import server/saved_state { Tx }
 import server/store
 import ../share/terms { Choice, Round }
 import ./alike
@@ -155,115 +155,30 @@ pub State is saved_state.Stored {
   staff_role = Role.staff.rank()  // The lowest rank for an export that takes `Staff`.
 
   // This runs after every change, whichever mutation, job or sign-up made it. If a rule is broken,
-  // nothing is saved. Each `proved require` has `stet prove` show that no mutation breaks its rule.
-  fn rules(before: State, after: State, edit tx: saved_state.Tx) {
+  // nothing is saved, and the first such rule is the one that's reported.
+  fn rules(before: State, after: State, edit tx: Tx) {
     // A new table won't compile until it's listed here, as a reminder to give it a rule.
     State {
-      names,
+      names: _,
       classes: _,
       students: _,
       student_names: _,
       tables: _,
       seats: _,
-      questions,
-      keys,
-      answers,
-      groups,
+      questions: _,
+      keys: _,
+      answers: _,
+      groups: _,
       messages: _,
     } = after
 
-    only_own_name = names.all_changes(before.names, (member_id, _, _) => member_id == tx.user_id)
-    tx.guard_rule(
-      "only staff can set someone else's name",
-      only_own_name or tx.role >= Role.staff.rank(),
-    )
+    guard_people(before, after, edit tx)
+    guard_seating(before, after, edit tx)
+    guard_questions(before, after, edit tx)
+    guard_rounds(before, after, edit tx)
 
-    kept_classes = tx.keeps_rule(
-      "only its teacher changes a class",
-      rules.only_teachers_change_classes(before, after, tx.user_id),
-    )
-    proved require kept_classes
-
-    kept_roster = tx.keeps_rule(
-      "students join by themselves, and only the teacher removes them",
-      rules.students_join_by_themselves(before, after, tx.user_id),
-    )
-    proved require kept_roster
-
-    tx.guard_rule(
-      "a class has a name for each of its students, and for nobody else",
-      rules.students_have_names(before, after),
-    )
-
-    kept_names = tx.keeps_rule(
-      "only a class's teacher renames its students",
-      rules.only_teachers_rename_students(before, after, tx.user_id),
-    )
-    proved require kept_names
-
-    kept_tables = tx.keeps_rule(
-      "only a class's teacher changes its tables",
-      rules.only_teachers_change_tables(before, after, tx.user_id),
-    )
-    proved require kept_tables
-
-    kept_seats = tx.keeps_rule(
-      "only a student and their teacher change their seat",
-      rules.students_or_teachers_change_seats(before, after, tx.user_id),
-    )
-    proved require kept_seats
-
-    tx.guard_rule(
-      "a seat is a student's, at one of their class's tables",
-      rules.students_sit_at_tables(before, after),
-    )
-
-    kept_questions = tx.keeps_rule(
-      "only a class's teacher changes its questions",
-      rules.only_teachers_change_questions(before, after, tx.user_id),
-    )
-    proved require kept_questions
-
-    kept_stages = tx.keeps_rule(
-      "a question moves on a step at a time, and is fixed once it's asked",
-      rules.questions_move_in_order(before, after),
-    )
-    proved require kept_stages
-
-    kept_repeats = tx.keeps_rule(
-      "a repeat is a new copy of a closed question of its class",
-      rules.repeats_copy_closed_questions(before, after),
-    )
-    proved require kept_repeats
-
-    kept_answers = tx.keeps_rule(
-      "students answer for themselves, while the round is open",
-      rules.students_answer_in_time(before, after, tx.user_id),
-    )
-    proved require kept_answers
-
-    kept_groups = tx.keeps_rule("groups never change", rules.groups_are_fixed(before, after))
-    proved require kept_groups
-
-    tx.guard_rule(
-      "everyone who answered lands in exactly one group",
-      rules.groups_cover_the_answers(before, after),
-    )
-
-    tx.guard_rule(
-      "at tables, everyone is grouped in their own pool",
-      rules.groups_keep_to_their_pools(before, after),
-    )
-
-    are_mixed = groups.all_changes(before.groups, (id, _, new_row) => {
-      rules.groups_mix(new_row else [], student_id => {
-        stored = try answers.get((id, Round.first.number, student_id))
-        stored.read(private_rows.read_as(student_id))
-      })
-    })
-
-    tx.guard_rule("groups mix different answers wherever they can", are_mixed)
-
+    // Stet proves those functions' rules for each mutation only if this one has a `proved require`
+    // of its own, so one rule has to stay here.
     kept_messages = tx.keeps_rule(
       "only a group's members write to it, during the second round",
       rules.members_write_messages(before, after, tx.user_id),
@@ -275,22 +190,111 @@ pub State is saved_state.Stored {
       rules.nothing_is_left_behind(before, after),
     )
 
-    keys_fit = keys.all_changes(before.keys, (id, old_row, new_row) => {
-      new_key = new_row?.read(private_rows.read_as(tx.user_id))
-      old_key = old_row?.read(private_rows.read_as(tx.user_id))
-      rules.key_fits(before, after, tx.user_id, id, old_key, new_key)
-    })
-
-    questions_fit = questions.all_changes(before.questions, (id, _, new_row) => {
-      stored = keys.get(id) else return new_row is none
-      stored.read(private_rows.read_as(tx.user_id))?.meanings.size == new_row?.options.size
-    })
-
     tx.guard_rule(
       "the teacher's key fits the question, and its answer is fixed once it's asked",
-      keys_fit and questions_fit,
+      rules.keys_fit_their_questions(before, after, tx.user_id),
     )
 
     quota.guard(before, after, edit tx)
   }
+}
+
+// ## The rules, by subject
+//
+// Every rule is checked on every change. Where one has a `proved require`, `stet prove` also shows
+// that no mutation breaks it.
+
+fn guard_people(before: State, after: State, edit tx: Tx) {
+  tx.guard_rule(
+    "only staff can set someone else's name",
+    rules.only_staff_name_others(before, after, tx.user_id, tx.role),
+  )
+
+  kept_classes = tx.keeps_rule(
+    "only its teacher changes a class",
+    rules.only_teachers_change_classes(before, after, tx.user_id),
+  )
+  proved require kept_classes
+
+  kept_roster = tx.keeps_rule(
+    "students join by themselves, and only the teacher removes them",
+    rules.students_join_by_themselves(before, after, tx.user_id),
+  )
+  proved require kept_roster
+
+  tx.guard_rule(
+    "a class has a name for each of its students, and for nobody else",
+    rules.students_have_names(before, after),
+  )
+
+  kept_names = tx.keeps_rule(
+    "only a class's teacher renames its students",
+    rules.only_teachers_rename_students(before, after, tx.user_id),
+  )
+  proved require kept_names
+}
+
+fn guard_seating(before: State, after: State, edit tx: Tx) {
+  kept_tables = tx.keeps_rule(
+    "only a class's teacher changes its tables",
+    rules.only_teachers_change_tables(before, after, tx.user_id),
+  )
+  proved require kept_tables
+
+  kept_seats = tx.keeps_rule(
+    "only a student and their teacher change their seat",
+    rules.students_or_teachers_change_seats(before, after, tx.user_id),
+  )
+  proved require kept_seats
+
+  tx.guard_rule(
+    "a seat is a student's, at one of their class's tables",
+    rules.students_sit_at_tables(before, after),
+  )
+}
+
+fn guard_questions(before: State, after: State, edit tx: Tx) {
+  kept_questions = tx.keeps_rule(
+    "only a class's teacher changes its questions",
+    rules.only_teachers_change_questions(before, after, tx.user_id),
+  )
+  proved require kept_questions
+
+  kept_stages = tx.keeps_rule(
+    "a question moves on a step at a time, and is fixed once it's asked",
+    rules.questions_move_in_order(before, after),
+  )
+  proved require kept_stages
+
+  kept_repeats = tx.keeps_rule(
+    "a repeat is a new copy of a closed question of its class",
+    rules.repeats_copy_closed_questions(before, after),
+  )
+  proved require kept_repeats
+}
+
+fn guard_rounds(before: State, after: State, edit tx: Tx) {
+  kept_answers = tx.keeps_rule(
+    "students answer for themselves, while the round is open",
+    rules.students_answer_in_time(before, after, tx.user_id),
+  )
+  proved require kept_answers
+
+  kept_groups = tx.keeps_rule("groups never change", rules.groups_are_fixed(before, after))
+  proved require kept_groups
+
+  tx.guard_rule(
+    "everyone who answered lands in exactly one group",
+    rules.groups_cover_the_answers(before, after),
+  )
+
+  tx.guard_rule(
+    "at tables, everyone is grouped in their own pool",
+    rules.groups_keep_to_their_pools(before, after),
+  )
+
+  tx.guard_rule(
+    "groups mix different answers wherever they can",
+    rules.groups_are_mixed(before, after),
+  )
 }
