@@ -218,7 +218,7 @@ pub fn known_misunderstandings(
   db: State,
   user: User,
   class_id: Str,
-  except: Str = "",
+  except: Text? = none,
 ) -> List<Text> {
   claim if succeeds {
     every id: Text {

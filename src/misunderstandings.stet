@@ -62,7 +62,7 @@ pub fn reports(db: State, user: User, class_id: Str, questions: [Closed]) -> Lis
 
   claim if succeeds { leaves_none_out(result, db, class_id) }
 
-  in_class = db.enrolled(class_id)
+  in_class = Set.of(db.enrolled(class_id))
   names = access.known_misunderstandings(db, user, class_id)
   found = names.map(name => Report(db, class_id, name, questions, in_class))
   found.sorted_by(it => (Int(it.status), -it.holders.size, -(it.readings.last()?.after else 0)))
@@ -165,10 +165,10 @@ spec fn is_report_on(report: Report, questions: [Closed], db: State, class_id: S
     }
 }
 
-// Each misunderstanding that one of the class's questions names has a report. No id is empty.
+// Each misunderstanding that one of the class's questions names has a report.
 spec fn leaves_none_out(listed: [Report], db: State, class_id: Str) -> Bool {
   every id: Text {
-    if id != "" and db.questions.row(id)?.class_id == class_id and saved_key(db, id) is some(key) {
+    if db.questions.row(id)?.class_id == class_id and saved_key(db, id) is some(key) {
       every meaning in key.meanings {
         if meaning is :misled_by(name) {
           any it in listed { it.name == name }

@@ -10,7 +10,7 @@ import ./answering { Asked, ClosedQuestion }
 import ./classes { AttendedClass, MyClasses, TaughtClass }
 import ./discussion { Message }
 import ./projector { Slide }
-import ./question { AnswerKey }
+import ./question { AnswerKey, Question }
 import ./seating { OwnSeat }
 import ./state { State }
 
@@ -79,9 +79,24 @@ pub fn projector_hides_answers(
 
   if shows_totals(db, :slide(class_id)) or not db.answers.has(key) { return proof_only(true) }
   before = reply(() => run(db, user, :slide(class_id)))
+  spec unchanged = db
   db.answers.put(key, other_answer)
+
+  // The same students have answered, so the same ones are awaited.
+  if db.latest_question(class_id) is some((id, question)) {
+    proof same_are_awaited(unchanged, db, id, question)
+  }
+
   after = reply(() => run(db, user, :slide(class_id)))
   proof_only(identical(before, after))
+}
+
+proof fn same_are_awaited(one: State, other: State, id: Text, question: Question) {
+  require identical(one.students, other.students)
+  require every key: (Text, Int, Text) { one.answers.has(key) == other.answers.has(key) }
+  claim if one.awaited(id, question) returns first and other.awaited(id, question) returns second {
+    first.size == second.size
+  }
 }
 
 fn has_closed(db: State, id: Str) -> Bool { db.questions.get(id)?.stage == :closed }

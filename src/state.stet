@@ -94,12 +94,12 @@ pub State is store.Tables
 pub fn State.class_size(self, class_id: Str) -> Int { @students.count_by(it => it.class, class_id) }
 
 // The ids of a class's students, leaving out those who have been removed.
-pub fn State.enrolled(self, class_id: Str) -> Set<Text> {
+pub fn State.enrolled(self, class_id: Str) -> List<Text> {
   claim every id: Text {
     result.has(id) == (@students.row((class_id, id)) is some(:enrolled))
   }
 
-  Set.of(@students.all_with_key(it => it.class, class_id).keys().map(key => copy key.1))
+  @students.all_with_key(it => it.class, class_id).keys().map(key => copy key.1)
 }
 
 // Those that have been asked come first, and then the drafts.
@@ -131,9 +131,8 @@ pub fn State.repeat_of(self, question: Question) -> Int? {
 // The ids of the students who haven't answered in the question's open round, if it has one.
 pub fn State.awaited(self, id: Str, question: Question) -> List<Text> {
   round = Round.all.first_where(it => it.stage == question.stage) else return []
-  enrolled = @students.all_with_key(it => it.class, question.class_id).keys().map(key => copy key.1)
-  turnout = enrolled.map(it => (copy it, @answers.has((id, round.number, it))))
-  turnout.filter(((_, has_answered)) => not has_answered).map(((student_id, _)) => copy student_id)
+  @enrolled(question.class_id)
+    .filter(student_id => not @answers.has((id, round.number, student_id)))
 }
 
 pub const database = saved_state.Database<State>.new()
