@@ -118,6 +118,8 @@ export mutation rename(
   for id in db.question_ids(class_id) {
     var key = access.own_key(db, user, id)
     if not key.misunderstandings().has(old_name) { continue }
+
+    // allow(slow-guard): Checking that one option is still correct looks at six at most.
     key.meanings = key.meanings.map(it => if it.misunderstanding() == old_name {
       :misled_by(new_name)
     } else {

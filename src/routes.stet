@@ -20,7 +20,7 @@ import ./seating
 import ./state { database }
 import ./tables
 
-// To keep one user from filling the server, add `calls_per_tenant` (`stet doc OVERLOAD`).
+// It sets no `calls_per_tenant`, so nothing limits how many requests one account sends at once.
 pub fn config() -> http.Config {
   http.Config {
     logged_params: ["id"],  // The log shows each mutation's id, so it mustn't be a secret.
