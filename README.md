@@ -12,13 +12,7 @@ To have students argue where they sit, add the room's tables under **Tables**. S
 
 To see whether a question stuck, the teacher opens it once it has closed and presses **Ask again**. When that repeat closes, her page for it says how many of those who had ended right began right this time, and names the others.
 
-While a question is open, students can't look up the results of any closed question of that class with exactly its wording. That covers a repeat, a copy and one that's typed again, whatever their options. A reworded question hides nothing, even if only a capital or a space has changed.
-
-Once a tab has shown the open question, or said that an answer is hidden, Back and Forward don't bring those results up again, even offline. A tab that hasn't yet heard of the open question can't hide anything, so one that went offline before it was asked keeps what it had.
-
-Each student goes by a name in each class that no other student there has. A second Sam becomes "Sam (2)", and the teacher can rename anyone under **Students**. Case and extra spaces don't make names different. Letters that merely look the same, such as a Latin and a Cyrillic "a", do count as different, and so does a name with an invisible character in it. Such a name can look blank, or turn the names after it backward, until the teacher changes it. Case follows Unicode's default rules, which don't pair Turkish İ with i, or I with ı.
-
-Partners are random only among those who chose the same option, and most lists of names aren't in a dictionary's order. NOTES.md has those limits, the rules, and the decisions that the brief left open.
+NOTES.md has the rules, and the decisions that the brief left open.
 
 ## What's proved, and what's tested
 The proofs are about what the server saves and sends. They leave out calls that panic, and take Stet's store at its word. These are only tested throughout:
@@ -28,7 +22,7 @@ The proofs are about what the server saves and sends. They leave out calls that 
 - That a screen is sent the right question, with its wording, its options and the student's own answers.
 
 **Proved**
-- **Groups.** Students are divided into pools by where they sit, as rule 16 in NOTES.md says. Each is put in exactly one group of two or three from their own pool, unless they answered alone. No other grouping of a pool gives more students someone to disagree with. Who is in each pool, and how many groups of each size it has, don't depend on what anyone chose. Looking up the seats beforehand, and shuffling, naming and saving the groups afterward, are only checked or tested, as below.
+- **Groups.** Students are divided into pools by where they sit, as rule 9 in NOTES.md says. Each is put in exactly one group of two or three from their own pool, unless they answered alone. No other grouping of a pool gives more students someone to disagree with. Who is in each pool, and how many groups of each size it has, don't depend on what anyone chose. Looking up the seats beforehand, and shuffling, naming and saving the groups afterward, are only checked or tested, as below.
 - **A student's group.** A student is sent a group's number just when they're in a saved group, and it's that group's. With it come the names of all their partners, and of nobody else. So do the table's name and whether to go there, as those were saved with the group.
 - **Seats.** A change of seat is accepted just when it's from that student or their teacher, the student is in the class, and the table, if any, is one of the class's. It saves that seat and changes nothing else. Deleting a table unseats those who sat there, and nobody else.
 - **Joining.** Joining a class takes its present code, and adds nobody but the person who asked. That codes are compared without case, spaces or hyphens is only tested.
@@ -74,6 +68,25 @@ The proofs are about what the server saves and sends. They leave out calls that 
 - Everything that the page shows, and what happens with a stale screen, a race, a lost reply or a crash.
 - That no single request of one teacher's holds up another's lesson. test/greedy_teacher.mjs tries that with a full class of the largest drafts. Nothing limits how many requests one account sends at once.
 - Live updates. One test runs a lesson on 12 students' real pages and the projector. test/lecture.mjs takes 151 students, in a class with 100 tables, through 20 questions on the built server, with all of their pages open. There a script stands in for each page by sending its polls, so it needs mending if a new Stet changes those. Neither has a real school's network.
+
+## Limits
+Writing questions:
+- **Ask** gives no warning of an edit that wasn't saved, and opens the question as it was last saved.
+- A question that's being written or edited stays on the teacher's device until she saves it or cancels, even if she signs out. The page shows it only to her, but anyone who uses that browser can read it in the browser's storage.
+- A doubled space inside a misunderstanding's name makes it another misunderstanding. Renaming one to the other merges them.
+- Copying a class copies its repeats too, so a question that was asked twice arrives as two drafts.
+
+During a lesson:
+- A press that's made before a page's script has loaded can be lost, with no message. A student's answer has been saved once their page says "Your first answer is…" or "Your second answer is…".
+- Sixty students' groups don't fit on a projector of 1280 by 800, so the teacher has to scroll. Each student's own page gives their group.
+- Partners are random only among those who chose the same option. Which options meet in a group follows from the totals, so four who all chose differently always get the same pairs for the same answers, and two rare options may never meet.
+- A reworded question hides no results, even if only a capital or a space has changed.
+- A tab that went offline before a question was asked can't hide the results that it already has. One that went offline afterward goes on hiding them until it's online again.
+
+Names:
+- Two names can look the same and count as different, as with a Latin and a Cyrillic "a". Case follows Unicode's default rules, which don't pair Turkish İ with i, or I with ı.
+- Invisible characters are kept, so a student's or a table's name can look blank, or just like another. A right-to-left override turns the names after it on that line backward, until the teacher renames that student.
+- Only **Students** lists names in a dictionary's order. "Waiting for", the report and a comparison go by the characters' codes, as in Bo, Zoe, ann, Émile. **Tables** ignores case, but also puts Émile after Zoe.
 
 ## Reading the code
 - src/ is the server. Start with state.stet and question.stet for what's saved, rules.stet and quota.stet for how it may change, and access.stet for who may see it. pools.stet, grouping.stet, outcome.stet, comparison.stet and persistence.stet do the reckoning, and student_names.stet has what students go by. pooling.stet, mixing.stet, figures.stet, saved_rows.stet and secrecy.stet say what the claims about those mean.
