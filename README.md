@@ -1,73 +1,81 @@
 # Answer, Argue, Answer Again
 
-A web app for a classroom. Students answer a question privately, talk it over with a classmate who disagrees, and answer again. The teacher sees how many moved from each option to each other one, and which misunderstandings persist from question to question.
+This is a web app for a classroom. Students answer a question privately, talk it over with a classmate who disagrees, and answer again. The teacher sees how many moved from each option to each other one, and which misunderstandings persist from question to question.
 
-    stet run --watch    # serves it at http://127.0.0.1:8081, and needs Node 22.15 or later
-    stet test           # add --scripts to try the built server too
-    stet prove
+## A first lesson
+You can play a teacher and two students on one computer. You need Stet, Node 22.15 or later, and a browser.
 
-Create an account, with the code that `stet run` prints in place of a mail. Start a class, and write a question or copy the samples. Students create accounts too, and join with the class's code. **Projector view** runs a lesson without showing the room anything early. Groups that aren't sitting together can write to each other.
+1. Start the server from this folder, and wait until it prints `ready`. It saves everything in data/, and Ctrl-C stops it.
 
-To have students argue where they sit, add the room's tables under **Tables**. Students choose theirs on their own page, or the teacher seats them. She then closes each first round at tables or across the whole room, and her own screen shows how many would have someone to disagree with each way.
+       stet run --watch
 
-To see whether a question stuck, the teacher opens it once it has closed and presses **Ask again**. When that repeat closes, her page for it says how many of those who had ended right began right this time, and names the others.
+2. Open a window for each person. Two tabs at the same address would share one sign-in, so use these:
+   - Tess, the teacher, opens http://127.0.0.1:8081.
+   - Ann opens http://localhost:8081.
+   - Bo opens http://127.0.0.1:8081 in a private window.
+3. In each window, press **Create an account**. Enter an address such as tess@example.com, the person's name and a password such as `a-password`, and press **Join**. No mail is sent, and the terminal prints it instead. Copy the code from the line under `Your code to join`, enter it, and press **Join** again.
+4. As Tess, enter "Physics" as the class name, and press **Start a class**. The class's code is under its name. Press **Copy from**, and choose **Samples: forces and motion**.
+5. As Ann and as Bo, enter the class's code, and press **Join a class**.
+6. As Tess, press **Ask** beside the first question, which is about throwing a ball. It appears on both students' pages.
+7. Choose A as Ann, and C as Bo. Tess's page says "2 of 2 have answered". As Tess, press **Close round and make groups**.
+8. Ann's page says "Talk it over with Bo". Suppose that he convinces her, and choose C as both of them.
+9. As Tess, press **Close round and show results**.
 
-NOTES.md has the rules, and the decisions that the brief left open.
+Under **Changes of mind**, Tess now reads "50% → 100%" correct, and that one student went from wrong to right. Under **Groups** she sees who moved: Ann went from A to C, and Bo stayed on C. Ann's page says "The answer is C." and "You moved from A to C."
+
+## Teaching with it
+- **Write your own questions** with **Write a question**, and name the misunderstanding behind each wrong option. If you use the same name in several questions, **Misunderstandings** shows in whom it persists.
+- **Show the room the Projector view,** since your own screen has the answer and the totals. You can run a whole lesson from it.
+- **Have students argue where they sit** by adding the room's tables under **Tables**. Students choose theirs on their own page, or you seat them. You then close each first round at tables or across the whole room, and your own screen shows how many would have someone to disagree with each way. Groups that aren't sitting together can write to each other.
+- **See whether a question stuck** by opening it once it has closed, and pressing **Ask again**. Students can't look up the old answer meanwhile. When the repeat closes, you see how many of those who had ended right began right this time, and who didn't.
+- **Rename or remove a student** under **Students**. A second Sam goes by "Sam (2)" until you choose something better.
+
+Read [Limits](#limits) before a real class, and [Putting it online](#putting-it-online) for a server that students can reach. NOTES.md has the exact rules.
 
 ## What's proved, and what's tested
-The proofs are about what the server saves and sends. They leave out calls that panic, and take Stet's store at its word. These are only tested throughout:
-- What the pages show, including results that a browser has kept from earlier.
-- That a request which should succeed does, except for answering and changing a seat.
-- That questions are numbered in the order that they're asked.
-- That a screen is sent the right question, with its wording, its options and the student's own answers.
+What's *proved* holds for every input, and `stet prove` shows that. What's *checked* is looked at on every change, which is refused if it's wrong. What's *tested* has held in the cases that `stet test --scripts` tries.
 
-**Proved**
-- **Groups.** Students are divided into pools by where they sit, as rule 9 in NOTES.md says. Each is put in exactly one group of two or three from their own pool, unless they answered alone. No other grouping of a pool gives more students someone to disagree with. Who is in each pool, and how many groups of each size it has, don't depend on what anyone chose. Looking up the seats beforehand, and shuffling, naming and saving the groups afterward, are only checked or tested, as below.
-- **A student's group.** A student is sent a group's number just when they're in a saved group, and it's that group's. With it come the names of all their partners, and of nobody else. So do the table's name and whether to go there, as those were saved with the group.
-- **Seats.** A change of seat is accepted just when it's from that student or their teacher, the student is in the class, and the table, if any, is one of the class's. It saves that seat and changes nothing else. Deleting a table unseats those who sat there, and nobody else.
-- **Joining.** Joining a class takes its present code, and adds nobody but the person who asked. That codes are compared without case, spaces or hyphens is only tested.
-- **Names.** A student who joins or is renamed gets a name that's alike to no other in the class, and nobody else's changes. Joining again changes nothing, and a rename changes nothing but that one name. Which name they get, and which names count as alike, are only tested.
-- **Answering.** An answer is accepted just when it's from a student of the class, in the open round, for one of the options. That choice is saved, and no other answer changes.
-- **Totals and moves.** Those that are sent to the teacher, a student or the projector count each saved answer to that question once, and nothing else. They come with the question's own correct option. Figures such as how many changed their mind, or went from wrong to right, count just the students who did so and answered both times. Percentages are rounded to the nearest whole number.
-- **What persists.** The report has every misunderstanding that the class's questions name. It's drawn from all of the class's closed questions and no others, in the order of their numbers. It lists a student just when NOTES.md says that the misunderstanding persists in them, so never one who has been removed. Its counts follow from the saved answers, and its status from those and the students that it lists. Removing a student, or letting one back in, changes no closed question or its answers. That no question or misunderstanding comes twice is only tested, as are the report's order and the matching and merging of misunderstandings' names.
-- **Asking again.** Only the class's teacher can ask a question again, and only a closed one. That adds one question, in its first round, with the same wording, options, correct answer, explanation and misunderstandings. It changes nothing else, so no answer, group or total. The repeat's label is only tested.
-- **Whether it stuck.** The teacher is sent a comparison just for a closed repeat whose earlier question is still there. It counts just those who answered the earlier question both times, ended right and answered the repeat's first round, each once. It says how many of them began right, and names just the others, each once, with the option that they began on. Nobody else can load that screen. The names' order is only tested, as is that the comparison is sent nowhere else.
-- **Secrets.** These are proved of all that a student's screens and the projector load about a class, which src/secrecy.stet lists. The replies to a press, such as answering or sending a message, are only tested, and nothing is proved about how long a reply takes.
-  - Until a question closes, its correct answer, explanation and misunderstandings make no difference to what's loaded, or to a refusal.
-  - The same goes for a closed question while any question of its class with exactly its wording is open, and a student isn't sent its totals then. A tab that asks whether that question is over is told so just when it's no longer open, and only for someone in the class. What the tab then shows is only tested.
-  - What a classmate chose makes no difference either, except to the groups, which give hints that NOTES.md explains. The projector does count how many have answered. Once a question has closed, it's only tested that its page and its results don't say who chose what.
-- **Who can read answers.** Only the store's rules and five functions in src/access.stet can open a saved answer or an answer key. Those five give a person nothing unless it's their own, they teach the class, or they're in the class and the question has closed.
-- **Changes.** These hold for every request:
-  - Only a class's teacher changes the class, its tables, or its questions' wording, options and rounds, or renames its students. That only she changes a question's correct answer, explanation or misunderstandings is checked on every change.
-  - Only a student and their teacher change their seat.
-  - A question moves on a step at a time, and its wording and options are fixed once it's asked. Taking one back deletes it and adds a new draft.
-  - Only a repeat begins in its first round, and it has the wording and options of a closed question of its class.
-  - Students answer only for themselves, while that round is open.
-  - Groups and their tables' names never change, and only a group's members write to it.
+The proofs are about what the server saves and sends. They leave out calls that panic, and take Stet's store at its word. So all that the pages show is only tested, even where the figures behind it are proved.
 
-**Checked on every change,** which is refused if it fails
-- The groups that are saved hold exactly the students who answered in the first round.
-- If any group has a table, each student is grouped in their own pool, under its table's name. Just a student who sat elsewhere is told to go there.
-- No other grouping of any pool would mix its saved answers better. The function that judges this is proved to refuse any worse grouping, and to accept the one that's formed. Looking up the answers for it is only tested.
-- A question has one correct option, which is fixed once it's asked, and each wrong one names a misunderstanding.
-- Each student of a class has a name there, and no two of those are alike.
-- Each seat is at one of the class's tables, and belongs to a student who hasn't been removed. No two of a class's tables have alike names.
-- A class has at most one question open, and what's deleted leaves nothing behind.
-- A teacher's classes, tables and questions don't grow past the limits in NOTES.md.
+### The brief's promises
+1. **Students see neither the correct answer nor the totals until the second round closes.** This is proved of all that a student's screens and the projector load about a class. Until then, neither the answer and its explanation nor the option that a classmate chose makes any difference to that, apart from who is grouped with whom. The replies to a press are only tested, and nothing is proved about how long a reply takes.
+2. **Everyone who answered lands in exactly one group of two or three, unless they answered alone.** This is proved of the groups as they're formed, and so is that their sizes don't depend on what anyone chose. Looking up seats, shuffling and saving aren't proved, so the saved groups are checked too.
+3. **Groups mix different answers wherever they can.** It's proved that no other grouping of a table, or of the room, gives more students someone to disagree with. The saved groups are checked for this too. Looking up the answers for that check is only tested.
+4. **The teacher sees how many moved from each option to each other one.** It's proved that the totals and moves count each saved answer once, and nothing else, and that they come with the question's own correct option.
+5. **Changes of mind count only students who answered both times.** This is proved of the moves, and of the counts of those who changed their mind, or went from wrong to right or right to wrong.
+6. **The teacher sees which misunderstandings persist.** It's proved that the report has every misunderstanding, is drawn from just the class's closed questions, and names just the students of the class in whom each persists. Its order, that nothing comes twice, and the matching and merging of names are only tested.
+7. **Each wrong option reflects a misunderstanding.** This is checked, along with there being one correct option, which is fixed once it's asked.
 
-**Only tested**
-- The counts in the list of students. They're compared with a plain model, along with the report and each question's totals, after every step of drawn courses. Those have namesakes, missed rounds, removed and renamed students, merged misunderstandings, tables and seats that change, and questions that are asked again, deleted or taken back.
-- The teacher's two figures for who would have someone to disagree with, that a round is grouped the way she chose, and the order of the groups' numbers. The same courses compare those, and find the figures by trying every grouping.
-- That the list of students, who is awaited, the groups, the messages, the report and the projector give each student the right name, which the same courses compare. The compiler also keeps them from calling the function that gives an account's name.
-- That classes which were saved before students had names get them at the next start. src/store_before_names/ is a data folder that such a build wrote. Likewise src/store_before_tables/ shows that classes from before tables keep their groups, totals and report.
-- That no other request gives a student the answer or the totals, that neither a student nor the projector is sent a draft's wording, that the projector's page asks for nothing that it shouldn't, and that classes are kept apart.
-- That five tables of six fit on a projector of 1280 by 800. The test has names of 24 characters, six two-line options and a question of 195 characters. Much longer ones still scroll. The teacher's list of those tables has two to a row at 1280 wide, and doesn't scroll sideways at 390.
-- That a question, its options and its explanation keep their spaces, which is measured on each screen that shows them.
-- That a second press isn't dropped while the first is on its way. The test tries every pair of deleting, copying and asking drafts, of deleting tables and seating students, and of removing students and letting them back in.
-- That a tab hides the results that it has kept. Drawn visits go through a tab's whole history offline, in Chromium. Other browsers aren't tried.
-- Everything that the page shows, and what happens with a stale screen, a race, a lost reply or a crash.
-- That no single request of one teacher's holds up another's lesson. test/greedy_teacher.mjs tries that with a full class of the largest drafts. Nothing limits how many requests one account sends at once.
-- Live updates. One test runs a lesson on 12 students' real pages and the projector. test/lecture.mjs takes 151 students, in a class with 100 tables, through 20 questions on the built server, with all of their pages open. There a script stands in for each page by sending its polls, so it needs mending if a new Stet changes those. Neither has a real school's network.
+### Also proved
+- An answer is accepted just when it's from a student of the class, in the open round, for one of the options. It changes no other answer.
+- The functions that can open a saved answer or an answer key give a person nothing unless it's their own, they teach the class, or they're in the class and the question has closed.
+- While a question is open, students aren't sent the results of a closed one with its wording. Their tabs are told that it's over just when it is. That the tab hides what it has kept is only tested, in Chromium.
+- A student is sent their own group's number and table, and the names of just their partners.
+- Groups never change, and only a group's members write to it.
+- A question moves on a step at a time, and its wording and options are fixed once it's asked.
+- Only a class's teacher changes the class, its tables, or its questions' wording, options and rounds, or renames its students.
+- Joining takes the class's present code, and adds only the person who asked.
+- A student who joins or is renamed gets a name that's alike to no other in the class. Which name they get, and which names count as alike, are only tested.
+- A change of seat is accepted just when a student of the class, or their teacher, asks for one of the class's tables, or none. Deleting a table unseats just those who sat there.
+- Removing a student changes no closed question or its answers.
+- Asking again adds one copy of a closed question, and changes nothing else. Its comparison counts and names just the students that NOTES.md says. That only the teacher's screen is sent it is only tested.
+
+### Also checked
+- Only a class's teacher changes a question's correct answer, explanation or misunderstandings.
+- At tables, each student is grouped in their own pool, and is told to move only if they sat elsewhere.
+- Each student has a name, and no two students or tables of a class have alike names.
+- Each seat is at one of the class's tables, and belongs to a student who hasn't been removed.
+- A class has at most one question open, a teacher keeps within her limits, and what's deleted leaves nothing behind.
+
+### Only tested
+- A request that should succeed does, a screen is sent the right question with the student's own answers, and questions are numbered in the order that they're asked.
+- The list of students, who is awaited, the names on the teacher's screens and the projector, and her figures for each way of grouping are right. Random courses compare them with a plain model after every step.
+- Classes are kept apart, students aren't sent drafts, and a closed question's results don't say who chose what.
+- The app copes with a stale screen, a race, a lost reply, a crash, and a second press on a slow connection.
+- A question keeps its spaces on every screen, and five tables of six fit on a projector of 1280 by 800.
+- Classes that earlier builds saved still open, with their answers and groups.
+- No single request of one teacher's holds up another's lesson. Nothing limits how many requests one account sends at once.
+- Pages follow a lesson as it happens. That's tried with 12 students' real pages, and with a script that stands in for 151. Neither has a real school's network.
 
 ## Limits
 Writing questions:
@@ -78,7 +86,7 @@ Writing questions:
 
 During a lesson:
 - A press that's made before a page's script has loaded can be lost, with no message. A student's answer has been saved once their page says "Your first answer is…" or "Your second answer is…".
-- Sixty students' groups don't fit on a projector of 1280 by 800, so the teacher has to scroll. Each student's own page gives their group.
+- Sixty students' groups don't fit on a projector of 1280 by 800, so the teacher has to scroll. Very long names or questions can do the same to a smaller class. Each student's own page gives their group.
 - Partners are random only among those who chose the same option. Which options meet in a group follows from the totals, so four who all chose differently always get the same pairs for the same answers, and two rare options may never meet.
 - A reworded question hides no results, even if only a capital or a space has changed.
 - A tab that went offline before a question was asked can't hide the results that it already has. One that went offline afterward goes on hiding them until it's online again.
@@ -89,9 +97,12 @@ Names:
 - Only **Students** lists names in a dictionary's order. "Waiting for", the report and a comparison go by the characters' codes, as in Bo, Zoe, ann, Émile. **Tables** ignores case, but also puts Émile after Zoe.
 
 ## Reading the code
-- src/ is the server. Start with state.stet and question.stet for what's saved, rules.stet and quota.stet for how it may change, and access.stet for who may see it. pools.stet, grouping.stet, outcome.stet, comparison.stet and persistence.stet do the reckoning, and student_names.stet has what students go by. pooling.stet, mixing.stet, figures.stet, saved_rows.stet and secrecy.stet say what the claims about those mean.
+AGENTS.md says how to make a change.
+- src/ is the server. Start with state.stet and question.stet for what's saved, rules.stet and quota.stet for how it may change, and access.stet and hiding.stet for who may see it.
+- pools.stet, grouping.stet, outcome.stet, comparison.stet and persistence.stet do the reckoning. pooling.stet, mixing.stet, figures.stet, saved_rows.stet and secrecy.stet say what the claims mean.
 - site/ is the page, which starts in site/src/app.stet. Both sides use share/.
-- It uses Stet's tables, sortable list, combobox, menus, dialogs and toasts. A class's sections are links and not widgets/tabs, since each is a screen with its own address. Students are seated by a menu and not on extra/sortable's board, since a table's students have no order, and there may be 100 tables to drag across. A comparison's students are a plain list and not a data table, since each is one short sentence with nothing to sort or filter by. The charts are drawn by hand, since there's no part for them.
+- The tests are the .tests files in src/, and the scripts in test/ try the built server. test/live_page.mjs imitates a page's polls, so it needs mending if a new Stet changes those.
+- The page uses Stet's tables, sortable list, combobox, menus, dialogs and toasts. A class's sections are links and not widgets/tabs, since each is a screen with its own address. Students are seated by a menu and not on extra/sortable's board, since a table's students have no order, and there may be 100 tables to drag across. A comparison's students are a plain list and not a data table, since each is one short sentence with nothing to sort or filter by. The charts are drawn by hand, since there's no part for them.
 
 ## Accounts
 Anyone can create an account, with a code that's mailed to them. A built server starts with no settings, but nobody can sign up until it has the mail settings below, or SMTP=log to print the mail.
@@ -99,7 +110,7 @@ Anyone can create an account, with a code that's mailed to them. A built server 
 An admin is optional. Admins give roles at /people, and can demote or disable each other. Staff can invite members and disable them. Neither can see into a class, but whoever runs the server can read all of its data.
 
 ## Putting it online
-Stet's pages are experimental, and `stet doc KNOWN.pages` lists their known bugs.
+Stet's pages are still experimental.
 
 Take a backup before the first start on data from a build that had no tables or no repeats, since an earlier build refuses it afterward.
 
